@@ -1,0 +1,84 @@
+// Turns the addresses that a page holds into links within the site.
+import url
+import ./names { Name }
+
+// Where a local link leads. `is_folder` means that its address ends in a slash.
+pub data Link { path: Name, is_folder: Bool = false }
+
+// The files that a web server looks for when it's asked for a folder.
+const index_files: List<Text> = ["index.html", "index.htm"]
+
+// Returns the files that could answer this link. It works if any of them exists. A server redirects
+// "news" to "news/", so a link without a slash can lead to an index too.
+pub fn Link.targets(self) -> List<Name> {
+  var targets = index_files.map(file => names.child(@path, file))
+  if not @is_folder { targets.push(@path) }
+  targets
+}
+
+pub fn Link.address(self) -> Text {
+  slash = if @is_folder and not @path.is_empty() { "/" } else { "" }
+  "/{names.to_url_path(@path)}{slash}"
+}
+
+// What a page's addresses are relative to. `path` is a URL's path, or none for another site.
+// `hosts` are the site's own host names, in lower case.
+pub type Base { path: Text?, hosts: List<Text> }
+
+pub fn Base.new(page: Str, hosts: [Text]) -> Base {
+  Base { path: "/{names.to_url_path(page)}", hosts }
+}
+
+// Returns the base after a `<base href>` with this address.
+pub fn Base.moved_to(self, address: Str) -> Base { Base { path: @resolve(address), hosts: @hosts } }
+
+// Returns none for an address on another site, or one that's only a place in the page itself.
+pub fn Base.link(self, address: Str) -> Link? {
+  if address.is_blank() or address.trim().starts_with("#") { return none }
+  path = try @resolve(address)
+  Link { path: names.from_url_path(path), is_folder: path.ends_with("/") }
+}
+
+// Returns the path that a browser would ask this site for.
+fn Base.resolve(self, address: Str) -> Text? {
+  cleaned = clean(address)
+  reference = try without_web_scheme(cleaned)
+  if reference.starts_with("//") {
+    (authority, path) = reference[reference.bytes.skip(0, "/")..].cut('/')
+    if not @hosts.has(host_of(authority)) { return none }
+    return url.remove_dot_segments("/{path else ""}")
+  }
+
+  base = try @path
+  if reference.is_empty() { return base }
+  if reference.starts_with("/") { return url.remove_dot_segments(reference) }
+  url.remove_dot_segments("{names.parent(base)}/{reference}")
+}
+
+const padding = ascii_set_where(c => c <= ' ')
+
+// Drops the query and the fragment, and forgives what browsers do: spaces around an address, line
+// breaks inside it, and backslashes.
+fn clean(address: Str) -> Text {
+  path = address.trim_chars(padding).cut('#').0.cut('?').0
+  path.replace("\t", "").replace("\n", "").replace("\r", "").replace("\\", "/")
+}
+
+// Removes "http:" or "https:". Returns none if the address has any other scheme.
+fn without_web_scheme(address: Str) -> Str? {
+  (scheme, some(rest)) = address.cut(':') else return address
+  if not is_scheme(scheme) { return address }
+  if scheme.lower_ascii() is "http" | "https" { rest } else { none }
+}
+
+fn is_scheme(word: Str) -> Bool {
+  word.get(0) is some(first)
+    and first.is_letter()
+    and word.bytes.all(c => c.is_letter() or c.is_digit() or c is '+' | '-' | '.')
+}
+
+// Returns a host as the site's list has it: in lower case, and without a user or a usual port.
+pub fn host_of(authority: Str) -> Text {
+  (before, after) = authority.cut_last('@')
+  (after else before).trim_suffix(":80").trim_suffix(":443").trim_suffix(".").lower_ascii()
+}
