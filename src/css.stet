@@ -1,0 +1,99 @@
+// Finds the addresses in a style sheet or a style attribute.
+
+const spaces = ascii_set_where(c => c is ' ' | '\t' | '\n' | '\r' | 0x0c)
+
+// Returns the addresses in `url(…)`, after `@import` and in `image-set(…)`.
+pub fn addresses(css: Str) -> List<Text> {
+  var reader = Reader { css: css.bytes }, found = List<Text>()
+  var word = ""  // the latest token, if it was a word
+  var open_functions = List<Text>()
+  while reader.peek() is some(byte) {
+    if reader.skip_space_or_comment() { continue }
+    if is_word_byte(byte) {
+      word = reader.read_until(next => not is_word_byte(next)).lower_ascii()
+      continue
+    }
+
+    reader.at += 1
+    match byte {
+      '"' | '\'' => {
+        text = reader.read_through(byte)
+        function = open_functions.last() else ""
+        if word == "@import" or function == "url" or function.ends_with("image-set") {
+          found.push(text)
+        }
+      }
+      '(' => {
+        reader.at = reader.css.skip(reader.at, spaces)
+        if word == "url" and reader.peek() is not some('"' | '\'') {
+          found.push(reader.read_through(')').trim())
+        } else {
+          open_functions.push(word)
+        }
+      }
+      ')' => _ = open_functions.pop()
+      else => {}
+    }
+
+    word = ""
+  }
+
+  found
+}
+
+fn is_word_byte(byte: u8) -> Bool {
+  byte.is_letter() or byte.is_digit() or byte is '-' | '_' | '@' | '\\' or byte >= 0x80
+}
+
+type Reader { css: [u8], at: Size = 0 } where at <= css.size
+
+fn Reader.peek(self) -> u8? { @css.get(@at) }
+
+fn Reader.skip_space_or_comment(edit self) -> Bool {
+  start = @at
+  @at = @css.skip(@at, spaces)
+  if @css[@at..].strip_prefix("/*") is some(comment) {
+    @at = if comment.find_bytes("*/") is some(size) { @at + size + 4 } else { @css.size }
+  }
+
+  @at > start
+}
+
+// Reads the rest of a string or a bare address. One that isn't closed ends with its line.
+fn Reader.read_through(edit self, closer: u8) -> Text {
+  text = @read_until(byte => byte == closer or byte == '\n')
+  if @peek() == closer { @at += 1 }
+  text
+}
+
+// Reads up to an unescaped byte for which `is_end` holds, and decodes the escapes.
+fn Reader.read_until(edit self, is_end: fn(u8) -> Bool) -> Text {
+  var text = List<u8>()
+  while @peek() is some(byte) and not is_end(byte) {
+    @at += 1
+    if byte == '\\' { @read_escape(edit text) } else { text.push(byte) }
+  }
+
+  text.utf8_lossy()
+}
+
+// Reads what follows a backslash: a character's number in hex, a line break, or the byte itself.
+fn Reader.read_escape(edit self, edit text: List<u8>) {
+  start = @at
+  var code: u32 = 0
+  while @at < start + 6 and @peek()?.to_digit(16) is some(digit) {
+    code = code * 16 + u32(digit)
+    @at += 1
+  }
+
+  is_number = @at > start
+  if is_number { text.extend("{Char.of(code) else '\u{fffd}'}") }
+  if @css[@at..].starts_with("\r\n") { @at += 1 }
+  byte = @peek() else return
+  if is_number {
+    if spaces.has(byte) { @at += 1 }
+  } else {
+    @at += 1
+    if byte != '\n' { text.push(byte) }
+  }
+}

@@ -1,0 +1,23 @@
+test "each way of writing an address is found" {
+  expect addresses(`a{b:url(a.png),URL( "b c.png" ),url( ก.png ),url('d).png')}`)
+    == ["a.png", "b c.png", "ก.png", "d).png"]
+  expect addresses(`@import /* old */ "a.css"; @import url(b.css) print;`) == ["a.css", "b.css"]
+  expect addresses(`a{b:image-set("a.avif" type("image/avif"), "a.png" 2x)}`) == ["a.avif", "a.png"]
+}
+
+test "comments and other strings hold no addresses" {
+  expect addresses(`/* url(a) */ a{content:"url(b)"; c:myurl(d); src:url(e) format("woff")}`)
+    == ["e"]
+  expect addresses("a\{content:'open\n;b:url(c)} /* url(d)") == ["c"]
+}
+
+test "escapes are decoded" {
+  expect addresses(`url(\e01 \000e02\).png) u\72l("a\"b")`) == ["กข).png", `a"b`]
+}
+
+test "a sheet that's cut off anywhere gives at most its addresses" {
+  sheet = `@import "a\e01 "; /* c */ b{c:url( \) ) url('d')}`
+  expect addresses(sheet[..each(0..sheet.size)]).size <= 3
+}
+
+test "any text can be read" (text: Text) { _ = addresses("url({text}{text}") }
