@@ -1,0 +1,128 @@
+// Extracts the local links from a page. A page is any file that can hold links.
+import html
+import extra/mime
+import ./css
+import ./links { Base, Link }
+
+pub table Format | content_type: Str {
+  html           | "text/html"
+  xhtml          | "application/xhtml+xml"
+  svg            | "image/svg+xml"
+  css            | "text/css"
+}
+
+// Returns none for a file that isn't a page. Like a web server, this goes by the extension.
+pub fn format_of(name: Str) -> Format? {
+  match (try name.cut_last('.').1).lower_ascii() {
+    "html" | "htm" | "shtml" => :html
+    "xhtml" => :xhtml
+    "svg" => :svg
+    "css" => :css
+    else => none
+  }
+}
+
+// Returns each of the page's local links once. `hosts` are the site's own host names.
+pub fn links_in(page: Str, format: Format, contents: [u8], hosts: [Text]) -> List<Link> {
+  text = decode(contents, format)
+  found = if format is :css { Found { addresses: css.addresses(text) } } else { scan(text, format) }
+  var base = Base(page, hosts), unique = Set<Link>()
+  if found.base is some(address) { base = base.moved_to(address) }
+  for address in found.addresses {
+    if base.link(address) is some(link) { unique.add(link) }
+  }
+
+  unique.keys()
+}
+
+// A page that names no charset and isn't UTF-8 is read as a Thai browser would read it.
+fn decode(contents: [u8], format: Format) -> Text {
+  mime.decode_web_page_strict(contents, format.content_type) catch failure {
+    fallback = if failure is mime.DecodeError(:no_charset) { "; charset=windows-874" } else { "" }
+    mime.decode_web_page_lossy(contents, "{format.content_type}{fallback}")
+  }
+}
+
+// The addresses in a page as they're written, and that of its first `<base>`.
+type Found { addresses: List<Text> = [], base: Text? = none }
+
+fn scan(markup: Str, format: Format) -> Found {
+  var found = Found {}, style = "", is_in_style = false
+  var rest = markup, tokens = html.tokenizer(rest)
+  while tokens.next() is some(token) {
+    match token {
+      :start(tag) => {
+        found.add_tag(tag)
+        is_empty = tag.is_self_closing and (tag.foreign or format is :xhtml)
+        is_in_style = tag.name == "style" and not is_empty
+
+        // The tokenizer follows HTML, where all that comes after `<script/>` is the script's text.
+        if is_empty and not tag.foreign {
+          rest = rest[tokens.position..]
+          tokens = html.tokenizer(rest)
+        }
+      }
+      :text(text) => if is_in_style { style.add(text) }
+      :end(_) => if is_in_style {
+        found.addresses.append(css.addresses(replace(edit style, "")))
+        is_in_style = false
+      }
+      :comment(_) => {}
+    }
+  }
+
+  found.addresses.append(css.addresses(style))
+  found
+}
+
+fn Found.add_tag(edit self, tag: html.Tag) {
+  if tag.name == "base" {
+    if @base is none { @base = tag.get("href") }
+    return
+  }
+
+  for (attribute, value) in tag.attributes {
+    match attribute {
+      "href" | "xlink:href" | "src" | "poster" | "background" => @addresses.push(value)
+      "data" if tag.name == "object" => @addresses.push(value)
+      "srcset" | "imagesrcset" => @addresses.append(srcset_addresses(value))
+      "style" => @addresses.append(css.addresses(value))
+      "content" if is_refresh(tag) => @addresses.push(refresh_address(value))
+      else => {}
+    }
+  }
+}
+
+const spaces = ascii_set(" \t\r\n")
+const srcset_separators = ascii_set(" \t\r\n,")
+const refresh_delay = ascii_set(" \t\r\n0123456789.;,")
+
+// Reads a list such as "a.png 1x, b.png 2x". An address may have commas inside it.
+fn srcset_addresses(srcset: Str) -> List<Text> {
+  var addresses = List<Text>(), rest = srcset.trim_chars(srcset_separators)
+  while not rest.is_empty() {
+    word = rest[..rest.bytes.find_in(spaces) else rest.size]
+    addresses.push(word.trim_chars(srcset_separators))
+    rest = rest[word.size..]
+    if not word.ends_with(",") { rest = rest.cut(',').1 else "" }
+    rest = rest.trim_chars(srcset_separators)
+  }
+
+  addresses
+}
+
+fn is_refresh(tag: html.Tag) -> Bool {
+  tag.name == "meta" and tag.get("http-equiv")?.lower_ascii() == "refresh"
+}
+
+// Reads a redirect such as "5; url='new.html'". The address is empty if the page only reloads.
+fn refresh_address(content: Str) -> Str {
+  var address = content[content.bytes.skip(0, refresh_delay)..]
+  if address.cut('=') is (key, some(value)) and key.trim().equals_no_case_ascii("url") {
+    address = value.trim()
+  }
+
+  if address.strip_prefix("'") is some(quoted) { return quoted.cut('\'').0 }
+  if address.strip_prefix("\"") is some(quoted) { return quoted.cut('"').0 }
+  address
+}

@@ -1,0 +1,60 @@
+fn found_in(page: Str, contents: [u8]) -> Text {
+  format = format_of(page) else panic("not a page")
+  links_in(page, format, contents, []).map(link => link.address()).join(" ")
+}
+
+test "links are found in each kind of attribute" {
+  markup = each(
+    `<A HREF=a>`,
+    `<img src="a"><img src="./a#again">`,
+    `<video poster='a'>`,
+    `<body background=a>`,
+    `<object data=a></object><p data=b>`,
+    `<p style="background: url(&quot;a&quot;)">`,
+    `<style>p { background: url(a) }</style> url(b)`,
+    `<style>@import "a"`,
+    `<svg><use xlink:href="a#icon"/><use href="#b"/></svg>`,
+    `<meta http-equiv=Refresh content="0; URL = 'a'"><meta name=x content=b>`,
+    `<meta http-equiv=refresh content="5,a"><meta http-equiv=refresh content=30>`,
+  )
+  expect found_in("d/p.html", markup) == "/d/a"
+}
+
+test "each picture in a srcset is a link" {
+  expect found_in("p.html", `<img srcset=" a 1x,b,c 2x , d, e">`) == "/a /b,c /d /e"
+}
+
+test "comments, scripts and text hold no links" {
+  expect found_in("p.html", `<!-- <a href=a> --><script>"<a href=b>"</script> href=c`) == ""
+}
+
+test "the first base applies to the whole page" {
+  expect found_in("d/p.html", `<a href=a><base href="/b/"><base href="/c/">`) == "/b/a"
+}
+
+test "all spellings of a Thai name are one link" {
+  expect found_in("p.HTM", `<a href=ก.pdf><a href=%E0%B8%81.pdf><a href="&#3585;.pdf">`) == "/ก.pdf"
+}
+
+test "a page in TIS-620 links to the same names, whether or not it says so" {
+  head = each("<meta charset=tis-620>", "<meta charset=windows-874>", "")
+  expect found_in("p.html", concat([head, "<a href=", [0xa1, 0xa2], ".pdf>"])) == "/กข.pdf"
+  expect found_in("p.css", concat(["url(", [0xa1], ".png)"])) == "/ก.png"
+}
+
+test "one bad byte doesn't garble a page that says it's UTF-8" {
+  expect found_in("p.html", concat(["<meta charset=utf-8>", [0xff], "<a href=ก>"])) == "/ก"
+}
+
+test "style sheets, SVG and XHTML are pages too" {
+  expect found_in("css/p.css", `a { background: url(../a.png) }`) == "/a.png"
+  expect found_in("p.svg", `<svg><style><![CDATA[@import "a";]]></style><image href="b"/></svg>`)
+    == "/a /b"
+  expect found_in("p.xhtml", `<script src="a"/><a href="b"/>`) == "/a /b"
+  expect format_of(each("a.pdf", "html", "a.html/b")) is none
+}
+
+test "any bytes can be read" (format: Format, value: List<u8>) {
+  start = each("", "<a href='", "<img srcset='", "<meta http-equiv=refresh content='")
+  _ = links_in("p", format, concat([start, value, "'/>"]), [])
+}
