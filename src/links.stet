@@ -30,7 +30,9 @@ pub fn Base.new(page: Str, hosts: [Text]) -> Base {
 }
 
 // Returns the base after a `<base href>` with this address.
-pub fn Base.moved_to(self, address: Str) -> Base { Base { path: @resolve(address), hosts: @hosts } }
+pub fn Base.moved_to(take self, address: Str) -> Base {
+  Base { path: @resolve(address), hosts: @hosts }
+}
 
 // Returns none for an address on another site, or one that's only a place in the page itself.
 pub fn Base.link(self, address: Str) -> Link? {
