@@ -1,21 +1,8 @@
-// Reads pages written as "a:b,c b", where a links to b and c.
-pub fn pages_of(text: Str) -> Pages {
-  var pages: Pages = Map()
-  for word in text.words() {
-    (page, targets) = word.cut(':')
-    pages[page] = if targets is some(list) {
-      list.split(',').map(path => Link { path })
-    } else {
-      []
-    }
-  }
-
-  pages
-}
+import ./samples { change_of, pages_of }
 
 fn broken_by(site: Str, add: Str = "", remove: [Name] = []) -> Text {
   pages = pages_of(site)
-  change = Change { added: pages_of(add), removed: Set.of(remove) }
+  change = change_of(add, remove)
   broken = broken_pages(Snapshot { files: Set.of(pages.keys()), pages }, change)
   broken.map((page, dead) => "{page}:{dead.map(link => link.path).join(",")}").join(" ")
 }

@@ -84,3 +84,17 @@ pub fn host_of(authority: Str) -> Text {
   (before, after) = authority.cut_last('@')
   (after else before).trim_suffix(":80").trim_suffix(":443").trim_suffix(".").lower_ascii()
 }
+
+// Returns the files that could answer a link in place of this one, as index.htm can for index.html.
+pub fn stand_ins(file: Name) -> List<Name> {
+  of_folder = Link { path: names.parent(file) }.targets()
+  own = Link { path: file }.targets()
+  if of_folder.has(file) { own + of_folder } else { own }
+}
+
+pub proof fn targets_stand_in_for_each_other(link: Link, file: Name) {
+  require link.targets().has(file)
+  claim every other in link.targets() { stand_ins(file).has(other) }
+  prove names.parent(names.child(link.path, "index.html")) == link.path
+  prove names.parent(names.child(link.path, "index.htm")) == link.path
+}

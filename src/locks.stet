@@ -1,0 +1,191 @@
+// Which locks a change needs, and the order in which every run takes them.
+import sha256
+import ./changes { Change, Pages, Snapshot, breaks, exists_after, has_link }
+import ./links { Link }
+import ./names { Name }
+
+// A name that's in both sets is locked exclusively.
+pub data Needs { exclusive: Set<Name> = Set(), shared: Set<Name> = Set() }
+
+// Every change shares the lock on the site's top, so holding that exclusively stops them all.
+const top: Name = ""
+
+pub fn for_whole_site() -> Needs { Needs { exclusive: Set.of([top]) } }
+
+// `replaced` has the present links of the pages that the change replaces or removes. Their targets
+// are locked too, since they're needed until those pages are gone for good.
+pub fn for_change(change: Change, replaced: Pages) -> Needs {
+  claim protects(result, change)
+  claim every name in result.exclusive { change.touches(name) }
+
+  exclusive = change.removed.union(Set.of(change.added.keys()))
+  targets = targets_of(change.added).union(targets_of(replaced))
+  Needs {
+    exclusive,
+    shared: targets.union(stand_ins_of(change.removed)).union(folders_of(exclusive)),
+  }
+}
+
+// Without these, two changes could each remove one of a folder's index files, relying on the other.
+fn stand_ins_of(removed: Set<Name>) -> Set<Name> {
+  claim every file in removed {
+    links.stand_ins(file) returns _ and every other in links.stand_ins(file) { result.has(other) }
+  }
+
+  var stand_ins = Set<Name>()
+  for file in removed { stand_ins.extend(links.stand_ins(file)) }
+  stand_ins
+}
+
+// Without these, one change could put a file where another is making a folder.
+fn folders_of(files: Set<Name>) -> Set<Name> {
+  var folders = Set.of([top])
+  for file in files { folders.extend(names.folders_above(file)) }
+  folders
+}
+
+fn targets_of(pages: Pages) -> Set<Name> {
+  claim every _, page_links in pages {
+    every link in page_links {
+      every file in link.targets() { result.has(file) }
+    }
+  }
+
+  // Most pages repeat the same menu, so each link's targets are worked out only once.
+  var unique = Set<Link>(), targets = Set<Name>()
+  for _, page_links in pages { unique.extend(page_links) }
+  for link in unique { targets.extend(link.targets()) }
+  targets
+}
+
+pub fn Needs.has(self, name: Str) -> Bool { @exclusive.has(name) or @shared.has(name) }
+
+pub fn Needs.covers(self, other: Needs) -> Bool {
+  @exclusive.has_all(other.exclusive) and other.shared.all(name => @has(name))
+}
+
+// Whether one holder would have to wait for the other.
+pub fn Needs.conflicts_with(self, other: Needs) -> Bool {
+  @exclusive.any(name => other.has(name)) or other.exclusive.any(name => @has(name))
+}
+
+pub spec fn protects(needs: Needs, change: Change) -> Bool {
+  (every name: Name {
+    if change.touches(name) { needs.exclusive.has(name) }
+  })
+    and (every _, page_links in change.added {
+      every link in page_links {
+        every file in link.targets() { needs.shared.has(file) }
+      }
+    })
+    and every file in change.removed {
+      links.stand_ins(file) returns _
+        and every other in links.stand_ins(file) { needs.shared.has(other) }
+    }
+}
+
+// Two harmless changes can't combine into a broken site. If each was accepted without seeing the
+// other, and their locks let them run together, then after both every link that either published
+// works, and so does every link that worked in the pages that they left alone.
+pub proof fn changes_combine_safely(
+  site: Snapshot,
+  a: Change,
+  b: Change,
+  a_needs: Needs,
+  b_needs: Needs,
+  page: Name,
+  link: Link,
+) {
+  require protects(a_needs, a), protects(b_needs, b), not a_needs.conflicts_with(b_needs)
+  require not breaks(site, a, page, link), not breaks(site, b, page, link)
+  require has_link(a.added, page, link)
+    or has_link(b.added, page, link)
+    or (has_link(site.pages, page, link)
+      and changes.works(site, link)
+      and not a.touches(page)
+      and not b.touches(page))
+  claim any file in link.targets() {
+    exists_after(b, file, exists_after(a, file, site.files.has(file)))
+  }
+
+  prove every file in b.removed { not a_needs.shared.has(file) }
+  prove if has_link(a.added, page, link) {
+    every file in link.targets() { a_needs.shared.has(file) and not b.removed.has(file) }
+  }
+
+  prove if has_link(b.added, page, link) {
+    every file in link.targets() { b_needs.shared.has(file) and not a.removed.has(file) }
+  }
+
+  prove every file in link.targets() {
+    if a.removed.has(file) {
+      every other in link.targets() { not b.removed.has(other) }
+    }
+  } by {
+    removal_locks_other_targets(a, a_needs, link, file)
+  }
+
+  prove if not has_link(b.added, page, link) {
+    any file in link.targets() { exists_after(a, file, site.files.has(file)) }
+  }
+
+  prove if not has_link(a.added, page, link) {
+    any file in link.targets() { exists_after(b, file, site.files.has(file)) }
+  }
+}
+
+proof fn removal_locks_other_targets(change: Change, needs: Needs, link: Link, file: Name) {
+  require protects(needs, change), link.targets().has(file)
+  claim if change.removed.has(file) {
+    every other in link.targets() { needs.shared.has(other) }
+  }
+
+  links.targets_stand_in_for_each_other(link, file)
+}
+
+// The kernel locks numbers and not names. If two names ever had one key, they would share a lock.
+pub type LockKey = Int where 0 <= it < 1 << 62
+
+pub fn key_of(name: Str) -> LockKey {
+  Int((sha256.sha256(name).be64(0) else panic("a digest has 32 bytes")) >> 2)
+}
+
+pub data Lock { key: LockKey, name: Name, is_exclusive: Bool }
+
+// Returns the locks to take. Every run goes up through the keys and takes each just once, so no
+// two can wait for each other.
+pub fn Needs.in_order(self) -> List<Lock> {
+  claim every i in 1..result.size { result[i - 1].key < result[i].key }
+  claim every name in @shared {
+    any lock in result { lock.key == key_of(name) }
+  }
+
+  claim every name in @exclusive {
+    any lock in result { lock.key == key_of(name) and lock.is_exclusive }
+  }
+
+  var by_key = Map<LockKey, Lock>()
+  for name in @shared {
+    invariant every held, lock in by_key { lock.key == held }
+
+    key = key_of(name)
+    by_key[key] = Lock { key, name, is_exclusive: false }
+  }
+
+  for name in @exclusive {
+    invariant every held, lock in by_key { lock.key == held }
+    invariant every done in @shared { by_key.has(key_of(done)) }
+    invariant every done in @exclusive {
+      _rest.has(done) or (by_key.get(key_of(done)) is some(lock) and lock.is_exclusive)
+    }
+
+    key = key_of(name)
+    by_key[key] = Lock { key, name, is_exclusive: true }
+  }
+
+  keys = by_key.keys().sorted()
+  prove every i in 1..keys.size { keys[i - 1] < keys[i] }
+  ordered = keys.map(key => by_key.get(key) else panic("the key came from this map"))
+  prove every held, lock in by_key { keys.has(held) and ordered.has(lock) }
+  ordered
+}
