@@ -1,0 +1,89 @@
+// Reads a bundle: a folder with the files to publish in add/, and those to withdraw in remove.txt.
+import io
+import ./changes { Change }
+import ./names { Name }
+import ./pages
+
+const additions = "add"
+const removals = "remove.txt"
+
+pub table Mistake   | message: Str {
+  unexpected        | "a bundle holds only add/ and remove.txt"
+  empty             | "the bundle changes nothing"
+  not_plain         | "only plain files and folders can be published"
+  outside_site      | "this isn't a name within the site"
+  added_and_removed | "this is both added and removed"
+}
+
+pub data InvalidBundle { subject: Text, mistake: Mistake }
+
+// `page_contents` keeps the bytes that the links came from, so that those are what gets published
+// even if someone edits a page while the bundle waits for its locks.
+pub type Bundle {
+  folder: io.Folder,
+  pub readonly change: Change = Change {},
+  page_contents: Map<Name, List<u8>> = Map(),
+}
+
+pub fn Bundle.read(path: Path, hosts: [Text]) -> Bundle {
+  var bundle = Bundle { folder: io.Folder.open_to_read(path) }
+  parts = bundle.folder.list_names()
+  for part in parts {
+    // A misspelled remove.txt mustn't pass for a bundle that withdraws nothing.
+    if part != additions and part != removals and not part.starts_with(".") {
+      fail InvalidBundle { subject: bundle.folder.name_of(part), mistake: :unexpected }
+    }
+  }
+
+  if parts.has(additions) { bundle.read_additions(hosts) }
+  if parts.has(removals) { bundle.read_removals() }
+  if bundle.change.added.is_empty() and bundle.change.removed.is_empty() {
+    fail InvalidBundle { subject: bundle.folder.name, mistake: :empty }
+  }
+
+  bundle
+}
+
+fn Bundle.read_additions(edit self, hosts: [Text]) {
+  entries = @folder.walk(additions, _ => true)
+  for entry in entries {
+    name = entry.name
+    if names.is_reserved(name) { fail InvalidBundle { subject: name, mistake: :outside_site } }
+    if entry.stat.kind is :folder { continue }
+    if entry.stat.kind is not :file { fail InvalidBundle { subject: name, mistake: :not_plain } }
+    if pages.format_of(name) is some(format) {
+      contents = @folder.read("{additions}/{name}")
+      @change.added[name] = pages.links_in(name, format, contents, hosts)
+      @page_contents[name] = contents
+    } else {
+      @change.added[name] = []
+    }
+  }
+}
+
+fn Bundle.read_removals(edit self) {
+  listed = @folder.read_text(removals)
+  for line in listed.trim_prefix("\u{feff}").lines() {
+    if line.is_blank() { continue }
+    name = names.from_url_path(line.trim())
+    if name.is_empty() or names.is_reserved(name) or line.trim().split('/').has("..") {
+      fail InvalidBundle { subject: line, mistake: :outside_site }
+    }
+
+    if @change.added.has(name) {
+      fail InvalidBundle { subject: name, mistake: :added_and_removed }
+    }
+
+    @change.removed.add(name)
+  }
+}
+
+// Writes the contents of one of the added files to `file`.
+pub fn Bundle.copy_to(self, name: Str, file: io.File) {
+  if @page_contents.get(name) is some(contents) {
+    file.add(contents)
+  } else {
+    source = @folder.open("{additions}/{name}")
+    source.fail_if_changed(() => source.read_with(piece => file.add(piece)))
+  }
+}

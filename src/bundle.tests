@@ -1,0 +1,49 @@
+import file_details
+import system { FakeDisk }
+import ./samples { change_of }
+
+with Fs, Disk, FileInfo, FileControl = FakeDisk.new()
+
+fn mistake_in_bundle() -> Mistake? {
+  _ = Bundle.read("b", []) catch InvalidBundle(invalid) { return invalid.mistake }
+  none
+}
+
+test "a bundle has its files, their links, and each removal once" {
+  Fs.write_file("b/add/d/a.html", "<a href=f.pdf>")
+  Fs.write_file("b/add/d/f.pdf", "<a href=not-a-link>")
+  Fs.write_file("b/remove.txt", "\u{feff}ก.pdf\r\n\r\n/%E0%B8%81.pdf \r\nx/y")
+  Fs.write_file("b/.DS_Store", "")
+  expect Bundle.read("b", []).change == change_of("d/a.html:d/f.pdf d/f.pdf", ["ก.pdf", "x/y"])
+}
+
+test "a page is published as it was when its links were read" {
+  Fs.write_file("b/add/a.html", "checked")
+  bundle = Bundle.read("b", [])
+  Fs.write_file("b/add/a.html", "<a href=unchecked>")
+  bundle.copy_to("a.html", io.open_to_write("out"))
+  expect io.read_text("out") == "checked"
+}
+
+test "a bundle can't reach outside the site" {
+  (file, contents) = each(
+    ("add/.publish/hosts", ""),
+    ("remove.txt", "%2Epublish/hosts"),
+    ("remove.txt", "../a"),
+    ("remove.txt", "/"),
+  )
+  Fs.write_file("b/{file}", contents)
+  expect mistake_in_bundle() == :outside_site
+}
+
+test "each other mistake is named" {
+  Fs.write_file("b/remove.txt", "\n")
+  expect mistake_in_bundle() == :empty
+  Fs.write_file("b/remove.txt", "%E0%B8%81")
+  Fs.write_file("b/add/ก", "")
+  expect mistake_in_bundle() == :added_and_removed
+  file_details.make_symlink("ก", "b/add/link")
+  expect mistake_in_bundle() == :not_plain
+  Fs.write_file("b/remove.txt.txt", "a")
+  expect mistake_in_bundle() == :unexpected
+}
