@@ -13,6 +13,23 @@ pub data Snapshot { files: Set<Name> = Set(), pages: Pages = Map() }
 
 pub fn Change.touches(self, name: Str) -> Bool { @added.has(name) or @removed.has(name) }
 
+pub fn Change.files(self) -> Set<Name> { @removed.union(Set.of(@added.keys())) }
+
+// Returns every file that could answer a link in these pages.
+pub fn targets_of(pages: Pages) -> Set<Name> {
+  claim every _, page_links in pages {
+    every link in page_links {
+      every file in link.targets() { result.has(file) }
+    }
+  }
+
+  // Most pages repeat the same menu, so each link's targets are worked out only once.
+  var unique = Set<Link>(), targets = Set<Name>()
+  for _, page_links in pages { unique.extend(page_links) }
+  for link in unique { targets.extend(link.targets()) }
+  targets
+}
+
 // Returns the pages that the change would break, each with the links that would lead nowhere. The
 // change is accepted only if there are none.
 pub fn broken_pages(site: Snapshot, change: Change) -> Pages {

@@ -18,8 +18,8 @@ pub fn for_change(change: Change, replaced: Pages) -> Needs {
   claim protects(result, change)
   claim every name in result.exclusive { change.touches(name) }
 
-  exclusive = change.removed.union(Set.of(change.added.keys()))
-  targets = targets_of(change.added).union(targets_of(replaced))
+  exclusive = change.files()
+  targets = changes.targets_of(change.added).union(changes.targets_of(replaced))
   Needs {
     exclusive,
     shared: targets.union(stand_ins_of(change.removed)).union(folders_of(exclusive)),
@@ -42,20 +42,6 @@ fn folders_of(files: Set<Name>) -> Set<Name> {
   var folders = Set.of([top])
   for file in files { folders.extend(names.folders_above(file)) }
   folders
-}
-
-fn targets_of(pages: Pages) -> Set<Name> {
-  claim every _, page_links in pages {
-    every link in page_links {
-      every file in link.targets() { result.has(file) }
-    }
-  }
-
-  // Most pages repeat the same menu, so each link's targets are worked out only once.
-  var unique = Set<Link>(), targets = Set<Name>()
-  for _, page_links in pages { unique.extend(page_links) }
-  for link in unique { targets.extend(link.targets()) }
-  targets
 }
 
 pub fn Needs.has(self, name: Str) -> Bool { @exclusive.has(name) or @shared.has(name) }

@@ -1,32 +1,82 @@
 // The command line, and what each outcome prints.
 import cli
 import io
+import ./bundle { Bundle, InvalidBundle }
 import ./changes { Pages }
+import ./lock_files { Busy }
 import ./names
+import ./publishing { Refusal }
 import ./site { Site }
 
 // Publishes and withdraws a site's pages without breaking its links.
 type Command =
-  | check(site: cli.File)  // list the site's broken links
+  | submit(site: cli.File, bundle: cli.File, Options)  // install a bundle, or refuse it
+  | check(site: cli.File)                              // list the site's broken links
+
+data Options {
+  wait: Duration?,  // give up if other bundles are still in the way after this long
+}
 
 Command is cli.Cli
+Options is cli.Cli
 
 table Exit | code: u8 {
   done     | 0
   refused  | 1
   failed   | 2
+  busy     | 3
 }
 
 fn main() -> u8 {
   command = cli.read<Command>("publish") catch e { return cli.report(e) }
-  exit = run(command) catch e { report(:failed, e.unquoted()) }
+  exit = run(command) catch failure {
+    match failure {
+      Refusal(refusal) => report_refusal(refusal)
+      InvalidBundle(invalid) => report(:failed, "{invalid.subject}: {invalid.mistake.message}")
+      Busy(busy) => report(:busy, "gave up waiting for /{names.to_url_path(busy.name)}")
+      io.Error(e) => report(:failed, e.unquoted())
+    }
+  }
+
   exit.code
 }
 
 fn run(command: Command) -> Exit {
   match command {
+    :submit(site, bundle, options) => submit(site.path(), bundle.path(), options.deadline())
     :check(site) => check(site.path())
   }
+}
+
+fn Options.deadline(self) -> MonotonicTime { Clock.monotonic() + (@wait else forever) }
+
+fn submit(site_path: Path, bundle_path: Path, deadline: MonotonicTime) -> Exit {
+  site = Site.open(site_path)
+  bundle = Bundle.read(bundle_path, site.hosts)
+  if io.is_within(bundle_path, site_path) or io.is_within(site_path, bundle_path) {
+    return report(:failed, "the bundle and the site can't be inside each other")
+  }
+
+  plan = publishing.submit(site, bundle, deadline)
+  for name in plan.published { Console.print("published {names.to_url_path(name)}") }
+  for name in plan.withdrawn { Console.print("withdrew {names.to_url_path(name)}") }
+  :done
+}
+
+fn report_refusal(refusal: Refusal) -> Exit {
+  print_broken(refusal.broken)
+  for name, obstacle in refusal.obstacles {
+    Console.print("{names.to_url_path(name)}: {obstacle.message}")
+  }
+
+  if refusal.broken.is_empty() {
+    return report(:refused, "refused: the bundle doesn't fit the site")
+  }
+
+  report(
+    :refused,
+    "refused: the bundle would break {refusal.broken.size.with_noun("page", "pages")}",
+  )
 }
 
 fn check(site_path: Path) -> Exit {

@@ -1,5 +1,5 @@
 // These tests run the real main on a simulated machine.
-import server/scenarios { CommandResult, run_command, write_file }
+import server/scenarios { CommandResult, read_file, run_command, write_file }
 
 // The home page links to a guide, which links to a form. Nothing links to เก่า.pdf.
 fn with_site(scene: fn()) {
@@ -9,6 +9,96 @@ fn with_site(scene: fn()) {
     write_file("site/ก.pdf", "form")
     write_file("site/เก่า.pdf", "old form")
     scene()
+  })
+}
+
+test "a bundle goes in targets first, and then its removals come out targets last" with scenarios {
+  with_site(() => {
+    write_file("b/add/index.html", "<a href=news/a.html>")
+    write_file("b/add/news/a.html", "<a href=%E0%B8%82.pdf><a href=/>")
+    write_file("b/add/news/ข.pdf", "new form")
+    write_file("b/remove.txt", "ก.pdf\nguide/index.html\n")
+    expect run_command("submit site b") == CommandResult {
+      stdout: """
+        published news/ข.pdf
+        published news/a.html
+        published index.html
+        withdrew guide/index.html
+        withdrew ก.pdf
+
+        """,
+    }
+
+    expect read_file("site/news/ข.pdf") == "new form" and read_file("site/ก.pdf") is none
+    expect run_command("check site") == CommandResult {}
+  })
+}
+
+test "a refused bundle lists every page that it would break, and changes nothing" with scenarios {
+  with_site(() => {
+    write_file("b/add/a.html", "<a href=ก.pdf><img src=gone.png>")
+    write_file("b/remove.txt", "ก.pdf\nเก่า.pdf")
+    expect run_command("submit site b") == CommandResult {
+      exit_code: 1,
+      stdout: "a.html -> /ก.pdf\na.html -> /gone.png\nguide/index.html -> /ก.pdf\n",
+      stderr: "publish: refused: the bundle would break 2 pages\n",
+    }
+
+    expect read_file("site/a.html") is none and read_file("site/เก่า.pdf") == "old form"
+  })
+}
+
+test "pages that link to each other go together, unless an outside page needs one" with scenarios {
+  with_site(() => {
+    write_file("b/remove.txt", "index.html\nguide/index.html")
+    write_file("site/a.html", "<a href=guide>")
+    expect run_command("submit site b").stdout == "a.html -> /guide\n"
+    write_file("site/a.html", "<a href=already-broken>")
+    expect run_command("submit site b").exit_code == 0
+    expect read_file("site/index.html") is none and read_file("site/guide/index.html") is none
+  })
+}
+
+test "a link to what no file of the site could be is broken" with scenarios {
+  with_site(() => {
+    address = each(".publish/hosts", "a%00", "ก.pdf/a", "ก".repeat(100))
+    write_file("site/.publish/hosts", "")
+    write_file("b/add/a.html", "<a href={address}>")
+    expect run_command("submit site b").stdout == "a.html -> /{address}\n"
+  })
+}
+
+test "a bundle whose names don't fit the site is refused" with scenarios {
+  with_site(() => {
+    write_file("b/add/guide", "")
+    write_file("b/add/ก.pdf/a", "")
+    write_file("b/remove.txt", "typo.pdf")
+    expect run_command("submit site b") == CommandResult {
+      exit_code: 1,
+      stdout: """
+        typo.pdf: there's no such file to withdraw
+        guide: only a plain file can be replaced
+        ก.pdf: the bundle needs a folder here
+
+        """,
+      stderr: "publish: refused: the bundle doesn't fit the site\n",
+    }
+  })
+}
+
+test "a bundle that's malformed or inside the site is an error" with scenarios {
+  with_site(() => {
+    write_file("b/a.html", "")
+    expect run_command("submit site b") == CommandResult {
+      exit_code: 2,
+      stderr: "publish: b/a.html: a bundle holds only add/ and remove.txt\n",
+    }
+
+    write_file("site/b/add/a.html", "")
+    expect run_command("submit site site/b") == CommandResult {
+      exit_code: 2,
+      stderr: "publish: the bundle and the site can't be inside each other\n",
+    }
   })
 }
 

@@ -1,7 +1,7 @@
 // Reads the published site. Nothing is cached, so pages that were put there by hand count too.
 import io
 import system { FileKind }
-import ./changes { Pages, Snapshot }
+import ./changes { Change, Pages, Snapshot }
 import ./links { Link }
 import ./names { Name }
 import ./pages
@@ -27,6 +27,40 @@ pub fn Site.broken_pages(self) -> Pages {
   files = @list_files()
   listing = Snapshot { files: Set.of(files) }
   @find_links(files, link => not changes.works(listing, link))
+}
+
+// Returns the files that the change replaces or removes, with the links that they have now.
+pub fn Site.replaced_by(self, change: Change) -> Pages {
+  var replaced: Pages = Map()
+  for name in change.files() {
+    if @has_file(name) { replaced[name] = @links_of(name) }
+  }
+
+  replaced
+}
+
+// Returns the part of the site that decides whether the change breaks a link. Other bundles may be
+// at work meanwhile, but the change's locks keep them away from this part.
+pub fn Site.survey(self, change: Change) -> Snapshot {
+  referrers = @links_to_removed(change)
+  targets = changes.targets_of(change.added).union(changes.targets_of(referrers))
+  Snapshot { files: Set.of(targets.keys().filter(name => @has_file(name))), pages: referrers }
+}
+
+fn Site.links_to_removed(self, change: Change) -> Pages {
+  if change.removed.is_empty() { return Map() }
+  others = @list_files().filter(file => not change.touches(file))
+  @find_links(others, link => link.targets().any(file => change.removed.has(file)))
+}
+
+fn Site.has_file(self, name: Str) -> Bool { @kind_of(name) is some(:file) }
+
+// Returns none if the site has nothing there, as when the name is too long for the disk, or lies
+// behind a symbolic link.
+pub fn Site.kind_of(self, name: Str) -> FileKind? {
+  if names.is_reserved(name) { return none }
+  stat = @folder.stat(name) catch io.Error { reason: :invalid | :link, .. } { none }
+  stat?.kind
 }
 
 fn Site.list_files(self) -> List<Name> {

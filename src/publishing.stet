@@ -1,0 +1,67 @@
+// Takes a bundle through its steps: lock, judge, install.
+import ./bundle { Bundle }
+import ./changes { Change, Pages }
+import ./installing { Plan }
+import ./lock_files
+import ./locks
+import ./names { Name }
+import ./order
+import ./site { Site }
+
+pub table Obstacle    | message: Str {
+  nothing_to_withdraw | "there's no such file to withdraw"
+  not_a_file          | "only a plain file can be replaced"
+  not_a_folder        | "the bundle needs a folder here"
+}
+
+pub data Refusal { broken: Pages, obstacles: Map<Name, Obstacle> }
+
+// Returns what was done, or fails with a Refusal.
+pub fn submit(site: Site, bundle: Bundle, deadline: MonotonicTime) -> Plan {
+  // Some locks depend on the pages that are being replaced, which can change until they're locked.
+  var needs = locks.for_change(bundle.change, site.replaced_by(bundle.change))
+  loop {
+    _held = lock_files.acquire(site.folder, needs, deadline)
+    replaced = site.replaced_by(bundle.change)
+    needs_now = locks.for_change(bundle.change, replaced)
+    if needs.covers(needs_now) {
+      plan = judge(site, bundle.change, replaced)
+      installing.install(site, bundle, plan)
+      return plan
+    }
+
+    // Taking more locks now would break their order, so let go and start again.
+    needs = needs_now
+  }
+}
+
+fn judge(site: Site, change: Change, replaced: Pages) -> Plan {
+  obstacles = find_obstacles(site, change)
+  broken = changes.broken_pages(site.survey(change), change)
+  if not broken.is_empty() or not obstacles.is_empty() { fail Refusal { broken, obstacles } }
+
+  var removed = copy replaced
+  removed.retain((name, _) => change.removed.has(name))
+  Plan {
+    published: order.targets_first(change.added, Set.of(replaced.keys())),
+    withdrawn: order.targets_last(removed),
+  }
+}
+
+fn find_obstacles(site: Site, change: Change) -> Map<Name, Obstacle> {
+  var obstacles = Map<Name, Obstacle>(), folders = Set<Name>()
+  for name in change.removed {
+    if site.kind_of(name) is not some(:file) { obstacles[name] = :nothing_to_withdraw }
+  }
+
+  for name, _ in change.added {
+    if site.kind_of(name) is not none | some(:file) { obstacles[name] = :not_a_file }
+    folders.extend(names.folders_above(name))
+  }
+
+  for name in folders {
+    if site.kind_of(name) is not none | some(:folder) { obstacles[name] = :not_a_folder }
+  }
+
+  obstacles
+}
