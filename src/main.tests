@@ -1,5 +1,7 @@
 // These tests run the real main on a simulated machine.
-import server/scenarios { CommandResult, read_file, run_command, write_file }
+import sim
+import tasks
+import server/scenarios { CommandResult, check_concurrent, read_file, run_command, write_file }
 
 // The home page links to a guide, which links to a form. Nothing links to เก่า.pdf.
 fn with_site(scene: fn()) {
@@ -130,5 +132,75 @@ test "a site that isn't there is an error" with scenarios {
   with_site(() => {
     expect run_command("check x")
       == CommandResult { exit_code: 2, stderr: "publish: x: no such file or folder\n" }
+  })
+}
+
+// Bundles that are each harmless on the starting site, apart from the last, which needs the one
+// before it. `file` is the bundle's only file.
+table Department      | file: Str              | contents: Str {
+  cites_old_form      | "add/a.html"           | "<a href=%E0%B9%80%E0%B8%81%E0%B9%88%E0%B8%B2.pdf>"
+  also_cites_old_form | "add/b.html"           | "<a href=เก่า.pdf>"
+  withdraws_old_form  | "remove.txt"           | "เก่า.pdf"
+  adds_news_file      | "add/news"             | ""
+  adds_news_folder    | "add/news/a.pdf"       | ""
+  rewrites_guide      | "add/guide/index.html" | "<a href=../เก่า.pdf>"
+  withdraws_form      | "remove.txt"           | "%E0%B8%81.pdf"
+}
+
+fn with_departments(scene: fn()) {
+  with_site(() => {
+    for bundle in Department.all { write_file("{bundle.name}/{bundle.file}", bundle.contents) }
+    scene()
+  })
+}
+
+fn Department.command(self) -> Text { "submit site {@name}" }
+
+test "related bundles act as if one came after the other" with scenarios {
+  pairs: List<(Department, Department)> = [
+    (:cites_old_form, :withdraws_old_form),
+    (:adds_news_file, :adds_news_folder),
+    (:rewrites_guide, :withdraws_form),
+    (:rewrites_guide, :rewrites_guide),
+    (:withdraws_old_form, :withdraws_old_form),
+  ]
+  (one, other) = each(pairs)
+  (first, second) = each((one, other), (other, one))
+  with_departments(() => check_concurrent(first.command(), second.command()))
+}
+
+// More file operations than any of the departments' bundles takes.
+const most_operations = 200
+
+test "a bundle never waits for an unrelated one, wherever that one stops" with scenarios {
+  with_departments(() => {
+    operation = each(1..=most_operations)
+    (paused, other) = sim.pause_at_file_operation(
+      operation,
+      1m,
+      () => run_command(Department.cites_old_form.command()),
+      _ => run_command("{Department.also_cites_old_form.command()} --wait 0s"),
+    )
+    expect paused == CommandResult { stdout: "published a.html\n" }
+    if operation == most_operations { expect other is none }
+    if other is some(outcome) {
+      expect outcome == CommandResult { stdout: "published b.html\n" }
+    }
+  })
+}
+
+test "when all departments submit at once, just one of each rival pair wins" with scenarios {
+  with_departments(() => {
+    codes = simulate(
+      only: [],
+      () => tasks.map(Department.all, bundle => run_command(bundle.command()).exit_code),
+    )
+    [cites, also_cites, withdraws_old, file, folder, rewrites, withdraws] =
+      codes else panic("one for each")
+    expect codes.all(code => code is 0 | 1)
+    expect [cites, also_cites, rewrites].all(code => code != withdraws_old)
+    expect file != folder
+    expect withdraws == 1 or rewrites == 0
+    expect run_command("check site") == CommandResult {}
   })
 }
