@@ -37,8 +37,9 @@ fn stand_ins_of(removed: Set<Name>) -> Set<Name> {
   stand_ins
 }
 
-// Without these, one change could put a file where another is making a folder.
-fn folders_of(files: Set<Name>) -> Set<Name> {
+// Returns every folder that holds one of the files. Without locks on these, one change could put a
+// file where another is making a folder.
+pub fn folders_of(files: Set<Name>) -> Set<Name> {
   var folders = Set.of([top])
   for file in files { folders.extend(names.folders_above(file)) }
   folders

@@ -3,15 +3,17 @@ import cli
 import io
 import ./bundle { Bundle, InvalidBundle }
 import ./changes { Pages }
+import ./installing { DamagedPlan, Uncertain, Unfinished }
 import ./lock_files { Busy }
 import ./names
 import ./publishing { Refusal }
 import ./site { Site }
+import ./turns { Blocked }
 
 // Publishes and withdraws a site's pages without breaking its links.
 type Command =
   | submit(site: cli.File, bundle: cli.File, Options)  // install a bundle, or refuse it
-  | check(site: cli.File)                              // list the site's broken links
+  | check(site: cli.File, Options)                     // list the site's broken links
 
 data Options {
   wait: Duration?,  // give up if other bundles are still in the way after this long
@@ -20,11 +22,13 @@ data Options {
 Command is cli.Cli
 Options is cli.Cli
 
-table Exit | code: u8 {
-  done     | 0
-  refused  | 1
-  failed   | 2
-  busy     | 3
+table Exit   | code: u8 {
+  done       | 0
+  refused    | 1
+  failed     | 2
+  busy       | 3
+  unfinished | 4
+  uncertain  | 5
 }
 
 fn main() -> u8 {
@@ -34,6 +38,12 @@ fn main() -> u8 {
       Refusal(refusal) => report_refusal(refusal)
       InvalidBundle(invalid) => report(:failed, "{invalid.subject}: {invalid.mistake.message}")
       Busy(busy) => report(:busy, "gave up waiting for /{names.to_url_path(busy.name)}")
+      Unfinished(e) =>
+        report(:unfinished, "accepted, but left for the next run to finish: {e.cause.unquoted()}")
+      Uncertain(e) =>
+        report(:uncertain, "the next run will install all or none of this: {e.cause.unquoted()}")
+      Blocked(blocked) => report(:failed, blocked.message())
+      DamagedPlan(damaged) => report(:failed, "{damaged.path}: this bundle's plan is damaged")
       io.Error(e) => report(:failed, e.unquoted())
     }
   }
@@ -44,7 +54,7 @@ fn main() -> u8 {
 fn run(command: Command) -> Exit {
   match command {
     :submit(site, bundle, options) => submit(site.path(), bundle.path(), options.deadline())
-    :check(site) => check(site.path())
+    :check(site, options) => check(site.path(), options.deadline())
   }
 }
 
@@ -79,8 +89,8 @@ fn report_refusal(refusal: Refusal) -> Exit {
   )
 }
 
-fn check(site_path: Path) -> Exit {
-  broken = Site.open(site_path).broken_pages()
+fn check(site_path: Path, deadline: MonotonicTime) -> Exit {
+  broken = publishing.check(Site.open(site_path), deadline)
   print_broken(broken)
   if broken.is_empty() { return :done }
   report(:refused, "found broken links in {broken.size.with_noun("page", "pages")}")

@@ -169,8 +169,8 @@ test "related bundles act as if one came after the other" with scenarios {
   with_departments(() => check_concurrent(first.command(), second.command()))
 }
 
-// More file operations than any of the departments' bundles takes.
-const most_operations = 200
+// More file operations than any of these tests' bundles takes.
+const most_operations = 400
 
 test "a bundle never waits for an unrelated one, wherever that one stops" with scenarios {
   with_departments(() => {
@@ -202,5 +202,92 @@ test "when all departments submit at once, just one of each rival pair wins" wit
     expect file != folder
     expect withdraws == 1 or rewrites == 0
     expect run_command("check site") == CommandResult {}
+  })
+}
+
+// A bundle with every kind of step: a new folder, a new circle, a replacement and two removals.
+fn write_reorganization() {
+  write_file("b/add/index.html", "<a href=new/a.html>")
+  write_file("b/add/new/a.html", "<a href=b.html><a href=../เก่า.pdf>")
+  write_file("b/add/new/b.html", "<a href=a.html><a href=/>")
+  write_file("b/remove.txt", "guide/index.html\nก.pdf")
+}
+
+// Whether each step of that bundle has been made.
+fn reorganization_steps() -> List<Bool> {
+  [
+    read_file("site/new/a.html") == read_file("b/add/new/a.html"),
+    read_file("site/new/b.html") == read_file("b/add/new/b.html"),
+    read_file("site/index.html") == read_file("b/add/index.html"),
+    read_file("site/guide/index.html") is none,
+    read_file("site/ก.pdf") is none,
+  ]
+}
+
+test "whatever fails, the next run finds all of a bundle or none, as it reported" with scenarios {
+  with_site(() => {
+    write_reorganization()
+    code = simulate(() => run_command("submit site b")).exit_code
+    expect run_command("check site").exit_code == 0
+    steps_made = reorganization_steps().count(is_made => is_made)
+    match code {
+      0 | 4 => expect steps_made == 5
+      2 => expect steps_made == 0
+      // The commit itself failed, or SIGKILL or SIGTERM ended the run.
+      else => expect code is 5 | 137 | 143 and steps_made is 0 | 5
+    }
+  })
+}
+
+test "a bundle that was cut off still keeps a rival from withdrawing its target" with scenarios {
+  with_departments(() => {
+    write_reorganization()
+    _ = simulate(() => run_command("submit site b"))
+    rival = run_command(Department.withdraws_old_form.command())
+    expect rival.stdout is "withdrew เก่า.pdf\n" | "new/a.html -> /เก่า.pdf\n"
+    expect run_command("check site") == CommandResult {}
+    expect reorganization_steps().all(is_made => is_made == (rival.exit_code == 1))
+  })
+}
+
+test "an unrelated bundle finishes one that was cut off" with scenarios {
+  with_departments(() => {
+    write_reorganization()
+    _ = simulate(() => run_command("submit site b"))
+    expect run_command(Department.adds_news_file.command()).stdout == "published news\n"
+    expect run_command("check site") == CommandResult {}
+  })
+}
+
+test "visitors see a bundle's steps in order, and check waits for the last" with scenarios {
+  with_site(() => {
+    write_reorganization()
+    operation = each(1..=most_operations)
+    (outcome, paused) = sim.pause_at_file_operation(
+      operation,
+      1m,
+      () => run_command("submit site b"),
+      _ => {
+        [a, b, home, guide, form] = reorganization_steps() else panic("there are five steps")
+        expect form <= guide <= home <= (a and b)
+        checked = run_command("check site --wait 10ms")
+        if a or b {
+          expect form
+            or checked == CommandResult { exit_code: 3, stderr: "publish: gave up waiting for /\n" }
+        }
+      },
+    )
+    expect outcome.exit_code == 0
+    if operation == most_operations { expect paused is none }
+  })
+}
+
+test "a plan that can't be read stops the work" with scenarios {
+  with_departments(() => {
+    write_file("site/.publish/plans/0", "?")
+    expect run_command(Department.adds_news_file.command()) == CommandResult {
+      exit_code: 2,
+      stderr: "publish: site/.publish/plans/0: this bundle's plan is damaged\n",
+    }
   })
 }

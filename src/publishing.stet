@@ -2,11 +2,11 @@
 import ./bundle { Bundle }
 import ./changes { Change, Pages }
 import ./installing { Plan }
-import ./lock_files
-import ./locks
+import ./locks { Needs }
 import ./names { Name }
 import ./order
 import ./site { Site }
+import ./turns
 
 pub table Obstacle    | message: Str {
   nothing_to_withdraw | "there's no such file to withdraw"
@@ -21,11 +21,11 @@ pub fn submit(site: Site, bundle: Bundle, deadline: MonotonicTime) -> Plan {
   // Some locks depend on the pages that are being replaced, which can change until they're locked.
   var needs = locks.for_change(bundle.change, site.replaced_by(bundle.change))
   loop {
-    _held = lock_files.acquire(site.folder, needs, deadline)
+    _held = turns.wait_for(site, needs, deadline)
     replaced = site.replaced_by(bundle.change)
     needs_now = locks.for_change(bundle.change, replaced)
     if needs.covers(needs_now) {
-      plan = judge(site, bundle.change, replaced)
+      plan = judge(site, bundle.change, replaced, needs)
       installing.install(site, bundle, plan)
       return plan
     }
@@ -35,7 +35,14 @@ pub fn submit(site: Site, bundle: Bundle, deadline: MonotonicTime) -> Plan {
   }
 }
 
-fn judge(site: Site, change: Change, replaced: Pages) -> Plan {
+// Returns the site's broken pages, as they are between bundles.
+pub fn check(site: Site, deadline: MonotonicTime) -> Pages {
+  _held = turns.wait_for(site, locks.for_whole_site(), deadline)
+  installing.clear_drafts(site)
+  site.broken_pages()
+}
+
+fn judge(site: Site, change: Change, replaced: Pages, needs: Needs) -> Plan {
   obstacles = find_obstacles(site, change)
   broken = changes.broken_pages(site.survey(change), change)
   if not broken.is_empty() or not obstacles.is_empty() { fail Refusal { broken, obstacles } }
@@ -45,6 +52,7 @@ fn judge(site: Site, change: Change, replaced: Pages) -> Plan {
   Plan {
     published: order.targets_first(change.added, Set.of(replaced.keys())),
     withdrawn: order.targets_last(removed),
+    needs,
   }
 }
 
