@@ -1,5 +1,6 @@
 // Reads a bundle: a folder with the files to publish in add/, and those to withdraw in remove.txt.
 import io
+import system { FileKind }
 import ./changes { Change }
 import ./names { Name }
 import ./pages
@@ -7,11 +8,15 @@ import ./pages
 const additions = "add"
 const removals = "remove.txt"
 
+// Linux's limit. A bundle on a Windows share can go over it, since a Thai letter takes three bytes.
+const max_name_bytes = 255
+
 pub table Mistake   | message: Str {
   unexpected        | "a bundle holds only add/ and remove.txt"
   empty             | "the bundle changes nothing"
   not_plain         | "only plain files and folders can be published"
   outside_site      | "this isn't a name within the site"
+  too_long          | "a name can have at most 255 bytes, which is 85 Thai letters"
   added_and_removed | "this is both added and removed"
 }
 
@@ -48,9 +53,11 @@ fn Bundle.read_additions(edit self, hosts: [Text]) {
   entries = @folder.walk(additions, _ => true)
   for entry in entries {
     name = entry.name
-    if names.is_reserved(name) { fail InvalidBundle { subject: name, mistake: :outside_site } }
+    if mistake_in(name, entry.stat.kind) is some(mistake) {
+      fail InvalidBundle { subject: name, mistake }
+    }
+
     if entry.stat.kind is :folder { continue }
-    if entry.stat.kind is not :file { fail InvalidBundle { subject: name, mistake: :not_plain } }
     if pages.format_of(name) is some(format) {
       contents = @folder.read("{additions}/{name}")
       @change.added[name] = pages.links_in(name, format, contents, hosts)
@@ -59,6 +66,12 @@ fn Bundle.read_additions(edit self, hosts: [Text]) {
       @change.added[name] = []
     }
   }
+}
+
+fn mistake_in(name: Str, kind: FileKind) -> Mistake? {
+  if names.is_reserved(name) { return :outside_site }
+  if name.split('/').any(part => part.size > max_name_bytes) { return :too_long }
+  if kind is :file | :folder { none } else { :not_plain }
 }
 
 fn Bundle.read_removals(edit self) {

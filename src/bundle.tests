@@ -47,3 +47,8 @@ test "each other mistake is named" {
   Fs.write_file("b/remove.txt.txt", "a")
   expect mistake_in_bundle() == :unexpected
 }
+
+test "a name that's too long for the site's disk is a mistake" {
+  expect mistake_in("a/{"ก".repeat(85)}", :file) is none
+  expect mistake_in("a/{"ก".repeat(86)}", :file) == :too_long
+}

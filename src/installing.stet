@@ -33,6 +33,9 @@ fn Plan.id(self) -> Text {
 }
 
 pub fn install(site: Site, bundle: Bundle, plan: Plan) {
+  // A committed plan that can't be finished would hold up every related bundle.
+  for folder in parents_of(plan.published + plan.withdrawn) { site.check_writable(folder) }
+
   draft = "{drafts}/{plan.id()}"
   write_drafts(site, bundle, plan, draft) catch cause {
     // The first failure is the one to report. If this fails too, `check` clears the drafts later.
@@ -96,6 +99,7 @@ pub fn pending_plans(site: Site) -> List<Plan> {
     path = "{plans}/{id}"
     saved = site.folder.read(path) catch io.Error { reason: :missing, .. } { continue }
     plan = bytes.try_decode<Plan>(saved) else fail DamagedPlan { path: site.folder.name_of(path) }
+    if plan.id() != id { fail DamagedPlan { path: site.folder.name_of(path) } }
     pending.push(plan)
   }
 

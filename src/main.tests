@@ -1,7 +1,9 @@
 // These tests run the real main on a simulated machine.
 import sim
 import tasks
-import server/scenarios { CommandResult, check_concurrent, read_file, run_command, write_file }
+import server/scenarios {
+  CommandResult, check_concurrent, main_host, read_file, run_command, write_file,
+}
 
 // The home page links to a guide, which links to a form. Nothing links to เก่า.pdf.
 fn with_site(scene: fn()) {
@@ -289,5 +291,17 @@ test "a plan that can't be read stops the work" with scenarios {
       exit_code: 2,
       stderr: "publish: site/.publish/plans/0: this bundle's plan is damaged\n",
     }
+  })
+}
+
+test "a bundle that couldn't be moved into place is never committed" with scenarios {
+  with_departments(() => {
+    main_host().edit_disk(disk => {
+      disk.folders["site/guide"] = true
+      disk.mount("site/guide")
+    })
+
+    expect run_command(Department.rewrites_guide.command()).exit_code == 2
+    expect run_command("check site") == CommandResult {}
   })
 }

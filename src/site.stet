@@ -1,6 +1,7 @@
 // Reads the published site. Nothing is cached, so pages that were put there by hand count too.
 import io
 import system { FileKind }
+import unix { FileInfo }
 import ./changes { Change, Pages, Snapshot }
 import ./links { Link }
 import ./names { Name }
@@ -9,7 +10,7 @@ import ./pages
 // Lists the site's own host names, one to a line.
 const hosts_file: Text = "{names.state_folder}/hosts"
 
-pub type Site { pub readonly folder: io.Folder, pub readonly hosts: List<Text> }
+pub type Site { path: Path, pub readonly folder: io.Folder, pub readonly hosts: List<Text> }
 
 pub fn Site.open(path: Path) -> Site {
   folder = io.Folder.open_to_edit(path)
@@ -19,7 +20,7 @@ pub fn Site.open(path: Path) -> Site {
     .map(
       word => links.host_of(word.trim_prefix("https://").trim_prefix("http://").trim_suffix("/"))
     )
-  Site { folder, hosts }
+  Site { path, folder, hosts }
 }
 
 // Returns the pages that have broken links, each with those links.
@@ -61,6 +62,19 @@ pub fn Site.kind_of(self, name: Str) -> FileKind? {
   if names.is_reserved(name) { return none }
   stat = @folder.stat(name) catch io.Error { reason: :invalid | :link, .. } { none }
   stat?.kind
+}
+
+// Fails unless this user could make the folder if it's missing, and move drafts into it.
+pub fn Site.check_writable(self, folder: Str) {
+  var nearest = folder
+  while not nearest.is_empty() and not @folder.exists(nearest) { nearest = names.parent(nearest) }
+  if @folder.stat(nearest)?.device != @folder.stat()?.device {
+    fail @folder.error(nearest, :cross_device)
+  }
+
+  // The site's top is the one name that isn't inside it.
+  path = @path.inside(nearest) else @path
+  if FileInfo.check_access(path, :write) is :failed(reason) { fail @folder.error(nearest, reason) }
 }
 
 fn Site.list_files(self) -> List<Name> {
