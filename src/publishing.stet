@@ -18,6 +18,14 @@ pub data Refusal { broken: Pages, obstacles: Map<Name, Obstacle> }
 
 // Returns what was done, or fails with a Refusal.
 pub fn submit(site: Site, bundle: Bundle, deadline: MonotonicTime) -> Plan {
+  // A bundle is only installed after its locks were taken and it was found to break no page.
+  claim before Site.survey(_, _) { last turns.wait_for returned _ }
+  claim before installing.install(_, _, _) {
+    last changes.broken_pages(_, judged) returned broken
+      and broken.is_empty()
+      and identical(judged, bundle.change)
+  }
+
   // Some locks depend on the pages that are being replaced, which can change until they're locked.
   var needs = locks.for_change(bundle.change, site.replaced_by(bundle.change))
   loop {
