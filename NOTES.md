@@ -20,3 +20,23 @@
 6. A file is in place before the pages that link to it, and stays until they have gone.
 7. A bundle that's cut off by a crash is either finished later or was never begun, and one that was
    reported as done stays done.
+
+## Other rules
+- Pages are files that end in .html, .htm, .shtml, .xhtml, .svg or .css, in any case.
+- Links are `href`, `xlink:href`, `src`, `srcset`, `imagesrcset`, `poster`, `background`, an
+  object's `data`, a meta refresh, and CSS's `url()`, `@import` and `image-set()`. `<base>` applies.
+- Scripts, PDFs, PHP, `srcdoc`, server-side includes and form actions aren't searched for links, and
+  the web server's rewrites aren't known.
+- A page that names no charset and isn't UTF-8 is read as TIS-620 (Windows-874).
+- A link's query and fragment are ignored. A link to a folder needs its index.html or index.htm.
+- Escapes are decoded once in links and in remove.txt, and never in the names of files on the disk.
+  Names are then compared byte for byte, as a Linux web server does, with no Unicode normalization.
+- Symbolic links aren't part of the site: a link to or through one is broken, and a bundle can't
+  hold one. Nor are .publish/ and lost+found/ at its top.
+- Withdrawing a file that isn't there is refused, so a typo can't leave a form published unnoticed.
+  That includes submitting a bundle again once its removals have been made.
+- Folders are made as needed and never removed. A file can't replace a folder, or the reverse.
+- A replaced file keeps its permissions. A new one gets those of a file made in .publish/.
+- `check` holds up all bundles while it runs.
+- Waiting runs aren't served in order, so an unbroken stream of bundles that link to a file can keep
+  one that changes it waiting.
