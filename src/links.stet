@@ -95,6 +95,4 @@ pub fn stand_ins(file: Name) -> List<Name> {
 pub proof fn targets_stand_in_for_each_other(link: Link, file: Name) {
   require link.targets().has(file)
   claim every other in link.targets() { stand_ins(file).has(other) }
-  prove names.parent(names.child(link.path, "index.html")) == link.path
-  prove names.parent(names.child(link.path, "index.htm")) == link.path
 }

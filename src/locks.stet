@@ -111,14 +111,6 @@ pub proof fn changes_combine_safely(
   } by {
     removal_locks_other_targets(a, a_needs, link, file)
   }
-
-  prove if not has_link(b.added, page, link) {
-    any file in link.targets() { exists_after(a, file, site.files.has(file)) }
-  }
-
-  prove if not has_link(a.added, page, link) {
-    any file in link.targets() { exists_after(b, file, site.files.has(file)) }
-  }
 }
 
 proof fn removal_locks_other_targets(change: Change, needs: Needs, link: Link, file: Name) {
@@ -127,6 +119,7 @@ proof fn removal_locks_other_targets(change: Change, needs: Needs, link: Link, f
     every other in link.targets() { needs.shared.has(other) }
   }
 
+  // A removal locks its file's stand-ins, and those include the link's other targets.
   links.targets_stand_in_for_each_other(link, file)
 }
 
