@@ -171,6 +171,13 @@ test "related bundles act as if one came after the other" with scenarios {
   with_departments(() => check_concurrent(first.command(), second.command()))
 }
 
+test "a bundle locks again if the page that it replaces gains a link meanwhile" with scenarios {
+  with_departments(() => {
+    write_file("b/add/guide/index.html", "no links")
+    check_concurrent("submit site b", Department.rewrites_guide.command())
+  })
+}
+
 // More file operations than any of these tests' bundles takes.
 const most_operations = 400
 
