@@ -72,8 +72,8 @@ These are proved, given the links and files that were found:
 
 These are only tested:
 - Finding the links in a page, and the site's files and pages that a change is judged against.
-  Whole runs are also compared with a separate model.
-- The order in which files go in and come out.
+  So is which files can answer a link. Whole runs are also compared with a separate model.
+- That just the accepted files go in and come out, and in the right order.
 - That the kernel's locks are held throughout, that unrelated bundles don't wait, and that runs
   don't deadlock. These are tried both in simulation and with real processes.
 - That a refused bundle changes nothing.
