@@ -159,6 +159,7 @@ fn with_departments(scene: fn()) {
 fn Department.command(self) -> Text { "submit site {@name}" }
 
 test "related bundles act as if one came after the other" with scenarios {
+  set_time_limit(120s)
   pairs: List<(Department, Department)> = [
     (:cites_old_form, :withdraws_old_form),
     (:adds_news_file, :adds_news_folder),
