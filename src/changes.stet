@@ -1,5 +1,5 @@
 // The rule that accepts or refuses a change to the site.
-import ./links { Link }
+import ./links { Link, can_answer }
 import ./names { Name }
 
 // Files by name, each with links that it holds.
@@ -11,22 +11,38 @@ pub data Change { added: Pages = Map(), removed: Set<Name> = Set() }
 // A site's files, and the links in each of its pages.
 pub data Snapshot { files: Set<Name> = Set(), pages: Pages = Map() }
 
-pub fn Change.touches(self, name: Str) -> Bool { @added.has(name) or @removed.has(name) }
+pub fn Change.touches(self, name: Str) -> Bool {
+  // The claims use this too, so a slip here mustn't change them.
+  claim result == (@added.has(name) or @removed.has(name))
+
+  @added.has(name) or @removed.has(name)
+}
 
 pub fn Change.files(self) -> Set<Name> { @removed.union(Set.of(@added.keys())) }
 
 // Returns every file that could answer a link in these pages.
 pub fn targets_of(pages: Pages) -> Set<Name> {
-  claim every _, page_links in pages {
-    every link in page_links {
-      every file in link.targets() { result.has(file) }
-    }
-  }
+  claim every file: Name { result.has(file) == leads_to(pages, file) }
 
   // Most pages repeat the same menu, so each link's targets are worked out only once.
   var unique = Set<Link>(), targets = Set<Name>()
   for _, page_links in pages { unique.extend(page_links) }
-  for link in unique { targets.extend(link.targets()) }
+  prove every link in unique {
+    any page: Name { has_link(pages, page, link) }
+  }
+
+  prove every page: Name, link: Link {
+    if has_link(pages, page, link) { unique.has(link) }
+  }
+
+  for link in unique {
+    invariant every file: Name {
+      targets.has(file) == any done in unique { not _rest.has(done) and can_answer(file, done) }
+    }
+
+    targets.extend(link.targets())
+  }
+
   targets
 }
 
@@ -65,10 +81,14 @@ pub fn broken_pages(site: Snapshot, change: Change) -> Pages {
 }
 
 pub fn works(site: Snapshot, link: Link) -> Bool {
+  claim result == is_answered(site, link)
+
   link.targets().any(file => site.files.has(file))
 }
 
 fn works_after(site: Snapshot, change: Change, link: Link) -> Bool {
+  claim result == is_answered_after(site, change, link)
+
   link.targets().any(file => {
     change.added.has(file) or (site.files.has(file) and not change.removed.has(file))
   })
@@ -77,14 +97,22 @@ fn works_after(site: Snapshot, change: Change, link: Link) -> Bool {
 // A change breaks a link that leads nowhere afterward, unless it's in a page that the change leaves
 // alone and already led nowhere.
 pub spec fn breaks(site: Snapshot, change: Change, page: Name, link: Link) -> Bool {
-  worked = any file in link.targets() { site.files.has(file) }
-  still_works = any file in link.targets() { exists_after(change, file, site.files.has(file)) }
-  not still_works
+  not is_answered_after(site, change, link)
     and if change.touches(page) {
       has_link(change.added, page, link)
     } else {
-      has_link(site.pages, page, link) and worked
+      has_link(site.pages, page, link) and is_answered(site, link)
     }
+}
+
+pub spec fn is_answered(site: Snapshot, link: Link) -> Bool {
+  any file: Name { can_answer(file, link) and site.files.has(file) }
+}
+
+pub spec fn is_answered_after(site: Snapshot, change: Change, link: Link) -> Bool {
+  any file: Name {
+    can_answer(file, link) and exists_after(change, file, site.files.has(file))
+  }
 }
 
 pub spec fn exists_after(change: Change, file: Name, existed: Bool) -> Bool {
@@ -93,4 +121,9 @@ pub spec fn exists_after(change: Change, file: Name, existed: Bool) -> Bool {
 
 pub spec fn has_link(pages: Pages, page: Name, link: Link) -> Bool {
   pages.get(page) is some(page_links) and page_links.has(link)
+}
+
+// Whether the file could answer a link in one of these pages.
+pub spec fn leads_to(pages: Pages, file: Name) -> Bool {
+  any page: Name, link: Link { has_link(pages, page, link) and can_answer(file, link) }
 }

@@ -11,9 +11,22 @@ const index_files: List<Text> = ["index.html", "index.htm"]
 // Returns the files that could answer this link. It works if any of them exists. A server redirects
 // "news" to "news/", so a link without a slash can lead to an index too.
 pub fn Link.targets(self) -> List<Name> {
+  claim every file: Name { result.has(file) == can_answer(file, self) }
+
   var targets = index_files.map(file => names.child(@path, file))
   if not @is_folder { targets.push(@path) }
   targets
+}
+
+// What a web server does, said without the code's helpers, since the other claims rest on this.
+pub spec fn can_answer(file: Name, link: Link) -> Bool {
+  path = link.path.bytes
+  (file.bytes == path and not link.is_folder)
+    or if path.is_empty() {
+      file == "index.html" or file == "index.htm"
+    } else {
+      file.bytes == path + "/index.html".bytes or file.bytes == path + "/index.htm".bytes
+    }
 }
 
 pub fn Link.address(self) -> Text {
@@ -87,12 +100,13 @@ pub fn host_of(authority: Str) -> Text {
 
 // Returns the files that could answer a link in place of this one, as index.htm can for index.html.
 pub fn stand_ins(file: Name) -> List<Name> {
+  claim every other: Name { result.has(other) == can_stand_in(other, file) }
+
   of_folder = Link { path: names.parent(file) }.targets()
   own = Link { path: file }.targets()
   if of_folder.has(file) { own + of_folder } else { own }
 }
 
-pub proof fn targets_stand_in_for_each_other(link: Link, file: Name) {
-  require link.targets().has(file)
-  claim every other in link.targets() { stand_ins(file).has(other) }
+pub spec fn can_stand_in(other: Name, file: Name) -> Bool {
+  any link: Link { can_answer(file, link) and can_answer(other, link) }
 }

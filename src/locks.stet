@@ -1,7 +1,7 @@
 // Which locks a change needs, and the order in which every run takes them.
 import sha256
-import ./changes { Change, Pages, Snapshot, breaks, exists_after, has_link }
-import ./links { Link }
+import ./changes { Change, Pages, Snapshot, breaks, exists_after, has_link, is_answered, leads_to }
+import ./links { Link, can_answer, can_stand_in }
 import ./names { Name }
 
 // A name that's in both sets is locked exclusively.
@@ -28,8 +28,8 @@ pub fn for_change(change: Change, replaced: Pages) -> Needs {
 
 // Without these, two changes could each remove one of a folder's index files, relying on the other.
 fn stand_ins_of(removed: Set<Name>) -> Set<Name> {
-  claim every file in removed {
-    links.stand_ins(file) returns _ and every other in links.stand_ins(file) { result.has(other) }
+  claim every other: Name {
+    result.has(other) == any file in removed { can_stand_in(other, file) }
   }
 
   var stand_ins = Set<Name>()
@@ -57,18 +57,13 @@ pub fn Needs.conflicts_with(self, other: Needs) -> Bool {
 }
 
 pub spec fn protects(needs: Needs, change: Change) -> Bool {
-  (every name: Name {
-    if change.touches(name) { needs.exclusive.has(name) }
-  })
-    and (every _, page_links in change.added {
-      every link in page_links {
-        every file in link.targets() { needs.shared.has(file) }
+  every name: Name {
+    (if change.touches(name) { needs.exclusive.has(name) })
+      and (if leads_to(change.added, name) { needs.shared.has(name) })
+      and every file in change.removed {
+        if can_stand_in(name, file) { needs.shared.has(name) }
       }
-    })
-    and every file in change.removed {
-      links.stand_ins(file) returns _
-        and every other in links.stand_ins(file) { needs.shared.has(other) }
-    }
+  }
 }
 
 // Two harmless changes can't combine into a broken site. If each was accepted without seeing the
@@ -88,39 +83,12 @@ pub proof fn changes_combine_safely(
   require has_link(a.added, page, link)
     or has_link(b.added, page, link)
     or (has_link(site.pages, page, link)
-      and changes.works(site, link)
+      and is_answered(site, link)
       and not a.touches(page)
       and not b.touches(page))
-  claim any file in link.targets() {
-    exists_after(b, file, exists_after(a, file, site.files.has(file)))
+  claim any file: Name {
+    can_answer(file, link) and exists_after(b, file, exists_after(a, file, site.files.has(file)))
   }
-
-  prove every file in b.removed { not a_needs.shared.has(file) }
-  prove if has_link(a.added, page, link) {
-    every file in link.targets() { a_needs.shared.has(file) and not b.removed.has(file) }
-  }
-
-  prove if has_link(b.added, page, link) {
-    every file in link.targets() { b_needs.shared.has(file) and not a.removed.has(file) }
-  }
-
-  prove every file in link.targets() {
-    if a.removed.has(file) {
-      every other in link.targets() { not b.removed.has(other) }
-    }
-  } by {
-    removal_locks_other_targets(a, a_needs, link, file)
-  }
-}
-
-proof fn removal_locks_other_targets(change: Change, needs: Needs, link: Link, file: Name) {
-  require protects(needs, change), link.targets().has(file)
-  claim if change.removed.has(file) {
-    every other in link.targets() { needs.shared.has(other) }
-  }
-
-  // A removal locks its file's stand-ins, and those include the link's other targets.
-  links.targets_stand_in_for_each_other(link, file)
 }
 
 // The kernel locks numbers and not names. If two names ever had one key, they would share a lock.
