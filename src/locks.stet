@@ -2,7 +2,7 @@
 import sha256
 import ./changes { Change, Pages, Snapshot, breaks, exists_after, has_link, is_answered, leads_to }
 import ./links { Link, can_answer, can_stand_in }
-import ./names { Name }
+import ./names { Name, is_inside }
 
 // A name that's in both sets is locked exclusively.
 pub data Needs { exclusive: Set<Name> = Set(), shared: Set<Name> = Set() }
@@ -15,8 +15,8 @@ pub fn for_whole_site() -> Needs { Needs { exclusive: Set.of([top]) } }
 // `replaced` has the present links of the pages that the change replaces or removes. Their targets
 // are locked too, since they're needed until those pages are gone for good.
 pub fn for_change(change: Change, replaced: Pages) -> Needs {
-  claim protects(result, change)
-  claim every name in result.exclusive { change.touches(name) }
+  claim every name: Name { result.exclusive.has(name) == change.touches(name) }
+  claim every name: Name { result.shared.has(name) == relies_on(change, replaced, name) }
 
   exclusive = change.files()
   targets = changes.targets_of(change.added).union(changes.targets_of(replaced))
@@ -40,6 +40,10 @@ fn stand_ins_of(removed: Set<Name>) -> Set<Name> {
 // Returns every folder that holds one of the files. Without locks on these, one change could put a
 // file where another is making a folder.
 pub fn folders_of(files: Set<Name>) -> Set<Name> {
+  claim every folder: Name {
+    result.has(folder) == (folder == "" or any file in files { is_inside(file, folder) })
+  }
+
   var folders = Set.of([top])
   for file in files { folders.extend(names.folders_above(file)) }
   folders
@@ -48,6 +52,10 @@ pub fn folders_of(files: Set<Name>) -> Set<Name> {
 pub fn Needs.has(self, name: Str) -> Bool { @exclusive.has(name) or @shared.has(name) }
 
 pub fn Needs.covers(self, other: Needs) -> Bool {
+  claim result == every name: Name {
+    (if other.exclusive.has(name) { @exclusive.has(name) }) and if other.has(name) { @has(name) }
+  }
+
   @exclusive.has_all(other.exclusive) and other.shared.all(name => @has(name))
 }
 
@@ -56,12 +64,21 @@ pub fn Needs.conflicts_with(self, other: Needs) -> Bool {
   @exclusive.any(name => other.has(name)) or other.exclusive.any(name => @has(name))
 }
 
-pub spec fn protects(needs: Needs, change: Change) -> Bool {
+// Whether nobody else may change this name while the change is being made.
+pub spec fn relies_on(change: Change, replaced: Pages, name: Name) -> Bool {
+  name == ""
+    or leads_to(change.added, name)
+    or leads_to(replaced, name)
+    or (any file in change.removed { can_stand_in(name, file) })
+    or any file: Name { change.touches(file) and is_inside(file, name) }
+}
+
+// Whether these locks are enough for the change.
+pub spec fn protects(needs: Needs, change: Change, replaced: Pages) -> Bool {
   every name: Name {
     (if change.touches(name) { needs.exclusive.has(name) })
-      and (if leads_to(change.added, name) { needs.shared.has(name) })
-      and every file in change.removed {
-        if can_stand_in(name, file) { needs.shared.has(name) }
+      and if relies_on(change, replaced, name) {
+        needs.exclusive.has(name) or needs.shared.has(name)
       }
   }
 }
@@ -75,10 +92,13 @@ pub proof fn changes_combine_safely(
   b: Change,
   a_needs: Needs,
   b_needs: Needs,
+  a_replaced: Pages,
+  b_replaced: Pages,
   page: Name,
   link: Link,
 ) {
-  require protects(a_needs, a), protects(b_needs, b), not a_needs.conflicts_with(b_needs)
+  require protects(a_needs, a, a_replaced), protects(b_needs, b, b_replaced)
+  require not a_needs.conflicts_with(b_needs)
   require not breaks(site, a, page, link), not breaks(site, b, page, link)
   require has_link(a.added, page, link)
     or has_link(b.added, page, link)
@@ -88,6 +108,20 @@ pub proof fn changes_combine_safely(
       and not b.touches(page))
   claim any file: Name {
     can_answer(file, link) and exists_after(b, file, exists_after(a, file, site.files.has(file)))
+  }
+}
+
+// One change waits for another if it touches a name that the other touches or relies on, and for no
+// other reason.
+pub proof fn only_related_changes_conflict(
+  a: Change,
+  b: Change,
+  a_replaced: Pages,
+  b_replaced: Pages,
+) {
+  claim for_change(a, a_replaced).conflicts_with(for_change(b, b_replaced)) == any name: Name {
+    (a.touches(name) and (b.touches(name) or relies_on(b, b_replaced, name)))
+      or (b.touches(name) and relies_on(a, a_replaced, name))
   }
 }
 
@@ -112,16 +146,18 @@ pub fn Needs.in_order(self) -> List<Lock> {
     any lock in result { lock.key == key_of(name) and lock.is_exclusive }
   }
 
+  claim every lock in result { is_needed(self, lock) }
+
   var by_key = Map<LockKey, Lock>()
   for name in @shared {
-    invariant every held, lock in by_key { lock.key == held }
+    invariant every held, lock in by_key { lock.key == held and is_needed(self, lock) }
 
     key = key_of(name)
     by_key[key] = Lock { key, name, is_exclusive: false }
   }
 
   for name in @exclusive {
-    invariant every held, lock in by_key { lock.key == held }
+    invariant every held, lock in by_key { lock.key == held and is_needed(self, lock) }
     invariant every done in @shared { by_key.has(key_of(done)) }
     invariant every done in @exclusive {
       _rest.has(done) or (by_key.get(key_of(done)) is some(lock) and lock.is_exclusive)
@@ -136,4 +172,9 @@ pub fn Needs.in_order(self) -> List<Lock> {
   ordered = keys.map(key => by_key.get(key) else panic("the key came from this map"))
   prove every held, lock in by_key { keys.has(held) and ordered.has(lock) }
   ordered
+}
+
+spec fn is_needed(needs: Needs, lock: Lock) -> Bool {
+  lock.key == key_of(lock.name)
+    and if lock.is_exclusive { needs.exclusive.has(lock.name) } else { needs.shared.has(lock.name) }
 }

@@ -74,6 +74,11 @@ pub fn is_reserved(name: Str) -> Bool {
 }
 
 pub fn parent(name: Str) -> Str {
+  claim is_inside(name, result)
+  claim every outer: Name {
+    if is_inside(name, outer) { outer.size <= result.size }
+  }
+
   if name.cut_last('/') is (folder, some(_)) { folder } else { "" }
 }
 
@@ -83,11 +88,25 @@ pub fn child(folder: Str, file: Str) -> Name {
 
 // Returns the folders that hold a name, innermost first, without the site's top.
 pub fn folders_above(name: Str) -> List<Name> {
+  claim every outer: Name {
+    result.has(outer) == (outer != "" and is_inside(name, outer))
+  }
+
   var folders = List<Name>(), folder = parent(name)
   while not folder.is_empty() {
+    invariant is_inside(name, folder)
+    invariant every outer: Name {
+      folders.has(outer) == (outer.size > folder.size and is_inside(name, outer))
+    }
+
     folders.push(folder)
     folder = parent(folder)
   }
 
   folders
+}
+
+// Whether the name is somewhere below the folder. Every name is below the site's top.
+pub spec fn is_inside(name: Str, folder: Str) -> Bool {
+  folder == "" or (name.get(folder.size) == '/' and folder.bytes.is_prefix_of(name.bytes))
 }
