@@ -1,5 +1,5 @@
 // The rule that accepts or refuses a change to the site.
-import ./links { Link, can_answer }
+import ./links { Link, can_answer, can_stand_in }
 import ./names { Name }
 
 // Files by name, each with links that it holds.
@@ -19,6 +19,12 @@ pub fn Change.touches(self, name: Str) -> Bool {
 }
 
 pub fn Change.files(self) -> Set<Name> { @removed.union(Set.of(@added.keys())) }
+
+pub fn Change.removes_target_of(self, link: Link) -> Bool {
+  claim result == endangers(self, link)
+
+  link.targets().any(file => @removed.has(file))
+}
 
 // Returns every file that could answer a link in these pages.
 pub fn targets_of(pages: Pages) -> Set<Name> {
@@ -126,4 +132,56 @@ pub spec fn has_link(pages: Pages, page: Name, link: Link) -> Bool {
 // Whether the file could answer a link in one of these pages.
 pub spec fn leads_to(pages: Pages, file: Name) -> Bool {
   any page: Name, link: Link { has_link(pages, page, link) and can_answer(file, link) }
+}
+
+// Whether `found` has just the site's files that the change touches, with their links.
+pub spec fn are_replaced(found: Pages, site: Snapshot, change: Change) -> Bool {
+  (every file: Name {
+    found.has(file) == (change.touches(file) and site.files.has(file))
+  })
+    and every page: Name, link: Link {
+      has_link(found, page, link) == (found.has(page) and has_link(site.pages, page, link))
+    }
+}
+
+// Whether the change removes a file that could answer the link.
+pub spec fn endangers(change: Change, link: Link) -> Bool {
+  any file in change.removed { can_answer(file, link) }
+}
+
+// Whether the verdict on the change could turn on this file's being there.
+pub spec fn depends_on(change: Change, file: Name) -> Bool {
+  leads_to(change.added, file) or any removed in change.removed { can_stand_in(file, removed) }
+}
+
+// Whether the change breaks just the same links in both.
+pub spec fn judges_alike(one: Snapshot, other: Snapshot, change: Change) -> Bool {
+  every page: Name, link: Link {
+    breaks(one, change, page, link) == breaks(other, change, page, link)
+  }
+}
+
+// Whether the change endangers this link, in a page that it leaves alone.
+pub spec fn is_referrer(site: Snapshot, change: Change, page: Name, link: Link) -> Bool {
+  has_link(site.pages, page, link) and endangers(change, link) and not change.touches(page)
+}
+
+pub spec fn are_referrers(found: Pages, site: Snapshot, change: Change) -> Bool {
+  every page: Name, link: Link {
+    has_link(found, page, link) == is_referrer(site, change, page, link)
+  }
+}
+
+// Whether `part` has those links, and is right about their targets and those of the added pages.
+pub spec fn is_deciding_part(part: Snapshot, whole: Snapshot, change: Change) -> Bool {
+  are_referrers(part.pages, whole, change) and every file: Name {
+    if leads_to(change.added, file) or leads_to(part.pages, file) {
+      part.files.has(file) == whole.files.has(file)
+    }
+  }
+}
+
+pub proof fn deciding_part_suffices(part: Snapshot, whole: Snapshot, change: Change) {
+  require is_deciding_part(part, whole, change)
+  claim judges_alike(part, whole, change)
 }

@@ -1,6 +1,9 @@
 // Which locks a change needs, and the order in which every run takes them.
 import sha256
-import ./changes { Change, Pages, Snapshot, breaks, exists_after, has_link, is_answered, leads_to }
+import ./changes {
+  Change, Pages, Snapshot, breaks, depends_on, endangers, exists_after, has_link, is_answered,
+  leads_to,
+}
 import ./links { Link, can_answer, can_stand_in }
 import ./names { Name, is_inside }
 
@@ -67,9 +70,8 @@ pub fn Needs.conflicts_with(self, other: Needs) -> Bool {
 // Whether nobody else may change this name while the change is being made.
 pub spec fn relies_on(change: Change, replaced: Pages, name: Name) -> Bool {
   name == ""
-    or leads_to(change.added, name)
+    or depends_on(change, name)
     or leads_to(replaced, name)
-    or (any file in change.removed { can_stand_in(name, file) })
     or any file: Name { change.touches(file) and is_inside(file, name) }
 }
 
@@ -108,6 +110,29 @@ pub proof fn changes_combine_safely(
       and not b.touches(page))
   claim any file: Name {
     can_answer(file, link) and exists_after(b, file, exists_after(a, file, site.files.has(file)))
+  }
+}
+
+// A change whose locks let it run beside `ours` alters nothing that `site.reads_agree` is about,
+// however far it has got. It touches none of those files, and neither adds nor drops such a link.
+pub proof fn locks_guard_what_is_read(
+  ours: Change,
+  theirs: Change,
+  our_needs: Needs,
+  their_needs: Needs,
+  we_replace: Pages,
+  they_replace: Pages,
+) {
+  require protects(our_needs, ours, we_replace), protects(their_needs, theirs, they_replace)
+  require not our_needs.conflicts_with(their_needs)
+  claim every file: Name {
+    if ours.touches(file) or depends_on(ours, file) { not theirs.touches(file) }
+  }
+
+  claim every page: Name, link: Link {
+    if has_link(theirs.added, page, link) or has_link(they_replace, page, link) {
+      not endangers(ours, link)
+    }
   }
 }
 

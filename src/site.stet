@@ -2,7 +2,9 @@
 import io
 import system { FileKind }
 import unix { FileInfo }
-import ./changes { Change, Pages, Snapshot }
+import ./changes {
+  Change, Pages, Snapshot, depends_on, endangers, has_link, is_referrer, judges_alike,
+}
 import ./links { Link }
 import ./names { Name }
 import ./pages
@@ -27,13 +29,43 @@ pub fn Site.open(path: Path) -> Site {
 pub fn Site.broken_pages(self) -> Pages {
   files = @list_files()
   listing = Snapshot { files: Set.of(files) }
-  @find_links(files, link => not changes.works(listing, link))
+  var broken: Pages = Map()
+  for file in files {
+    dead = @links_of(file).filter(link => not changes.works(listing, link))
+    if not dead.is_empty() { broken[file] = dead }
+  }
+
+  broken
 }
 
 // Returns the files that the change replaces or removes, with the links that they have now.
 pub fn Site.replaced_by(self, change: Change) -> Pages {
+  claim never uses files except [files.read]
+  claim every whole: Snapshot {
+    if succeeds and reads_agree(whole, change) { changes.are_replaced(result, whole, change) }
+  }
+
+  touched = change.files()
   var replaced: Pages = Map()
-  for name in change.files() {
+  for name in touched {
+    invariant every whole: Snapshot {
+      if files_agree(whole, change) {
+        every file: Name {
+          replaced.has(file)
+            == (change.touches(file) and not _rest.has(file) and whole.files.has(file))
+        }
+      }
+    }
+
+    invariant every whole: Snapshot {
+      if links_agree(whole, change) {
+        every page: Name, link: Link {
+          has_link(replaced, page, link)
+            == (replaced.has(page) and has_link(whole.pages, page, link))
+        }
+      }
+    }
+
     if @has_file(name) { replaced[name] = @links_of(name) }
   }
 
@@ -43,15 +75,105 @@ pub fn Site.replaced_by(self, change: Change) -> Pages {
 // Returns the part of the site that decides whether the change breaks a link. Other bundles may be
 // at work meanwhile, but the change's locks keep them away from this part.
 pub fn Site.survey(self, change: Change) -> Snapshot {
+  claim never uses files except [files.read]
+  claim every whole: Snapshot {
+    if succeeds and reads_agree(whole, change) { judges_alike(result, whole, change) }
+  }
+
   referrers = @links_to_removed(change)
   targets = changes.targets_of(change.added).union(changes.targets_of(referrers))
-  Snapshot { files: Set.of(targets.keys().filter(name => @has_file(name))), pages: referrers }
+  var files = Set<Name>()
+  for name in targets {
+    invariant every whole: Snapshot {
+      if listings_agree(whole, change) and links_agree(whole, change) {
+        changes.are_referrers(referrers, whole, change)
+      }
+    }
+
+    invariant every file in files { targets.has(file) and not _rest.has(file) }
+    invariant every whole: Snapshot {
+      if files_agree(whole, change) {
+        every file in targets {
+          _rest.has(file)
+            or not depends_on(change, file)
+            or files.has(file) == whole.files.has(file)
+        }
+      }
+    }
+
+    if @has_file(name) { files.add(name) }
+  }
+
+  part = Snapshot { files, pages: referrers }
+  prove every whole: Snapshot {
+    if reads_agree(whole, change) { changes.is_deciding_part(part, whole, change) }
+  }
+
+  prove every whole: Snapshot {
+    if changes.is_deciding_part(part, whole, change) { judges_alike(part, whole, change) }
+  } by {
+    changes.deciding_part_suffices(part, whole, change)
+  }
+
+  part
+}
+
+// Whether the reads so far agree with `whole` on what the change's locks guard. They may say
+// anything of the rest, since other bundles are changing it.
+pub spec fn reads_agree(whole: Snapshot, change: Change) -> Bool {
+  listings_agree(whole, change) and links_agree(whole, change) and files_agree(whole, change)
+}
+
+spec fn listings_agree(whole: Snapshot, change: Change) -> Bool {
+  every Site.list_files(_) returned files {
+    every page: Name, link: Link {
+      if is_referrer(whole, change, page, link) { files.has(page) }
+    }
+  }
+}
+
+spec fn links_agree(whole: Snapshot, change: Change) -> Bool {
+  every Site.links_of(_, page) returned found {
+    every link: Link {
+      if change.touches(page) or endangers(change, link) {
+        found.has(link) == has_link(whole.pages, page, link)
+      }
+    }
+  }
+}
+
+spec fn files_agree(whole: Snapshot, change: Change) -> Bool {
+  every Site.has_file(_, name) returned exists {
+    if change.touches(name) or depends_on(change, name) { exists == whole.files.has(name) }
+  }
 }
 
 fn Site.links_to_removed(self, change: Change) -> Pages {
+  claim every whole: Snapshot {
+    if succeeds and listings_agree(whole, change) and links_agree(whole, change) {
+      changes.are_referrers(result, whole, change)
+    }
+  }
+
   if change.removed.is_empty() { return Map() }
-  others = @list_files().filter(file => not change.touches(file))
-  @find_links(others, link => link.targets().any(file => change.removed.has(file)))
+  files = @list_files()
+  var found: Pages = Map()
+  for at, file in files {
+    invariant every whole: Snapshot {
+      if links_agree(whole, change) {
+        every page: Name, link: Link {
+          has_link(found, page, link)
+            == (files[..at].has(page) and is_referrer(whole, change, page, link))
+        }
+      }
+    }
+
+    if change.touches(file) { continue }
+    endangered = @links_of(file).filter(link => change.removes_target_of(link))
+    if not endangered.is_empty() { found[file] = endangered }
+  }
+
+  found
 }
 
 fn Site.has_file(self, name: Str) -> Bool { @kind_of(name) is some(:file) }
@@ -80,17 +202,6 @@ pub fn Site.check_writable(self, folder: Str) {
 fn Site.list_files(self) -> List<Name> {
   entries = @folder.walk(enter: name => not names.is_reserved(name))
   entries.filter(entry => entry.stat.kind is :file).map(entry => entry.name)
-}
-
-// Returns the wanted links in these files, leaving out the files that have none.
-fn Site.find_links(self, files: [Name], is_wanted: fn(Link) -> Bool) -> Pages {
-  var found: Pages = Map()
-  for file in files {
-    wanted = @links_of(file).filter(is_wanted)
-    if not wanted.is_empty() { found[file] = wanted }
-  }
-
-  found
 }
 
 fn Site.links_of(self, file: Name) -> List<Link> {
