@@ -1,11 +1,11 @@
 // Changes the site's files, in a way that another run can finish after a crash.
 //
 // A bundle's files are first copied to drafts/ID/, where a failure harms nothing. Renaming its plan
-// to plans/ID commits it. The drafts are then renamed into place, and the plan goes last. Whoever
-// calls `install` or `finish` holds the plan's locks.
+// to plans/ID commits it. The drafts are then renamed into place, and the plan goes last.
 import bytes { Bytes }
 import io
 import ./bundle { Bundle }
+import ./lock_files { Held }
 import ./locks { Needs }
 import ./names { Name }
 import ./site { Site }
@@ -32,7 +32,9 @@ fn Plan.id(self) -> Text {
   locks.key_of(file).hex(16)
 }
 
-pub fn install(site: Site, bundle: Bundle, plan: Plan) {
+pub fn install(site: Site, bundle: Bundle, plan: Plan, held: Held) {
+  proved require identical(held.needs, plan.needs)
+
   // A committed plan that can't be finished would hold up every related bundle.
   for folder in parents_of(plan.published + plan.withdrawn) { site.check_writable(folder) }
 
@@ -44,7 +46,7 @@ pub fn install(site: Site, bundle: Bundle, plan: Plan) {
   }
 
   site.folder.rename("{draft}/plan", "{plans}/{plan.id()}") catch cause { fail Uncertain { cause } }
-  finish(site, plan) catch cause { fail Unfinished { cause } }
+  finish(site, plan, held) catch cause { fail Unfinished { cause } }
 }
 
 fn write_drafts(site: Site, bundle: Bundle, plan: Plan, draft: Str) {
@@ -62,7 +64,9 @@ fn write_drafts(site: Site, bundle: Bundle, plan: Plan, draft: Str) {
 }
 
 // Does what remains of a committed plan. Each stage is durable before the next begins.
-pub fn finish(site: Site, plan: Plan) {
+pub fn finish(site: Site, plan: Plan, held: Held) {
+  proved require identical(held.needs, plan.needs)
+
   draft = "{drafts}/{plan.id()}"
   for folder in parents_of(plan.published) {
     if not folder.is_empty() { site.folder.make_folders(folder, durable: false) }
@@ -112,5 +116,10 @@ pub fn settle_plans(site: Site) {
   site.folder.sync(plans) catch io.Error { reason: :missing, .. } {}
 }
 
-// Removes the drafts of runs that died before they committed. The caller has the whole site locked.
-pub fn clear_drafts(site: Site) { site.folder.remove_tree(drafts, durable: false) }
+// Removes the drafts of runs that died before they committed.
+pub fn clear_drafts(site: Site, held: Held) {
+  // Every change shares the lock on the site's top, so no live run has drafts.
+  proved require held.needs.exclusive.has("")
+
+  site.folder.remove_tree(drafts, durable: false)
+}

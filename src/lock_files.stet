@@ -3,7 +3,7 @@
 import io
 import system { Disk }
 import tasks
-import ./locks { Lock, Needs }
+import ./locks { Lock, Needs, key_of }
 import ./names { Name }
 
 const lock_folder: Text = "{names.state_folder}/locks"
@@ -18,13 +18,37 @@ const quiet_wait = 1s
 // The time ran out while another run held this name's lock.
 pub data Busy { name: Name }
 
-// The locks are released when this is dropped.
-pub type Held { files: Map<Int, io.File> }
+// The locks are released when this is dropped, so a function that borrows it has them throughout.
+pub type Held { pub readonly needs: Needs, files: Map<Int, io.File> }
 
 pub fn acquire(site: io.Folder, needs: Needs, deadline: MonotonicTime) -> Held {
+  claim if succeeds { identical(result.needs, needs) }
+  claim if succeeds {
+    every name in needs.exclusive { was_granted(key_of(name), :exclusive) }
+  }
+
+  claim if succeeds {
+    every name in needs.shared {
+      was_granted(key_of(name), :shared) or was_granted(key_of(name), :exclusive)
+    }
+  }
+
+  // It never asks for a lock at or below one that it has, and never asks to unlock.
+  claim before Disk.lock(_, at, _, mode) {
+    mode is :exclusive | :shared
+      and not any Disk.lock(_, earlier, _, _) returned :done { earlier >= at }
+  }
+
   site.make_folders(lock_folder, durable: false)
   var files = Map<Int, io.File>()
-  for lock in needs.in_order() {
+  ordered = needs.in_order()
+  for at, lock in ordered {
+    invariant every done in ordered[..at] {
+      was_granted(done.key, if done.is_exclusive { :exclusive } else { :shared })
+    }
+
+    invariant every Disk.lock(_, key, _, _) returned _ { at > 0 and key <= ordered[at - 1].key }
+
     number = lock.key % file_count
     if not files.has(number) {
       files[number] = site.open_to_write("{lock_folder}/{number}", durable: false)
@@ -33,7 +57,11 @@ pub fn acquire(site: io.Folder, needs: Needs, deadline: MonotonicTime) -> Held {
     wait_for(lock, files.get(number) else panic("it has been opened"), deadline)
   }
 
-  Held { files }
+  Held { needs, files }
+}
+
+spec fn was_granted(key: Int, wanted: system.Lock) -> Bool {
+  any Disk.lock(_, at, count, mode) returned :done { at == key and count == 1 and mode == wanted }
 }
 
 fn wait_for(lock: Lock, file: io.File, deadline: MonotonicTime) {

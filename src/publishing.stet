@@ -20,7 +20,7 @@ pub data Refusal { broken: Pages, obstacles: Map<Name, Obstacle> }
 pub fn submit(site: Site, bundle: Bundle, deadline: MonotonicTime) -> Plan {
   // A bundle is only installed after its locks were taken and it was found to break no page.
   claim before Site.survey(_, _) { last turns.wait_for returned _ }
-  claim before installing.install(_, _, _) {
+  claim before installing.install(_, _, _, _) {
     last changes.broken_pages(_, judged) returned broken
       and broken.is_empty()
       and identical(judged, bundle.change)
@@ -29,12 +29,12 @@ pub fn submit(site: Site, bundle: Bundle, deadline: MonotonicTime) -> Plan {
   // Some locks depend on the pages that are being replaced, which can change until they're locked.
   var needs = locks.for_change(bundle.change, site.replaced_by(bundle.change))
   loop {
-    _held = turns.wait_for(site, needs, deadline)
+    held = turns.wait_for(site, needs, deadline)
     replaced = site.replaced_by(bundle.change)
     needs_now = locks.for_change(bundle.change, replaced)
     if needs.covers(needs_now) {
       plan = judge(site, bundle.change, replaced, needs)
-      installing.install(site, bundle, plan)
+      installing.install(site, bundle, plan, held)
       return plan
     }
 
@@ -45,8 +45,8 @@ pub fn submit(site: Site, bundle: Bundle, deadline: MonotonicTime) -> Plan {
 
 // Returns the site's broken pages, as they are between bundles.
 pub fn check(site: Site, deadline: MonotonicTime) -> Pages {
-  _held = turns.wait_for(site, locks.for_whole_site(), deadline)
-  installing.clear_drafts(site)
+  held = turns.wait_for(site, locks.for_whole_site(), deadline)
+  installing.clear_drafts(site, held)
   site.broken_pages()
 }
 

@@ -13,6 +13,17 @@ pub fn Blocked.message(self) -> Text { "can't finish an interrupted bundle: {@ca
 
 // Returns the locks, once no unfinished plan involves what they guard.
 pub fn wait_for(site: Site, needs: Needs, deadline: MonotonicTime) -> Held {
+  claim if succeeds { identical(result.needs, needs) }
+  claim if succeeds {
+    last installing.pending_plans returned pending
+      and every plan in pending { not plan.needs.conflicts_with(needs) }
+  }
+
+  // That list was read after the locks were taken, so no such plan can have been committed since.
+  claim if succeeds {
+    after lock_files.acquire(_, _, _) returned _ { installing.pending_plans returned _ }
+  }
+
   loop {
     finish_unrelated_plans(site, needs)
     held = lock_files.acquire(site.folder, needs, deadline)
@@ -43,10 +54,10 @@ fn finish_unrelated_plans(site: Site, ours: Needs) {
 
 fn take_over(site: Site, plan: Plan, deadline: MonotonicTime) {
   {
-    _held = lock_files.acquire(site.folder, plan.needs, deadline)
+    held = lock_files.acquire(site.folder, plan.needs, deadline)
     if not installing.pending_plans(site).has(plan) { return }
     installing.settle_plans(site)
-    installing.finish(site, plan)
+    installing.finish(site, plan, held)
   } catch io.Error(cause) {
     fail Blocked { cause }
   }
