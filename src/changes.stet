@@ -55,10 +55,7 @@ pub fn targets_of(pages: Pages) -> Set<Name> {
 // Returns the pages that the change would break, each with the links that would lead nowhere. The
 // change is accepted only if there are none.
 pub fn broken_pages(site: Snapshot, change: Change) -> Pages {
-  claim every page: Name, link: Link {
-    has_link(result, page, link) == breaks(site, change, page, link)
-  }
-
+  claim are_broken(result, site, change)
   claim every _, dead in result { not dead.is_empty() }
 
   var broken: Pages = Map()
@@ -109,6 +106,16 @@ pub spec fn breaks(site: Snapshot, change: Change, page: Name, link: Link) -> Bo
     } else {
       has_link(site.pages, page, link) and is_answered(site, link)
     }
+}
+
+pub spec fn are_broken(found: Pages, site: Snapshot, change: Change) -> Bool {
+  every page: Name, link: Link {
+    has_link(found, page, link) == breaks(site, change, page, link)
+  }
+}
+
+pub spec fn is_harmless(site: Snapshot, change: Change) -> Bool {
+  every page: Name, link: Link { not breaks(site, change, page, link) }
 }
 
 pub spec fn is_answered(site: Snapshot, link: Link) -> Bool {

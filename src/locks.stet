@@ -1,7 +1,7 @@
 // Which locks a change needs, and the order in which every run takes them.
 import sha256
 import ./changes {
-  Change, Pages, Snapshot, breaks, depends_on, endangers, exists_after, has_link, is_answered,
+  Change, Pages, Snapshot, depends_on, endangers, exists_after, has_link, is_answered, is_harmless,
   leads_to,
 }
 import ./links { Link, can_answer, can_stand_in }
@@ -101,7 +101,7 @@ pub proof fn changes_combine_safely(
 ) {
   require protects(a_needs, a, a_replaced), protects(b_needs, b, b_replaced)
   require not a_needs.conflicts_with(b_needs)
-  require not breaks(site, a, page, link), not breaks(site, b, page, link)
+  require is_harmless(site, a), is_harmless(site, b)
   require has_link(a.added, page, link)
     or has_link(b.added, page, link)
     or (has_link(site.pages, page, link)

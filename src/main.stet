@@ -10,6 +10,20 @@ import ./publishing { Refusal }
 import ./site { Site }
 import ./turns { Blocked }
 
+// No command has another way to change the site, so the claims on these cover them all.
+claim never uses installing.install except [publishing.attempt]
+claim never uses installing.finish except [installing.install, turns.take_over]
+
+claim never uses files except [
+  files.read,
+  Site.open,
+  lock_files.acquire,
+  installing.install,
+  installing.finish,
+  installing.settle_plans,
+  installing.clear_drafts,
+]
+
 // Publishes and withdraws a site's pages without breaking its links.
 type Command =
   | submit(site: cli.File, bundle: cli.File, Options)  // install a bundle, or refuse it

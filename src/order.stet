@@ -6,6 +6,8 @@ import ./names { Name }
 // Puts each file after those that it links to. That can't be done within a circle of links, so
 // there it goes by the links to files that aren't in `existing`, which are the ones that can break.
 pub fn targets_first(pages: Pages, existing: Set<Name>) -> List<Name> {
+  claim every file: Name { result.has(file) == pages.has(file) }
+
   var ordered = List<Name>()
   for circle in circles(pages, pages.keys()) {
     new_files = circle.filter(file => not existing.has(file))
@@ -13,6 +15,8 @@ pub fn targets_first(pages: Pages, existing: Set<Name>) -> List<Name> {
     ordered.append(circle.filter(file => existing.has(file)))
   }
 
+  // The graph library makes no claim about its groups, and a file left out would break its links.
+  if Set.of(ordered) != Set.of(pages.keys()) { panic("each file is in a circle") }
   ordered
 }
 

@@ -1,11 +1,12 @@
 // Takes a bundle through its steps: lock, judge, install.
 import ./bundle { Bundle }
-import ./changes { Change, Pages }
+import ./changes { Change, Pages, Snapshot, are_replaced }
 import ./installing { Plan }
-import ./locks { Needs }
+import ./lock_files { Held }
+import ./locks { Needs, protects }
 import ./names { Name }
 import ./order
-import ./site { Site }
+import ./site { Site, reads_agree }
 import ./turns
 
 pub table Obstacle    | message: Str {
@@ -16,31 +17,81 @@ pub table Obstacle    | message: Str {
 
 pub data Refusal { broken: Pages, obstacles: Map<Name, Obstacle> }
 
+type Attempt = installed(Plan) | needs_other_locks(Needs)
+
 // Returns what was done, or fails with a Refusal.
 pub fn submit(site: Site, bundle: Bundle, deadline: MonotonicTime) -> Plan {
-  // A bundle is only installed after its locks were taken and it was found to break no page.
-  claim before Site.survey(_, _) { last turns.wait_for returned _ }
-  claim before installing.install(_, _, _, _) {
-    last changes.broken_pages(_, judged) returned broken
-      and broken.is_empty()
-      and identical(judged, bundle.change)
+  claim before attempt(_, tried, held) {
+    identical(tried.change, bundle.change)
+      and last turns.wait_for(_, asked, _) returned _
+      and identical(asked, held.needs)
   }
+
+  claim if succeeds {
+    last attempt returned :installed(plan) and identical(plan, result)
+  }
+
+  // A refused bundle changes nothing. Taking a turn may finish another's interrupted bundle.
+  claim if fails Refusal(_) { installing.install never called }
+  claim never uses files except [files.read, turns.wait_for, installing.install]
 
   // Some locks depend on the pages that are being replaced, which can change until they're locked.
   var needs = locks.for_change(bundle.change, site.replaced_by(bundle.change))
   loop {
     held = turns.wait_for(site, needs, deadline)
-    replaced = site.replaced_by(bundle.change)
-    needs_now = locks.for_change(bundle.change, replaced)
-    if needs.covers(needs_now) {
-      plan = judge(site, bundle.change, replaced, needs)
-      installing.install(site, bundle, plan, held)
-      return plan
+    match attempt(site, bundle, held) {
+      :installed(plan) => return plan
+      // Taking more locks now would break their order, so let go and start again.
+      :needs_other_locks(others) => needs = others
     }
-
-    // Taking more locks now would break their order, so let go and start again.
-    needs = needs_now
   }
+}
+
+// Judges the bundle and installs it, all under `held`. In the claims, `whole` is the whole site.
+fn attempt(site: Site, bundle: Bundle, held: Held) -> Attempt {
+  // The plan is for just this bundle's files, and names the locks that are held.
+  claim before installing.install(_, installed, plan, _) {
+    identical(installed.change, bundle.change)
+      and identical(plan.needs, held.needs)
+      and is_plan_for(plan, bundle.change)
+  }
+
+  // Those locks protect the change, and it breaks no link anywhere.
+  claim before installing.install(_, _, _, _) {
+    last Site.replaced_by returned replaced
+      and protects(held.needs, bundle.change, replaced)
+      and every whole: Snapshot {
+        if reads_agree(whole, bundle.change) {
+          are_replaced(replaced, whole, bundle.change) and changes.is_harmless(whole, bundle.change)
+        }
+      }
+  }
+
+  // A refusal has a reason, and lists just the links that would break anywhere.
+  claim if fails Refusal(refusal) {
+    not (refusal.broken.is_empty() and refusal.obstacles.is_empty()) and every whole: Snapshot {
+      if reads_agree(whole, bundle.change) {
+        changes.are_broken(refusal.broken, whole, bundle.change)
+      }
+    }
+  }
+
+  claim if succeeds and result is :installed(plan) {
+    last installing.install(_, _, done, _) returned _ and identical(done, plan)
+  }
+
+  change = bundle.change
+  replaced = site.replaced_by(change)
+  needs = locks.for_change(change, replaced)
+  if not held.needs.covers(needs) { return :needs_other_locks(needs) }
+
+  obstacles = find_obstacles(site, change, replaced)
+  broken = changes.broken_pages(site.survey(change), change)
+  if not broken.is_empty() or not obstacles.is_empty() { fail Refusal { broken, obstacles } }
+
+  plan = plan_for(change, replaced, held.needs)
+  installing.install(site, bundle, plan, held)
+  :installed(plan)
 }
 
 // Returns the site's broken pages, as they are between bundles.
@@ -50,10 +101,9 @@ pub fn check(site: Site, deadline: MonotonicTime) -> Pages {
   site.broken_pages()
 }
 
-fn judge(site: Site, change: Change, replaced: Pages, needs: Needs) -> Plan {
-  obstacles = find_obstacles(site, change)
-  broken = changes.broken_pages(site.survey(change), change)
-  if not broken.is_empty() or not obstacles.is_empty() { fail Refusal { broken, obstacles } }
+fn plan_for(change: Change, replaced: Pages, needs: Needs) -> Plan {
+  proved require every name in change.removed { replaced.has(name) }
+  claim is_plan_for(result, change) and identical(result.needs, needs)
 
   var removed = copy replaced
   removed.retain((name, _) => change.removed.has(name))
@@ -64,10 +114,21 @@ fn judge(site: Site, change: Change, replaced: Pages, needs: Needs) -> Plan {
   }
 }
 
-fn find_obstacles(site: Site, change: Change) -> Map<Name, Obstacle> {
+spec fn is_plan_for(plan: Plan, change: Change) -> Bool {
+  every name: Name {
+    plan.published.has(name) == change.added.has(name)
+      and plan.withdrawn.has(name) == change.removed.has(name)
+  }
+}
+
+fn find_obstacles(site: Site, change: Change, replaced: Pages) -> Map<Name, Obstacle> {
+  claim if succeeds {
+    every name in change.removed { replaced.has(name) or result.has(name) }
+  }
+
   var obstacles = Map<Name, Obstacle>(), folders = Set<Name>()
   for name in change.removed {
-    if site.kind_of(name) is not some(:file) { obstacles[name] = :nothing_to_withdraw }
+    if not replaced.has(name) { obstacles[name] = :nothing_to_withdraw }
   }
 
   for name, _ in change.added {
