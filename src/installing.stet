@@ -32,8 +32,18 @@ fn Plan.id(self) -> Text {
   locks.key_of(file).hex(16)
 }
 
+fn Plan.path(self) -> Text { "{plans}/{@id()}" }
+
 pub fn install(site: Site, bundle: Bundle, plan: Plan, held: Held) {
   proved require identical(held.needs, plan.needs)
+  claim before finish(_, begun, _) {
+    identical(begun, plan)
+      and last io.Folder.rename(_, _, to, durable, _) returned _
+      and to == plan.path()
+      and durable
+  }
+
+  claim if succeeds { finish returned _ }
 
   // A committed plan that can't be finished would hold up every related bundle.
   for folder in parents_of(plan.published + plan.withdrawn) { site.check_writable(folder) }
@@ -45,7 +55,7 @@ pub fn install(site: Site, bundle: Bundle, plan: Plan, held: Held) {
     fail cause
   }
 
-  site.folder.rename("{draft}/plan", "{plans}/{plan.id()}") catch cause { fail Uncertain { cause } }
+  site.folder.rename("{draft}/plan", plan.path()) catch cause { fail Uncertain { cause } }
   finish(site, plan, held) catch cause { fail Unfinished { cause } }
 }
 
@@ -67,6 +77,32 @@ fn write_drafts(site: Site, bundle: Bundle, plan: Plan, draft: Str) {
 pub fn finish(site: Site, plan: Plan, held: Held) {
   proved require identical(held.needs, plan.needs)
 
+  // Only the plan's files go in or come out, and none goes in once one has come out.
+  claim before io.Folder.rename(_, _, name, _, _) {
+    plan.published.has(name) and io.Folder.remove never called
+  }
+
+  claim before io.Folder.remove(_, name, _) { plan.withdrawn.has(name) or name == plan.path() }
+  claim never uses files except [
+    files.read,
+    io.Folder.make_folders,
+    io.Folder.sync_all,
+    io.Folder.rename,
+    io.Folder.remove,
+    remove_drafts,
+  ]
+
+  // Nothing comes out until every file is in, and the plan stays until every removal is made.
+  claim before io.Folder.remove(_, _, _) {
+    every name in plan.published { is_in_place(name) }
+  }
+
+  claim before io.Folder.remove(_, path, _) {
+    plan.withdrawn.has(path) or every name in plan.withdrawn { was_removed(name) }
+  }
+
+  claim if succeeds { was_removed(plan.path()) }
+
   draft = "{drafts}/{plan.id()}"
   for folder in parents_of(plan.published) {
     if not folder.is_empty() { site.folder.make_folders(folder, durable: false) }
@@ -76,6 +112,8 @@ pub fn finish(site: Site, plan: Plan, held: Held) {
   folders = locks.folders_of(Set.of(plan.published)).keys()
   site.folder.sync_all(folders)
   for position, name in plan.published {
+    invariant every done in plan.published[..position] { is_in_place(done) }
+
     // A draft that's gone was moved by an earlier run, unless the site lacks it too.
     if site.folder.exists("{draft}/{position}") or not site.folder.exists(name) {
       site.folder.rename("{draft}/{position}", name, durable: false)
@@ -83,10 +121,29 @@ pub fn finish(site: Site, plan: Plan, held: Held) {
   }
 
   site.folder.sync_all(folders + [draft])
-  for name in plan.withdrawn { site.folder.remove(name, durable: false) }
+  for position, name in plan.withdrawn {
+    invariant every done in plan.withdrawn[..position] { was_removed(done) }
+
+    site.folder.remove(name, durable: false)
+  }
+
   site.folder.sync_all(parents_of(plan.withdrawn))
-  site.folder.remove("{plans}/{plan.id()}")
-  site.folder.remove_tree(draft, durable: false)
+  site.folder.remove(plan.path())
+  remove_drafts(site, plan)
+}
+
+fn remove_drafts(site: Site, plan: Plan) {
+  site.folder.remove_tree("{drafts}/{plan.id()}", durable: false)
+}
+
+// Whether this run has moved the file in, or has seen that it's there.
+spec fn is_in_place(name: Name) -> Bool {
+  (any io.Folder.rename(_, _, to, _, _) returned _ { to == name })
+    or any io.Folder.exists(_, asked) returned true { asked == name }
+}
+
+spec fn was_removed(name: Str) -> Bool {
+  any io.Folder.remove(_, gone, _) returned _ { gone == name }
 }
 
 fn parents_of(files: [Name]) -> List<Name> {
