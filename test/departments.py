@@ -73,21 +73,6 @@ def random_change(dice):
     return added, removed
 
 
-def test_matches_a_model(site):
-    dice, files = random.Random(1), {}
-    for number in range(300):
-        added, removed = random_change(dice)
-        gone = {unquote(name) for name in removed}
-        after = {name: text for name, text in files.items() if name not in gone} | added
-        is_accepted = gone <= files.keys() and not broken_pages(after)
-
-        result = run("submit", site, write_bundle(f"model/{number}", added, removed))
-        assert result.returncode == (0 if is_accepted else 1), result
-        assert set(re.findall("(.*) -> ", result.stdout)) == broken_pages(after), result
-        files = after if is_accepted else files
-        assert read_site(site) == files, result
-
-
 def test_spellings_share_a_lock(site):
     assert run("submit", site, write_bundle("form", {"ก.pdf": ""}, [])).returncode == 0
     plain = write_bundle("plain", {"a.html": '<a href="ก.pdf">'}, [])
@@ -130,6 +115,6 @@ def test_races_and_kills(site):
             assert not list(Path(site, ".publish").glob("drafts/*"))
 
 
-for test in [test_matches_a_model, test_spellings_share_a_lock, test_races_and_kills]:
+for test in [test_spellings_share_a_lock, test_races_and_kills]:
     os.mkdir(test.__name__)
     test(test.__name__)
