@@ -1,120 +1,128 @@
 #!/usr/bin/env python3
-"""Runs the built program, $PROGRAM, as many processes on the real kernel's locks.
-
-The site is audited with Python's own URL functions, and not with the program's.
-"""
+"""Runs the built program as many processes at once, on the real kernel's locks."""
 import fcntl
 import hashlib
 import os
 import random
-import re
-import subprocess
+import signal
 import time
 from concurrent.futures import ThreadPoolExecutor
 from pathlib import Path
-from urllib.parse import quote, unquote, urljoin
 
-PROGRAM = os.environ["PROGRAM"]
-PAGES = ["a.html", "ข่าว/ก.html", "ข่าว/ข.html", "กอง/index.html", "กอง/index.htm"]
-FORMS = ["แบบ/ก.pdf", "แบบ/ข ค.pdf", "แบบ/ง.pdf"]
+from model import Bundle, Outcome, Site
+from program import outcome_of, run, start, write_bundle, write_site
+from samples import random_bundle, random_site
 
-
-def write_bundle(folder, added, removed):
-    Path(folder).mkdir(parents=True)
-    Path(folder, "remove.txt").write_text("\n".join(removed))
-    for name, text in added.items():
-        Path(folder, "add", name).parent.mkdir(parents=True, exist_ok=True)
-        Path(folder, "add", name).write_text(text)
-    return folder
+KILLED = Outcome(-signal.SIGKILL, [])
 
 
-def start(*arguments):
-    return subprocess.Popen(
-        [PROGRAM, *arguments], stdout=subprocess.PIPE, stderr=subprocess.PIPE, text=True
-    )
-
-
-def run(*arguments):
-    return subprocess.run([PROGRAM, *arguments], capture_output=True, text=True, timeout=120)
-
-
-def read_site(site):
-    paths = [path for path in Path(site).rglob("*") if ".publish" not in path.parts]
-    return {str(path.relative_to(site)): path.read_text() for path in paths if path.is_file()}
-
-
-def broken_pages(files):
-    def works(page, address):
-        path = unquote(urljoin("/" + page, address))[1:]
-        return any(path + index in files for index in ["", "index.html", "index.htm"])
-
-    return {
-        page
-        for page, text in files.items()
-        if not all(works(page, address) for address in re.findall('href="(.*?)"', text))
-    }
-
-
-def random_change(dice):
-    def spell(path):
-        return "".join(dice.choice([letter, quote(letter)]) for letter in path)
-
-    def link_from(page):
-        top = dice.choice(["/", "../" * page.count("/")])
-        return f'<a href="{top}{spell(dice.choice(PAGES + FORMS + ["กอง/"]))}">'
-
-    added, removed = {}, []
-    for name in dice.sample(PAGES + FORMS, dice.randint(1, 3)):
-        if dice.random() < 0.4:
-            removed.append(spell(name))
-        else:
-            links = dice.randint(0, 2) if name in PAGES else 0
-            added[name] = f"{dice.random()}" + "".join(link_from(name) for _ in range(links))
-    return added, removed
-
-
-def test_spellings_share_a_lock(site):
-    assert run("submit", site, write_bundle("form", {"ก.pdf": ""}, [])).returncode == 0
-    plain = write_bundle("plain", {"a.html": '<a href="ก.pdf">'}, [])
-    escaped = write_bundle("escaped", {"b.html": '<a href="%e0%b8%81.pdf">'}, [])
-    withdraw = write_bundle("withdraw", {}, ["%E0%B8%81.pdf"])
-    unrelated = write_bundle("unrelated", {"c.html": ""}, [])
+def test_spellings_share_a_lock():
+    os.mkdir("site")
+    assert run("submit", "site", write_bundle("form", Bundle({"ก.pdf": b""}, []))).exit_code == 0
+    plain = write_bundle("plain", Bundle({"a.html": '<a href="ก.pdf">'.encode()}, []))
+    escaped = write_bundle("escaped", Bundle({"b.html": b'<a href="%e0%b8%81.pdf">'}, []))
+    withdraw = write_bundle("withdraw", Bundle({}, ["%E0%B8%81.pdf"]))
+    unrelated = write_bundle("unrelated", Bundle({"c.html": b""}, []))
 
     def exit_codes(*bundles):
-        return [run("submit", site, bundle, "--wait", "0s").returncode for bundle in bundles]
+        return [run("submit", "site", bundle, "--wait", "0s").exit_code for bundle in bundles]
 
     key = int.from_bytes(hashlib.sha256("ก.pdf".encode()).digest()[:8], "big") >> 2
-    with open(f"{site}/.publish/locks/{key % 256}", "r+") as locks:
+    with open(f"site/.publish/locks/{key % 256}", "r+") as locks:
         fcntl.lockf(locks, fcntl.LOCK_EX, 1, key)
         assert exit_codes(plain, escaped, withdraw, unrelated) == [3, 3, 3, 0]
         fcntl.lockf(locks, fcntl.LOCK_SH, 1, key)
-        waiter = start("submit", site, withdraw, "--wait", "2m")
+        waiter = start("submit", "site", withdraw, "--wait", "2m")
         assert waiter.stderr.readline() == "publish: waiting for /ก.pdf\n"
         assert exit_codes(plain, escaped) == [0, 0]
     assert waiter.communicate()[0] == "a.html -> /ก.pdf\nb.html -> /ก.pdf\n"
 
 
-def test_races_and_kills(site):
-    def submit(number):
-        dice = random.Random(number)
-        bundle = write_bundle(f"race/{number}", *random_change(dice))
-        process = start("submit", site, bundle, "--wait", "2m")
-        is_killed = dice.random() < 0.25
-        if is_killed:
-            time.sleep(dice.random() * 0.02)
-            process.kill()
-        output = process.communicate()
-        assert process.returncode in ([0, 1, -9] if is_killed else [0, 1]), output
+def has_serial_order(site, runs, final):
+    """Whether taking these runs one at a time, in some order, gives their outcomes and `final`.
 
-    with ThreadPoolExecutor(8) as departments:
-        for first in range(0, 800, 8):
-            list(departments.map(submit, range(first, first + 8)))
-            result = run("check", site)
-            assert result.returncode == 0 and not broken_pages(read_site(site)), result
-            assert not list(Path(site, ".publish").glob("plans/*"))
-            assert not list(Path(site, ".publish").glob("drafts/*"))
+    Each is a bundle and its outcome. A kill can cut a report short, and a run that was killed
+    before its first line may never have begun.
+    """
+    if not runs:
+        return site == final
+
+    for position, (bundle, outcome) in enumerate(runs):
+        expected, after = site.submit(bundle)
+        others = runs[:position] + runs[position + 1 :]
+        was_killed = outcome.exit_code == KILLED.exit_code
+        if outcome != expected and not (was_killed and {*outcome.lines} <= {*expected.lines}):
+            continue
+
+        # A run that changes nothing can't affect the rest, so no other place for it need be tried.
+        if after == site and outcome != KILLED:
+            return has_serial_order(site, others, final)
+        if has_serial_order(after, others, final):
+            return True
+    return site == final and all(outcome == KILLED for _, outcome in runs)
 
 
-for test in [test_spellings_share_a_lock, test_races_and_kills]:
-    os.mkdir(test.__name__)
-    test(test.__name__)
+def test_serial_orders_are_told_apart():
+    form = Site({"form": b""}, frozenset())
+    cite, withdraw = Bundle({"a.html": b'<a href="form">'}, []), Bundle({}, ["form"])
+    (published, cited), (withdrew, empty) = form.submit(cite), form.submit(withdraw)
+    refused = Outcome(1, ["a.html -> /form"])
+
+    def is_allowed(cite_outcome, withdraw_outcome, final):
+        return has_serial_order(form, [(cite, cite_outcome), (withdraw, withdraw_outcome)], final)
+
+    assert is_allowed(published, refused, cited) and is_allowed(refused, withdrew, empty)
+    assert is_allowed(KILLED, refused, cited) and is_allowed(KILLED, withdrew, empty)
+    assert not is_allowed(Outcome(KILLED.exit_code, published.lines), withdrew, empty)
+    assert not is_allowed(refused, refused, form)
+    assert not is_allowed(published, refused, form) and not is_allowed(KILLED, refused, form)
+    assert not is_allowed(published, withdrew, Site(cite.added, frozenset()))
+
+
+def race(folder, bundle_folders, kill_delays):
+    def submit(bundle, kill_delay):
+        process = start("submit", folder, bundle, "--wait", "2m")
+        if kill_delay is None:
+            outcome = outcome_of(process)
+            assert outcome.exit_code in [0, 1], (bundle, outcome)
+            return outcome
+        time.sleep(kill_delay)
+        process.kill()
+        return outcome_of(process)
+
+    with ThreadPoolExecutor(len(bundle_folders)) as departments:
+        return list(departments.map(submit, bundle_folders, kill_delays))
+
+
+def test_races_and_kills():
+    rivals_refused = 0
+    for seed in range(30):
+        dice = random.Random(seed)
+        site = random_site(dice)
+        folder = write_site(f"{seed}/site", site)
+        for turn in range(5):
+            bundles = [random_bundle(dice, site) for _ in range(8)]
+            paths = [write_bundle(f"{seed}/{turn}-{n}", each) for n, each in enumerate(bundles)]
+            kill_delays = [dice.random() * 0.02 if dice.random() < 0.25 else None for _ in bundles]
+            runs = list(zip(bundles, race(folder, paths, kill_delays)))
+
+            checked = run("check", folder)
+            final = Site.read(folder)
+            assert has_serial_order(site, runs, final), (site, runs, final)
+            assert checked == final.check(), (checked, final)
+            assert not list(Path(folder, ".publish").glob("plans/*"))
+            assert not list(Path(folder, ".publish").glob("drafts/*"))
+
+            rivals_refused += sum(
+                outcome.exit_code == 1 and site.submit(bundle)[0].exit_code == 0
+                for bundle, outcome in runs
+            )
+            site = final
+
+    # The races have to include bundles that were harmless until another got in first.
+    assert rivals_refused >= 20, rivals_refused
+
+
+test_spellings_share_a_lock()
+test_serial_orders_are_told_apart()
+test_races_and_kills()
