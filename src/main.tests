@@ -1,9 +1,12 @@
 // These tests run the real main on a simulated machine.
+import file_details
 import sim
 import tasks
 import server/scenarios {
-  CommandResult, check_concurrent, main_host, read_file, run_command, write_file,
+  CommandResult, check_concurrent, main_host, read_file, read_file_bytes, remove_file, run_command,
+  set_disk_fault, write_file,
 }
+import ./locks
 
 // The home page links to a guide, which links to a form. Nothing links to เก่า.pdf.
 fn with_site(scene: fn()) {
@@ -266,6 +269,95 @@ test "an unrelated bundle finishes one that was cut off" with scenarios {
     _ = simulate(() => run_command("submit site b"))
     expect run_command(Department.adds_news_file.command()).stdout == "published news\n"
     expect run_command("check site") == CommandResult {}
+  })
+}
+
+test "a bundle that was cut off can be submitted again" with scenarios {
+  with_site(() => {
+    write_reorganization()
+    _ = simulate(() => run_command("submit site b"))
+    again = run_command("submit site b")
+    expect again.exit_code == 0 or again.stdout == """
+      guide/index.html: there's no such file to withdraw
+      ก.pdf: there's no such file to withdraw
+
+      """
+    expect reorganization_steps().all(is_made => is_made)
+  })
+}
+
+// The bundle's id, which its plan and its drafts go by.
+fn reorganization_id() -> Text { locks.key_of("new/a.html").hex(16) }
+
+fn saved_plan() -> List<u8>? { read_file_bytes("site/.publish/plans/{reorganization_id()}") }
+
+// Fails each sync in turn until it's the commit's. That leaves a plan which a power cut could lose,
+// with no step made.
+fn abandon_reorganization() {
+  write_reorganization()
+  var good_syncs = 0
+  while saved_plan() is none {
+    set_disk_fault(:error_after(good_syncs))
+    expect run_command("submit site b").exit_code is 2 | 5
+    good_syncs += 1
+  }
+
+  set_disk_fault(:ok)
+  expect not reorganization_steps().has(true)
+}
+
+test "a run that fails as it finishes another's bundle leaves all of that or none" with scenarios {
+  set_time_limit(120s)
+  with_departments(() => {
+    abandon_reorganization()
+    _ = simulate(() => run_command(Department.adds_news_file.command()))
+    expect run_command("check site").exit_code == 0
+    expect reorganization_steps().count(is_made => is_made) is 0 | 5
+  })
+}
+
+test "two runs that find one interrupted bundle finish it just once" with scenarios {
+  with_departments(() => {
+    abandon_reorganization()
+    write_file("restores/add/ก.pdf", "the form is back")
+    check_concurrent(Department.adds_news_file.command(), "submit site restores")
+  })
+}
+
+test "an interrupted bundle that can't be finished holds up only related ones" with scenarios {
+  with_departments(() => {
+    abandon_reorganization()
+    main_host().run_function(() => file_details.chmod("site/guide", 0o555))
+    stuck = "publish: can't finish an interrupted bundle: site/guide/index.html: access is denied\n"
+    expect run_command(Department.adds_news_file.command())
+      == CommandResult { stdout: "published news\n", stderr: stuck }
+    expect run_command(Department.withdraws_old_form.command())
+      == CommandResult { exit_code: 2, stderr: stuck }
+
+    main_host().run_function(() => file_details.chmod("site/guide", 0o755))
+    expect run_command("check site") == CommandResult {
+      stderr: "publish: finished an interrupted bundle (3 published, 2 withdrawn)\n",
+    }
+  })
+}
+
+test "a bundle whose draft was lost publishes no page that needs it" with scenarios {
+  with_site(() => {
+    abandon_reorganization()
+    remove_file("site/.publish/drafts/{reorganization_id()}/0")
+    expect run_command("check site").exit_code == 2
+    expect not reorganization_steps().has(true)
+  })
+}
+
+test "a plan under another's name is damaged" with scenarios {
+  with_site(() => {
+    abandon_reorganization()
+    write_file("site/.publish/plans/0", saved_plan() else panic("it was committed"))
+    expect run_command("check site") == CommandResult {
+      exit_code: 2,
+      stderr: "publish: site/.publish/plans/0: this bundle's plan is damaged\n",
+    }
   })
 }
 
