@@ -75,6 +75,25 @@ test "a link to what no file of the site could be is broken" with scenarios {
   })
 }
 
+test "what's under a reserved name neither needs a file nor answers a link" with scenarios {
+  with_departments(() => {
+    name = each(".publish/a.html", "lost+found/a.html", "lost+found")
+    write_file("site/{name}", "<a href=/เก่า.pdf>")
+    write_file("site/a.html", "<a href={name}>")
+    expect run_command(Department.withdraws_old_form.command()).exit_code == 0
+    expect run_command("check site").stdout == "a.html -> /{name}\n"
+  })
+}
+
+test "a replaced file keeps its permissions" with scenarios {
+  with_departments(() => {
+    main_host().run_function(() => file_details.chmod("site/guide/index.html", 0o664))
+    expect run_command(Department.rewrites_guide.command()).exit_code == 0
+    replaced = main_host().run_function(() => file_details.metadata("site/guide/index.html", false))
+    expect replaced?.mode == 0o664
+  })
+}
+
 test "a bundle whose names don't fit the site is refused" with scenarios {
   with_site(() => {
     write_file("b/add/guide", "")
@@ -199,6 +218,25 @@ test "a bundle never waits for an unrelated one, wherever that one stops" with s
     if other is some(outcome) {
       expect outcome == CommandResult { stdout: "published b.html\n" }
     }
+  })
+}
+
+test "a withdrawal reads on when unrelated bundles take away a page that it listed" with scenarios {
+  with_departments(() => {
+    write_file("site/lone.html", "")
+    write_file("b/remove.txt", "lone.html")
+    write_file("c/add/lone.html/a.pdf", "")
+    others = each(["b"][..], ["b", "c"][..])
+    operation = each(1..=most_operations)
+    (paused, codes) = sim.pause_at_file_operation(
+      operation,
+      1m,
+      () => run_command(Department.withdraws_old_form.command()),
+      _ => others.map(bundle => run_command("submit site {bundle} --wait 0s").exit_code),
+    )
+    expect paused == CommandResult { stdout: "withdrew เก่า.pdf\n" }
+    if operation == most_operations { expect codes is none }
+    expect (codes else []).all(code => code == 0)
   })
 }
 
@@ -381,6 +419,13 @@ test "visitors see a bundle's steps in order, and check waits for the last" with
     )
     expect outcome.exit_code == 0
     if operation == most_operations { expect paused is none }
+  })
+}
+
+test "check keeps bundles out for as long as it reads" with scenarios {
+  with_site(() => {
+    write_reorganization()
+    check_concurrent("check site", "submit site b")
   })
 }
 

@@ -201,13 +201,14 @@ pub fn Site.check_writable(self, folder: Str) {
 
 fn Site.list_files(self) -> List<Name> {
   entries = @folder.walk(enter: name => not names.is_reserved(name))
-  entries.filter(entry => entry.stat.kind is :file).map(entry => entry.name)
+  files = entries.filter(entry => entry.stat.kind is :file and not names.is_reserved(entry.name))
+  files.map(entry => entry.name)
 }
 
 fn Site.links_of(self, file: Name) -> List<Link> {
   format = pages.format_of(file) else return []
 
-  // An unrelated bundle may have withdrawn the page since it was listed.
-  contents = @folder.read(file) catch io.Error { reason: :missing, .. } { return [] }
+  // Since the page was listed, unrelated bundles may have withdrawn it, and made a folder there.
+  contents = @folder.read(file) catch io.Error { reason: :missing | :is_folder, .. } { return [] }
   pages.links_in(file, format, contents, @hosts)
 }
