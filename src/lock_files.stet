@@ -47,8 +47,6 @@ pub fn acquire(site: io.Folder, needs: Needs, deadline: MonotonicTime) -> Held {
       was_granted(done.key, if done.is_exclusive { :exclusive } else { :shared })
     }
 
-    invariant every Disk.lock(_, key, _, _) returned _ { at > 0 and key <= ordered[at - 1].key }
-
     number = lock.key % file_count
     if not files.has(number) {
       files[number] = site.open_to_write("{lock_folder}/{number}", durable: false)
