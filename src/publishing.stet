@@ -31,6 +31,10 @@ pub fn submit(site: Site, bundle: Bundle, deadline: MonotonicTime) -> Plan {
     last attempt returned :installed(plan) and identical(plan, result)
   }
 
+  claim if fails Refusal(refusal) {
+    any attempt(_, _, _) failed Refusal(found) { identical(found, refusal) }
+  }
+
   // A refused bundle changes nothing. Taking a turn may finish another's interrupted bundle.
   claim if fails Refusal(_) { installing.install never called }
   claim never uses files except [files.read, turns.wait_for, installing.install]
@@ -74,6 +78,10 @@ fn attempt(site: Site, bundle: Bundle, held: Held) -> Attempt {
         changes.are_broken(refusal.broken, whole, bundle.change)
       }
     }
+  }
+
+  claim if fails Refusal(refusal) {
+    every _, dead in refusal.broken { not dead.is_empty() }
   }
 
   claim if succeeds and result is :installed(plan) {
