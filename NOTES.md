@@ -29,6 +29,7 @@
   the web server's rewrites aren't known.
 - A page that names no charset and isn't UTF-8 is read as TIS-620 (Windows-874).
 - A link's query and fragment are ignored. A link to a folder needs its index.html or index.htm.
+- An address that's only a fragment, such as `#top`, isn't a link, even in a page with a `<base>`.
 - Escapes are decoded once in links and in remove.txt, and never in the names of files on the disk.
   Names are then compared byte for byte, as a Linux web server does, with no Unicode normalization.
 - Symbolic links aren't part of the site: a link to or through one is broken, and a bundle can't

@@ -60,23 +60,48 @@ against the files themselves, so a removal reads every page, which takes about 2
 accepted bundle is copied to `.publish/`, its plan is saved, and its files are renamed into place.
 
 ## What's proved, and what's tested
-These are proved, given the links and files that were found:
-- The list of broken pages is exact. It has each link that a change would break, and no other.
-- `submit` installs its bundle only after it has taken locks and that list has come out empty.
-- A change asks for an exclusive lock on just the files that it changes, and for a lock on every
-  file that its pages link to.
-- If two changes are each accepted and their locks don't conflict, together they break no link.
-- The list of locks to take leaves none out, and is in strictly ascending order.
+The proofs begin with a bundle that has been read. Those about the whole site suppose that listing
+it, looking up a file and finding a page's links give true answers about what the bundle has locked.
+
+Judging is proved:
+- A bundle is installed only if it breaks no link in the whole site, though only a part is read.
+- A refusal has each link in the whole site that the bundle would break, and no other. A bundle
+  that breaks none is refused only for a name that doesn't fit, and finding those is only tested.
+- A link works just if its file, or its folder's index.html or index.htm, is there.
+- A refused bundle never reaches the code that installs, and judging it only reads. Taking its turn
+  can still make lock files, and finish another bundle that was interrupted.
+
+Locking is proved:
+- A change asks for exclusive locks on just the files that it changes. It asks for shared ones on
+  just their folders, the files that could answer their old and new links, and those that could
+  answer a link in place of one that it withdraws.
+- So two changes' locks conflict just if one of them changes a name that the other locks.
+- A run asks the kernel for those locks in ascending order, and goes on only once it has them all.
+  It's judged and installed under them, and they're enough for the pages as they are by then.
+- A change whose locks don't conflict with those alters nothing that the verdict depends on. If
+  both are accepted, together they break no link.
 - Paths whose escapes are well formed and decode to the same bytes give the same name to lock. So do
   a plain name that has no `%` and its percent-encoded spelling.
 
+Installing is proved:
+- The plan lists just the bundle's additions and removals. That sorting them loses none is checked
+  on every call.
+- Carrying out a plan moves in and removes only its files. Nothing is removed until each addition
+  has been moved in or its name is seen on the site, and the plan is kept until the last removal.
+- `submit` succeeds only after that. It judges a bundle only when none of the unfinished plans that
+  it found under its locks conflicts with them.
+
 These are only tested:
-- Finding the links in a page, and the site's files and pages that a change is judged against.
-  So is which files can answer a link. Whole runs are also compared with a separate model.
-- That just the accepted files go in and come out, and in the right order.
-- That the kernel's locks are held throughout, that unrelated bundles don't wait, and that runs
-  don't deadlock. These are tried both in simulation and with real processes.
-- That a refused bundle changes nothing.
-- Recovery from a kill, and from a simulated power cut or failing disk.
+- Reading a bundle, listing the site, and finding the links in a page.
+- What's printed, the exit codes, and the list that `check` gives.
+- That each file gets the right contents, and the order among the additions and among the removals.
+- That a name's lock is the same byte of the same file in every run, and keeps other runs out. So
+  is that unrelated bundles don't wait, and that runs don't deadlock.
+- Saving and finding plans, and recovery from a kill or from a simulated power cut or failing disk.
+
+Two scripts compare the built program with a separate model, test/model.py. test/histories.py checks
+each line that it prints to standard output and each file, on sites with old broken links, style
+sheets, `<base>`, full addresses and TIS-620. test/departments.py races and kills real processes,
+and checks that their reports and the site are those of the bundles taken one at a time.
 
 Departments with separate accounts haven't been tried.
