@@ -67,7 +67,7 @@ Judging is proved:
 - A bundle is installed only if it breaks no link in the whole site, though only a part is read.
 - A refusal has each link in the whole site that the bundle would break, and no other. A bundle
   that breaks none is refused only for a name that doesn't fit, and finding those is only tested.
-- A link works just if its file, or its folder's index.html or index.htm, is there.
+- A link counts as working just if it names a file, or a folder that has index.html or index.htm.
 - A refused bundle never reaches the code that installs, and judging it only reads. Taking its turn
   can still make lock files, and finish another bundle that was interrupted.
 
@@ -86,8 +86,9 @@ Locking is proved:
 Installing is proved:
 - The plan lists just the bundle's additions and removals. That sorting them loses none is checked
   on every call.
-- Carrying out a plan moves in and removes only its files. Nothing is removed until each addition
-  has been moved in or its name is seen on the site, and the plan is kept until the last removal.
+- Carrying out a plan moves in and withdraws only its files. Nothing is withdrawn until each
+  addition has been moved in or its name is seen on the site, and the plan is kept until the last
+  withdrawal.
 - `submit` succeeds only after that. It judges a bundle only when none of the unfinished plans that
   it found under its locks conflicts with them.
 
