@@ -152,6 +152,20 @@ test "full addresses are local once the site lists its hosts" with scenarios {
   })
 }
 
+// Puts a page on the site by hand, and expects that it keeps เก่า.pdf from being withdrawn.
+fn expect_old_form_is_needed(page: Str, contents: [u8]) {
+  write_file("site/{page}", contents)
+  write_file("b/remove.txt", "เก่า.pdf")
+  expect run_command("submit site b").stdout == "{page} -> /เก่า.pdf\n"
+}
+
+test "a link by the xn-- spelling of the site's Thai host protects its target" with scenarios {
+  with_site(() => {
+    write_file("site/.publish/hosts", "กระทรวง.ไทย")
+    expect_old_form_is_needed("a.html", "<a href=https://xn--12cm1c6bby4d.xn--o3cw4h/เก่า.pdf>")
+  })
+}
+
 test "a site that isn't there is an error" with scenarios {
   with_site(() => {
     expect run_command("check x")
