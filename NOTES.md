@@ -28,6 +28,8 @@
 - Scripts, PDFs, PHP, `srcdoc`, server-side includes and form actions aren't searched for links, and
   the web server's rewrites aren't known.
 - A page that names no charset and isn't UTF-8 is read as TIS-620 (Windows-874).
+- A host matches in any case, with escapes, and in its Thai or `xn--` spelling. Ports 80 and 443 are
+  ignored. If the list of hosts has a whole address, only its host counts.
 - A link's query and fragment are ignored. A link to a folder needs its index.html or index.htm.
 - An address that's only a fragment, such as `#top`, isn't a link, even in a page with a `<base>`.
 - Escapes are decoded once in links and in remove.txt, and never in the names of files on the disk.

@@ -1,4 +1,5 @@
 // Turns the addresses that a page holds into links within the site.
+import charset
 import url
 import ./names { Name }
 
@@ -35,7 +36,7 @@ pub fn Link.address(self) -> Text {
 }
 
 // What a page's addresses are relative to. `path` is a URL's path, or none for another site.
-// `hosts` are the site's own host names, in lower case.
+// `hosts` are the site's own host names, as `host_of` spells them.
 pub type Base { path: Text?, hosts: List<Text> }
 
 pub fn Base.new(page: Str, hosts: [Text]) -> Base {
@@ -92,10 +93,16 @@ fn is_scheme(word: Str) -> Bool {
     and word.bytes.all(c => c.is_letter() or c.is_digit() or c is '+' | '-' | '.')
 }
 
-// Returns a host as the site's list has it: in lower case, and without a user or a usual port.
+// Returns a host's one spelling: in lower-case ASCII, and without a user or a usual port.
 pub fn host_of(authority: Str) -> Text {
   (before, after) = authority.cut_last('@')
-  (after else before).trim_suffix(":80").trim_suffix(":443").trim_suffix(".").lower_ascii()
+  (written, port) = (after else before).lower_ascii().cut_last(':')
+  name = written.bytes.percent_decode_lenient().utf8_lossy()
+
+  // An IPv6 address, or anything else that isn't a domain name, stays as it is.
+  host = if charset.url_host_to_ascii(name) is :ascii(converted) { converted } else { name }
+  suffix = if port is some(number) and number is not "" | "80" | "443" { ":{number}" } else { "" }
+  "{host.trim_suffix(".")}{suffix}"
 }
 
 // Returns the files that could answer a link in place of this one, as index.htm can for index.html.

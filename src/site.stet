@@ -17,12 +17,12 @@ pub type Site { path: Path, pub readonly folder: io.Folder, pub readonly hosts: 
 pub fn Site.open(path: Path) -> Site {
   folder = io.Folder.open_to_edit(path)
   listed = folder.read_text(hosts_file) catch io.Error { reason: :missing, .. } { "" }
-  hosts = listed.trim_prefix("\u{feff}")
-    .words()
-    .map(
-      word => links.host_of(word.trim_prefix("https://").trim_prefix("http://").trim_suffix("/"))
-    )
-  Site { path, folder, hosts }
+  Site { path, folder, hosts: listed.trim_prefix("\u{feff}").words().map(listed_host) }
+}
+
+// An entry may be a whole address that was pasted from a browser.
+fn listed_host(entry: Str) -> Text {
+  links.host_of((entry.cut_text("://").1 else entry).cut('/').0)
 }
 
 // Returns the pages that have broken links, each with those links.
