@@ -166,6 +166,11 @@ test "a link by the xn-- spelling of the site's Thai host protects its target" w
   })
 }
 
+test "a UTF-8 style sheet with a comment in TIS-620 protects its target" with scenarios {
+  sheet = concat([`@charset "UTF-8"; a { background: url(เก่า.pdf) } /* `, [0xa1], " */"])
+  with_site(() => expect_old_form_is_needed("a.css", sheet))
+}
+
 test "a site that isn't there is an error" with scenarios {
   with_site(() => {
     expect run_command("check x")
