@@ -46,6 +46,32 @@ test "one bad byte doesn't garble a page that says it's UTF-8" {
   expect found_in("p.html", concat(["<meta charset=utf-8>", [0xff], "<a href=ก>"])) == "/ก"
 }
 
+// Returns a page that names its charset in its format's own way, and has one link.
+fn page_in(format: Format, label: Str, address: [u8]) -> List<u8> {
+  match format {
+    :html => concat(["<meta charset={label}><a href='", address, "'>"])
+    :xhtml | :svg => concat(["<?xml version='1.0' encoding='{label}'?><a href='", address, "'/>"])
+    :css => concat(["@charset \"{label}\"; @import '", address, "';"])
+  }
+}
+
+test "each format is read in the charset that it names, whatever bytes come later" (
+  format: Format,
+  tail: List<u8>,
+) {
+  // The bytes of ยก in TIS-620 are valid in the other charsets too.
+  bytes: List<u8> = [0xc2, 0xa1]
+  (label, name) = each(("TIS-620", "ยก"), ("utf-8", "¡"), ("windows-1252", "Â¡"), ("utf-16", "¡"))
+  contents = concat([page_in(format, label, bytes), tail])
+  expect links_in("p", format, contents, []).first() == Link { path: name }
+}
+
+test "a charset that isn't known counts as none" {
+  format = each(Format.all)
+  address = each(concat(["ก"]), concat([[0xa1]]))
+  expect links_in("p", format, page_in(format, "no-such", address), []) == [Link { path: "ก" }]
+}
+
 test "style sheets, SVG and XHTML are pages too" {
   expect found_in("css/p.css", `a { background: url(../a.png) }`) == "/a.png"
   expect found_in("p.svg", `<svg><style><![CDATA[@import "a";]]></style><image href="b"/></svg>`)
