@@ -2,6 +2,15 @@
 
 const spaces = ascii_set_where(c => c is ' ' | '\t' | '\n' | '\r' | 0x0c)
 
+// Returns the charset that a sheet names. Browsers heed only this exact form, at the very start.
+pub fn charset_of(sheet: [u8]) -> Str? {
+  (quoted, some(_)) = (try sheet.strip_prefix(`@charset "`)).cut_bytes(`";`) else return none
+  label = try quoted.utf8()
+
+  // The rule couldn't have been read if the sheet were really in UTF-16.
+  if label.lower_ascii().starts_with("utf-16") { "utf-8" } else { label }
+}
+
 // Returns the addresses in `url(…)`, after `@import` and in `image-set(…)`.
 pub fn addresses(css: Str) -> List<Text> {
   var reader = Reader { css: css.bytes }, found = List<Text>()

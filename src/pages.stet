@@ -37,11 +37,19 @@ pub fn links_in(page: Str, format: Format, contents: [u8], hosts: [Text]) -> Lis
 
 // A page that names no charset and isn't UTF-8 is read as a Thai browser would read it.
 fn decode(contents: [u8], format: Format) -> Text {
-  mime.decode_web_page_strict(contents, format.content_type) catch failure {
-    fallback = if failure is mime.DecodeError(:no_charset) { "; charset=windows-874" } else { "" }
-    mime.decode_web_page_lossy(contents, "{format.content_type}{fallback}")
+  // The library finds the charset that markup names, but not a style sheet's.
+  named = if format is :css { css.charset_of(contents) } else { none }
+  content_type = if named is some(label) { format.in_charset(label) } else { format.content_type }
+  mime.decode_web_page_strict(contents, content_type) catch failure {
+    if failure is mime.DecodeError(:no_charset) {
+      mime.decode_web_page_lossy(contents, format.in_charset("windows-874"))
+    } else {
+      mime.decode_web_page_lossy(contents, content_type)
+    }
   }
 }
+
+fn Format.in_charset(self, label: Str) -> Text { "{@content_type}; charset={label}" }
 
 // The addresses in a page as they're written, and that of its first `<base>`.
 type Found { addresses: List<Text> = [], base: Text? = none }
