@@ -171,6 +171,16 @@ test "a UTF-8 style sheet with a comment in TIS-620 protects its target" with sc
   with_site(() => expect_old_form_is_needed("a.css", sheet))
 }
 
+test "a link that only XML's rules find protects its target" with scenarios {
+  (page, markup) = each(
+    ("a.svg", `<svg><foreignObject><textarea/></foreignObject><a href="เก่า.pdf"/></svg>`),
+    ("a.svg", `<svg xmlns:ns1="http://www.w3.org/1999/xlink"><a ns1:href="เก่า.pdf"/></svg>`),
+    ("a.svg", `<?xml-stylesheet href="เก่า.pdf"?><svg/>`),
+    ("a.xhtml", `<html><style>a { background: url(&quot;เก่า.pdf&quot;) }</style></html>`),
+  )
+  with_site(() => expect_old_form_is_needed(page, markup))
+}
+
 test "a site that isn't there is an error" with scenarios {
   with_site(() => {
     expect run_command("check x")
