@@ -80,6 +80,51 @@ test "style sheets, SVG and XHTML are pages too" {
   expect format_of(each("a.pdf", "html", "a.html/b")) is none
 }
 
+// Most of these change how HTML reads what follows them. In XML, none does.
+type Element = svg | foreignobject | p | title | script | textarea | iframe | xmp | plaintext
+
+table XmlLink   | before: Str                         | after: Str {
+  plain         | `<a href="`                         | `"/>`
+  xlink         | `<a xlink:href="`                   | `"/>`
+  other_prefix  | `<s:a x:href="`                     | `"/>`
+  style         | `<style>@import &quot;`             | `&#34;;</style>`
+  style_in_data | `<s:style><![CDATA[a<b{} @import "` | `";]]></s:style>`
+  instruction   | `<?xml-stylesheet title="a" href="` | `"?>`
+}
+
+table XmlDecoy | markup: Str {
+  comment      | `<!-- > <a href="no"/> -->`
+  cdata        | `<![CDATA[ > <a href="no"/> <script> ]]>`
+  text         | `&lt;a href="no"/> url(no) `
+  other_href   | `<a s:href="no"/>`
+  empty_style  | `<style/>`
+}
+
+type XmlPiece = open(Element) | close | empty(Element) | link(XmlLink) | decoy(XmlDecoy)
+
+test "an XML page has just its links, whatever is around them" (pieces: List<XmlPiece>) {
+  var markup = `<root xmlns:s="http://www.w3.org/2000/svg" xmlns:x="http://www.w3.org/1999/xlink">`
+  var open = List<Element>(), expected = List<Text>()
+  for number, piece in pieces {
+    match piece {
+      :open(element) => {
+        markup.add("<{element.name}>")
+        open.push(element)
+      }
+      :close => if open.pop() is some(element) { markup.add("</{element.name}>") }
+      :empty(element) => markup.add("<{element.name}/>")
+      :link(link) => {
+        markup.add("{link.before}{number}{link.after}")
+        expected.push("/{number}")
+      }
+      :decoy(decoy) => markup.add(decoy.markup)
+    }
+  }
+
+  for element in reverse open { markup.add("</{element.name}>") }
+  expect found_in(each("p.svg", "p.xhtml"), "{markup}</root>") == expected.join(" ")
+}
+
 test "any bytes can be read" (format: Format, value: List<u8>) {
   start = each("", "<a href='", "<img srcset='", "<meta http-equiv=refresh content='")
   _ = links_in("p", format, concat([start, value, "'/>"]), [])
