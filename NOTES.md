@@ -25,6 +25,7 @@
 - Pages are files that end in .html, .htm, .shtml, .xhtml, .svg or .css, in any case.
 - Links are `href`, `xlink:href`, `src`, `srcset`, `imagesrcset`, `poster`, `background`, an
   object's `data`, a meta refresh, and CSS's `url()`, `@import` and `image-set()`. `<base>` applies.
+- SVG and XHTML are read as XML, so `xlink` may have any prefix, and `<?xml-stylesheet?>` is a link.
 - Scripts, PDFs, PHP, `srcdoc`, server-side includes and form actions aren't searched for links, and
   the web server's rewrites aren't known.
 - A page that names no charset and isn't UTF-8 is read as TIS-620 (Windows-874).

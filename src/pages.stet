@@ -3,6 +3,7 @@ import html
 import extra/mime
 import ./css
 import ./links { Base, Link }
+import ./xml_tokens { XmlTokens }
 
 pub table Format | content_type: Str {
   html           | "text/html"
@@ -24,8 +25,7 @@ pub fn format_of(name: Str) -> Format? {
 
 // Returns each of the page's local links once. `hosts` are the site's own host names.
 pub fn links_in(page: Str, format: Format, contents: [u8], hosts: [Text]) -> List<Link> {
-  text = decode(contents, format)
-  found = if format is :css { Found { addresses: css.addresses(text) } } else { scan(text, format) }
+  found = scan(decode(contents, format), format)
   var base = Base(page, hosts), unique = Set<Link>()
   if found.base is some(address) { base = base.moved_to(address) }
   for address in found.addresses {
@@ -51,36 +51,38 @@ fn decode(contents: [u8], format: Format) -> Text {
 
 fn Format.in_charset(self, label: Str) -> Text { "{@content_type}; charset={label}" }
 
-// The addresses in a page as they're written, and that of its first `<base>`.
-type Found { addresses: List<Text> = [], base: Text? = none }
+// The addresses in a page as they're written, and that of its first `<base>`. `style` has the text
+// so far of a `<style>` that's open.
+type Found { addresses: List<Text> = [], base: Text? = none, style: Text? = none }
 
-fn scan(markup: Str, format: Format) -> Found {
-  var found = Found {}, style = "", is_in_style = false
-  var rest = markup, tokens = html.tokenizer(rest)
-  while tokens.next() is some(token) {
-    match token {
-      :start(tag) => {
-        found.add_tag(tag)
-        is_empty = tag.is_self_closing and (tag.foreign or format is :xhtml)
-        is_in_style = tag.name == "style" and not is_empty
-
-        // The tokenizer follows HTML, where all that comes after `<script/>` is the script's text.
-        if is_empty and not tag.foreign {
-          rest = rest[tokens.position..]
-          tokens = html.tokenizer(rest)
-        }
-      }
-      :text(text) => if is_in_style { style.add(text) }
-      :end(_) => if is_in_style {
-        found.addresses.append(css.addresses(replace(edit style, "")))
-        is_in_style = false
-      }
-      :comment(_) => {}
-    }
+fn scan(text: Str, format: Format) -> Found {
+  var found = Found {}
+  match format {
+    :html => for token in html.tokenizer(text) { found.add_token(token, is_xml: false) }
+    :xhtml | :svg => for token in XmlTokens(text) { found.add_token(token, is_xml: true) }
+    :css => found.addresses = css.addresses(text)
   }
 
-  found.addresses.append(css.addresses(style))
+  found.end_style()
   found
+}
+
+fn Found.add_token(edit self, token: html.Token, is_xml: Bool) {
+  match token {
+    :start(tag) => {
+      @end_style()
+      @add_tag(tag)
+      is_empty = tag.is_self_closing and (tag.foreign or is_xml)
+      if tag.name == "style" and not is_empty { @style = "" }
+    }
+    :text(text) => if edit @style is some(style) { style.add(text) }
+    :end(_) => @end_style()
+    :comment(_) => {}
+  }
+}
+
+fn Found.end_style(edit self) {
+  if @style.take() is some(style) { @addresses.append(css.addresses(style)) }
 }
 
 fn Found.add_tag(edit self, tag: html.Tag) {

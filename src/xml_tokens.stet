@@ -1,0 +1,53 @@
+// Splits SVG and XHTML into HTML's kinds of token, but by XML's rules.
+import html { Tag, Token }
+
+const xlink_namespace = "http://www.w3.org/1999/xlink"
+
+// `xlink_prefixes` are those that the page has declared for XLink so far.
+pub type XmlTokens { rest: Str, xlink_prefixes: Set<Text> }
+
+pub fn XmlTokens.new(markup: Str) -> XmlTokens { XmlTokens { rest: markup, xlink_prefixes: Set() } }
+
+pub XmlTokens is Iterator {
+  fn next(edit self) -> Token? {
+    if @rest.strip_prefix("<![CDATA[") is some(section) {
+      (text, after) = section.cut_text("]]>")
+      @rest = after else ""
+      return :text(text)
+    }
+
+    // In HTML, a tag such as `<script>` changes how the rest is read. A new tokenizer forgets it.
+    var tokenizer = html.tokenizer(@rest)
+    token = try tokenizer.next()
+    @rest = @rest[tokenizer.position..]
+    match take token {
+      :start(tag) => :start(@with_usual_names(tag))
+      :comment(text) => stylesheet_tag(text) else :comment(text)
+      other => other
+    }
+  }
+}
+
+// HTML takes `<?xml-stylesheet href="a.css"?>` for a comment. This reads it as a tag.
+fn stylesheet_tag(comment: Str) -> Token? {
+  attributes = try comment.strip_prefix("?xml-stylesheet")
+  html.tokens("<link{attributes}>").first()
+}
+
+// Drops the element's prefix, and spells each XLink address as `xlink:href`.
+fn XmlTokens.with_usual_names(edit self, take tag: Tag) -> Tag {
+  for (attribute, value) in tag.attributes {
+    if value == xlink_namespace and attribute.strip_prefix("xmlns:") is some(prefix) {
+      @xlink_prefixes.add(prefix)
+    }
+  }
+
+  for edit attribute in tag.attributes {
+    if attribute.0.strip_suffix(":href") is some(prefix) and @xlink_prefixes.has(prefix) {
+      attribute.0 = "xlink:href"
+    }
+  }
+
+  if tag.name.cut(':').1 is some(local) { tag.name = local }
+  tag
+}
