@@ -181,6 +181,15 @@ test "a link that only XML's rules find protects its target" with scenarios {
   with_site(() => expect_old_form_is_needed(page, markup))
 }
 
+test "a redirect without url= protects its target" with scenarios {
+  with_site(() => {
+    write_file("site/a.html", `<meta http-equiv=refresh content="0; 2570.html">`)
+    write_file("site/2570.html", "")
+    write_file("b/remove.txt", "2570.html")
+    expect run_command("submit site b").stdout == "a.html -> /2570.html\n"
+  })
+}
+
 test "a site that isn't there is an error" with scenarios {
   with_site(() => {
     expect run_command("check x")
