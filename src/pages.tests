@@ -20,6 +20,41 @@ test "links are found in each kind of attribute" {
   expect found_in("d/p.html", markup) == "/d/a"
 }
 
+// Each way to put an address in a page.
+table Holder      | before: Str                                     | after: Str {
+  bare_refresh    | `<meta http-equiv=refresh content="0; `         | `">`
+  tight_refresh   | `<meta http-equiv=refresh content=" .5,`        | `">`
+  spaced_refresh  | `<meta http-equiv=refresh content="1.5 '`       | `' a">`
+  labeled_refresh | `<meta http-equiv=refresh content="10 ; Url = ` | `">`
+  srcset          | `<img srcset="`                                 | ` 2x">`
+  style_attribute | `<p style="a:url(`                              | `)">`
+  import_rule     | `<style>@import '`                              | `'</style>`
+}
+
+// Pieces of an address that could be mistaken for what surrounds it.
+table Piece | text: Str {
+  digit     | "2"
+  dot       | "."
+  up        | "../"
+  slash     | "/"
+  semicolon | ";"
+  word      | "url"
+  escape    | "%41"
+  thai      | "ก"
+}
+
+test "an address leads where it would in an href, whatever holds it" (pieces: List<Piece>) {
+  address = "{pieces.map(piece => piece.text).join("")}.pdf"
+  holder = each(Holder.all)
+  expect found_in("d/e/p.html", "{holder.before}{address}{holder.after}")
+    == found_in("d/e/p.html", "<a href='{address}'>")
+}
+
+test "a refresh that lacks a delay or an address leads nowhere" {
+  content = each("", "no-cache", "300s", "url=a", "5", "5;")
+  expect found_in("p.html", "<meta http-equiv=refresh content='{content}'>") == ""
+}
+
 test "each picture in a srcset is a link" {
   expect found_in("p.html", `<img srcset=" a 1x,b,c 2x , d, e">`) == "/a /b,c /d /e"
 }
