@@ -105,7 +105,7 @@ fn Found.add_tag(edit self, tag: html.Tag) {
 
 const spaces = ascii_set(" \t\r\n")
 const srcset_separators = ascii_set(" \t\r\n,")
-const refresh_delay = ascii_set(" \t\r\n0123456789.;,")
+const delay_digits = ascii_set("0123456789.")
 
 // Reads a list such as "a.png 1x, b.png 2x". An address may have commas inside it.
 fn srcset_addresses(srcset: Str) -> List<Text> {
@@ -125,9 +125,18 @@ fn is_refresh(tag: html.Tag) -> Bool {
   tag.name == "meta" and tag.get("http-equiv")?.lower_ascii() == "refresh"
 }
 
-// Reads a redirect such as "5; url='new.html'". The address is empty if the page only reloads.
+// Reads a redirect such as "5; url='new.html'". The address is empty if the page only reloads, or
+// if browsers ignore the redirect because it doesn't begin with a delay.
 fn refresh_address(content: Str) -> Str {
-  var address = content[content.bytes.skip(0, refresh_delay)..]
+  trimmed = content.trim()
+  delay_size = trimmed.bytes.skip(0, delay_digits)
+  if delay_size == 0 { return "" }
+
+  after_delay = trimmed[delay_size..]
+  var address = after_delay.trim()
+  if address.get(0) is some(';' | ',') { address = address[1..].trim() }
+  if address.size == after_delay.size { return "" }  // Nothing separates it from the delay.
+
   if address.cut('=') is (key, some(value)) and key.trim().equals_no_case_ascii("url") {
     address = value.trim()
   }
