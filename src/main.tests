@@ -190,6 +190,14 @@ test "a redirect without url= protects its target" with scenarios {
   })
 }
 
+test "a style's link protects its target, however the style is spaced" with scenarios {
+  markup = each(
+    `<style><!--@import "เก่า.pdf";--></style>`,
+    "<p style='background: image-set(url(\n  ก.pdf\n) 1x, \"เก่า.pdf\" 2x)'>",
+  )
+  with_site(() => expect_old_form_is_needed("a.html", markup))
+}
+
 test "a site that isn't there is an error" with scenarios {
   with_site(() => {
     expect run_command("check x")
