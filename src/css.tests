@@ -5,6 +5,23 @@ test "each way of writing an address is found" {
   expect addresses(`a{b:image-set("a.avif" type("image/avif"), "a.png" 2x)}`) == ["a.avif", "a.png"]
 }
 
+table Gap | text: Str {
+  nothing | ""
+  space   | " "
+  tab     | "\t"
+  lf      | "\n  "
+  cr_lf   | "\r\n"
+}
+
+test "a sheet has the same addresses however it's spaced" (gaps: List<Gap>) {
+  // Each ~ is a place where CSS allows white space.
+  pattern = `<!--~@import~"a"~;~-->~@import url(~b~)~;~p~{~q~:~image-set(~url(~c~)~1x~,~"d"~2x~,~`
+    + `url(~'e'~)~3x~,~"f"~)~;~content~:~"no"~}`
+  var sheet = ""
+  for at, part in pattern.split('~').list() { sheet.add("{part}{gaps.get(at)?.text else ""}") }
+  expect addresses(sheet) == ["a", "b", "c", "d", "e", "f"]
+}
+
 test "comments and other strings hold no addresses" {
   expect addresses(`/* url(a) */ a{content:"url(b)"; c:myurl(d); src:url(e) format("woff")}`)
     == ["e"]
