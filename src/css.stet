@@ -18,15 +18,15 @@ pub fn addresses(css: Str) -> List<Text> {
   var open_functions = List<Text>()
   while reader.peek() is some(byte) {
     if reader.skip_space_or_comment() { continue }
-    if is_word_byte(byte) {
-      word = reader.read_until(next => not is_word_byte(next)).lower_ascii()
+    if byte == '@' or is_word_byte(byte) {
+      word = reader.read_word()
       continue
     }
 
     reader.at += 1
     match byte {
       '"' | '\'' => {
-        text = reader.read_through(byte)
+        text = reader.read_string(byte)
         function = open_functions.last() else ""
         if word == "@import" or function == "url" or function.ends_with("image-set") {
           found.push(text)
@@ -35,7 +35,7 @@ pub fn addresses(css: Str) -> List<Text> {
       '(' => {
         reader.at = reader.css.skip(reader.at, spaces)
         if word == "url" and reader.peek() is not some('"' | '\'') {
-          found.push(reader.read_through(')').trim())
+          found.push(reader.read_bare_address())
         } else {
           open_functions.push(word)
         }
@@ -51,7 +51,7 @@ pub fn addresses(css: Str) -> List<Text> {
 }
 
 fn is_word_byte(byte: u8) -> Bool {
-  byte.is_letter() or byte.is_digit() or byte is '-' | '_' | '@' | '\\' or byte >= 0x80
+  byte.is_letter() or byte.is_digit() or byte is '-' | '_' | '\\' or byte >= 0x80
 }
 
 type Reader { css: [u8], at: Size = 0 } where at <= css.size
@@ -68,11 +68,32 @@ fn Reader.skip_space_or_comment(edit self) -> Bool {
   @at > start
 }
 
-// Reads the rest of a string or a bare address. One that isn't closed ends with its line.
-fn Reader.read_through(edit self, closer: u8) -> Text {
-  text = @read_until(byte => byte == closer or byte == '\n')
-  if @peek() == closer { @at += 1 }
+// Returns a name such as `url` or `@import`, in lower case. An `@` always begins a new one.
+fn Reader.read_word(edit self) -> Text {
+  sign = if @skip_byte('@') { "@" } else { "" }
+  "{sign}{@read_until(byte => not is_word_byte(byte)).lower_ascii()}"
+}
+
+// Reads the rest of a string. One that isn't closed ends with its line.
+fn Reader.read_string(edit self, quote: u8) -> Text {
+  text = @read_until(byte => byte == quote or byte == '\n')
+  _ = @skip_byte(quote)
   text
+}
+
+// Reads the rest of a `url(…)` that has no quotes. The address ends with its line, but the `)` may
+// be on a later one.
+fn Reader.read_bare_address(edit self) -> Text {
+  text = @read_until(byte => byte is ')' | '\n')
+  @at = @css.skip(@at, spaces)
+  _ = @skip_byte(')')
+  text.trim()
+}
+
+fn Reader.skip_byte(edit self, byte: u8) -> Bool {
+  if @peek() != byte { return false }
+  @at += 1
+  true
 }
 
 // Reads up to an unescaped byte for which `is_end` holds, and decodes the escapes.
