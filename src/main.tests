@@ -128,6 +128,21 @@ test "a bundle that's malformed or inside the site is an error" with scenarios {
   })
 }
 
+test "an escaped .. in remove.txt withdraws nothing" with scenarios {
+  with_site(() => {
+    write_file("b/remove.txt", "..%2Fเก่า.pdf")
+    expect run_command("submit site b").exit_code == 2
+    expect read_file("site/เก่า.pdf") == "old form"
+  })
+}
+
+test "a link to a file with an escaped slash after it is broken" with scenarios {
+  with_site(() => {
+    write_file("b/add/a.html", "<a href=ก.pdf%2F>")
+    expect run_command("submit site b").stdout == "a.html -> /ก.pdf/\n"
+  })
+}
+
 test "check lists the broken links" with scenarios {
   with_site(() => {
     expect run_command("check site") == CommandResult {}
