@@ -1,6 +1,6 @@
 import file_details
 import system { FakeDisk }
-import ./samples { change_of }
+import ./samples { Letter, change_of, two_spellings }
 
 with Fs, Disk, FileInfo, FileControl = FakeDisk.new()
 
@@ -34,6 +34,17 @@ test "a bundle can't reach outside the site" {
   )
   Fs.write_file("b/{file}", contents)
   expect mistake_in_bundle() == :outside_site
+}
+
+fn removals_in(line: Str) -> Set<Name>? {
+  Fs.write_file("b/remove.txt", line)
+  bundle = Bundle.read("b", []) catch InvalidBundle(_) { return none }
+  bundle.change.removed
+}
+
+test "a line of remove.txt means the same however it's escaped" (path: List<(Letter, Bool)>) {
+  (plain, mixed) = two_spellings(path)
+  expect removals_in(mixed) == removals_in(plain)
 }
 
 test "each other mistake is named" {

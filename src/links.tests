@@ -1,3 +1,5 @@
+import ./samples { Letter, two_spellings }
+
 fn from_news(address: Str) -> Text? {
   Base("ข่าว/2570/a.html", ["ministry.example"]).link(address)?.address()
 }
@@ -15,6 +17,12 @@ test "an address is resolved against its page" {
 test "an address that ends in a slash or in dots is a folder" {
   expect from_news(each("..", "../", "../.", "%2e%2e", "/ข่าว/?a")) == "/ข่าว/"
   expect from_news("/") == "/"
+}
+
+test "an address is a folder or not however it's escaped" (path: List<(Letter, Bool)>) {
+  (plain, mixed) = two_spellings(path)
+  page = Base("a.html", [])
+  expect page.link("/a{mixed}")?.is_folder == page.link("/a{plain}")?.is_folder
 }
 
 test "a full address is local only on one of the site's hosts" {

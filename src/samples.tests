@@ -21,3 +21,20 @@ pub fn pages_of(text: Str) -> Pages {
 pub fn change_of(add: Str = "", remove: [Name] = []) -> Change {
   Change { added: pages_of(add), removed: Set.of(remove) }
 }
+
+pub table Letter | plain: Str | escaped: Str {
+  dot            | "."        | "%2e"
+  slash          | "/"        | "%2F"
+  thai           | "ก"        | "%E0%B8%81"
+}
+
+// Spells a path plainly, and then with the letters that are marked true escaped.
+pub fn two_spellings(path: [(Letter, Bool)]) -> (Text, Text) {
+  var plain = "", mixed = ""
+  for (letter, is_escaped) in path {
+    plain.add(letter.plain)
+    mixed.add(if is_escaped { letter.escaped } else { letter.plain })
+  }
+
+  (plain, mixed)
+}
