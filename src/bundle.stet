@@ -79,7 +79,7 @@ fn Bundle.read_removals(edit self) {
   for line in listed.trim_prefix("\u{feff}").lines() {
     if line.is_blank() { continue }
     name = names.from_url_path(line.trim())
-    if name.is_empty() or names.is_reserved(name) or line.trim().split('/').has("..") {
+    if name.is_empty() or names.is_reserved(name) or names.goes_up(line.trim()) {
       fail InvalidBundle { subject: line, mistake: :outside_site }
     }
 

@@ -52,7 +52,7 @@ pub fn Base.moved_to(take self, address: Str) -> Base {
 pub fn Base.link(self, address: Str) -> Link? {
   if address.is_blank() or address.trim().starts_with("#") { return none }
   path = try @resolve(address)
-  Link { path: names.from_url_path(path), is_folder: path.ends_with("/") }
+  Link { path: names.from_url_path(path), is_folder: names.is_folder_path(path) }
 }
 
 // Returns the path that a browser would ask this site for.

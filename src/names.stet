@@ -26,6 +26,16 @@ fn from_bytes(path: [u8]) -> Name {
   parts.join("/")
 }
 
+// Whether a URL's path has a `..` part, however that's escaped.
+pub fn goes_up(path: Str) -> Bool { decoded(path).split('/').has("..") }
+
+// Whether only a folder could be at a URL's path, as when it ends in a slash.
+pub fn is_folder_path(path: Str) -> Bool {
+  decoded(path).split('/').last() is some("" | "." | "..")
+}
+
+fn decoded(path: Str) -> Text { system.decode_file_name(path.bytes.percent_decode_lenient()) }
+
 // Any two spellings of the same bytes are one name, whichever letters each of them escapes.
 pub proof fn spellings_share_a_name(one: Str, other: Str) {
   require one.bytes.percent_decoded(false) is not none
