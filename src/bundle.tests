@@ -63,3 +63,8 @@ test "a name that's too long for the site's disk is a mistake" {
   expect mistake_in("a/{"ก".repeat(85)}", :file) is none
   expect mistake_in("a/{"ก".repeat(86)}", :file) == :too_long
 }
+
+test "a name in TIS-620 is measured by its bytes on the disk" {
+  expect mistake_in(names.from_url_path("%A1".repeat(255)), :file) is none
+  expect mistake_in(names.from_url_path("%A1".repeat(256)), :file) == :too_long
+}
