@@ -70,7 +70,8 @@ fn Bundle.read_additions(edit self, hosts: [Text]) {
 
 fn mistake_in(name: Str, kind: FileKind) -> Mistake? {
   if names.is_reserved(name) { return :outside_site }
-  if name.split('/').any(part => part.size > max_name_bytes) { return :too_long }
+  on_disk = system.raw_name_bytes(name)
+  if on_disk.split('/').any(part => part.size > max_name_bytes) { return :too_long }
   if kind is :file | :folder { none } else { :not_plain }
 }
 
