@@ -301,6 +301,28 @@ test "a withdrawal reads on when unrelated bundles take away a page that it list
   })
 }
 
+test "a form that's edited while it's copied is published whole or not at all" with scenarios {
+  with_site(() => {
+    write_file("b/add/a.pdf", "first")
+    operation = each(1..=most_operations)
+    (outcome, edited) = sim.pause_at_file_operation(
+      operation,
+      1m,
+      () => run_command("submit site b"),
+      _ => write_file("b/add/a.pdf", "the second draft"),
+    )
+    if operation == most_operations { expect edited is none }
+    if read_file("site/a.pdf") is some(published) {
+      expect outcome.exit_code == 0 and published is "first" | "the second draft"
+    } else {
+      expect outcome == CommandResult {
+        exit_code: 2,
+        stderr: "publish: b/add/a.pdf: it has changed since it was read\n",
+      }
+    }
+  })
+}
+
 test "when all departments submit at once, just one of each rival pair wins" with scenarios {
   with_departments(() => {
     codes = simulate(
