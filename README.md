@@ -43,14 +43,19 @@ Both commands wait for as long as a related run takes, unless you add a limit su
 | 3 | `--wait` ran out. None of the bundle was installed. |
 | 4 | The bundle was accepted, and then the disk failed. The next run finishes it. |
 | 5 | The disk failed as the bundle was being accepted. The next run installs all of it or none. |
+| 101 | The report couldn't be written, or the program crashed. The bundle may have been installed. |
 
 ## Setting up a site
+- `SITE` has to be the folder that the web server serves as `/`. Given a department's folder inside
+  it, the program takes that for the whole site, and doesn't protect the links from outside it.
 - If pages link to the site by its full address, list its host names in `SITE/.publish/hosts`, one
   to a line. Otherwise those links count as another site's, and aren't protected.
 - Have the web server deny `/.publish/`, which also holds the locks and the bundles in progress.
 - Every department has to be able to read the whole site and to write in `.publish/`. With separate
-  accounts, use a shared group, a setgid folder and umask 002, or a default ACL.
+  accounts, use a shared group, a setgid folder and umask 002, or a default ACL. That goes for
+  `check` too, which makes lock files.
 - Keep the site on one local file system, and run `publish check` at boot.
+- Leave `.publish/drafts/` to the program. An interrupted bundle is finished from there.
 
 ## How it works
 A bundle takes exclusive locks on the files that it changes, and shared locks on their folders and
@@ -77,7 +82,7 @@ Locking is proved:
   answer a link in place of one that it withdraws.
 - So two changes' locks conflict just if one of them changes a name that the other locks.
 - A run asks the kernel for those locks in ascending order, and goes on only once it has them all.
-  It's judged and installed under them, and they're enough for the pages as they are by then.
+  They're enough for the pages as they are by then. That it keeps them to the end is only tested.
 - A change whose locks don't conflict with those alters nothing that the verdict depends on. If
   both are accepted, together they break no link.
 - Paths whose escapes are well formed and decode to the same bytes give the same name to lock. So do
@@ -87,15 +92,16 @@ Installing is proved:
 - The plan lists just the bundle's additions and removals. That sorting them loses none is checked
   on every call.
 - Carrying out a plan moves in and withdraws only its files. Nothing is withdrawn until each
-  addition has been moved in or its name is seen on the site, and the plan is kept until the last
-  withdrawal.
+  addition's name is on the site, and the plan is kept until the last withdrawal. That a replaced
+  file has its new version by then is only tested.
 - `submit` succeeds only after that. It judges a bundle only when none of the unfinished plans that
   it found under its locks conflicts with them.
 
 These are only tested:
-- Reading a bundle, listing the site, and finding the links in a page.
+- Reading a bundle, listing the site, and finding a page's links and where they lead.
 - What's printed, the exit codes, and the list that `check` gives.
 - That each file gets the right contents, and the order among the additions and among the removals.
+- That making and clearing a bundle's copies touches nothing outside `.publish/`.
 - That a name's lock is the same byte of the same file in every run, and keeps other runs out. So
   is that unrelated bundles don't wait, and that runs don't deadlock.
 - Saving and finding plans, and recovery from a kill or from a simulated power cut or failing disk.
