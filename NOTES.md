@@ -8,6 +8,9 @@
 - **What does "targets first" mean for new pages that link to each other?** One of them has to be
   first. They go in one straight after another, and before any other page of the bundle that links
   to them.
+- **How closely must the program follow the real web server?** It doesn't know the server's top
+  folder, charset or index names, and follows no symbolic link or include, so a withdrawal can still
+  break a link that depends on those. REVIEWS.md has each case, and three more choices to make.
 
 ## Rules that must always hold
 1. No completed change leaves a local link pointing at a missing file, even if other departments
@@ -26,8 +29,8 @@
 - Links are `href`, `xlink:href`, `src`, `srcset`, `imagesrcset`, `poster`, `background`, an
   object's `data`, a meta refresh, and CSS's `url()`, `@import` and `image-set()`. `<base>` applies.
 - SVG and XHTML are read as XML, so `xlink` may have any prefix, and `<?xml-stylesheet?>` is a link.
-- Scripts, PDFs, PHP, `srcdoc`, server-side includes and form actions aren't searched for links, and
-  the web server's rewrites aren't known.
+- Scripts, PDFs, PHP, `srcdoc`, server-side includes, form actions and attributes such as an SVG's
+  `fill` aren't searched for links, and the web server's rewrites aren't known.
 - A page that names no charset and isn't UTF-8 is read as TIS-620 (Windows-874).
 - A host matches in any case, with escapes, and in its Thai or `xn--` spelling. Ports 80 and 443 are
   ignored. If the list of hosts has a whole address, only its host counts.
@@ -35,6 +38,8 @@
 - An address that's only a fragment, such as `#top`, isn't a link, even in a page with a `<base>`.
 - Escapes are decoded once in links and in remove.txt, and never in the names of files on the disk.
   Names are then compared byte for byte, as a Linux web server does, with no Unicode normalization.
+- Spaces around a line of remove.txt are dropped, so write `%20` for one that ends a name. A line
+  with a `..` part is an error, however it's escaped.
 - Symbolic links aren't part of the site: a link to or through one is broken, and a bundle can't
   hold one. Nor are .publish/ and lost+found/ at its top.
 - Withdrawing a file that isn't there is refused, so a typo can't leave a form published unnoticed.
