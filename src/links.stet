@@ -1,6 +1,6 @@
 // Turns the addresses that a page holds into links within the site.
-import charset
 import url
+import ./domains
 import ./names { Name }
 
 // Where a local link leads. `is_folder` means that its address ends in a slash.
@@ -97,10 +97,7 @@ fn is_scheme(word: Str) -> Bool {
 pub fn host_of(authority: Str) -> Text {
   (before, after) = authority.cut_last('@')
   (written, port) = (after else before).lower_ascii().cut_last(':')
-  name = written.bytes.percent_decode_lenient().utf8_lossy()
-
-  // An IPv6 address, or anything else that isn't a domain name, stays as it is.
-  host = if charset.url_host_to_ascii(name) is :ascii(converted) { converted } else { name }
+  host = domains.to_ascii(written.bytes.percent_decode_lenient().utf8_lossy())
   suffix = if port is some(number) and number is not "" | "80" | "443" { ":{number}" } else { "" }
   "{host.trim_suffix(".")}{suffix}"
 }
