@@ -220,6 +220,21 @@ test "a site that isn't there is an error" with scenarios {
   })
 }
 
+test "a department's folder isn't taken for the site" with scenarios {
+  scenarios.run(main, autostart: false, () => {
+    write_file("site/.publish/hosts", "moi.example\n")
+    write_file("site/index.html", `<a href="dept/f.pdf">form</a>`)
+    write_file("site/dept/f.pdf", "form")
+    write_file("b/remove.txt", "f.pdf\n")
+    expect run_command("submit site/dept b") == CommandResult {
+      exit_code: 2,
+      stderr: "publish: site/dept: this folder is inside the site /here/site\n",
+    }
+
+    expect run_command("check site") == CommandResult {}
+  })
+}
+
 // Bundles that are each harmless on the starting site, apart from the last, which needs the one
 // before it. `file` is the bundle's only file.
 table Department      | file: Str              | contents: Str {
