@@ -235,6 +235,43 @@ test "a department's folder isn't taken for the site" with scenarios {
   })
 }
 
+// What a folder has under the name .publish.
+type Marker = nothing | file | folder
+
+// `markers` are those of three nested folders, and the command is given the innermost.
+test "a command runs just if no site is above its folder, however that's named" (
+  markers: [Marker; 3],
+) with scenarios {
+  scenarios.run(main, autostart: false, () => {
+    folders = ["/srv", "/srv/กอง", "/srv/กอง/dept"]
+    for level, folder in folders {
+      match markers[level] {
+        :folder => write_file("{folder}/.publish/hosts", "")
+        :file if level < 2 => write_file("{folder}/.publish", "")
+        else => {}
+      }
+    }
+
+    write_file("/srv/กอง/dept/below/.publish/hosts", "")
+    write_file("b/add/a.pdf", "")
+
+    // The link is in a site, which has no bearing on where it leads.
+    write_file("other/.publish/hosts", "")
+    main_host().run_function(() => file_details.make_symlink("/srv/กอง/dept", "other/link"))
+
+    given = each("/srv/กอง/dept", "../srv/กอง/dept/", "/srv/กอง/dept/below/..", "other/link")
+    changes_before = main_host().edit_disk(disk => disk.changes_tried)
+    outcome = run_command(each("check {given}", "submit {given} b"))
+    if markers[..2].find(:folder) is some(level) {
+      expect outcome.exit_code == 2 and outcome.stdout == ""
+      expect outcome.stderr.ends_with(" inside the site {folders[level]}\n")
+      expect main_host().edit_disk(disk => disk.changes_tried) == changes_before
+    } else {
+      expect outcome.exit_code == 0
+    }
+  })
+}
+
 // Bundles that are each harmless on the starting site, apart from the last, which needs the one
 // before it. `file` is the bundle's only file.
 table Department      | file: Str              | contents: Str {
