@@ -23,8 +23,11 @@
 6. A file is in place before the pages that link to it, and stays until they have gone.
 7. A bundle that's cut off by a crash is either finished later or was never begun, and one that was
    reported as done stays done.
+8. A command that's given a folder inside a known site changes nothing.
 
 ## Other rules
+- If several folders above SITE hold a `.publish` folder, the error names the outermost. A file or a
+  symbolic link of that name doesn't count. A folder above SITE that can't be searched is an error.
 - Pages are files that end in .html, .htm, .shtml, .xhtml, .svg or .css, in any case.
 - Links are `href`, `xlink:href`, `src`, `srcset`, `imagesrcset`, `poster`, `background`, an
   object's `data`, a meta refresh, and CSS's `url()`, `@import` and `image-set()`. `<base>` applies.

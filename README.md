@@ -39,15 +39,17 @@ Both commands wait for as long as a related run takes, unless you add a limit su
 |-|-|
 | 0 | Done, and safely on the disk. |
 | 1 | The bundle was refused, or `check` found broken links. |
-| 2 | A bad command line or bundle, or a file error. None of the bundle was installed. |
+| 2 | A bad command line, site or bundle, or a file error. None of the bundle was installed. |
 | 3 | `--wait` ran out. None of the bundle was installed. |
 | 4 | The bundle was accepted, and then the disk failed. The next run finishes it. |
 | 5 | The disk failed as the bundle was being accepted. The next run installs all of it or none. |
 | 101 | The report couldn't be written, or the program crashed. The bundle may have been installed. |
 
 ## Setting up a site
-- `SITE` has to be the folder that the web server serves as `/`. Given a department's folder inside
-  it, the program takes that for the whole site, and doesn't protect the links from outside it.
+- `SITE` has to be the folder that the web server serves as `/`. If a folder above its real
+  location holds a `.publish` folder, both commands exit with 2, name that outer site and write
+  nothing. A site is recognized only once a command has run on it and made `.publish/`, so begin
+  with `publish check SITE`. Until then, a department's folder would be taken for the whole site.
 - If pages link to the site by its full address, list its host names in `SITE/.publish/hosts`, one
   to a line. Otherwise those links count as another site's, and aren't protected.
 - Have the web server deny `/.publish/`, which also holds the locks and the bundles in progress.
@@ -99,6 +101,7 @@ Installing is proved:
 
 These are only tested:
 - Reading a bundle, listing the site, and finding a page's links and where they lead.
+- That a folder inside a known site is turned away, with nothing written.
 - What's printed, the exit codes, and the list that `check` gives.
 - That each file gets the right contents, and the order among the additions and among the removals.
 - That making and clearing a bundle's copies touches nothing outside `.publish/`.

@@ -7,7 +7,7 @@ import ./installing { DamagedPlan, Uncertain, Unfinished }
 import ./lock_files { Busy }
 import ./names
 import ./publishing { Refusal }
-import ./site { Site }
+import ./site { InsideSite, Site }
 import ./turns { Blocked }
 
 // No command has another way to change the site, so the claims on these cover them all.
@@ -51,6 +51,7 @@ fn main() -> u8 {
     match failure {
       Refusal(refusal) => report_refusal(refusal)
       InvalidBundle(invalid) => report(:failed, "{invalid.subject}: {invalid.mistake.message}")
+      InsideSite(e) => report(:failed, "{e.folder}: this folder is inside the site {e.outer}")
       Busy(busy) => report(:busy, "gave up waiting for /{names.to_url_path(busy.name)}")
       Unfinished(e) =>
         report(:unfinished, "accepted, but left for the next run to finish: {e.cause.unquoted()}")

@@ -259,7 +259,8 @@ test "a command runs just if no site is above its folder, however that's named" 
     write_file("other/.publish/hosts", "")
     main_host().run_function(() => file_details.make_symlink("/srv/กอง/dept", "other/link"))
 
-    given = each("/srv/กอง/dept", "../srv/กอง/dept/", "/srv/กอง/dept/below/..", "other/link")
+    way = each("/srv/กอง/dept", "../srv/./กอง/dept", "other/link")
+    given = "{way}{each("", "/", "/.", "/below/..")}"
     changes_before = main_host().edit_disk(disk => disk.changes_tried)
     outcome = run_command(each("check {given}", "submit {given} b"))
     if markers[..2].find(:folder) is some(level) {

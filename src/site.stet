@@ -1,4 +1,5 @@
 // Reads the published site. Nothing is cached, so pages that were put there by hand count too.
+import file_details
 import io
 import system { FileKind }
 import unix { FileInfo }
@@ -14,10 +15,28 @@ const hosts_file: Text = "{names.state_folder}/hosts"
 
 pub type Site { path: Path, pub readonly folder: io.Folder, pub readonly hosts: List<Text> }
 
+// The folder is only a part of the site at `outer`, whose other pages and locks it wouldn't see.
+pub data InsideSite { folder: Text, outer: Text }
+
 pub fn Site.open(path: Path) -> Site {
   folder = io.Folder.open_to_edit(path)
+  if outermost_site_above(path) is some(outer) { fail InsideSite { folder: folder.name, outer } }
+
   listed = folder.read_text(hosts_file) catch io.Error { reason: :missing, .. } { "" }
   Site { path, folder, hosts: listed.trim_prefix("\u{feff}").words().map(listed_host) }
+}
+
+// Returns that site's real path.
+fn outermost_site_above(path: Path) -> Text? {
+  var folder = io.real_path(path), outermost: Text? = none
+  while folder != "/" {
+    parent: Text = names.parent(folder)
+    folder = if parent.is_empty() { "/" } else { parent }
+    state = file_details.metadata(system.any_path("{parent}/{names.state_folder}"), follow: false)
+    if state?.kind is some(:folder) { outermost = folder }
+  }
+
+  outermost
 }
 
 // An entry may be a whole address that was pasted from a browser.

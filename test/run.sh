@@ -25,5 +25,11 @@ expect_text out 'index.html -> /ก.pdf'
 echo form > site/ก.pdf
 expect_exit 0 "$PROGRAM" check site
 
+mkdir site/dept
+ln -s site/dept shortcut
+expect_exit 2 "$PROGRAM" check shortcut
+expect_text err "inside the site $(pwd -P)/site"
+rmdir site/dept  # This fails if anything was written there.
+
 expect_exit 0 "$PROGRAM" --help
 expect_text out usage
