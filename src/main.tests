@@ -186,6 +186,12 @@ test "a UTF-8 style sheet with a comment in TIS-620 protects its target" with sc
   with_site(() => expect_old_form_is_needed("a.css", sheet))
 }
 
+test "a UTF-8 page whose headline is cut short protects its target" with scenarios {
+  headline = "ข่าวประชาสัมพันธ์".bytes
+  page = concat(["<h1>", headline[..headline.size - 1], "</h1><a href=เก่า.pdf>"])
+  with_site(() => expect_old_form_is_needed("a.html", page))
+}
+
 test "a link that only XML's rules find protects its target" with scenarios {
   (page, markup) = each(
     ("a.svg", `<svg><foreignObject><textarea/></foreignObject><a href="เก่า.pdf"/></svg>`),
