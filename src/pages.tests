@@ -107,6 +107,47 @@ test "a charset that isn't known counts as none" {
   expect links_in("p", format, page_in(format, "no-such", address), []) == [Link { path: "ก" }]
 }
 
+// Bytes above 127 that a page's text may have. They're all of one Thai character, or none are.
+table Scrap    | bytes: List<u8>          | is_thai: Bool {
+  first_thai   | [0xe0, 0xb8, 0x80]       | true
+  thai_letter  | [0xe0, 0xb9, 0x80]       | true
+  last_thai    | [0xe0, 0xb9, 0xbf]       | true
+  below_thai   | [0xe0, 0xb7, 0xbf]       | false
+  above_thai   | [0xe0, 0xba, 0x80]       | false
+  latin_letter | [0xc3, 0xa9]             | false
+  overlong     | [0xf0, 0x80, 0xb8, 0x81] | false
+  cut_short    | [0xe0, 0xb8]             | false
+  tis_letter   | [0xca]                   | false
+}
+
+test "a damaged page that names no charset is UTF-8 just if it's mostly Thai in UTF-8" (
+  format: Format,
+  scraps: List<Scrap>,
+) {
+  // With the address, which is one Thai letter, stray bytes bring the Thai to just about half.
+  thai = 3 + 3 * scraps.count(scrap => scrap.is_thai)
+  text = scraps.flat_map(scrap => scrap.bytes)
+  other = text.size + 3 - thai
+  strays = max(1, thai - other + each(-1, 0, 1))
+  link = if format is :css { "url(ม)" } else { "<a href='ม'/>" }
+  contents = concat([text, " ", List.filled(strays, u8(0xff)), " ", link])
+  name = if thai > other + strays { "ม" } else { "เธก" }
+  expect links_in("p", format, contents, []) == [Link { path: name }]
+}
+
+test "a Thai page keeps its links wherever one of its letters is cut short" {
+  markup = "ข่าว<a title='ข่าว' href='ก'>ข่าว</a><a href='ข'>ข่าว".bytes
+  lost = each(0..markup.size)
+  if markup[lost] < 0x80 or markup[..lost].trim_partial_char().ends_with("href='") { return }
+  expect found_in("p.html", concat([markup[..lost], markup[lost + 1..]])) == "/ก /ข"
+}
+
+test "a named charset is believed, however much the page looks like UTF-8" {
+  format = each(Format.all)
+  contents = concat([page_in(format, "tis-620", [0xa1]), "ข่าวประชาสัมพันธ์"])
+  expect links_in("p", format, contents, []) == [Link { path: "ก" }]
+}
+
 test "style sheets, SVG and XHTML are pages too" {
   expect found_in("css/p.css", `a { background: url(../a.png) }`) == "/a.png"
   expect found_in("p.svg", `<svg><style><![CDATA[@import "a";]]></style><image href="b"/></svg>`)

@@ -28,7 +28,8 @@ def cases_in(site, bundle, outcome):
         "a style sheet refuses": any(page.endswith(".css") for page in outside),
         "a base refuses": any(b"<base" in page for page in outside.values()),
         "a full address refuses": any(HOST in decode(page) for page in outside.values()),
-        "a TIS-620 page refuses": any(decode(page).encode() != page for page in outside.values()),
+        "a TIS-620 page refuses": any("ฉบับ".encode("cp874") in page for page in outside.values()),
+        "a damaged page refuses": any("\ufffd" in decode(page) for page in outside.values()),
         "several pages refuse": len(refused) > 1,
         "a file is in a folder's way": any("needs a folder" in line for line in outcome.lines),
         "a folder is in a file's way": any("only a plain" in line for line in outcome.lines),

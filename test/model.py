@@ -103,7 +103,14 @@ def decode(contents):
     try:
         return contents.decode("cp874" if b"tis-620" in contents else "utf-8")
     except UnicodeDecodeError:
-        return contents.decode("cp874")
+        if b"charset=utf-8" in contents or is_mostly_thai_utf8(contents):
+            return contents.decode("utf-8", "replace")
+        return contents.decode("cp874", "replace")
+
+
+def is_mostly_thai_utf8(contents):
+    thai = re.findall("[\u0e00-\u0e7f]", contents.decode("utf-8", "replace"))
+    return len("".join(thai).encode()) > sum(byte > 127 for byte in contents) / 2
 
 
 class Addresses(HTMLParser):

@@ -61,7 +61,8 @@ def random_file(dice, name, present):
         target = dice.choice(present if present and dice.random() < 0.85 else NAMES)
         form = dice.choice(CSS_LINKS if name in SHEETS else HTML_LINKS)
         text += form.format(random_address(dice, folder, target))
-    return text.encode(encoding)
+    headline = "ข่าว".encode(encoding)[:-1] if dice.random() < 0.3 else b""
+    return text.encode(encoding) + headline
 
 
 def random_address(dice, folder, target):
