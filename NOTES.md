@@ -34,7 +34,7 @@
 - SVG and XHTML are read as XML, so `xlink` may have any prefix, and `<?xml-stylesheet?>` is a link.
 - Scripts, PDFs, PHP, `srcdoc`, server-side includes, form actions and attributes such as an SVG's
   `fill` aren't searched for links, and the web server's rewrites aren't known.
-- A page that names no charset and isn't UTF-8 is read as TIS-620 (Windows-874).
+- TIS-620 is read as Windows-874.
 - A host matches in any case, with escapes, and in its Thai or `xn--` spelling. Ports 80 and 443 are
   ignored. If the list of hosts has a whole address, only its host counts.
 - A link's query and fragment are ignored. A link to a folder needs its index.html or index.htm.

@@ -52,6 +52,11 @@ Both commands wait for as long as a related run takes, unless you add a limit su
   with `publish check SITE`. Until then, a department's folder would be taken for the whole site.
 - If pages link to the site by its full address, list its host names in `SITE/.publish/hosts`, one
   to a line. Otherwise those links count as another site's, and aren't protected.
+- Have pages name their charset, which is always believed. A page that names none and isn't valid
+  UTF-8 is still read as UTF-8 if more than half of its bytes above 127 belong to well-formed UTF-8
+  Thai characters, and otherwise as TIS-620. That's a guess. It's wrong for a damaged UTF-8 page with
+  little Thai, and for part of a page that mixes the two. Plain Thai links that are misread aren't
+  protected, and `check` lists them as broken.
 - Have the web server deny `/.publish/`, which also holds the locks and the bundles in progress.
 - Every department has to be able to read the whole site and to write in `.publish/`. With separate
   accounts, use a shared group, a setgid folder and umask 002, or a default ACL. That goes for
@@ -111,7 +116,8 @@ These are only tested:
 
 Two scripts compare the built program with a separate model, test/model.py. test/histories.py checks
 each line that it prints to standard output and each file, on sites with old broken links, style
-sheets, `<base>`, full addresses and TIS-620. test/departments.py races and kills real processes,
-and checks that their reports and the site are those of the bundles taken one at a time.
+sheets, `<base>`, full addresses, TIS-620 and damaged UTF-8. test/departments.py races and kills
+real processes, and checks that their reports and the site are those of the bundles taken one at a
+time.
 
 Departments with separate accounts haven't been tried.

@@ -35,18 +35,27 @@ pub fn links_in(page: Str, format: Format, contents: [u8], hosts: [Text]) -> Lis
   unique.keys()
 }
 
-// A page that names no charset and isn't UTF-8 is read as a Thai browser would read it.
 fn decode(contents: [u8], format: Format) -> Text {
   // The library finds the charset that markup names, but not a style sheet's.
   named = if format is :css { css.charset_of(contents) } else { none }
   content_type = if named is some(label) { format.in_charset(label) } else { format.content_type }
   mime.decode_web_page_strict(contents, content_type) catch failure {
     if failure is mime.DecodeError(:no_charset) {
-      mime.decode_web_page_lossy(contents, format.in_charset("windows-874"))
+      mime.decode_web_page_lossy(contents, format.in_charset(guess_charset(contents)))
     } else {
       mime.decode_web_page_lossy(contents, content_type)
     }
   }
+}
+
+// A page that names no charset and isn't valid UTF-8 is either damaged UTF-8, or else TIS-620.
+fn guess_charset(contents: [u8]) -> Str {
+  var thai_bytes = 0
+  for at in 0..contents.size {
+    if contents.decode_char(at) is some(('\u{e00}'..='\u{e7f}', size)) { thai_bytes += size }
+  }
+
+  if thai_bytes * 2 > contents.count(byte => byte > 127) { "utf-8" } else { "windows-874" }
 }
 
 fn Format.in_charset(self, label: Str) -> Text { "{@content_type}; charset={label}" }
