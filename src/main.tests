@@ -85,6 +85,30 @@ test "what's under a reserved name neither needs a file nor answers a link" with
   })
 }
 
+fn set_umask(mask: Int) {
+  main_host().edit_disk(disk => { disk.default_umask = mask })
+}
+
+fn set_mode(path: Path, mode: Int) {
+  main_host().run_function(() => file_details.chmod(path, mode))
+}
+
+fn mode_of(path: Path) -> Int? {
+  main_host().run_function(() => file_details.metadata(path, follow: false))?.mode
+}
+
+test "others can read what's published under umask 077, and take its locks" with scenarios {
+  with_site(() => {
+    write_file("b/add/d/f.pdf", "form")
+    set_mode("site", 0o2775)
+    set_umask(0o077)
+    expect run_command("submit site b").exit_code == 0
+    expect mode_of("site/d/f.pdf") == 0o664
+    expect mode_of("site/d") == 0o2775 and mode_of("site/.publish/locks") == 0o2775
+    expect mode_of("site/.publish/locks/{locks.key_of("d/f.pdf") % 256}") == 0o664
+  })
+}
+
 test "a replaced file keeps its permissions" with scenarios {
   with_departments(() => {
     main_host().run_function(() => file_details.chmod("site/guide/index.html", 0o664))
