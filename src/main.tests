@@ -1,12 +1,14 @@
 // These tests run the real main on a simulated machine.
 import file_details
+import io
 import sim
 import tasks
 import server/scenarios {
-  CommandResult, check_concurrent, main_host, read_file, read_file_bytes, remove_file, run_command,
-  set_disk_fault, write_file,
+  CommandResult, check_concurrent, main_host, power_loss, read_file, read_file_bytes, remove_file,
+  run_command, set_disk_fault, write_file,
 }
 import ./locks
+import ./names { Name }
 
 // The home page links to a guide, which links to a form. Nothing links to เก่า.pdf.
 fn with_site(scene: fn()) {
@@ -614,5 +616,87 @@ test "a bundle that couldn't be moved into place is never committed" with scenar
 
     expect run_command(Department.rewrites_guide.command()).exit_code == 2
     expect run_command("check site") == CommandResult {}
+  })
+}
+
+// The mode of the site's top, and of all that's below it.
+fn site_modes() -> Map<Name, Int> {
+  main_host().run_function(() => {
+    top = io.Folder.open_to_read("site")
+    var modes = Map.of_pairs([(Name(), file_details.metadata_of(top).mode)])
+    for entry in top.walk(enter: _ => true) {
+      found = file_details.metadata_in(top, entry.name) else panic("it was listed")
+      modes[entry.name] = found.mode
+    }
+
+    modes
+  })
+}
+
+// Expects that what's new has the permissions of its folder, and that the rest have kept theirs.
+fn expect_modes_follow_folders(before: Map<Name, Int>) {
+  modes = site_modes()
+  for name, mode in modes {
+    is_file = read_file_bytes("site/{name}") is not none
+
+    // A draft has the mode for where it's going.
+    if is_file and name.starts_with(".publish/drafts/") { continue }
+    folder_mode = modes.get(names.parent(name)) else panic("it's in a folder")
+    inherited = folder_mode & if is_file { 0o666 } else { 0o2777 }
+    expect (name, mode) == (name, before.get(name) else inherited)
+  }
+}
+
+type Umask = Int where 0 <= it <= 0o777
+
+// Any mode that lets a folder's owner use it.
+data FolderMode { special: Int where 0 <= it <= 3, others: Int where 0 <= it <= 0o77 }
+
+fn FolderMode.bits(self) -> Int { @special * 0o1000 + 0o700 + @others }
+
+test "whatever the umask, all that's new has its folder's permissions" (
+  umask: Umask,
+  top: FolderMode,
+  guide: FolderMode,
+) with scenarios {
+  with_site(() => {
+    added = ["a.pdf", "ก.pdf", "new/a.html", "guide/a.pdf", "guide/new/deeper/a.pdf"]
+    for name in added { write_file("b/add/{name}", "") }
+    set_mode("site", top.bits())
+    set_mode("site/guide", guide.bits())
+    set_mode("site/ก.pdf", 0o754)
+    before = site_modes()
+    set_umask(umask)
+    expect run_command(each("check site", "submit site b")).exit_code == 0
+    expect_modes_follow_folders(before)
+  })
+}
+
+test "wherever a bundle is cut off, neither run's umask shows" with scenarios {
+  with_site(() => {
+    write_file("b/add/guide/new/a.pdf", "")
+    set_mode("site", 0o2775)
+    set_mode("site/guide", 0o750)
+    before = site_modes()
+    set_umask(0o077)
+    _ = simulate(() => run_command("submit site b"))
+    expect_modes_follow_folders(before)
+    set_umask(0o007)
+    expect run_command("check site").exit_code == 0
+    expect_modes_follow_folders(before)
+  })
+}
+
+test "a draft that an older version left private isn't published that way" with scenarios {
+  with_site(() => {
+    before = site_modes()
+    abandon_reorganization()
+    draft: Path = "site/.publish/drafts/{reorganization_id()}/0"
+    set_mode(draft, 0o600)
+    main_host().run_function(() => io.sync(draft))
+    expect simulate(() => run_command("check site")).exit_code != 1
+    expect run_command("check site").exit_code == 0
+    power_loss()
+    expect_modes_follow_folders(before)
   })
 }

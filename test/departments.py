@@ -81,7 +81,8 @@ def test_serial_orders_are_told_apart():
 
 def race(folder, bundle_folders, kill_delays):
     def submit(bundle, kill_delay):
-        process = start("submit", folder, bundle, "--wait", "2m")
+        umask = random.Random(bundle).choice([0, 0o022, 0o077, 0o777])
+        process = start("submit", folder, bundle, "--wait", "2m", umask=umask)
         if kill_delay is None:
             outcome = outcome_of(process)
             assert outcome.exit_code in [0, 1], (bundle, outcome)
@@ -94,12 +95,22 @@ def race(folder, bundle_folders, kill_delays):
         return list(departments.map(submit, bundle_folders, kill_delays))
 
 
+def set_shared_modes(folder):
+    for path in [Path(folder), *Path(folder).rglob("*")]:
+        path.chmod(shared_mode(path))
+
+
+def shared_mode(path):
+    return 0o2775 if path.is_dir() else 0o664
+
+
 def test_races_and_kills():
     rivals_refused = 0
     for seed in range(30):
         dice = random.Random(seed)
         site = random_site(dice)
         folder = write_site(f"{seed}/site", site)
+        set_shared_modes(folder)
         for turn in range(5):
             bundles = [random_bundle(dice, site) for _ in range(8)]
             paths = [write_bundle(f"{seed}/{turn}-{n}", each) for n, each in enumerate(bundles)]
@@ -112,6 +123,8 @@ def test_races_and_kills():
             assert checked == final.check(), (checked, final)
             assert not list(Path(folder, ".publish").glob("plans/*"))
             assert not list(Path(folder, ".publish").glob("drafts/*"))
+            for path in Path(folder).rglob("*"):
+                assert path.stat().st_mode & 0o7777 == shared_mode(path), path
 
             rivals_refused += sum(
                 outcome.exit_code == 1 and site.submit(bundle)[0].exit_code == 0

@@ -6,12 +6,13 @@ from pathlib import Path
 from model import HOST, Outcome
 
 
-def start(*arguments):
+def start(*arguments, umask=0o077):
     return subprocess.Popen(
         [os.environ["PROGRAM"], *arguments],
         stdout=subprocess.PIPE,
         stderr=subprocess.PIPE,
         text=True,
+        umask=umask,
     )
 
 
