@@ -24,6 +24,7 @@
 7. A bundle that's cut off by a crash is either finished later or was never begun, and one that was
    reported as done stays done.
 8. A command that's given a folder inside a known site changes nothing.
+9. Who can read a published file never depends on the umask of whoever published it.
 
 ## Other rules
 - If several folders above SITE hold a `.publish` folder, the error names the outermost. A file or a
@@ -48,7 +49,8 @@
 - Withdrawing a file that isn't there is refused, so a typo can't leave a form published unnoticed.
   That includes submitting a bundle again once its removals have been made.
 - Folders are made as needed and never removed. A file can't replace a folder, or the reverse.
-- A replaced file keeps its permissions. A new one gets those of a file made in .publish/.
+- A new file gets the group of a file made in .publish/. A default ACL can narrow a new mode.
+- A bundle is an error if it needs a new folder whose mode, such as 570, would shut its maker out.
 - `check` holds up all bundles while it runs.
 - Waiting runs aren't served in order, so an unbroken stream of bundles that link to a file can keep
   one that changes it waiting.

@@ -59,8 +59,12 @@ Both commands wait for as long as a related run takes, unless you add a limit su
   protected, and `check` lists them as broken.
 - Have the web server deny `/.publish/`, which also holds the locks and the bundles in progress.
 - Every department has to be able to read the whole site and to write in `.publish/`. With separate
-  accounts, use a shared group, a setgid folder and umask 002, or a default ACL. That goes for
-  `check` too, which makes lock files.
+  accounts, use a shared group and folders of mode 2775, or a default ACL. That goes for `check`
+  too, which makes lock files.
+- Whatever the umask, a new folder gets the read, write and execute bits of the folder that holds
+  it, and a new file gets that folder's read and write bits. So do `.publish/` and its locks.
+  Existing folders and replaced files keep their permissions, so use `chmod` on any that are already
+  too private, including a `.publish/` that you made by hand.
 - Keep the site on one local file system, and run `publish check` at boot.
 - Leave `.publish/drafts/` to the program. An interrupted bundle is finished from there.
 
@@ -109,6 +113,7 @@ These are only tested:
 - That a folder inside a known site is turned away, with nothing written.
 - What's printed, the exit codes, and the list that `check` gives.
 - That each file gets the right contents, and the order among the additions and among the removals.
+- That files and folders get the right permissions, under any umask and after a crash.
 - That making and clearing a bundle's copies touches nothing outside `.publish/`.
 - That a name's lock is the same byte of the same file in every run, and keeps other runs out. So
   is that unrelated bundles don't wait, and that runs don't deadlock.

@@ -3,11 +3,13 @@
 // A bundle's files are first copied to drafts/ID/, where a failure harms nothing. Renaming its plan
 // to plans/ID commits it. The drafts are then renamed into place, and the plan goes last.
 import bytes { Bytes }
+import file_details
 import io
 import ./bundle { Bundle }
 import ./lock_files { Held }
 import ./locks { Needs }
 import ./names { Name }
+import ./permissions
 import ./site { Site }
 
 const drafts: Text = "{names.state_folder}/drafts"
@@ -60,17 +62,27 @@ pub fn install(site: Site, bundle: Bundle, plan: Plan, held: Held) {
 }
 
 fn write_drafts(site: Site, bundle: Bundle, plan: Plan, draft: Str) {
-  site.folder.make_folders(plans)
+  permissions.make_folders(site.folder, plans)
   site.folder.remove_tree(draft, durable: false)
-  site.folder.make_folders(draft)
-  site.folder.create_new("{draft}/plan", replacing: none).add(bytes.encode(plan))
+  permissions.make_folders(site.folder, draft)
+  permissions.create_draft(site.folder, "{draft}/plan", plan.path()).add(bytes.encode(plan))
   var written: List<Text> = [draft, "{draft}/plan"]
   for position, name in plan.published {
-    bundle.copy_to(name, site.folder.create_new("{draft}/{position}", replacing: name))
+    bundle.copy_to(name, permissions.create_draft(site.folder, "{draft}/{position}", name))
     written.push("{draft}/{position}")
   }
 
   site.folder.sync_all(written)
+}
+
+// An interrupted bundle's drafts may be from a version that let the umask choose their modes.
+pub fn refit_drafts(site: Site, plan: Plan, held: Held) {
+  proved require identical(held.needs, plan.needs)
+  claim never uses files except [files.read, file_details.set_metadata, io.Folder.sync]
+
+  for position, name in plan.published {
+    permissions.refit_draft(site.folder, "{drafts}/{plan.id()}/{position}", name)
+  }
 }
 
 // Does what remains of a committed plan. Each stage is durable before the next begins.
@@ -105,7 +117,9 @@ pub fn finish(site: Site, plan: Plan, held: Held) {
 
   draft = "{drafts}/{plan.id()}"
   for folder in parents_of(plan.published) {
-    if not folder.is_empty() { site.folder.make_folders(folder, durable: false) }
+    if not folder.is_empty() {
+      permissions.make_folders(site.folder, folder, durable: false)
+    }
   }
 
   // A file that's moved into a folder would be lost along with that folder in a power cut.

@@ -5,6 +5,7 @@ import system { Disk }
 import tasks
 import ./locks { Lock, Needs, key_of }
 import ./names { Name }
+import ./permissions
 
 const lock_folder: Text = "{names.state_folder}/locks"
 
@@ -39,7 +40,7 @@ pub fn acquire(site: io.Folder, needs: Needs, deadline: MonotonicTime) -> Held {
       and not any Disk.lock(_, earlier, _, _) returned :done { earlier >= at }
   }
 
-  site.make_folders(lock_folder, durable: false)
+  permissions.make_folders(site, lock_folder, durable: false)
   var files = Map<Int, io.File>()
   ordered = needs.in_order()
   for at, lock in ordered {
@@ -49,7 +50,7 @@ pub fn acquire(site: io.Folder, needs: Needs, deadline: MonotonicTime) -> Held {
 
     number = lock.key % file_count
     if not files.has(number) {
-      files[number] = site.open_to_write("{lock_folder}/{number}", durable: false)
+      files[number] = permissions.open_to_write(site, "{lock_folder}/{number}")
     }
 
     wait_for(lock, files.get(number) else panic("it has been opened"), deadline)

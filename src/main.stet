@@ -6,6 +6,7 @@ import ./changes { Pages }
 import ./installing { DamagedPlan, Uncertain, Unfinished }
 import ./lock_files { Busy }
 import ./names
+import ./permissions
 import ./publishing { Refusal }
 import ./site { InsideSite, Site }
 import ./turns { Blocked }
@@ -20,6 +21,7 @@ claim never uses files except [
   lock_files.acquire,
   installing.install,
   installing.finish,
+  installing.refit_drafts,
   installing.settle_plans,
   installing.clear_drafts,
 ]
@@ -47,6 +49,7 @@ table Exit   | code: u8 {
 
 fn main() -> u8 {
   command = cli.read<Command>("publish") catch e { return cli.report(e) }
+  permissions.clear_umask()
   exit = run(command) catch failure {
     match failure {
       Refusal(refusal) => report_refusal(refusal)

@@ -91,8 +91,12 @@ fn set_umask(mask: Int) {
   main_host().edit_disk(disk => { disk.default_umask = mask })
 }
 
+// It syncs, so that a power cut in the test doesn't undo the setup.
 fn set_mode(path: Path, mode: Int) {
-  main_host().run_function(() => file_details.chmod(path, mode))
+  main_host().run_function(() => {
+    file_details.chmod(path, mode)
+    io.sync(path)
+  })
 }
 
 fn mode_of(path: Path) -> Int? {
@@ -106,7 +110,7 @@ test "others can read what's published under umask 077, and take its locks" with
     set_umask(0o077)
     expect run_command("submit site b").exit_code == 0
     expect mode_of("site/d/f.pdf") == 0o664
-    expect mode_of("site/d") == 0o2775 and mode_of("site/.publish/locks") == 0o2775
+    expect mode_of("site/d") == 0o775 and mode_of("site/.publish/locks") == 0o775
     expect mode_of("site/.publish/locks/{locks.key_of("d/f.pdf") % 256}") == 0o664
   })
 }
@@ -634,6 +638,7 @@ fn site_modes() -> Map<Name, Int> {
 }
 
 // Expects that what's new has the permissions of its folder, and that the rest have kept theirs.
+// The simulated disk never passes on a setgid bit, so test/departments.py looks at that.
 fn expect_modes_follow_folders(before: Map<Name, Int>) {
   modes = site_modes()
   for name, mode in modes {
@@ -642,7 +647,7 @@ fn expect_modes_follow_folders(before: Map<Name, Int>) {
     // A draft has the mode for where it's going.
     if is_file and name.starts_with(".publish/drafts/") { continue }
     folder_mode = modes.get(names.parent(name)) else panic("it's in a folder")
-    inherited = folder_mode & if is_file { 0o666 } else { 0o2777 }
+    inherited = folder_mode & if is_file { 0o666 } else { 0o777 }
     expect (name, mode) == (name, before.get(name) else inherited)
   }
 }
@@ -691,9 +696,7 @@ test "a draft that an older version left private isn't published that way" with 
   with_site(() => {
     before = site_modes()
     abandon_reorganization()
-    draft: Path = "site/.publish/drafts/{reorganization_id()}/0"
-    set_mode(draft, 0o600)
-    main_host().run_function(() => io.sync(draft))
+    set_mode("site/.publish/drafts/{reorganization_id()}/0", 0o600)
     expect simulate(() => run_command("check site")).exit_code != 1
     expect run_command("check site").exit_code == 0
     power_loss()

@@ -9,6 +9,7 @@ import ./changes {
 import ./links { Link }
 import ./names { Name }
 import ./pages
+import ./permissions
 
 // Lists the site's own host names, one to a line.
 const hosts_file: Text = "{names.state_folder}/hosts"
@@ -216,6 +217,9 @@ pub fn Site.check_writable(self, folder: Str) {
   // The site's top is the one name that isn't inside it.
   path = @path.inside(nearest) else @path
   if FileInfo.check_access(path, :write) is :failed(reason) { fail @folder.error(nearest, reason) }
+  if nearest != folder and not permissions.could_use_new_folder(@folder, folder) {
+    fail @folder.error(folder, :denied)
+  }
 }
 
 fn Site.list_files(self) -> List<Name> {

@@ -57,6 +57,7 @@ fn take_over(site: Site, plan: Plan, deadline: MonotonicTime) {
     held = lock_files.acquire(site.folder, plan.needs, deadline)
     if not installing.pending_plans(site).has(plan) { return }
     installing.settle_plans(site)
+    installing.refit_drafts(site, plan, held)
     installing.finish(site, plan, held)
   } catch io.Error(cause) {
     fail Blocked { cause }

@@ -1,0 +1,57 @@
+// Makes each file and folder with the permissions of the folder that holds it.
+//
+// The mode is given as the name is made. If it were set afterward, another run could meet a private
+// lock in between, and a crash could leave a folder private for good.
+import file_details
+import io
+import unix { Process, ProcessControl }
+import ./names
+
+type Mode = Int where 0 <= it <= 0o777
+
+// Without this, the umask would be taken from the modes below.
+pub fn clear_umask() { _ = ProcessControl.umask(0) }
+
+// Leaves any that exist as they are. The kernel passes on a setgid bit.
+pub fn make_folders(top: io.Folder, folder: Str, durable: Bool = true) {
+  top.make_folders(folder, mode: folder_mode(top, folder), durable: durable)
+}
+
+// Whoever makes a folder owns it, so a mode such as 570 shuts out anyone but root.
+pub fn could_use_new_folder(top: io.Folder, folder: Str) -> Bool {
+  (folder_mode(top, folder) & 0o700) == 0o700 or Process.user() == 0
+}
+
+// Makes the file if it's missing, and doesn't sync its name.
+pub fn open_to_write(top: io.Folder, file: Str) -> io.File {
+  top.open_to_write(file, mode: file_mode(top, file), durable: false)
+}
+
+// Makes a file that will be renamed to `target`. If that exists, its permissions are kept.
+pub fn create_draft(top: io.Folder, draft: Str, target: Str) -> io.File {
+  top.create_new(draft, replacing: target, mode: file_mode(top, target))
+}
+
+// Gives a new file's draft the mode that `create_draft` would now, if it's this user's to change.
+pub fn refit_draft(top: io.Folder, draft: Str, target: Str) {
+  if top.exists(target) or not top.exists(draft) { return }
+  file_details.set_metadata(top, draft, mode: file_mode(top, target)) catch failure {
+    if failure.reason is :denied { return }
+    fail failure
+  }
+
+  top.sync(draft)
+}
+
+fn file_mode(top: io.Folder, file: Str) -> Mode { folder_mode(top, names.parent(file)) & 0o666 }
+
+// Returns the mode that the folder has, or will have once it's made.
+fn folder_mode(top: io.Folder, folder: Str) -> Mode {
+  var nearest = folder
+  while not nearest.is_empty() {
+    if file_details.metadata_in(top, nearest) is some(found) { return found.mode & 0o777 }
+    nearest = names.parent(nearest)
+  }
+
+  file_details.metadata_of(top).mode & 0o777
+}
