@@ -249,6 +249,23 @@ test "a style's link protects its target, however the style is spaced" with scen
   with_site(() => expect_old_form_is_needed("a.html", markup))
 }
 
+test "index.shtml can't be withdrawn while a page links to its folder" with scenarios {
+  with_site(() => {
+    write_file("site/index.html", `<a href="news/">news</a>`)
+    write_file("site/news/index.shtml", "news")
+    write_file("b/remove.txt", "news/index.shtml\n")
+    expect run_command("submit site b") == refusal_of("index.html -> /news/\n")
+  })
+}
+
+fn refusal_of(one_page: Str) -> CommandResult {
+  CommandResult {
+    exit_code: 1,
+    stdout: one_page,
+    stderr: "publish: refused: the bundle would break 1 page\n",
+  }
+}
+
 test "a site that isn't there is an error" with scenarios {
   with_site(() => {
     expect run_command("check x")
