@@ -24,9 +24,11 @@ pub spec fn can_answer(file: Name, link: Link) -> Bool {
   path = link.path.bytes
   (file.bytes == path and not link.is_folder)
     or if path.is_empty() {
-      file == "index.html" or file == "index.htm"
+      file == "index.html" or file == "index.htm" or file == "index.shtml"
     } else {
-      file.bytes == path + "/index.html".bytes or file.bytes == path + "/index.htm".bytes
+      file.bytes == path + "/index.html".bytes
+        or file.bytes == path + "/index.htm".bytes
+        or file.bytes == path + "/index.shtml".bytes
     }
 }
 

@@ -12,6 +12,13 @@ test "changes take turns when one touches what the other relies on" {
   expect must_take_turns(change_of(remove: ["d/index.html"]), change_of(remove: ["d/index.htm"]))
 }
 
+test "withdrawing any index file takes turns with its folder's links and other index files" {
+  indexes: List<Name> = ["d/index.html", "d/index.htm", "d/index.shtml"]
+  withdrawal = change_of(remove: [each(indexes)])
+  expect must_take_turns(withdrawal, change_of(remove: [each(indexes)]))
+  expect must_take_turns(withdrawal, change_of("a:d"))
+}
+
 test "sharing a folder or a target doesn't relate two changes" {
   expect not must_take_turns(change_of("d/a:logo"), change_of("d/index.html:logo", ["d/b"]))
   expect not must_take_turns(change_of(remove: ["d/a"]), change_of("d/index.html", ["d/b"]))

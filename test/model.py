@@ -36,7 +36,8 @@ class Site(NamedTuple):
 
     def has_answer(self, link):
         folder = link[1:] if link.endswith("/") else link[1:] + "/"
-        return bool({link[1:], folder + "index.html", folder + "index.htm"} & self.files.keys())
+        indexes = [folder + "index" + ending for ending in [".html", ".htm", ".shtml"]]
+        return any(name in self.files for name in [link[1:], *indexes])
 
     def broken_links(self):
         return {
@@ -85,7 +86,7 @@ def folders_above(name):
 @cache
 def links_in(page, contents):
     """Returns the decoded paths of the page's local links."""
-    if not page.endswith((".html", ".htm", ".css")):
+    if not page.endswith((".html", ".htm", ".shtml", ".css")):
         return set()
 
     found, text = Addresses(), decode(contents)

@@ -5,6 +5,7 @@ from urllib.parse import quote
 from model import HOST, Bundle, Site, folders_above
 
 PAGES = ["index.html", "ข่าว/ก.html", "ข่าว/ข.html", "กอง/index.html", "กอง/index.htm"]
+PAGES += ["กอง/index.shtml", "ข่าว/index.shtml"]
 SHEETS = ["ก.css", "ข่าว/ข.css"]
 FORMS = ["แบบ/ก.pdf", "แบบ/ข ค.pdf", "แบบ/50%25.pdf"]
 
