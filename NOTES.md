@@ -38,7 +38,7 @@
 - TIS-620 is read as Windows-874.
 - A host matches in any case, with escapes, and in its Thai or `xn--` spelling. Ports 80 and 443 are
   ignored. If the list of hosts has a whole address, only its host counts.
-- A link's query and fragment are ignored. A link to a folder needs its index.html or index.htm.
+- A link's query and fragment are ignored.
 - An address that's only a fragment, such as `#top`, isn't a link, even in a page with a `<base>`.
 - Escapes are decoded once in links and in remove.txt, and never in the names of files on the disk.
   Names are then compared byte for byte, as a Linux web server does, with no Unicode normalization.

@@ -83,7 +83,8 @@ Judging is proved:
 - A bundle is installed only if it breaks no link in the whole site, though only a part is read.
 - A refusal has each link in the whole site that the bundle would break, and no other. A bundle
   that breaks none is refused only for a name that doesn't fit, and finding those is only tested.
-- A link counts as working just if it names a file, or a folder that has index.html or index.htm.
+- A link counts as working just if it names a file, or a folder that has index.html, index.htm or
+  index.shtml.
 - A refused bundle never reaches the code that installs, and judging it only reads. Taking its turn
   can still make lock files, and finish another bundle that was interrupted.
 

@@ -7,7 +7,7 @@ import ./names { Name }
 pub data Link { path: Name, is_folder: Bool = false }
 
 // The files that a web server looks for when it's asked for a folder.
-const index_files: List<Text> = ["index.html", "index.htm"]
+const index_files: List<Text> = ["index.html", "index.htm", "index.shtml"]
 
 // Returns the files that could answer this link. It works if any of them exists. A server redirects
 // "news" to "news/", so a link without a slash can lead to an index too.

@@ -48,5 +48,5 @@ test "a base moves relative addresses, even off the site" {
   expect away.link("//ministry.example/d") == Link { path: "d" }
 }
 
-expect Link { path: "a" }.targets() == ["a/index.html", "a/index.htm", "a"]
-expect Link { path: "", is_folder: true }.targets() == ["index.html", "index.htm"]
+expect Link { path: "a" }.targets() == ["a/index.html", "a/index.htm", "a/index.shtml", "a"]
+expect Link { path: "", is_folder: true }.targets() == ["index.html", "index.htm", "index.shtml"]
