@@ -266,6 +266,38 @@ fn refusal_of(one_page: Str) -> CommandResult {
   }
 }
 
+test "a header can't be withdrawn while a .shtml page includes it" with scenarios {
+  with_site(() => {
+    write_file("site/ข่าว/a.shtml", `<base href="/x/"><!--#include virtual="../inc/หัว.html" -->`)
+    write_file("site/inc/หัว.html", "<h1>กระทรวง</h1>")
+    write_file("b/remove.txt", "inc/หัว.html\n")
+    expect run_command("submit site b") == refusal_of("ข่าว/a.shtml -> /inc/หัว.html\n")
+  })
+}
+
+test "an included file goes in before its page, and a variable isn't a link" with scenarios {
+  with_site(() => {
+    write_file("b/add/index.html", `<a href="news/">news</a>`)
+    write_file(
+      "b/add/news/index.shtml",
+      `<!--#include file='top.html' --><!--#include virtual="/${LANG}/foot.html" -->`,
+    )
+    write_file("b/add/news/top.html", "<h1>news</h1>")
+    expect run_command("submit site b") == CommandResult {
+      stdout: "published news/top.html\npublished news/index.shtml\npublished index.html\n",
+    }
+  })
+}
+
+test "an include in a .html page is only a comment" with scenarios {
+  with_site(() => {
+    write_file("site/a.html", `<!--#include virtual="/head.html" -->`)
+    write_file("site/head.html", "head")
+    write_file("b/remove.txt", "head.html\n")
+    expect run_command("submit site b") == CommandResult { stdout: "withdrew head.html\n" }
+  })
+}
+
 test "a site that isn't there is an error" with scenarios {
   with_site(() => {
     expect run_command("check x")
