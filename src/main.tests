@@ -393,6 +393,20 @@ test "related bundles act as if one came after the other" with scenarios {
   with_departments(() => check_concurrent(first.command(), second.command()))
 }
 
+test "when an include and its target's withdrawal come at once, just one wins" with scenarios {
+  with_site(() => {
+    write_file("site/news/index.shtml", "")
+    write_file("b/add/a.shtml", `<!--#include virtual="news/" -->`)
+    write_file("c/remove.txt", "news/index.shtml")
+    codes = simulate(
+      only: [],
+      () => tasks.map(["b", "c"], bundle => run_command("submit site {bundle}").exit_code),
+    )
+    expect codes.sorted() == [0, 1]
+    expect (read_file("site/a.shtml") is none) == (read_file("site/news/index.shtml") is none)
+  })
+}
+
 test "a bundle locks again if the page that it replaces gains a link meanwhile" with scenarios {
   with_departments(() => {
     write_file("b/add/guide/index.html", "no links")

@@ -201,7 +201,70 @@ test "an XML page has just its links, whatever is around them" (pieces: List<Xml
   expect found_in(each("p.svg", "p.xhtml"), "{markup}</root>") == expected.join(" ")
 }
 
+table Directive | before: Str                              | after: Str {
+  virtual       | `<!--#include virtual="`                 | `" -->`
+  file          | `<!--#include file='`                    | `'-->`
+  capitals      | `<!--#INCLUDE Virtual="`                 | `?a=b c='d'" -->`
+  spaced        | "<!--# include\n\tfile = '"              | "'\r\n-->"
+  unquoted      | `<!--#include virtual=`                  | ` -->`
+  second        | `<!--#include file="$a" set='no' file="` | `" -->`
+}
+
+// The server puts the file in before a browser sees any of these.
+table Surrounding | before: Str | after: Str {
+  nothing         | ""          | ""
+  script          | "<script>"  | "</script>"
+  title           | "<title>"   | "</title>"
+  comment         | "<!-- a "   | " -->"
+}
+
+table IncludeDecoy | markup: Str {
+  variable         | `<!--#include virtual="/${LANG}/no" -->`
+  other_directive  | `<!--#fsize file="no" -->`
+  longer_word      | `<!--#included file="no" -->`
+  other_attribute  | `<!--#include a="b file='no'" -->`
+  plain_comment    | `<!-- #include file="no" -->`
+  text             | ` #include file="no" `
+}
+
+type ServerPiece = include(Directive, Surrounding) | link | decoy(IncludeDecoy)
+
+test "a .shtml page has just its includes and links, and its base moves only the links" (
+  pieces: List<ServerPiece>,
+) {
+  (base, moved_to) = each(("", "/d"), ("/x/", "/x"), ("//other.example/", ""))
+  var markup = "<base href='{base}'>", all = List<Text>(), plain = List<Text>()
+  for number, piece in pieces {
+    match piece {
+      :include(directive, around) => {
+        markup.add("{around.before}{directive.before}ก{number}{directive.after}{around.after}")
+        all.push("/d/ก{number}")
+      }
+      :link => {
+        markup.add("<a href={number}>")
+        if moved_to.is_empty() { continue }
+        all.push("{moved_to}/{number}")
+        plain.push("{moved_to}/{number}")
+      }
+      :decoy(decoy) => markup.add(decoy.markup)
+    }
+  }
+
+  expect found_in(each("d/p.shtml", "d/p.SHTML"), markup) == all.join(" ")
+  expect found_in(each("d/p.html", "d/p.htm"), markup) == plain.join(" ")
+}
+
+test "an include in an attribute counts, and one that's never closed doesn't" {
+  expect found_in("p.shtml", `<p title='<!--#include file="a" -->'><!--#include file="b" `) == "/a"
+}
+
 test "any bytes can be read" (format: Format, value: List<u8>) {
-  start = each("", "<a href='", "<img srcset='", "<meta http-equiv=refresh content='")
-  _ = links_in("p", format, concat([start, value, "'/>"]), [])
+  start = each(
+    "",
+    "<a href='",
+    "<img srcset='",
+    "<meta http-equiv=refresh content='",
+    "<!--#include file=",
+  )
+  _ = links_in("p", format, concat([start, value, "'/>-->"]), [])
 }

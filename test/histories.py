@@ -27,6 +27,9 @@ def cases_in(site, bundle, outcome):
         "a page with an old broken link refuses": bool(old_broken & outside.keys()),
         "a style sheet refuses": any(page.endswith(".css") for page in outside),
         "a base refuses": any(b"<base" in page for page in outside.values()),
+        "a page with an include refuses": any(
+            page.endswith(".shtml") and b"#include" in outside[page] for page in outside
+        ),
         "a full address refuses": any(HOST in decode(page) for page in outside.values()),
         "a TIS-620 page refuses": any("ฉบับ".encode("cp874") in page for page in outside.values()),
         "a damaged page refuses": any("\ufffd" in decode(page) for page in outside.values()),

@@ -97,6 +97,9 @@ def links_in(page, contents):
 
     base = urljoin(f"https://{HOST}/{page}", found.base)
     urls = [urlsplit(urljoin(base, address)) for address in found.addresses]
+    if page.endswith(".shtml"):
+        includes = re.findall(r"""<!--#include (?:virtual|file)=["']([^$]*?)["'] -->""", text)
+        urls += [urlsplit(urljoin(f"https://{HOST}/{page}", address)) for address in includes]
     return {unquote(url.path) for url in urls if url.hostname == HOST}
 
 

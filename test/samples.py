@@ -22,6 +22,7 @@ HTML_LINKS = [
     "<style>@import '{}';</style>",
     '<!-- <a href="{}"> -->',
 ]
+INCLUDES = ['<!--#include virtual="{}" -->', "<!--#include file='{}' -->"]
 
 
 def random_site(dice):
@@ -56,6 +57,12 @@ def random_file(dice, name, present):
         folder = dice.choice(["/", "/ข่าว/", "/แบบ/"])
         host = dice.choice(["", f"https://{HOST}", "https://other.example"])
         text += f'<base href="{host}{spell(dice, folder)}">'
+
+    # Every page gets includes, which count only in a .shtml one.
+    if name in PAGES and dice.random() < 0.5:
+        target = dice.choice(present or NAMES)
+        address = random_address(dice, "/" + posixpath.dirname(name), target)
+        text += dice.choice(INCLUDES).format(address)
 
     # A form gets links too, which mustn't count.
     for _ in range(dice.randint(0, 3)):
