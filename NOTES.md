@@ -14,7 +14,7 @@
 
 ## Rules that must always hold
 1. No completed change leaves a local link pointing at a missing file, even if other departments
-   submit theirs at the same moment.
+   submit theirs at the same moment. That counts includes and index.shtml.
 2. A refused bundle changes nothing, and I'm told every page that it would have broken.
 3. The percent-encoded and plain spellings of a filename are one file, with one lock.
 4. Pages that link only to each other can be withdrawn together, but never while an outside page
@@ -33,8 +33,10 @@
 - Links are `href`, `xlink:href`, `src`, `srcset`, `imagesrcset`, `poster`, `background`, an
   object's `data`, a meta refresh, and CSS's `url()`, `@import` and `image-set()`. `<base>` applies.
 - SVG and XHTML are read as XML, so `xlink` may have any prefix, and `<?xml-stylesheet?>` is a link.
-- Scripts, PDFs, PHP, `srcdoc`, server-side includes, form actions and attributes such as an SVG's
-  `fill` aren't searched for links, and the web server's rewrites aren't known.
+- An include counts wherever it is in a .shtml page, even in a script or a comment, and with any
+  case, spacing or lack of quotes. `file` and `virtual` are both read as addresses, with escapes.
+- Scripts, PDFs, PHP, `srcdoc`, form actions and attributes such as an SVG's `fill` aren't searched
+  for links, and the web server's rewrites aren't known.
 - TIS-620 is read as Windows-874.
 - A host matches in any case, with escapes, and in its Thai or `xn--` spelling. Ports 80 and 443 are
   ignored. If the list of hosts has a whole address, only its host counts.

@@ -68,6 +68,11 @@ Both commands wait for as long as a related run takes, unless you add a limit su
 - Keep the site on one local file system, and run `publish check` at boot.
 - Leave `.publish/drafts/` to the program. An interrupted bundle is finished from there.
 
+## What's protected
+In a .shtml page, the address in `<!--#include virtual="…" -->` or `<!--#include file="…" -->` is a
+link, unless it has a `$`. `<base>` doesn't apply to it, and in other pages it's only a comment. A
+link to a folder needs its index.html, index.htm or index.shtml. NOTES.md lists the other links.
+
 ## How it works
 A bundle takes exclusive locks on the files that it changes, and shared locks on their folders and
 on whatever they link to, before the change or after it. Each is a kernel lock on one byte, which a
@@ -122,8 +127,8 @@ These are only tested:
 
 Two scripts compare the built program with a separate model, test/model.py. test/histories.py checks
 each line that it prints to standard output and each file, on sites with old broken links, style
-sheets, `<base>`, full addresses, TIS-620 and damaged UTF-8. test/departments.py races and kills
-real processes, and checks that their reports and the site are those of the bundles taken one at a
-time.
+sheets, `<base>`, includes, full addresses, TIS-620 and damaged UTF-8. test/departments.py races and
+kills real processes under mixed umasks, and checks that their reports and the site are those of the
+bundles taken one at a time.
 
 Departments with separate accounts haven't been tried.

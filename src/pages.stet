@@ -2,11 +2,13 @@
 import html
 import extra/mime
 import ./css
+import ./includes
 import ./links { Base, Link }
 import ./xml_tokens { XmlTokens }
 
 pub table Format | content_type: Str {
   html           | "text/html"
+  shtml          | "text/html"
   xhtml          | "application/xhtml+xml"
   svg            | "image/svg+xml"
   css            | "text/css"
@@ -15,7 +17,8 @@ pub table Format | content_type: Str {
 // Returns none for a file that isn't a page. Like a web server, this goes by the extension.
 pub fn format_of(name: Str) -> Format? {
   match (try name.cut_last('.').1).lower_ascii() {
-    "html" | "htm" | "shtml" => :html
+    "html" | "htm" => :html
+    "shtml" => :shtml
     "xhtml" => :xhtml
     "svg" => :svg
     "css" => :css
@@ -26,10 +29,13 @@ pub fn format_of(name: Str) -> Format? {
 // Returns each of the page's local links once. `hosts` are the site's own host names.
 pub fn links_in(page: Str, format: Format, contents: [u8], hosts: [Text]) -> List<Link> {
   found = scan(decode(contents, format), format)
-  var base = Base(page, hosts), unique = Set<Link>()
+  own_place = Base(page, hosts)
+  var base = own_place, unique = Set<Link>()
   if found.base is some(address) { base = base.moved_to(address) }
-  for address in found.addresses {
-    if base.link(address) is some(link) { unique.add(link) }
+  for position, address in found.addresses {
+    // The server resolves an include, and only browsers heed `<base>`.
+    start = if found.include_positions.has(position) { own_place } else { base }
+    if start.link(address) is some(link) { unique.add(link) }
   }
 
   unique.keys()
@@ -60,20 +66,40 @@ fn guess_charset(contents: [u8]) -> Str {
 
 fn Format.in_charset(self, label: Str) -> Text { "{@content_type}; charset={label}" }
 
-// The addresses in a page as they're written, and that of its first `<base>`. `style` has the text
-// so far of a `<style>` that's open.
-type Found { addresses: List<Text> = [], base: Text? = none, style: Text? = none }
+// The addresses in a page as they're written.
+type Found {
+  addresses: List<Text> = [],
+  include_positions: Set<Int> = Set(),  // which of those are includes
+  base: Text? = none,                   // that of the first `<base>`
+  style: Text? = none,                  // the text so far of a `<style>` that's open
+}
 
 fn scan(text: Str, format: Format) -> Found {
   var found = Found {}
   match format {
     :html => for token in html.tokenizer(text) { found.add_token(token, is_xml: false) }
+    :shtml => found.add_with_includes(text)
     :xhtml | :svg => for token in XmlTokens(text) { found.add_token(token, is_xml: true) }
     :css => found.addresses = css.addresses(text)
   }
 
   found.end_style()
   found
+}
+
+// Keeps the includes in the page's order, among its other addresses.
+fn Found.add_with_includes(edit self, text: Str) {
+  var tokenizer = html.tokenizer(text)
+  for include in includes.find_in(text) {
+    while tokenizer.position < include.at and tokenizer.next() is some(token) {
+      @add_token(token, is_xml: false)
+    }
+
+    @include_positions.add(@addresses.size)
+    @addresses.push(include.address)
+  }
+
+  for token in take tokenizer { @add_token(token, is_xml: false) }
 }
 
 fn Found.add_token(edit self, token: html.Token, is_xml: Bool) {

@@ -84,7 +84,7 @@ test "one bad byte doesn't garble a page that says it's UTF-8" {
 // Returns a page that names its charset in its format's own way, and has one link.
 fn page_in(format: Format, label: Str, address: [u8]) -> List<u8> {
   match format {
-    :html => concat(["<meta charset={label}><a href='", address, "'>"])
+    :html | :shtml => concat(["<meta charset={label}><a href='", address, "'>"])
     :xhtml | :svg => concat(["<?xml version='1.0' encoding='{label}'?><a href='", address, "'/>"])
     :css => concat(["@charset \"{label}\"; @import '", address, "';"])
   }
