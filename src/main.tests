@@ -298,6 +298,20 @@ test "an include in a .html page is only a comment" with scenarios {
   })
 }
 
+test "a base in a template doesn't hide a page's links" with scenarios {
+  with_site(() => {
+    write_file(
+      "site/index.html",
+      `<template><base href="/x/"><img src="i.png"></template><a href="f.pdf">form</a>`,
+    )
+    write_file("site/f.pdf", "form")
+    write_file("site/i.png", "picture")
+    write_file("b/remove.txt", "f.pdf\ni.png\n")
+    expect run_command("submit site b")
+      == refusal_of("index.html -> /i.png\nindex.html -> /f.pdf\n")
+  })
+}
+
 test "a site that isn't there is an error" with scenarios {
   with_site(() => {
     expect run_command("check x")
