@@ -201,6 +201,56 @@ test "an XML page has just its links, whatever is around them" (pieces: List<Xml
   expect found_in(each("p.svg", "p.xhtml"), "{markup}</root>") == expected.join(" ")
 }
 
+// Each of these leaves as many templates open as it found.
+table TemplateDecoy | markup: Str {
+  comment           | `<!-- <template> -->`
+  closing_comment   | `<!-- </template> -->`
+  other_element     | `<p id="template"></p>`
+  in_svg            | `<svg><template/><template></template></svg>`
+}
+
+type TemplatePiece = open | close | self_closed | base | link | decoy(TemplateDecoy)
+
+test "the first base outside every template moves all of a page's links" (
+  pieces: List<TemplatePiece>,
+) {
+  (page, tag) = each(
+    ("p.html", "template"),
+    ("p.shtml", "TEMPLATE"),
+    ("p.xhtml", "template"),
+    ("p.xhtml", "h:template"),
+  )
+  var markup = "", depth = 0, bases = List<Text>(), linked = List<Int>()
+  for number, piece in pieces {
+    match piece {
+      :open => {
+        markup.add("<{tag}>")
+        depth += 1
+      }
+      :close => {
+        markup.add("</{tag}>")
+        if depth > 0 { depth -= 1 }
+      }
+      :self_closed => {
+        markup.add("<{tag}/>")
+        if page != "p.xhtml" { depth += 1 }  // HTML ignores the slash.
+      }
+      :base => {
+        markup.add("<base href='/base{number}/'/>")
+        if depth == 0 { bases.push("/base{number}") }
+      }
+      :link => {
+        markup.add("<img src='{number}'/>")
+        linked.push(number)
+      }
+      :decoy(decoy) => markup.add(decoy.markup)
+    }
+  }
+
+  base = bases.first() else ""
+  expect found_in(page, markup) == linked.map(number => "{base}/{number}").join(" ")
+}
+
 table Directive | before: Str                              | after: Str {
   virtual       | `<!--#include virtual="`                 | `" -->`
   file          | `<!--#include file='`                    | `'-->`
