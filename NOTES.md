@@ -31,7 +31,8 @@
   symbolic link of that name doesn't count. A folder above SITE that can't be searched is an error.
 - Pages are files that end in .html, .htm, .shtml, .xhtml, .svg or .css, in any case.
 - Links are `href`, `xlink:href`, `src`, `srcset`, `imagesrcset`, `poster`, `background`, an
-  object's `data`, a meta refresh, and CSS's `url()`, `@import` and `image-set()`. `<base>` applies.
+  object's `data`, a meta refresh, and CSS's `url()`, `@import` and `image-set()`.
+- The first `<base>` that isn't in a `<template>` applies. Links in a template still count.
 - SVG and XHTML are read as XML, so `xlink` may have any prefix, and `<?xml-stylesheet?>` is a link.
 - An include counts wherever it is in a .shtml page, even in a script or a comment, and with any
   case, spacing or lack of quotes. `file` and `virtual` are both read as addresses, with escapes.

@@ -70,8 +70,9 @@ fn Format.in_charset(self, label: Str) -> Text { "{@content_type}; charset={labe
 type Found {
   addresses: List<Text> = [],
   include_positions: Set<Int> = Set(),  // which of those are includes
-  base: Text? = none,                   // that of the first `<base>`
-  style: Text? = none,                  // the text so far of a `<style>` that's open
+  base: Text? = none,                   // that of the first `<base>` outside a template
+  open_templates: Int = 0,
+  style: Text? = none,  // the text so far of a `<style>` that's open
 }
 
 fn scan(text: Str, format: Format) -> Found {
@@ -109,9 +110,13 @@ fn Found.add_token(edit self, token: html.Token, is_xml: Bool) {
       @add_tag(tag)
       is_empty = tag.is_self_closing and (tag.foreign or is_xml)
       if tag.name == "style" and not is_empty { @style = "" }
+      if tag.name == "template" and not is_empty { @open_templates += 1 }
     }
     :text(text) => if edit @style is some(style) { style.add(text) }
-    :end(_) => @end_style()
+    :end(name) => {
+      @end_style()
+      if name == "template" and @open_templates > 0 { @open_templates -= 1 }
+    }
     :comment(_) => {}
   }
 }
@@ -122,7 +127,7 @@ fn Found.end_style(edit self) {
 
 fn Found.add_tag(edit self, tag: html.Tag) {
   if tag.name == "base" {
-    if @base is none { @base = tag.get("href") }
+    if @base is none and @open_templates == 0 { @base = tag.get("href") }
     return
   }
 

@@ -22,6 +22,7 @@ pub XmlTokens is Iterator {
     @rest = @rest[tokenizer.position..]
     match take token {
       :start(tag) => :start(@with_usual_names(tag))
+      :end(name) => :end(without_prefix(name))
       :comment(text) => stylesheet_tag(text) else :comment(text)
       other => other
     }
@@ -48,6 +49,8 @@ fn XmlTokens.with_usual_names(edit self, take tag: Tag) -> Tag {
     }
   }
 
-  if tag.name.cut(':').1 is some(local) { tag.name = local }
+  tag.name = without_prefix(tag.name)
   tag
 }
+
+fn without_prefix(element: Str) -> Text { element.cut(':').1 else element }
