@@ -134,6 +134,8 @@ pub fn finish(site: Site, plan: Plan, held: Held) {
     }
   }
 
+  // Until the folder that it left is synced, a power cut can bring a moved file back as a draft
+  // too.
   site.folder.sync_all(folders + [draft])
   for position, name in plan.withdrawn {
     invariant every done in plan.withdrawn[..position] { was_removed(done) }

@@ -539,6 +539,35 @@ test "whatever fails, the next run finds all of a bundle or none, as it reported
   })
 }
 
+test "after a power cut, a page's new version and its form are in just one place" with scenarios {
+  scenarios.run(main, autostart: false, () => {
+    write_file("site/a.html", `<a href="f.pdf">form</a>`)
+    write_file("site/f.pdf", "old")
+    write_file("b/add/a.html", `<a href="g.pdf">form</a>`)
+    write_file("b/add/g.pdf", "new")
+    write_file("b/remove.txt", "f.pdf\n")
+    outcome = simulate(only: [:crash, :power_loss], () => run_command("submit site b"))
+    power_loss()
+
+    // Once the removals have begun, no file that was moved in comes back as a draft too.
+    if read_file("site/f.pdf") is none { expect not site_modes().any((name, _) => is_draft(name)) }
+
+    expect run_command("check site").exit_code == 0
+    files = ["a.html", "f.pdf", "g.pdf"].map(name => read_file("site/{name}") else "-").join(" ")
+    if outcome.exit_code == 0 {
+      expect outcome.stdout == "published g.pdf\npublished a.html\nwithdrew f.pdf\n"
+    } else if files == `<a href="f.pdf">form</a> old -` {
+      return
+    }
+
+    expect files == `<a href="g.pdf">form</a> - new`
+  })
+}
+
+fn is_draft(name: Name) -> Bool {
+  name.starts_with(".publish/drafts/") and read_file_bytes("site/{name}") is not none
+}
+
 test "a bundle that was cut off still keeps a rival from withdrawing its target" with scenarios {
   with_departments(() => {
     write_reorganization()
@@ -719,10 +748,9 @@ fn site_modes() -> Map<Name, Int> {
 fn expect_modes_follow_folders(before: Map<Name, Int>) {
   modes = site_modes()
   for name, mode in modes {
-    is_file = read_file_bytes("site/{name}") is not none
-
     // A draft has the mode for where it's going.
-    if is_file and name.starts_with(".publish/drafts/") { continue }
+    if is_draft(name) { continue }
+    is_file = read_file_bytes("site/{name}") is not none
     folder_mode = modes.get(names.parent(name)) else panic("it's in a folder")
     inherited = folder_mode & if is_file { 0o666 } else { 0o777 }
     expect (name, mode) == (name, before.get(name) else inherited)
