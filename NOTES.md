@@ -1,16 +1,10 @@
 # Notes
 
 ## Open questions
-- **Should a link that was already broken hold up a bundle?** Read strictly, "no completed change
-  leaves a local link pointing at a missing file" would let one old mistake stop every department.
-  We take it to mean that a change breaks nothing: all links in the pages that it publishes must
-  work, and so must every other link that worked before.
-- **What does "targets first" mean for new pages that link to each other?** One of them has to be
-  first. They go in one straight after another, and before any other page of the bundle that links
-  to them.
-- **How closely must the program follow the real web server?** It doesn't know the server's top
-  folder, charset or index names, and follows no symbolic link or include, so a withdrawal can still
-  break a link that depends on those. REVIEWS.md has each case, and three more choices to make.
+- **Should a new file take the group of its own folder?** It gets that folder's read and write bits,
+  but the group of a file made in .publish/, as it always has. That's the same in a site with one
+  group. In a folder with a group of its own that's closed to others, such as 2770, a web server
+  that's only in that group can't read the file.
 
 ## Rules that must always hold
 1. No completed change leaves a local link pointing at a missing file, even if other departments
@@ -27,6 +21,10 @@
 9. Who can read a published file never depends on the umask of whoever published it.
 
 ## Other rules
+- An old broken link in a page that the bundle leaves alone doesn't refuse it. All links in the pages
+  that it publishes must work, and so must every other link that worked before.
+- New pages that link to each other in a circle go in back to back, and before any other page of the
+  bundle that links to them.
 - If several folders above SITE hold a `.publish` folder, the error names the outermost. A file or a
   symbolic link of that name doesn't count. A folder above SITE that can't be searched is an error.
 - Pages are files that end in .html, .htm, .shtml, .xhtml, .svg or .css, in any case.
@@ -36,8 +34,6 @@
 - SVG and XHTML are read as XML, so `xlink` may have any prefix, and `<?xml-stylesheet?>` is a link.
 - An include counts wherever it is in a .shtml page, even in a script or a comment, and with any
   case, spacing or lack of quotes. `file` and `virtual` are both read as addresses, with escapes.
-- Scripts, PDFs, PHP, `srcdoc`, form actions and attributes such as an SVG's `fill` aren't searched
-  for links, and the web server's rewrites aren't known.
 - TIS-620 is read as Windows-874.
 - A host matches in any case, with escapes, and in its Thai or `xn--` spelling. Ports 80 and 443 are
   ignored. If the list of hosts has a whole address, only its host counts.
@@ -52,8 +48,9 @@
 - Withdrawing a file that isn't there is refused, so a typo can't leave a form published unnoticed.
   That includes submitting a bundle again once its removals have been made.
 - Folders are made as needed and never removed. A file can't replace a folder, or the reverse.
-- A new file gets the group of a file made in .publish/. A default ACL can narrow a new mode.
+- A default ACL can narrow the mode of a new file or folder.
 - A bundle is an error if it needs a new folder whose mode, such as 570, would shut its maker out.
+- A draft that's deleted by hand isn't detected. If it was to replace a file, the old one stays.
 - `check` holds up all bundles while it runs.
 - Waiting runs aren't served in order, so an unbroken stream of bundles that link to a file can keep
   one that changes it waiting.

@@ -50,6 +50,7 @@ Both commands wait for as long as a related run takes, unless you add a limit su
   location holds a `.publish` folder, both commands exit with 2, name that outer site and write
   nothing. A site is recognized only once a command has run on it and made `.publish/`, so begin
   with `publish check SITE`. Until then, a department's folder would be taken for the whole site.
+  If you ran a command on the wrong folder, remove the `.publish/` that it made there.
 - If pages link to the site by its full address, list its host names in `SITE/.publish/hosts`, one
   to a line. Otherwise those links count as another site's, and aren't protected.
 - Have pages name their charset, which is always believed. A page that names none and isn't valid
@@ -72,6 +73,14 @@ Both commands wait for as long as a related run takes, unless you add a limit su
 In a .shtml page, the address in `<!--#include virtual="…" -->` or `<!--#include file="…" -->` is a
 link, unless it has a `$`. `<base>` doesn't apply to it, and in other pages it's only a comment. A
 link to a folder needs its index.html, index.htm or index.shtml. NOTES.md lists the other links.
+
+These are outside the program's protection, so a withdrawal can break them:
+- Links to or through a symbolic link.
+- Links to a folder whose index has any other name, such as index.php.
+- Links in places that aren't searched: scripts, PDFs, PHP, `srcdoc`, form actions, `<param>`, and
+  attributes such as `data-src` or an SVG's `fill`.
+- Links that depend on the web server's rewrites, or on which page includes them. An included file
+  is read as a page of its own, at its own address.
 
 ## How it works
 A bundle takes exclusive locks on the files that it changes, and shared locks on their folders and

@@ -27,7 +27,9 @@ All are fixed. In the first five, withdrawing the link's target had to be refuse
 7. A bundle has a name of 70 bytes in TIS-620. It fits, but was turned away as over 255 bytes.
 
 ### For the owner to decide
-Each was seen, and left as it is. In the first five, a withdrawal exits with 0 and breaks a link.
+The owner has since settled all of these, and README.md and NOTES.md say what holds now.
+
+Each was seen, and left as it was. In the first five, a withdrawal exits with 0 and breaks a link.
 1. **A folder inside the site.** index.html links to dept/f.pdf, and `publish submit site/dept b`
    withdraws it. A command that sets a site up would let the program refuse any other folder, but
    existing sites would have to run it once.
@@ -51,6 +53,3 @@ Each was seen, and left as it is. In the first five, a withdrawal exits with 0 a
    would then wait behind one that's only waiting.
 8. **Permissions.** Under umask 077, new files and folders are published so that only their owner
    can read them, and the lock files are as private. They could follow the site's folder instead.
-
-The two older questions in NOTES.md still stand. The sync of the drafts folder in `finish` still has
-no test of its own.
