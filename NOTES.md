@@ -21,8 +21,8 @@
 9. Who can read a published file never depends on the umask of whoever published it.
 
 ## Other rules
-- An old broken link in a page that the bundle leaves alone doesn't refuse it. All links in the pages
-  that it publishes must work, and so must every other link that worked before.
+- An old broken link in a page that the bundle leaves alone doesn't refuse it. All links in the
+  pages that it publishes must work, and so must every other link that worked before.
 - New pages that link to each other in a circle go in back to back, and before any other page of the
   bundle that links to them.
 - If several folders above SITE hold a `.publish` folder, the error names the outermost. A file or a

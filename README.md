@@ -55,9 +55,9 @@ Both commands wait for as long as a related run takes, unless you add a limit su
   to a line. Otherwise those links count as another site's, and aren't protected.
 - Have pages name their charset, which is always believed. A page that names none and isn't valid
   UTF-8 is still read as UTF-8 if more than half of its bytes above 127 belong to well-formed UTF-8
-  Thai characters, and otherwise as TIS-620. That's a guess. It's wrong for a damaged UTF-8 page with
-  little Thai, and for part of a page that mixes the two. Plain Thai links that are misread aren't
-  protected, and `check` lists them as broken.
+  Thai characters, and otherwise as TIS-620. That's a guess. It's wrong for a damaged UTF-8 page
+  with little Thai, and for part of a page that mixes the two. Plain Thai links that are misread
+  aren't protected, and `check` lists them as broken.
 - Have the web server deny `/.publish/`, which also holds the locks and the bundles in progress.
 - Every department has to be able to read the whole site and to write in `.publish/`. With separate
   accounts, use a shared group and folders of mode 2775, or a default ACL. That goes for `check`

@@ -56,9 +56,11 @@ fn decode(contents: [u8], format: Format) -> Text {
 
 // A page that names no charset and isn't valid UTF-8 is either damaged UTF-8, or else TIS-620.
 fn guess_charset(contents: [u8]) -> Str {
-  var thai_bytes = 0
-  for at in 0..contents.size {
-    if contents.decode_char(at) is some(('\u{e00}'..='\u{e7f}', size)) { thai_bytes += size }
+  // In UTF-8, each of U+0E00 to U+0E7F is E0 and then two more bytes.
+  var thai_bytes = 0, rest = contents
+  while rest.cut(0xe0).1 is some(after) {
+    if after is [0xb8 | 0xb9, 0x80..=0xbf, ..] { thai_bytes += 3 }
+    rest = after
   }
 
   if thai_bytes * 2 > contents.count(byte => byte > 127) { "utf-8" } else { "windows-874" }
