@@ -1,10 +1,10 @@
 # Notes
 
 ## Open questions
-- **Should a new file take the group of its own folder?** It gets that folder's read and write bits,
-  but the group of a file made in .publish/, as it always has. That's the same in a site with one
-  group. In a folder with a group of its own that's closed to others, such as 2770, a web server
-  that's only in that group can't read the file.
+- **Should a move rewrite the relative links in an included file?** It does, since an included file
+  is read as a page of its own. But a browser resolves them from the page that includes it. If
+  dept/head.html has `logo.png` and moves to inc/, that becomes `../dept/logo.png`, which is right
+  for a page in dept/, and may not be for a deeper one. Paths from the top are always safe.
 
 ## Rules that must always hold
 1. No completed change leaves a local link pointing at a missing file, even if other departments
@@ -19,6 +19,12 @@
    reported as done stays done.
 8. A command that's given a folder inside a known site changes nothing.
 9. Who can read a published file never depends on the umask of whoever published it.
+10. After a move, every link that worked leads to the same file, and nothing in any file has changed
+    but those links' paths.
+11. A move never loses or undoes an edit that another department submits at the same moment, and
+    together they break no link.
+12. A move that's refused changes nothing, and one that's cut off is either finished later or was
+    never begun. Rules 5 and 6 hold for moves too.
 
 ## Other rules
 - An old broken link in a page that the bundle leaves alone doesn't refuse it. All links in the
@@ -48,9 +54,24 @@
 - Withdrawing a file that isn't there is refused, so a typo can't leave a form published unnoticed.
   That includes submitting a bundle again once its removals have been made.
 - Folders are made as needed and never removed. A file can't replace a folder, or the reverse.
+- A new file takes the group of a file made in .publish/, and not that of its own folder.
 - A default ACL can narrow the mode of a new file or folder.
-- A bundle is an error if it needs a new folder whose mode, such as 570, would shut its maker out.
+- A bundle or a move is an error if it needs a new folder whose mode, such as 570, would shut its
+  maker out.
 - A draft that's deleted by hand isn't detected. If it was to replace a file, the old one stays.
 - `check` holds up all bundles while it runs.
 - Waiting runs aren't served in order, so an unbroken stream of bundles that link to a file can keep
   one that changes it waiting.
+- A move also rewrites a link to a folder if it puts a preferred index file there, so that the link
+  keeps its old one.
+- A link that was broken may come to work, or lead somewhere else, once its page has moved.
+- If rewriting a page changes the guess at its charset, the working links that would then be misread
+  are rewritten too.
+- A rewritten link to its own page names the file, and is never left empty.
+- A move doesn't make OLD's empty folders again below NEW. Folders above NEW are made as a bundle's.
+- A moved file is a copy, so it has a new modification time, and shares no hard link.
+- OLD that is or holds only a symbolic link is refused for that alone, and not as missing too.
+- An extension matters only if OLD is a plain file. It may change between .html and .htm, between
+  .xhtml and .svg, or between any two that aren't pages.
+- A move takes turns with every change below OLD, and below a folder that it makes for one of OLD's.
+  It starts again if a new page has come to link to its files, so a stream of those can delay it.
