@@ -1,4 +1,5 @@
 // Finds the addresses in a style sheet or a style attribute.
+import ./excerpts { Excerpt, Span }
 
 const spaces = ascii_set_where(c => c is ' ' | '\t' | '\n' | '\r' | 0x0c)
 
@@ -12,8 +13,8 @@ pub fn charset_of(sheet: [u8]) -> Str? {
 }
 
 // Returns the addresses in `url(…)`, after `@import` and in `image-set(…)`.
-pub fn addresses(css: Str) -> List<Text> {
-  var reader = Reader { css: css.bytes }, found = List<Text>()
+pub fn addresses(css: Str) -> List<Excerpt> {
+  var reader = Reader { css: css.bytes }, found = List<Excerpt>()
   var word = ""  // the latest token, if it was a word
   var open_functions = List<Text>()
   while reader.peek() is some(byte) {
@@ -71,11 +72,11 @@ fn Reader.skip_space_or_comment(edit self) -> Bool {
 // Returns a name such as `url` or `@import`, in lower case. An `@` always begins a new one.
 fn Reader.read_word(edit self) -> Text {
   sign = if @skip_byte('@') { "@" } else { "" }
-  "{sign}{@read_until(byte => not is_word_byte(byte)).lower_ascii()}"
+  "{sign}{@read_until(byte => not is_word_byte(byte)).text.lower_ascii()}"
 }
 
 // Reads the rest of a string. One that isn't closed ends with its line.
-fn Reader.read_string(edit self, quote: u8) -> Text {
+fn Reader.read_string(edit self, quote: u8) -> Excerpt {
   text = @read_until(byte => byte == quote or byte == '\n')
   _ = @skip_byte(quote)
   text
@@ -83,11 +84,12 @@ fn Reader.read_string(edit self, quote: u8) -> Text {
 
 // Reads the rest of a `url(…)` that has no quotes. The address ends with its line, but the `)` may
 // be on a later one.
-fn Reader.read_bare_address(edit self) -> Text {
-  text = @read_until(byte => byte is ')' | '\n')
+fn Reader.read_bare_address(edit self) -> Excerpt {
+  var text = @read_until(byte => byte is ')' | '\n')
+  text.trim_end()
   @at = @css.skip(@at, spaces)
   _ = @skip_byte(')')
-  text.trim()
+  text
 }
 
 fn Reader.skip_byte(edit self, byte: u8) -> Bool {
@@ -97,18 +99,27 @@ fn Reader.skip_byte(edit self, byte: u8) -> Bool {
 }
 
 // Reads up to an unescaped byte for which `is_end` holds, and decodes the escapes.
-fn Reader.read_until(edit self, is_end: fn(u8) -> Bool) -> Text {
-  var text = List<u8>()
-  while @peek() is some(byte) and not is_end(byte) {
-    @at += 1
-    if byte == '\\' { @read_escape(edit text) } else { text.push(byte) }
+fn Reader.read_until(edit self, is_end: fn(u8) -> Bool) -> Excerpt {
+  var excerpt = Excerpt("", @at)
+  while @peek() is some(first) and not is_end(first) {
+    start = @at
+    if @skip_byte('\\') {
+      text = @read_escape()
+      excerpt.add(text, Span { start, end: @at })
+    } else {
+      while @peek() is some(byte) and byte != '\\' and not is_end(byte) { @at += 1 }
+      excerpt.add(@css[start..@at].utf8() else panic("it was cut at ASCII"), Span {
+        start,
+        end: @at,
+      })
+    }
   }
 
-  text.utf8_lossy()
+  excerpt
 }
 
-// Reads what follows a backslash: a character's number in hex, a line break, or the byte itself.
-fn Reader.read_escape(edit self, edit text: List<u8>) {
+// Reads what follows a backslash: a character's number in hex, a line break, or the letter itself.
+fn Reader.read_escape(edit self) -> Text {
   start = @at
   var code: u32 = 0
   while @at < start + 6 and @peek()?.to_digit(16) is some(digit) {
@@ -117,13 +128,13 @@ fn Reader.read_escape(edit self, edit text: List<u8>) {
   }
 
   is_number = @at > start
-  if is_number { text.extend("{Char.of(code) else '\u{fffd}'}") }
   if @css[@at..].starts_with("\r\n") { @at += 1 }
-  byte = @peek() else return
   if is_number {
-    if spaces.has(byte) { @at += 1 }
-  } else {
-    @at += 1
-    if byte != '\n' { text.push(byte) }
+    if @peek() is some(byte) and spaces.has(byte) { @at += 1 }
+    return "{Char.of(code) else '\u{fffd}'}"
   }
+
+  (letter, size) = @css.decode_char(@at) else return ""
+  @at += size
+  if letter == '\n' { "" } else { "{letter}" }
 }

@@ -83,7 +83,7 @@ fn scan(text: Str, format: Format) -> Found {
     :html => for token in html.tokenizer(text) { found.add_token(token, is_xml: false) }
     :shtml => found.add_with_includes(text)
     :xhtml | :svg => for token in XmlTokens(text) { found.add_token(token, is_xml: true) }
-    :css => found.addresses = css.addresses(text)
+    :css => found.addresses = css.addresses(text).map(address => address.text)
   }
 
   found.end_style()
@@ -124,7 +124,9 @@ fn Found.add_token(edit self, token: html.Token, is_xml: Bool) {
 }
 
 fn Found.end_style(edit self) {
-  if @style.take() is some(style) { @addresses.append(css.addresses(style)) }
+  if @style.take() is some(style) {
+    @addresses.append(css.addresses(style).map(address => address.text))
+  }
 }
 
 fn Found.add_tag(edit self, tag: html.Tag) {
@@ -138,7 +140,7 @@ fn Found.add_tag(edit self, tag: html.Tag) {
       "href" | "xlink:href" | "src" | "poster" | "background" => @addresses.push(value)
       "data" if tag.name == "object" => @addresses.push(value)
       "srcset" | "imagesrcset" => @addresses.append(srcset_addresses(value))
-      "style" => @addresses.append(css.addresses(value))
+      "style" => @addresses.append(css.addresses(value).map(address => address.text))
       "content" if is_refresh(tag) => @addresses.push(refresh_address(value))
       else => {}
     }
