@@ -1,24 +1,32 @@
 // Splits SVG and XHTML into HTML's kinds of token, but by XML's rules.
 import html { Tag, Token }
+import ./excerpts { Span }
 
 const xlink_namespace = "http://www.w3.org/1999/xlink"
 
-// `xlink_prefixes` are those that the page has declared for XLink so far.
-pub type XmlTokens { rest: Str, xlink_prefixes: Set<Text> }
+pub type XmlTokens {
+  rest: Str,
+  pub readonly written: Span = Span { start: 0, end: 0 },  // where the latest token is
+  xlink_prefixes: Set<Text> = Set(),  // those that the page has declared for XLink so far
+}
 
-pub fn XmlTokens.new(markup: Str) -> XmlTokens { XmlTokens { rest: markup, xlink_prefixes: Set() } }
+pub fn XmlTokens.new(markup: Str) -> XmlTokens { XmlTokens { rest: markup } }
 
 pub XmlTokens is Iterator {
   fn next(edit self) -> Token? {
+    at = @written.end
     if @rest.strip_prefix("<![CDATA[") is some(section) {
       (text, after) = section.cut_text("]]>")
+      @written = Span { start: at, end: at + @rest.size - (after?.size else 0) }
       @rest = after else ""
       return :text(text)
     }
 
     // In HTML, a tag such as `<script>` changes how the rest is read. A new tokenizer forgets it.
     var tokenizer = html.tokenizer(@rest)
+    start = at + tokenizer.position
     token = try tokenizer.next()
+    @written = Span { start, end: at + tokenizer.position }
     @rest = @rest[tokenizer.position..]
     match take token {
       :start(tag) => :start(@with_usual_names(tag))
