@@ -1,6 +1,8 @@
 // Turns the addresses that a page holds into links within the site.
+import system
 import url
 import ./domains
+import ./excerpts { Span }
 import ./names { Name }
 
 // Where a local link leads. `is_folder` means that its address ends in a slash.
@@ -17,6 +19,17 @@ pub fn Link.targets(self) -> List<Name> {
   var targets = index_files.map(file => names.child(@path, file))
   if not @is_folder { targets.push(@path) }
   targets
+}
+
+// Returns the file that this link leads to, in a site with these files.
+pub fn Link.answer(self, files: Set<Name>) -> Name? {
+  if not @is_folder and files.has(@path) { return @path }
+  for index in index_files {
+    file = names.child(@path, index)
+    if files.has(file) { return file }
+  }
+
+  none
 }
 
 // What a web server does, said without the code's helpers, since the other claims rest on this.
@@ -73,14 +86,61 @@ fn Base.resolve(self, address: Str) -> Text? {
   url.remove_dot_segments("{names.parent(base)}/{reference}")
 }
 
+// Returns where the path is in a local link's address. It's empty if the address has none.
+pub fn path_in(address: Str) -> Span {
+  cleaned = clean(address)
+  reference = without_web_scheme(cleaned) else panic("a local link has no other scheme")
+  before_path = cleaned.size - reference.size + host_size(reference)
+  var start = address.bytes.skip(0, padding)
+  end = start + before_query(address).size
+  for _ in 0..before_path { start = address.bytes.skip(start, line_breaks) + 1 }
+  Span { start, end }
+}
+
+// Returns the size of the `//host` that a cleaned address begins with, or 0.
+fn host_size(reference: Str) -> Int {
+  if not reference.starts_with("//") { return 0 }
+  slashes = reference.bytes.skip(0, "/")
+  slashes + reference[slashes..].cut('/').0.size
+}
+
+const plain_in_path =
+  ascii_set_where(c => c.is_letter() or c.is_digit() or c is '-' | '.' | '_' | '~' | '/')
+
+// Returns the path to put in a local link's address, so that it leads to `link`. One that starts
+// from the site's top still will, and any other is the shortest from this base.
+pub fn Base.path_to(self, link: Link, address: Str) -> Text {
+  slash = if link.is_folder and not link.path.is_empty() { "/" } else { "" }
+  target = "{link.path}{slash}"
+  is_from_top = without_web_scheme(clean(address))?.starts_with("/") == true
+  path = if is_from_top { "/{target}" } else { @relative_path(target) }
+  system.raw_name_bytes(path).percent_encode(plain_in_path)
+}
+
+// A browser goes up through the base as it's spelled, where a part may be empty or escaped.
+fn Base.relative_path(self, target: Str) -> Text {
+  base = @path else panic("a relative address is local only if its base is")
+  var folder = names.parent(base), up = ""
+  loop {
+    if target.strip_prefix(names.child(names.from_url_path(folder), "")) is some(down) {
+      return if up.is_empty() and down.is_empty() { "./" } else { "{up}{down}" }
+    }
+
+    folder = names.parent(folder)
+    up.add("../")
+  }
+}
+
+const line_breaks = ascii_set("\t\n\r")
 const padding = ascii_set_where(c => c <= ' ')
 
 // Drops the query and the fragment, and forgives what browsers do: spaces around an address, line
 // breaks inside it, and backslashes.
 fn clean(address: Str) -> Text {
-  path = address.trim_chars(padding).cut('#').0.cut('?').0
-  path.replace("\t", "").replace("\n", "").replace("\r", "").replace("\\", "/")
+  before_query(address).replace("\t", "").replace("\n", "").replace("\r", "").replace("\\", "/")
 }
+
+fn before_query(address: Str) -> Str { address.trim_chars(padding).cut('#').0.cut('?').0 }
 
 // Removes "http:" or "https:". Returns none if the address has any other scheme.
 fn without_web_scheme(address: Str) -> Str? {
