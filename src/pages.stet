@@ -2,8 +2,10 @@
 import html
 import extra/mime
 import ./css
-import ./includes
+import ./excerpts { Excerpt, Span }
+import ./includes { Include }
 import ./links { Base, Link }
+import ./markup { Context }
 import ./xml_tokens { XmlTokens }
 
 pub table Format | content_type: Str {
@@ -28,17 +30,78 @@ pub fn format_of(name: Str) -> Format? {
 
 // Returns each of the page's local links once. `hosts` are the site's own host names.
 pub fn links_in(page: Str, format: Format, contents: [u8], hosts: [Text]) -> List<Link> {
-  found = scan(decode(contents, format), format)
-  own_place = Base(page, hosts)
-  var base = own_place, unique = Set<Link>()
-  if found.base is some(address) { base = base.moved_to(address) }
-  for position, address in found.addresses {
-    // The server resolves an include, and only browsers heed `<base>`.
-    start = if found.include_positions.has(position) { own_place } else { base }
-    if start.link(address) is some(link) { unique.add(link) }
+  var unique = Set<Link>()
+  for link in take Page(page, format, contents, hosts).links() {
+    if link is some(local) { unique.add(local) }
   }
 
   unique.keys()
+}
+
+pub type Page {
+  pub readonly addresses: List<Address>,
+  text: Text,
+  styles: List<Style>,
+  own_place: Base,
+  base: Base,
+}
+
+// `excerpt` traces the address to the text of its container.
+pub type Address {
+  pub readonly excerpt: Excerpt,
+  pub readonly kind: Kind = :link,
+  container: Container,
+}
+
+pub type Kind = link | virtual_include | file_include
+
+// What an address was read from: the page itself, an attribute, or one of the page's styles.
+type Container = page | attribute(tag: Span, position: Int) | style(position: Int)
+
+// A `<style>` element, and where its text tokens are.
+data Style { context: Context, tokens: List<Span> = [] }
+
+pub fn Page.new(name: Str, format: Format, contents: [u8], hosts: [Text]) -> Page {
+  text = decode(contents, format)
+  found = scan(text, format)
+  own_place = Base(name, hosts)
+  base = if found.base is some(address) { own_place.moved_to(address) } else { own_place }
+  Page { addresses: found.addresses, text, styles: found.styles, own_place, base }
+}
+
+// Returns each address's link, or none if it isn't a local one.
+pub fn Page.links(self) -> List<Link?> {
+  @addresses.map(address => @base_for(address.kind).link(address.excerpt.text))
+}
+
+// The server resolves an include, and only browsers heed `<base>`.
+pub fn Page.base_for(self, kind: Kind) -> read Base {
+  if kind is :link { @base } else { @own_place }
+}
+
+// Returns where each of these local addresses has its path, in the bytes that the page was read
+// from. A path has several pieces only if markup interrupts it, as a CDATA section can. Returns
+// none if the page's charset doesn't allow that to be worked out.
+pub fn Page.find_paths(self, positions: [Int], contents: [u8]) -> List<List<Span>>? {
+  whole = try excerpts.of_decoded(@text, contents)
+  var containers = Map<Container, Excerpt>(), paths = List<List<Span>>()
+  for position in positions {
+    address = @addresses[position]
+    container = containers.get_or_insert_by(address.container, () => @trace(address.container))
+    path = address.excerpt.source_of(links.path_in(address.excerpt.text))
+    paths.push(container.pieces_of(path).map(piece => whole.source_of(piece)))
+  }
+
+  paths
+}
+
+fn Page.trace(self, container: Container) -> Excerpt {
+  match container {
+    :page => Excerpt(@text, 0)
+    :attribute(tag, position) => markup.attribute_value(@text, tag, position)
+    :style(position) =>
+      markup.element_text(@text, @styles[position].tokens, @styles[position].context)
+  }
 }
 
 fn decode(contents: [u8], format: Format) -> Text {
@@ -70,20 +133,20 @@ fn Format.in_charset(self, label: Str) -> Text { "{@content_type}; charset={labe
 
 // The addresses in a page as they're written.
 type Found {
-  addresses: List<Text> = [],
-  include_positions: Set<Int> = Set(),  // which of those are includes
-  base: Text? = none,                   // that of the first `<base>` outside a template
+  addresses: List<Address> = [],
+  base: Text? = none,  // that of the first `<base>` outside a template
   open_templates: Int = 0,
-  style: Text? = none,  // the text so far of a `<style>` that's open
+  styles: List<Style> = [],
+  open_style: (Style, Text)? = none,  // a `<style>` that's open, and its text so far
 }
 
 fn scan(text: Str, format: Format) -> Found {
   var found = Found {}
   match format {
-    :html => for token in html.tokenizer(text) { found.add_token(token, is_xml: false) }
-    :shtml => found.add_with_includes(text)
-    :xhtml | :svg => for token in XmlTokens(text) { found.add_token(token, is_xml: true) }
-    :css => found.addresses = css.addresses(text).map(address => address.text)
+    :html => found.add_html(text, [])
+    :shtml => found.add_html(text, includes.find_in(text))
+    :xhtml | :svg => found.add_xml(text)
+    :css => found.add_all(css.addresses(text), :page)
   }
 
   found.end_style()
@@ -91,30 +154,47 @@ fn scan(text: Str, format: Format) -> Found {
 }
 
 // Keeps the includes in the page's order, among its other addresses.
-fn Found.add_with_includes(edit self, text: Str) {
+fn Found.add_html(edit self, text: Str, take page_includes: List<Include>) {
   var tokenizer = html.tokenizer(text)
-  for include in includes.find_in(text) {
-    while tokenizer.position < include.at and tokenizer.next() is some(token) {
-      @add_token(token, is_xml: false)
-    }
-
-    @include_positions.add(@addresses.size)
-    @addresses.push(include.address)
+  for include in take page_includes {
+    @add_tokens_before(include.at, edit tokenizer)
+    kind: Kind = if include.is_file { :file_include } else { :virtual_include }
+    @addresses.push(Address { excerpt: include.address, kind, container: :page })
   }
 
-  for token in take tokenizer { @add_token(token, is_xml: false) }
+  @add_tokens_before(text.size, edit tokenizer)
 }
 
-fn Found.add_token(edit self, token: html.Token, is_xml: Bool) {
+fn Found.add_tokens_before(edit self, end: Int, edit tokenizer: html.Tokenizer) {
+  while tokenizer.position < end {
+    start = tokenizer.position
+    token = tokenizer.next() else return
+    @add_token(token, Span { start, end: tokenizer.position }, is_xml: false)
+  }
+}
+
+fn Found.add_xml(edit self, text: Str) {
+  var tokens = XmlTokens(text)
+  while tokens.next() is some(token) { @add_token(token, tokens.written, is_xml: true) }
+}
+
+fn Found.add_token(edit self, token: html.Token, written: Span, is_xml: Bool) {
   match token {
     :start(tag) => {
       @end_style()
-      @add_tag(tag)
+      @add_tag(tag, written)
       is_empty = tag.is_self_closing and (tag.foreign or is_xml)
-      if tag.name == "style" and not is_empty { @style = "" }
+      if tag.name == "style" and not is_empty {
+        context: Context = if is_xml { :xml_text } else if tag.foreign { :text } else { :raw_text }
+        @open_style = (Style { context }, "")
+      }
+
       if tag.name == "template" and not is_empty { @open_templates += 1 }
     }
-    :text(text) => if edit @style is some(style) { style.add(text) }
+    :text(text) => if edit @open_style is some((style, sheet)) {
+      style.tokens.push(written)
+      sheet.add(text)
+    }
     :end(name) => {
       @end_style()
       if name == "template" and @open_templates > 0 { @open_templates -= 1 }
@@ -124,27 +204,36 @@ fn Found.add_token(edit self, token: html.Token, is_xml: Bool) {
 }
 
 fn Found.end_style(edit self) {
-  if @style.take() is some(style) {
-    @addresses.append(css.addresses(style).map(address => address.text))
-  }
+  (style, sheet) = @open_style.take() else return
+  @add_all(css.addresses(sheet), :style(@styles.size))
+  @styles.push(style)
 }
 
-fn Found.add_tag(edit self, tag: html.Tag) {
+fn Found.add_tag(edit self, tag: html.Tag, written: Span) {
   if tag.name == "base" {
     if @base is none and @open_templates == 0 { @base = tag.get("href") }
     return
   }
 
-  for (attribute, value) in tag.attributes {
+  for position, (attribute, value) in tag.attributes {
+    container = Container.attribute(written, position)
     match attribute {
-      "href" | "xlink:href" | "src" | "poster" | "background" => @addresses.push(value)
-      "data" if tag.name == "object" => @addresses.push(value)
-      "srcset" | "imagesrcset" => @addresses.append(srcset_addresses(value))
-      "style" => @addresses.append(css.addresses(value).map(address => address.text))
-      "content" if is_refresh(tag) => @addresses.push(refresh_address(value))
+      "href" | "xlink:href" | "src" | "poster" | "background" => @add(Excerpt(value, 0), container)
+      "data" if tag.name == "object" => @add(Excerpt(value, 0), container)
+      "srcset" | "imagesrcset" => @add_all(srcset_addresses(value), container)
+      "style" => @add_all(css.addresses(value), container)
+      "content" if is_refresh(tag) => @add(refresh_address(value), container)
       else => {}
     }
   }
+}
+
+fn Found.add(edit self, take excerpt: Excerpt, container: Container) {
+  @addresses.push(Address { excerpt, container })
+}
+
+fn Found.add_all(edit self, take addresses: List<Excerpt>, container: Container) {
+  for address in take addresses { @add(address, container) }
 }
 
 const spaces = ascii_set(" \t\r\n")
@@ -152,14 +241,14 @@ const srcset_separators = ascii_set(" \t\r\n,")
 const delay_digits = ascii_set("0123456789.")
 
 // Reads a list such as "a.png 1x, b.png 2x". An address may have commas inside it.
-fn srcset_addresses(srcset: Str) -> List<Text> {
-  var addresses = List<Text>(), rest = srcset.trim_chars(srcset_separators)
+fn srcset_addresses(srcset: Str) -> List<Excerpt> {
+  var addresses = List<Excerpt>(), rest = srcset.trim_start_chars(srcset_separators)
   while not rest.is_empty() {
     word = rest[..rest.bytes.find_in(spaces) else rest.size]
-    addresses.push(word.trim_chars(srcset_separators))
+    addresses.push(Excerpt(word.trim_end_chars(srcset_separators), srcset.size - rest.size))
     rest = rest[word.size..]
     if not word.ends_with(",") { rest = rest.cut(',').1 else "" }
-    rest = rest.trim_chars(srcset_separators)
+    rest = rest.trim_start_chars(srcset_separators)
   }
 
   addresses
@@ -171,21 +260,23 @@ fn is_refresh(tag: html.Tag) -> Bool {
 
 // Reads a redirect such as "5; url='new.html'". The address is empty if the page only reloads, or
 // if browsers ignore the redirect because it doesn't begin with a delay.
-fn refresh_address(content: Str) -> Str {
+fn refresh_address(content: Str) -> Excerpt {
   trimmed = content.trim()
   delay_size = trimmed.bytes.skip(0, delay_digits)
-  if delay_size == 0 { return "" }
+  if delay_size == 0 { return Excerpt("", 0) }
 
   after_delay = trimmed[delay_size..]
   var address = after_delay.trim()
   if address.get(0) is some(';' | ',') { address = address[1..].trim() }
-  if address.size == after_delay.size { return "" }  // Nothing separates it from the delay.
+  is_separated = address.size < after_delay.size
+  if not is_separated { return Excerpt("", 0) }
 
   if address.cut('=') is (key, some(value)) and key.trim().equals_no_case_ascii("url") {
     address = value.trim()
   }
 
-  if address.strip_prefix("'") is some(quoted) { return quoted.cut('\'').0 }
-  if address.strip_prefix("\"") is some(quoted) { return quoted.cut('"').0 }
-  address
+  start = content.trim_end().size - address.size
+  if address.strip_prefix("'") is some(quoted) { return Excerpt(quoted.cut('\'').0, start + 1) }
+  if address.strip_prefix("\"") is some(quoted) { return Excerpt(quoted.cut('"').0, start + 1) }
+  Excerpt(address, start)
 }

@@ -318,3 +318,49 @@ test "any bytes can be read" (format: Format, value: List<u8>) {
   )
   _ = links_in("p", format, concat([start, value, "'/>-->"]), [])
 }
+
+// Returns the bytes of each path in a page whose addresses are all local.
+fn paths_in(name: Str, contents: [u8]) -> List<List<u8>>? {
+  page = Page(name, format_of(name) else panic("not a page"), contents, ["ministry.example"])
+  paths = try page.find_paths(List.filled_by(page.addresses.size, at => at), contents)
+  paths.map(pieces => pieces.flat_map(piece => copy contents[piece.start..piece.end]))
+}
+
+fn expect_path(name: Str, before: [u8], path: [u8], after: [u8]) {
+  expect paths_in(name, concat([before, path, after])) == [copy path]
+}
+
+test "a path's bytes are found, whatever holds it and whatever the charset" {
+  holder = each(Holder.all)
+  (head, path) = each(
+    (concat(["\u{feff}ข่าว\r\n"]), concat(["/ก/%41.pdf"])),
+    (concat([[0xa2, 0xe8], "\r\n"]), concat(["/", [0xa1], "/", [0xa2]])),
+    (concat(["ข่าวข่าว", [0xe0, 0xb8]]), concat(["/ก"])),
+  )
+  (host, tail) = each(("", ""), ("//ministry.example", "?a=ก#b"))
+  expect_path("p.html", concat([head, holder.before, host]), path, concat([tail, holder.after]))
+}
+
+test "a path's bytes are found in XML and in includes" {
+  link = each(XmlLink.all)
+  expect_path("p.svg", "<r xmlns:x='http://www.w3.org/1999/xlink'>{link.before}", "ก", link.after)
+  directive = each(Directive.all)
+  expect_path("p.shtml", "ข่าว{directive.before}", "ก", directive.after)
+}
+
+test "a path's bytes include its escapes, and none of its neighbors'" {
+  (page, before, path, after) = each(
+    ("p.html", `<a href="&#32;`, `&#3585;&amp;b`, `&#63;a=1&amp;b=2">`),
+    ("p.html", `<p style="a:url(&quot;`, `&#92;e01 \e02 `, `\23 a&quot;)">`),
+    ("p.html", "<style>/*&amp;*/\r\n\r\n@import '", "a&amp;\\\r\nb", "';</style>"),
+    ("p.html", "<svg><style>/*&amp;*/<!-- --><![CDATA[\r\n]]>@import '", "a&amp;", "';"),
+    ("p.svg", "<style>\r\n<![CDATA[\r\n@import ']]>", "a", "<![CDATA[';]]></style>"),
+    ("p.css", "a\{b:url( ", `\).png`, " )}"),
+  )
+  expect_path(page, before, path, after)
+}
+
+expect paths_in("p.svg", "<style>url(a<!-- -->b<![CDATA[c]]>)</style>") == [concat(["abc"])]
+
+expect paths_in("p.html", `<img srcset=" a 1x,b,c 2x , d,">`)
+  == ["a", "b,c", "d"].map(path => concat([path]))
