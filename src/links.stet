@@ -50,6 +50,16 @@ pub fn Link.address(self) -> Text {
   "/{names.to_url_path(@path)}{slash}"
 }
 
+// Returns each link once, and leaves out the addresses that aren't local.
+pub fn distinct(found: [Link?]) -> List<Link> {
+  var unique = Set<Link>()
+  for link in found {
+    if link is some(local) { unique.add(local) }
+  }
+
+  unique.keys()
+}
+
 // What a page's addresses are relative to. `path` is a URL's path, or none for another site.
 // `hosts` are the site's own host names, as `host_of` spells them.
 pub type Base { path: Text?, hosts: List<Text> }

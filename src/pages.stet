@@ -30,12 +30,7 @@ pub fn format_of(name: Str) -> Format? {
 
 // Returns each of the page's local links once. `hosts` are the site's own host names.
 pub fn links_in(page: Str, format: Format, contents: [u8], hosts: [Text]) -> List<Link> {
-  var unique = Set<Link>()
-  for link in take Page(page, format, contents, hosts).links() {
-    if link is some(local) { unique.add(local) }
-  }
-
-  unique.keys()
+  links.distinct(Page(page, format, contents, hosts).links())
 }
 
 pub type Page {

@@ -1,0 +1,131 @@
+// Rewrites a page's addresses, so that each leads to the same file once some files have moved.
+import ./excerpts { Span }
+import ./links { Link }
+import ./names { Name }
+import ./pages { Format, Page }
+
+// A site's files before and after a move, and the new name of each that moves.
+pub type Renaming {
+  before: Set<Name>,
+  pub readonly after: Set<Name>,
+  pub readonly new_names: Map<Name, Name>,
+}
+
+pub fn Renaming.new(take before: Set<Name>, take new_names: Map<Name, Name>) -> Renaming {
+  after = before.difference(Set.of(new_names.keys())).union(Set.of(new_names.values()))
+  Renaming { before, after, new_names }
+}
+
+pub fn Renaming.final_name(self, file: Name) -> Name { @new_names.get(file) else file }
+
+// Returns the file that a link leads to now, by the name that it will have.
+fn Renaming.goal_of(self, link: Link?) -> Name? { @final_name(try (try link).answer(@before)) }
+
+// Returns what a working link becomes if it's rewritten.
+fn Renaming.rewritten(self, link: Link) -> Link {
+  goal = @goal_of(link) else panic("only a working link is rewritten")
+  folder = Link { path: names.parent(goal), is_folder: true }
+  names_a_file = @before.has(link.path)
+  if not names_a_file and folder.answer(@after) == goal { folder } else { Link { path: goal } }
+}
+
+// A page as it will be, and the link of each of its addresses, as `Page.links` gives them.
+pub data Relinked {
+  contents: List<u8>,
+  is_edited: Bool,
+  old_links: List<Link?>,
+  new_links: List<Link?>,
+}
+
+// These links need rewriting, and can't have it.
+pub data Stuck { links: List<Link> }
+
+// Escaping Thai paths can tip the guess at a page's charset, so that its other Thai paths are
+// misread. Once a second pass has escaped those too, none depends on the guess.
+const most_passes = 2
+
+// Returns the page only once it has been read as it will be, and each working link is still right.
+pub fn relink(
+  name: Name,
+  format: Format,
+  contents: [u8],
+  hosts: [Text],
+  renaming: Renaming,
+) -> Relinked {
+  var page = Page(name, format, contents, hosts)
+  old_links = page.links()
+  var relinked = Relinked { contents, is_edited: false, old_links, new_links: old_links }
+  final_name = renaming.final_name(name)
+  if final_name != name {
+    page = Page(final_name, format, contents, hosts)
+    relinked.new_links = page.links()
+  }
+
+  var passes = 0
+  loop {
+    strays = find_strays(relinked, renaming)
+    if strays.is_empty() { return relinked }
+    if passes == most_passes { fail relinked.stuck_at(strays) }
+
+    relinked.contents = rewrite(page, relinked, strays, renaming)
+    relinked.is_edited = true
+    page = Page(final_name, format, relinked.contents, hosts)
+    if page.addresses.size != old_links.size { fail relinked.stuck_at(strays) }
+    relinked.new_links = page.links()
+    passes += 1
+  }
+}
+
+// Returns the positions of the links that work now, and wouldn't lead to the same file.
+fn find_strays(relinked: Relinked, renaming: Renaming) -> List<Int> {
+  var strays = List<Int>()
+  for position, link in relinked.old_links {
+    goal = renaming.goal_of(link) else continue
+    if relinked.new_links[position]?.answer(renaming.after) != goal { strays.push(position) }
+  }
+
+  strays
+}
+
+fn Relinked.stuck_at(self, positions: [Int]) -> Stuck {
+  Stuck { links: links.distinct(positions.map(position => @old_links[position])) }
+}
+
+data Edit { span: Span, text: Text }
+
+fn rewrite(page: Page, relinked: Relinked, strays: [Int], renaming: Renaming) -> List<u8> {
+  paths = page.find_paths(strays, relinked.contents) else fail relinked.stuck_at(strays)
+
+  // A link whose host has come to be misread can't be mended by its path.
+  fixed = strays.filter(position => {
+    page.addresses[position].kind is :file_include or relinked.new_links[position] is none
+  })
+
+  if not fixed.is_empty() { fail relinked.stuck_at(fixed) }
+
+  var edits = List<Edit>()
+  for number, position in strays {
+    address = page.addresses[position]
+    link = renaming.rewritten(relinked.old_links[position] else panic("it's a working link"))
+    path = page.base_for(address.kind).path_to(link, address.excerpt.text)
+    for piece, span in paths[number] {
+      edits.push(Edit { span, text: if piece == 0 { path } else { "" } })
+    }
+  }
+
+  apply(edits, relinked.contents) else fail relinked.stuck_at(strays)
+}
+
+// Returns none if two edits overlap, as they can where an include is inside a style.
+fn apply(take edits: List<Edit>, contents: [u8]) -> List<u8>? {
+  edits.sort_by(change => change.span.start)
+  var edited = List<u8>(), at = 0
+  for change in edits {
+    edited.extend(try contents.slice(at, change.span.start))
+    edited.extend(change.text)
+    at = change.span.end
+  }
+
+  edited.extend(contents[at..])
+  edited
+}
