@@ -17,10 +17,14 @@ pub table Mistake   | message: Str {
   not_plain         | "only plain files and folders can be published"
   outside_site      | "this isn't a name within the site"
   too_long          | "a name can have at most 255 bytes, which is 85 Thai letters"
+  not_utf8          | "a name has to be in UTF-8, or else percent-encoded"
   added_and_removed | "this is both added and removed"
 }
 
 pub data InvalidBundle { subject: Text, mistake: Mistake }
+
+// For a move, the present name of each file that it adds, by the new one.
+pub data Origins { files: Map<Name, Name> = Map() }
 
 // `page_contents` keeps the bytes that the links came from, so that those are what gets published
 // even if someone edits a page while the bundle waits for its locks.
@@ -28,6 +32,17 @@ pub type Bundle {
   folder: io.Folder,
   pub readonly change: Change = Change {},
   page_contents: Map<Name, List<u8>> = Map(),
+  pub readonly origins: Origins = Origins {},
+}
+
+// A move's files come from the site itself, apart from the pages that it has rewritten.
+pub fn Bundle.of_move(
+  site: Path,
+  take change: Change,
+  take page_contents: Map<Name, List<u8>>,
+  take origins: Origins,
+) -> Bundle {
+  Bundle { folder: io.Folder.open_to_read(site), change, page_contents, origins }
 }
 
 pub fn Bundle.read(path: Path, hosts: [Text]) -> Bundle {
@@ -79,11 +94,7 @@ fn Bundle.read_removals(edit self) {
   listed = @folder.read_text(removals)
   for line in listed.trim_prefix("\u{feff}").lines() {
     if line.is_blank() { continue }
-    name = names.from_url_path(line.trim())
-    if name.is_empty() or names.is_reserved(name) or names.goes_up(line.trim()) {
-      fail InvalidBundle { subject: line, mistake: :outside_site }
-    }
-
+    name = name_on(line)
     if @change.added.has(name) {
       fail InvalidBundle { subject: name, mistake: :added_and_removed }
     }
@@ -92,12 +103,31 @@ fn Bundle.read_removals(edit self) {
   }
 }
 
+fn name_on(line: Str) -> Name {
+  name = names.from_url_path(line.trim())
+  if name.is_empty() or names.is_reserved(name) or names.goes_up(line.trim()) {
+    fail InvalidBundle { subject: line, mistake: :outside_site }
+  }
+
+  name
+}
+
+// Reads an argument that's spelled like a line of remove.txt, and names what add/ could hold.
+pub fn publishable_name(argument: Str) -> Name {
+  line = system.raw_name_bytes(argument).into_text()
+    else fail InvalidBundle { subject: argument, mistake: :not_utf8 }
+  name = name_on(line)
+  if name.has(0) { fail InvalidBundle { subject: line, mistake: :outside_site } }
+  if mistake_in(name, :file) is some(mistake) { fail InvalidBundle { subject: line, mistake } }
+  name
+}
+
 // Writes the contents of one of the added files to `file`.
 pub fn Bundle.copy_to(self, name: Str, file: io.File) {
   if @page_contents.get(name) is some(contents) {
     file.add(contents)
   } else {
-    source = @folder.open("{additions}/{name}")
+    source = @folder.open(@origins.files.get(name) else "{additions}/{name}")
     source.fail_if_changed(() => source.read_with(piece => file.add(piece)))
   }
 }

@@ -5,6 +5,7 @@ import ./bundle { Bundle, InvalidBundle }
 import ./changes { Pages }
 import ./installing { DamagedPlan, Uncertain, Unfinished }
 import ./lock_files { Busy }
+import ./moves { InvalidMove, Move }
 import ./names
 import ./permissions
 import ./publishing { Refusal }
@@ -29,7 +30,9 @@ claim never uses files except [
 // Publishes and withdraws a site's pages without breaking its links.
 type Command =
   | submit(site: cli.File, bundle: cli.File, Options)  // install a bundle, or refuse it
-  | check(site: cli.File, Options)                     // list the site's broken links
+  // move a file or a folder, and its links
+  | move(site: cli.File, old: Text, new: Text, Options)
+  | check(site: cli.File, Options)  // list the site's broken links
 
 data Options {
   wait: Duration?,  // give up if other bundles are still in the way after this long
@@ -53,6 +56,8 @@ fn main() -> u8 {
   exit = run(command) catch failure {
     match failure {
       Refusal(refusal) => report_refusal(refusal)
+      moves.Refusal(refusal) => report_move_refusal(refusal)
+      InvalidMove(e) => report(:failed, "{names.to_url_path(e.subject)}: {e.mistake.message}")
       InvalidBundle(invalid) => report(:failed, "{invalid.subject}: {invalid.mistake.message}")
       InsideSite(e) => report(:failed, "{e.folder}: this folder is inside the site {e.outer}")
       Busy(busy) => report(:busy, "gave up waiting for /{names.to_url_path(busy.name)}")
@@ -72,6 +77,7 @@ fn main() -> u8 {
 fn run(command: Command) -> Exit {
   match command {
     :submit(site, bundle, options) => submit(site.path(), bundle.path(), options.deadline())
+    :move(site, from, to, options) => move(site.path(), Move(from, to), options.deadline())
     :check(site, options) => check(site.path(), options.deadline())
   }
 }
@@ -105,6 +111,31 @@ fn report_refusal(refusal: Refusal) -> Exit {
     :refused,
     "refused: the bundle would break {refusal.broken.size.with_noun("page", "pages")}",
   )
+}
+
+fn move(site_path: Path, request: Move, deadline: MonotonicTime) -> Exit {
+  done = publishing.move(Site.open(site_path), request, deadline)
+  for from in names.sorted(done.bundle.change.removed.keys()) {
+    Console.print("moved {names.to_url_path(from)} -> {names.to_url_path(request.new_name(from))}")
+  }
+
+  for page in names.sorted(done.updated) { Console.print("updated {names.to_url_path(page)}") }
+  :done
+}
+
+fn report_move_refusal(refusal: moves.Refusal) -> Exit {
+  print_broken(refusal.stuck)
+  for name in names.sorted(refusal.obstacles.keys()) {
+    obstacle = refusal.obstacles.get(name) else panic("the name came from this map")
+    Console.print("{names.to_url_path(name)}: {obstacle.message}")
+  }
+
+  if refusal.stuck.is_empty() {
+    return report(:refused, "refused: the move doesn't fit the site")
+  }
+
+  pages = refusal.stuck.size.with_noun("page", "pages")
+  report(:refused, "refused: the move can't rewrite the links in {pages}")
 }
 
 fn check(site_path: Path, deadline: MonotonicTime) -> Exit {

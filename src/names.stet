@@ -77,6 +77,12 @@ fn needs_escape(letter: Char) -> Bool {
   letter is '%' | '?' | '#' | '\\' or letter.is_unsafe_to_print() or Int(letter) >= first_raw_byte
 }
 
+// Sorts names by the bytes that they have on the disk.
+pub fn sorted(unsorted: [Name]) -> List<Name> {
+  keyed = unsorted.map(name => (system.raw_name_bytes(name), name))
+  keyed.sorted().map(((_, name)) => name)
+}
+
 // Whether the name belongs to this program or to the file system, and so isn't part of the site.
 pub fn is_reserved(name: Str) -> Bool {
   top = name.cut('/').0

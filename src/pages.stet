@@ -28,6 +28,12 @@ pub fn format_of(name: Str) -> Format? {
   }
 }
 
+// Whether a file has the same links under either name.
+pub fn are_read_alike(one: Str, other: Str) -> Bool {
+  formats = (format_of(one), format_of(other))
+  formats.0 == formats.1 or formats is (some(:xhtml | :svg), some(:xhtml | :svg))
+}
+
 // Returns each of the page's local links once. `hosts` are the site's own host names.
 pub fn links_in(page: Str, format: Format, contents: [u8], hosts: [Text]) -> List<Link> {
   links.distinct(Page(page, format, contents, hosts).links())

@@ -4,6 +4,7 @@ import ./changes { Change, Pages, Snapshot, are_replaced }
 import ./installing { Plan }
 import ./lock_files { Held }
 import ./locks { Needs, protects }
+import ./moves { Move, Proposal }
 import ./names { Name }
 import ./order
 import ./site { Site, reads_agree }
@@ -46,6 +47,26 @@ pub fn submit(site: Site, bundle: Bundle, deadline: MonotonicTime) -> Plan {
     match attempt(site, bundle, held) {
       :installed(plan) => return plan
       // Taking more locks now would break their order, so let go and start again.
+      :needs_other_locks(others) => needs = others
+    }
+  }
+}
+
+// Returns what was done, or fails with a moves.Refusal.
+pub fn move(site: Site, request: Move, deadline: MonotonicTime) -> Proposal {
+  // Which pages to lock isn't known until the site has been read, so it's read at least twice.
+  var needs = request.first_needs()
+  loop {
+    held = turns.wait_for(site, needs, deadline)
+    proposal = request.propose(site)
+    if not held.needs.covers(proposal.needs) {
+      needs = proposal.needs
+      continue
+    }
+
+    if proposal.refusal is some(refusal) { fail refusal }
+    match attempt(site, proposal.bundle, held) {
+      :installed(_) => return proposal
       :needs_other_locks(others) => needs = others
     }
   }

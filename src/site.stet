@@ -14,7 +14,11 @@ import ./permissions
 // Lists the site's own host names, one to a line.
 const hosts_file: Text = "{names.state_folder}/hosts"
 
-pub type Site { path: Path, pub readonly folder: io.Folder, pub readonly hosts: List<Text> }
+pub type Site {
+  pub readonly path: Path,
+  pub readonly folder: io.Folder,
+  pub readonly hosts: List<Text>,
+}
 
 // The folder is only a part of the site at `outer`, whose other pages and locks it wouldn't see.
 pub data InsideSite { folder: Text, outer: Text }
@@ -222,7 +226,15 @@ pub fn Site.check_writable(self, folder: Str) {
   }
 }
 
-fn Site.list_files(self) -> List<Name> {
+// Returns all that's at or below this name, apart from folders.
+pub fn Site.files_at(self, name: Name) -> Map<Name, FileKind> {
+  kind = @kind_of(name) else return Map()
+  if kind is not :folder { return Map.of_pairs([(name, kind)]) }
+  entries = @folder.walk(name, _ => true).filter(entry => entry.stat.kind is not :folder)
+  Map.of(entries, entry => (names.child(name, entry.name), entry.stat.kind))
+}
+
+pub fn Site.list_files(self) -> List<Name> {
   entries = @folder.walk(enter: name => not names.is_reserved(name))
   files = entries.filter(entry => entry.stat.kind is :file and not names.is_reserved(entry.name))
   files.map(entry => entry.name)
@@ -230,8 +242,11 @@ fn Site.list_files(self) -> List<Name> {
 
 fn Site.links_of(self, file: Name) -> List<Link> {
   format = pages.format_of(file) else return []
-
-  // Since the page was listed, unrelated bundles may have withdrawn it, and made a folder there.
-  contents = @folder.read(file) catch io.Error { reason: :missing | :is_folder, .. } { return [] }
+  contents = @read_page(file) else return []
   pages.links_in(file, format, contents, @hosts)
+}
+
+// Since the page was listed, unrelated bundles may have withdrawn it, and made a folder there.
+pub fn Site.read_page(self, file: Name) -> List<u8>? {
+  @folder.read(file) catch io.Error { reason: :missing | :is_folder, .. } { none }
 }

@@ -1,0 +1,133 @@
+// Turns a move into a bundle: the files under their new names, the pages whose links change, and
+// the old names to withdraw.
+import ./bundle { Bundle, Origins }
+import ./changes { Change, Pages }
+import ./links
+import ./locks { Needs }
+import ./names { Name }
+import ./pages
+import ./relinking { Renaming, Stuck }
+import ./site { Site }
+
+// Neither name is the site's top, and neither is the other or inside it.
+pub type Move { from: Name, to: Name }
+
+pub table Mistake | message: Str {
+  overlapping     | "the two names can't be the same, or inside each other"
+  other_format    | "the new extension would change how this file's links are read"
+}
+
+pub data InvalidMove { subject: Name, mistake: Mistake }
+
+pub fn Move.new(from_line: Str, to_line: Str) -> Move {
+  (from, to) = (bundle.publishable_name(from_line), bundle.publishable_name(to_line))
+  if from == to or names.folders_above(to).has(from) or names.folders_above(from).has(to) {
+    fail InvalidMove { subject: from, mistake: :overlapping }
+  }
+
+  Move { from, to }
+}
+
+pub fn Move.new_name(self, name: Str) -> Name { "{@to}{name[@from.size..]}" }
+
+// Every change to a file shares the locks on its folders, so these keep the moving files still.
+pub fn Move.first_needs(self) -> Needs {
+  from = Set.of([@from])
+  Needs { exclusive: from, shared: locks.folders_of(from) }
+}
+
+pub table Obstacle | message: Str {
+  nothing_to_move  | "there's no such file to move"
+  taken            | "something is already there"
+  not_plain        | "only plain files can be moved"
+}
+
+// `stuck` has the links that need rewriting and can't have it.
+pub data Refusal { stuck: Pages = Map(), obstacles: Map<Name, Obstacle> = Map() }
+
+// What a move would do to the site as it was read, which can be trusted only under `needs`.
+pub data Proposal {
+  bundle: Bundle,
+  needs: Needs,
+  refusal: Refusal?,
+  updated: List<Name>,  // the pages whose contents change, by their final names
+}
+
+pub fn Move.propose(self, site: Site) -> Proposal {
+  var refusal = Refusal {}
+  new_names = @find_files(site, edit refusal.obstacles)
+  find_taken(site, new_names.values(), edit refusal.obstacles)
+
+  var edits = Edits {}
+  if not new_names.is_empty() {
+    files = site.list_files()
+    renaming = Renaming(Set.of(files), new_names)
+    for from, to in new_names { edits.add_move(from, to) }
+    for file in files {
+      edits.relink(site, file, renaming) catch Stuck(stuck) { refusal.stuck[file] = stuck.links }
+    }
+  }
+
+  var needs = locks.for_change(edits.change, edits.replaced)
+  needs.exclusive.add(@from)
+  origins = Origins { files: Map.of(new_names.keys(), from => (@new_name(from), from)) }
+  is_refused = not refusal.stuck.is_empty() or not refusal.obstacles.is_empty()
+  Proposal {
+    updated: edits.contents.keys(),
+    bundle: Bundle.of_move(site.path, edits.change, edits.contents, origins),
+    needs,
+    refusal: if is_refused { refusal } else { none },
+  }
+}
+
+// Returns the new name of each plain file at or below `from`.
+fn Move.find_files(self, site: Site, edit obstacles: Map<Name, Obstacle>) -> Map<Name, Name> {
+  found = site.files_at(@from)
+  if found.is_empty() { obstacles[@from] = :nothing_to_move }
+  var new_names = Map<Name, Name>()
+  for name, kind in found {
+    if kind is :file { new_names[name] = @new_name(name) } else { obstacles[name] = :not_plain }
+  }
+
+  if new_names.has(@from) and not pages.are_read_alike(@from, @to) {
+    fail InvalidMove { subject: @from, mistake: :other_format }
+  }
+
+  new_names
+}
+
+fn find_taken(site: Site, files: [Name], edit obstacles: Map<Name, Obstacle>) {
+  for name in files {
+    if site.kind_of(name) is not none { obstacles[name] = :taken }
+  }
+
+  for name in locks.folders_of(Set.of(files)) {
+    if site.kind_of(name) is not none | some(:folder) { obstacles[name] = :taken }
+  }
+}
+
+// `replaced` has the present links of the pages that change, and `contents` what's rewritten.
+type Edits {
+  change: Change = Change {},
+  replaced: Pages = Map(),
+  contents: Map<Name, List<u8>> = Map(),
+}
+
+fn Edits.add_move(edit self, from: Name, to: Name) {
+  @change.removed.add(from)
+  @change.added[to] = []
+}
+
+fn Edits.relink(edit self, site: Site, file: Name, renaming: Renaming) {
+  format = pages.format_of(file) else return
+  contents = site.read_page(file) else return
+  page = relinking.relink(file, format, contents, site.hosts, renaming)
+  if not page.is_edited and not renaming.new_names.has(file) { return }
+
+  // All links in a bundle's pages must work, so those that stay broken are left out of it.
+  final_name = renaming.final_name(file)
+  @change.added[final_name] =
+    links.distinct(page.new_links).filter(link => link.answer(renaming.after) is not none)
+  @replaced[file] = links.distinct(page.old_links)
+  if page.is_edited { @contents[final_name] = page.contents }
+}
