@@ -23,8 +23,9 @@ pub table Mistake   | message: Str {
 
 pub data InvalidBundle { subject: Text, mistake: Mistake }
 
-// For a move, the present name of each file that it adds, by the new one.
-pub data Origins { files: Map<Name, Name> = Map() }
+// The old name of each file and folder that a move makes, by its new name. A folder comes after the
+// one that holds it.
+pub data Origins { files: Map<Name, Name> = Map(), folders: Map<Name, Name> = Map() }
 
 // `page_contents` keeps the bytes that the links came from, so that those are what gets published
 // even if someone edits a page while the bundle waits for its locks.

@@ -5,7 +5,7 @@
 import bytes { Bytes }
 import file_details
 import io
-import ./bundle { Bundle }
+import ./bundle { Bundle, Origins }
 import ./lock_files { Held }
 import ./locks { Needs }
 import ./names { Name }
@@ -16,7 +16,12 @@ const drafts: Text = "{names.state_folder}/drafts"
 const plans: Text = "{names.state_folder}/plans"
 
 // The files to put in and then to take out, each in order. There's at least one.
-pub data Plan { published: List<Name>, withdrawn: List<Name>, needs: Needs }
+pub data Plan {
+  published: List<Name>,
+  withdrawn: List<Name>,
+  needs: Needs,
+  origins: Origins = Origins {},
+}
 
 Plan is Bytes { is_saved = true }
 
@@ -49,6 +54,11 @@ pub fn install(site: Site, bundle: Bundle, plan: Plan, held: Held) {
 
   // A committed plan that can't be finished would hold up every related bundle.
   for folder in parents_of(plan.published + plan.withdrawn) { site.check_writable(folder) }
+  for folder, origin in plan.origins.folders {
+    if not permissions.could_use_new_folder(site.folder, origin) {
+      fail site.folder.error(folder, :denied)
+    }
+  }
 
   draft = "{drafts}/{plan.id()}"
   write_drafts(site, bundle, plan, draft) catch cause {
@@ -68,7 +78,8 @@ fn write_drafts(site: Site, bundle: Bundle, plan: Plan, draft: Str) {
   permissions.create_draft(site.folder, "{draft}/plan", plan.path()).add(bytes.encode(plan))
   var written: List<Text> = [draft, "{draft}/plan"]
   for position, name in plan.published {
-    bundle.copy_to(name, permissions.create_draft(site.folder, "{draft}/{position}", name))
+    model = plan.origins.files.get(name) else name
+    bundle.copy_to(name, permissions.create_draft(site.folder, "{draft}/{position}", model))
     written.push("{draft}/{position}")
   }
 
@@ -81,6 +92,7 @@ pub fn refit_drafts(site: Site, plan: Plan, held: Held) {
   claim never uses files except [files.read, file_details.set_metadata, io.Folder.sync]
 
   for position, name in plan.published {
+    if plan.origins.files.has(name) { continue }
     permissions.refit_draft(site.folder, "{drafts}/{plan.id()}/{position}", name)
   }
 }
@@ -98,6 +110,7 @@ pub fn finish(site: Site, plan: Plan, held: Held) {
   claim never uses files except [
     files.read,
     io.Folder.make_folders,
+    permissions.make_folder_like,
     io.Folder.sync_all,
     io.Folder.rename,
     io.Folder.remove,
@@ -116,6 +129,10 @@ pub fn finish(site: Site, plan: Plan, held: Held) {
   claim if succeeds { was_removed(plan.path()) }
 
   draft = "{drafts}/{plan.id()}"
+  for folder, origin in plan.origins.folders {
+    permissions.make_folder_like(site.folder, folder, origin)
+  }
+
   for folder in parents_of(plan.published) {
     if not folder.is_empty() {
       permissions.make_folders(site.folder, folder, durable: false)

@@ -1015,3 +1015,85 @@ test "a file's extension can change only if its links are still read the same wa
     expect run_command("move site d/{from} d/{to}").exit_code == 0
   })
 }
+
+// A folder to move, in which nothing has the mode that it would get as a new file or folder.
+const moved_modes: List<(Text, Int)> = [
+  ("", 0o2770),
+  ("/a.html", 0o600),
+  ("/sub", 0o1711),
+  ("/sub/run.cgi", 0o755),
+  ("/sub/signed.pdf", 0o444),
+]
+
+fn with_folder_to_move(scene: fn()) {
+  files: [(Str, Str)] = [
+    ("index.html", "<a href=d/a.html>"),
+    ("d/a.html", "<a href=../index.html><a href=sub/signed.pdf>"),
+    ("d/sub/run.cgi", "script"),
+    ("d/sub/signed.pdf", "form"),
+  ]
+  with_files(files, () => {
+    set_mode("site", 0o775)
+    set_mode("site/index.html", 0o640)
+    main_host().run_function(() => {
+      top = io.Folder.open_to_edit("site")
+      for (name, mode) in moved_modes { file_details.set_metadata(top, "d{name}", mode: mode) }
+      top.sync_tree()
+    })
+
+    set_umask(0o077)
+    scene()
+  })
+}
+
+fn expect_modes_were_moved() {
+  modes = site_modes()
+  for (name, mode) in moved_modes { expect (name, modes.get("x/e{name}")) == (name, mode) }
+  expect modes.get("x") == 0o775 and modes.get("index.html") == 0o640
+}
+
+test "moved files and folders keep their permissions" with scenarios {
+  with_folder_to_move(() => {
+    expect run_command("move site d x/e").exit_code == 0
+    expect_modes_were_moved()
+  })
+}
+
+test "a folder that's already there keeps its own permissions" with scenarios {
+  with_folder_to_move(() => {
+    write_file("site/e/other", "")
+    set_mode("site/e", 0o750)
+    expect run_command("move site d e").exit_code == 0
+    expect mode_of("site/e") == 0o750 and mode_of("site/e/sub") == 0o1711
+
+    // A file's new folder isn't a moved one.
+    expect run_command("move site e/sub/run.cgi bin/run.cgi").exit_code == 0
+    expect mode_of("site/bin") == 0o775 and mode_of("site/bin/run.cgi") == 0o755
+  })
+}
+
+test "whatever fails, the next run finds all of a move or none, permissions too" with scenarios {
+  set_time_limit(120s)
+  with_folder_to_move(() => {
+    before = site_contents()
+    code = simulate(() => run_command("move site d x/e")).exit_code
+    expect run_command("check site").exit_code == 0
+    power_loss()
+    if site_contents() == before {
+      expect code is 2 | 5 | 137 | 143
+      return
+    }
+
+    expect code is 0 | 4 | 5 | 137 | 143
+    expect_modes_were_moved()
+    expect site_contents()
+        .filter_map((name, contents) => "{name}: {(try contents).utf8_lossy()}")
+        .sorted()
+      == [
+        "index.html: <a href=x/e/a.html>",
+        "x/e/a.html: <a href=../../index.html><a href=sub/signed.pdf>",
+        "x/e/sub/run.cgi: script",
+        "x/e/sub/signed.pdf: form",
+      ]
+  })
+}

@@ -68,9 +68,12 @@ pub fn Move.propose(self, site: Site) -> Proposal {
     }
   }
 
+  // If another run could make one of the new folders, it would choose that folder's permissions.
+  origins = @origins(site, new_names.keys())
   var needs = locks.for_change(edits.change, edits.replaced)
   needs.exclusive.add(@from)
-  origins = Origins { files: Map.of(new_names.keys(), from => (@new_name(from), from)) }
+  needs.exclusive.extend(origins.folders.keys())
+
   is_refused = not refusal.stuck.is_empty() or not refusal.obstacles.is_empty()
   Proposal {
     updated: edits.contents.keys(),
@@ -94,6 +97,16 @@ fn Move.find_files(self, site: Site, edit obstacles: Map<Name, Obstacle>) -> Map
   }
 
   new_names
+}
+
+fn Move.origins(self, site: Site, files: [Name]) -> Origins {
+  // The others are above `from`, and aren't moving.
+  folders = locks.folders_of(Set.of(files)).keys().filter(folder => folder.size >= @from.size)
+  to_make = folders.sorted().filter(folder => site.kind_of(@new_name(folder)) is none)
+  Origins {
+    files: Map.of(files, name => (@new_name(name), name)),
+    folders: Map.of(to_make, name => (@new_name(name), name)),
+  }
 }
 
 fn find_taken(site: Site, files: [Name], edit obstacles: Map<Name, Obstacle>) {

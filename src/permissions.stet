@@ -1,4 +1,4 @@
-// Makes each file and folder with the permissions of the folder that holds it.
+// Makes each file and folder with the permissions of the folder that holds it, unless it's moved.
 //
 // The mode is given as the name is made. If it were set afterward, another run could meet a private
 // lock in between, and a crash could leave a folder private for good.
@@ -17,6 +17,24 @@ pub fn make_folders(top: io.Folder, folder: Str, durable: Bool = true) {
   top.make_folders(folder, mode: folder_mode(top, folder), durable: durable)
 }
 
+// Makes a moved folder, or finishes making it. A run that dies can leave it with just the mode's
+// lower bits, and then only its owner can do the rest.
+pub fn make_folder_like(top: io.Folder, folder: Str, origin: Str) {
+  // Once a move has emptied a folder, someone may remove it by hand.
+  original = file_details.metadata_in(top, origin) else return
+  parent = names.parent(folder)
+  if not parent.is_empty() { make_folders(top, parent, durable: false) }
+  top.make_folders(folder, mode: original.mode & 0o777, durable: false)
+
+  made = top.subfolder(folder)
+  {
+    // If this user can't keep the group, the mode is narrowed, and has to stay so.
+    if file_details.copy_permissions(top.subfolder(origin), made) {
+      file_details.set_metadata(made, mode: original.mode)
+    }
+  } catch io.Error { reason: :denied, .. } {}
+}
+
 // Whoever makes a folder owns it, so a mode such as 570 shuts out anyone but root.
 pub fn could_use_new_folder(top: io.Folder, folder: Str) -> Bool {
   (folder_mode(top, folder) & 0o700) == 0o700 or Process.user() == 0
@@ -27,7 +45,8 @@ pub fn open_to_write(top: io.Folder, file: Str) -> io.File {
   top.open_to_write(file, mode: file_mode(top, file), durable: false)
 }
 
-// Makes a file that will be renamed to `target`. If that exists, its permissions are kept.
+// Makes a file that will be renamed to `target`, or be moved from there. If that exists, its
+// permissions are kept.
 pub fn create_draft(top: io.Folder, draft: Str, target: Str) -> io.File {
   top.create_new(draft, replacing: target, mode: file_mode(top, target))
 }

@@ -1,5 +1,5 @@
 // Takes a bundle through its steps: lock, judge, install.
-import ./bundle { Bundle }
+import ./bundle { Bundle, Origins }
 import ./changes { Change, Pages, Snapshot, are_replaced }
 import ./installing { Plan }
 import ./lock_files { Held }
@@ -118,7 +118,7 @@ fn attempt(site: Site, bundle: Bundle, held: Held) -> Attempt {
   broken = changes.broken_pages(site.survey(change), change)
   if not broken.is_empty() or not obstacles.is_empty() { fail Refusal { broken, obstacles } }
 
-  plan = plan_for(change, replaced, held.needs)
+  plan = plan_for(change, replaced, held.needs, bundle.origins)
   installing.install(site, bundle, plan, held)
   :installed(plan)
 }
@@ -130,7 +130,7 @@ pub fn check(site: Site, deadline: MonotonicTime) -> Pages {
   site.broken_pages()
 }
 
-fn plan_for(change: Change, replaced: Pages, needs: Needs) -> Plan {
+fn plan_for(change: Change, replaced: Pages, needs: Needs, origins: Origins) -> Plan {
   proved require every name in change.removed { replaced.has(name) }
   claim is_plan_for(result, change) and identical(result.needs, needs)
 
@@ -140,6 +140,7 @@ fn plan_for(change: Change, replaced: Pages, needs: Needs) -> Plan {
     published: order.targets_first(change.added, Set.of(replaced.keys())),
     withdrawn: order.targets_last(removed),
     needs,
+    origins,
   }
 }
 
