@@ -1097,3 +1097,135 @@ test "whatever fails, the next run finds all of a move or none, permissions too"
       ]
   })
 }
+
+const form_move = "move site ก.pdf forms/ก.pdf"
+
+// Bundles that bear on that move. `file` is the bundle's only file.
+table Rival        | file: Str              | contents: Str {
+  edits_referrer   | "add/guide/index.html" | "edited <a href=../ก.pdf>"
+  drops_link       | "add/guide/index.html" | "edited"
+  replaces_form    | "add/ก.pdf"            | "new form"
+  cites_old_name   | "add/a.html"           | "<a href=ก.pdf>"
+  cites_new_name   | "add/a.html"           | "<a href=forms/ก.pdf>"
+  takes_new_name   | "add/forms/ก.pdf"      | "another form"
+  takes_new_folder | "add/forms"            | ""
+}
+
+test "a move and a related bundle act as if one came after the other" with scenarios {
+  set_time_limit(120s)
+  rival = each(Rival.all)
+  (first, second) = each((form_move, "submit site b"), ("submit site b", form_move))
+  with_site(() => {
+    write_file("b/{rival.file}", rival.contents)
+    check_concurrent(first, second)
+  })
+}
+
+test "a folder's move takes turns with other moves, and with what's added to it" with scenarios {
+  set_time_limit(120s)
+  other =
+    each(form_move, "move site index.html home.html", "move site guide manual", "submit site b")
+  (first, second) = each(("move site guide a/guide", other), (other, "move site guide a/guide"))
+  with_site(() => {
+    write_file("b/add/guide/more/a.pdf", "")
+
+    // Which empty lock files get made depends on how often a move has to start again.
+    for number in 0..256 { write_file("site/.publish/locks/{number}", "") }
+    check_concurrent(first, second)
+  })
+}
+
+test "a link to a folder keeps its file, whether it's published before a move or after"
+    with scenarios {
+  (first, second) = each(
+    ("move site a.html d/index.html", "submit site b"),
+    ("submit site b", "move site a.html d/index.html"),
+  )
+  with_files([("a.html", ""), ("d/index.htm", "")], () => {
+    write_file("b/add/b.html", "<a href=d/>")
+    check_concurrent(first, second)
+  })
+}
+
+test "a bundle that adds to a folder that a move is making gets one folder's permissions"
+    with scenarios {
+  with_files([("d/a", "")], () => {
+    set_mode("site/d", 0o700)
+    write_file("b/add/e/b", "")
+    operation = each(1..=most_operations)
+    (paused, other) = sim.pause_at_file_operation(
+      operation,
+      1m,
+      () => run_command("submit site b"),
+      _ => run_command("move site d e --wait 0s").exit_code,
+    )
+    expect paused.exit_code == 0 and other is none | some(0 | 3)
+    if operation == most_operations { expect other is none }
+    expect (mode_of("site/e"), mode_of("site/e/b")) is (some(0o700), some(0o600))
+      | (some(0o755), some(0o644))
+  })
+}
+
+test "a move neither holds up an unrelated bundle nor breaks a link, wherever it stops"
+    with scenarios {
+  with_departments(() => {
+    operation = each(1..=2 * most_operations)
+    (paused, other) = sim.pause_at_file_operation(
+      operation,
+      1m,
+      () => run_command(form_move),
+      _ => {
+        is_updated =
+          read_file("site/guide/index.html") == "<a href=../forms/%E0%B8%81.pdf><a href=/>"
+        expect read_file(if is_updated { "site/forms/ก.pdf" } else { "site/ก.pdf" }) == "form"
+        run_command("{Department.cites_old_form.command()} --wait 0s")
+      },
+    )
+    expect paused
+      == CommandResult { stdout: "moved ก.pdf -> forms/ก.pdf\nupdated guide/index.html\n" }
+    if operation == 2 * most_operations { expect other is none }
+    if other is some(outcome) {
+      expect outcome == CommandResult { stdout: "published a.html\n" }
+    }
+  })
+}
+
+test "a move gives up when its time runs out, and changes nothing" with scenarios {
+  with_site(() => {
+    operation = each(1..=most_operations)
+    (_, moved) = sim.pause_at_file_operation(
+      operation,
+      1m,
+      () => run_command("check site"),
+      _ => run_command("{form_move} --wait 10ms"),
+    )
+    outcome = moved else return
+    if outcome.exit_code == 0 { return }
+    expect outcome == CommandResult { exit_code: 3, stderr: "publish: gave up waiting for /\n" }
+    expect read_file("site/ก.pdf") == "form" and not site_contents().has("forms")
+  })
+}
+
+test "a move that was cut off is finished before a page that it rewrites is edited" with scenarios {
+  set_time_limit(120s)
+  with_site(() => {
+    write_file("b/add/guide/index.html", "edited")
+    _ = simulate(() => run_command(form_move))
+    expect run_command("submit site b").exit_code == 0
+    expect run_command("check site") == CommandResult {}
+    expect read_file("site/guide/index.html") == "edited"
+    expect [read_file("site/ก.pdf"), read_file("site/forms/ก.pdf")].filter_map(form => form)
+      == ["form"]
+  })
+}
+
+test "a move finishes an interrupted bundle first, and rewrites that bundle's pages"
+    with scenarios {
+  with_site(() => {
+    abandon_reorganization()
+    expect run_command("move site เก่า.pdf old.pdf") == CommandResult {
+      stdout: "moved เก่า.pdf -> old.pdf\nupdated new/a.html\n",
+      stderr: "publish: finished an interrupted bundle (3 published, 2 withdrawn)\n",
+    }
+  })
+}
