@@ -9,9 +9,9 @@ import time
 from concurrent.futures import ThreadPoolExecutor
 from pathlib import Path
 
-from model import Bundle, Outcome, Site
+from model import Bundle, Move, Outcome, Site
 from program import outcome_of, run, start, write_bundle, write_site
-from samples import random_bundle, random_site
+from samples import random_bundle, random_move, random_site
 
 KILLED = Outcome(-signal.SIGKILL, [])
 
@@ -41,14 +41,14 @@ def test_spellings_share_a_lock():
 def has_serial_order(site, runs, final):
     """Whether taking these runs one at a time, in some order, gives their outcomes and `final`.
 
-    Each is a bundle and its outcome. A kill can cut a report short, and a run that was killed
+    Each is a bundle or a move, and its outcome. A kill can cut a report short, and a run that was killed
     before its first line may never have begun.
     """
     if not runs:
         return site == final
 
     for position, (bundle, outcome) in enumerate(runs):
-        expected, after = site.submit(bundle)
+        expected, after = site.apply(bundle)
         others = runs[:position] + runs[position + 1 :]
         was_killed = outcome.exit_code == KILLED.exit_code
         if outcome != expected and not (was_killed and {*outcome.lines} <= {*expected.lines}):
@@ -79,20 +79,26 @@ def test_serial_orders_are_told_apart():
     assert not is_allowed(published, withdrew, Site(cite.added, frozenset()))
 
 
-def race(folder, bundle_folders, kill_delays):
-    def submit(bundle, kill_delay):
-        umask = random.Random(bundle).choice([0, 0o022, 0o077, 0o777])
-        process = start("submit", folder, bundle, "--wait", "2m", umask=umask)
+def command_for(change, folder, bundle_folder):
+    if isinstance(change, Move):
+        return ["move", folder, *change]
+    return ["submit", folder, write_bundle(bundle_folder, change)]
+
+
+def race(commands, kill_delays):
+    def submit(command, kill_delay):
+        umask = random.Random(command[2]).choice([0, 0o022, 0o077, 0o777])
+        process = start(*command, "--wait", "2m", umask=umask)
         if kill_delay is None:
             outcome = outcome_of(process)
-            assert outcome.exit_code in [0, 1], (bundle, outcome)
+            assert outcome.exit_code in [0, 1], (command, outcome)
             return outcome
         time.sleep(kill_delay)
         process.kill()
         return outcome_of(process)
 
-    with ThreadPoolExecutor(len(bundle_folders)) as departments:
-        return list(departments.map(submit, bundle_folders, kill_delays))
+    with ThreadPoolExecutor(len(commands)) as departments:
+        return list(departments.map(submit, commands, kill_delays))
 
 
 def set_shared_modes(folder):
@@ -104,18 +110,21 @@ def shared_mode(path):
     return 0o2775 if path.is_dir() else 0o664
 
 
-def test_races_and_kills():
+def test_races_and_kills(seeds, move_count):
     rivals_refused = 0
-    for seed in range(30):
+    for seed in seeds:
         dice = random.Random(seed)
         site = random_site(dice)
         folder = write_site(f"{seed}/site", site)
         set_shared_modes(folder)
         for turn in range(5):
-            bundles = [random_bundle(dice, site) for _ in range(8)]
-            paths = [write_bundle(f"{seed}/{turn}-{n}", each) for n, each in enumerate(bundles)]
+            bundles = [random_bundle(dice, site) for _ in range(8 - move_count)]
+            bundles += [random_move(dice, site) for _ in range(move_count)]
+            commands = [
+                command_for(each, folder, f"{seed}/{turn}-{n}") for n, each in enumerate(bundles)
+            ]
             kill_delays = [dice.random() * 0.02 if dice.random() < 0.25 else None for _ in bundles]
-            runs = list(zip(bundles, race(folder, paths, kill_delays)))
+            runs = list(zip(bundles, race(commands, kill_delays)))
 
             checked = run("check", folder)
             final = Site.read(folder)
@@ -127,7 +136,7 @@ def test_races_and_kills():
                 assert path.stat().st_mode & 0o7777 == shared_mode(path), path
 
             rivals_refused += sum(
-                outcome.exit_code == 1 and site.submit(bundle)[0].exit_code == 0
+                outcome.exit_code == 1 and site.apply(bundle)[0].exit_code == 0
                 for bundle, outcome in runs
             )
             site = final
@@ -138,4 +147,5 @@ def test_races_and_kills():
 
 test_spellings_share_a_lock()
 test_serial_orders_are_told_apart()
-test_races_and_kills()
+test_races_and_kills(range(30), move_count=0)
+test_races_and_kills(range(30, 60), move_count=3)

@@ -38,5 +38,13 @@ expect("submit site add-all", 0, PAGE_COUNT + 1)
 assert Path("site/แบบ.pdf").read_bytes() == Path("add-all/add/แบบ.pdf").read_bytes()
 expect("submit site add-one", 0, 1)
 expect("check site", 0, 0)
+expect("move site แบบ.pdf ฟอร์ม/แบบ.pdf", 0, 1 + PAGE_COUNT)
+expect("move site ฟอร์ม/แบบ.pdf แบบ.pdf", 0, 1 + PAGE_COUNT)
+assert Path("site/แบบ.pdf").read_bytes() == Path("add-all/add/แบบ.pdf").read_bytes()
+
+# Every menu has the folder's first page, so the pages that move are updated too.
+expect("move site กอง0 2570/กอง0", 0, len(PAGES[::50]) + PAGE_COUNT)
+expect("check site", 0, 0)
+expect("move site 2570/กอง0 กอง0", 0, len(PAGES[::50]) + PAGE_COUNT)
 expect("submit site remove-form", 1, PAGE_COUNT)
 expect("submit site remove-all", 0, PAGE_COUNT + 1)

@@ -1,14 +1,15 @@
-"""A plain model of the program, written from SPEC.md and NOTES.md.
+"""A plain model of the program, written from SPEC.md, README.md and NOTES.md.
 
 It judges the whole site each time, and reads pages with Python's own parser and URL functions. It
 knows only the kinds of link that samples.py writes.
 """
+import posixpath
 import re
 from functools import cache
 from html.parser import HTMLParser
 from pathlib import Path, PurePosixPath
 from typing import NamedTuple
-from urllib.parse import unquote, urljoin, urlsplit
+from urllib.parse import quote, unquote, urljoin, urlsplit
 
 HOST = "ministry.example"
 
@@ -16,6 +17,11 @@ HOST = "ministry.example"
 class Bundle(NamedTuple):
     added: dict  # each file's bytes, by name
     removals: list  # the lines of remove.txt
+
+
+class Move(NamedTuple):
+    old: str  # as it's spelled on the command line
+    new: str
 
 
 class Outcome(NamedTuple):
@@ -34,25 +40,28 @@ class Site(NamedTuple):
         files = {name: path.read_bytes() for name, path in found.items() if path.is_file()}
         return Site(files, frozenset(found.keys() - files.keys()))
 
-    def has_answer(self, link):
+    def answer(self, link):
         folder = link[1:] if link.endswith("/") else link[1:] + "/"
         indexes = [folder + "index" + ending for ending in [".html", ".htm", ".shtml"]]
-        return any(name in self.files for name in [link[1:], *indexes])
+        return next((name for name in [link[1:], *indexes] if name in self.files), None)
 
     def broken_links(self):
         return {
             (page, link)
             for page, contents in self.files.items()
             for link in links_in(page, contents)
-            if not self.has_answer(link)
+            if not self.answer(link)
         }
 
     def check(self):
         broken = self.broken_links()
         return Outcome(1 if broken else 0, sorted(link_lines(broken)))
 
-    def submit(self, bundle):
+    def apply(self, change):
         """Returns the outcome, and the site afterward."""
+        return self.move(change) if isinstance(change, Move) else self.submit(change)
+
+    def submit(self, bundle):
         added, removed = bundle.added, {unquote(line) for line in bundle.removals}
         folders = {folder for name in added for folder in folders_above(name)}
         kept = {name: contents for name, contents in self.files.items() if name not in removed}
@@ -69,6 +78,91 @@ class Site(NamedTuple):
             return Outcome(1, sorted(problems)), self
         done = lines("published {}", added) + lines("withdrew {}", removed)
         return Outcome(0, sorted(done)), after
+
+    def move(self, move):
+        old, new = unquote(move.old), unquote(move.new)
+        moved = {name: new + name[len(old) :] for name in self.files if is_at(name, old)}
+        folders = {folder for name in moved.values() for folder in folders_above(name)}
+        final = {name: moved.get(name, name) for name in self.files}
+        renamed = Site(dict.fromkeys(final.values()), self.folders | folders)
+
+        files, stuck = {}, set()
+        for name in self.files:
+            files[final[name]], stuck_links = relink(name, self, renamed, final)
+            stuck |= {(name, link) for link in stuck_links}
+
+        taken = {*moved.values()} & {*self.files, *self.folders} | folders & self.files.keys()
+        problems = (
+            link_lines(stuck)
+            + lines("{}: there's no such file to move", [] if moved else [old])
+            + lines("{}: something is already there", taken)
+        )
+        if problems:
+            return Outcome(1, sorted(problems)), self
+        updated = [final[name] for name in self.files if files[final[name]] != self.files[name]]
+        done = lines("moved {}", map(" -> ".join, moved.items())) + lines("updated {}", updated)
+        return Outcome(0, sorted(done)), Site(files, renamed.folders)
+
+
+def is_at(name, place):
+    return name == place or place in folders_above(name)
+
+
+# What comes before an address, which may be inside a comment.
+OPENING = rb"""<!-- <|/\* url|<base href="|(?:href|src)="|url\('|@import '|(?:virtual|file)=["']"""
+ADDRESS = re.compile(rb"""(%s)((?:https?:)?//[^/"'?#]*)?([^"'?#]*)""" % OPENING)
+
+
+class Address(NamedTuple):
+    match: re.Match  # its groups are the opening, the host and the path
+    base: str
+    link: str  # or None, if it's on another site
+
+
+def addresses_in(page, contents):
+    if not page.endswith((".html", ".htm", ".shtml", ".css")):
+        return
+
+    own = base = f"https://{HOST}/{quote(page)}"
+    for match in ADDRESS.finditer(contents):
+        opening, is_include = match[1], match[1].startswith((b"virtual", b"file"))
+        written = contents[match.end(1) : match.end()].decode(charset_of(contents), "replace")
+        is_comment = opening.startswith((b"<!--", b"/*")) or is_include and page[-6:] != ".shtml"
+        if opening.startswith(b"<base"):
+            base = urljoin(own, written)
+        elif not is_comment:
+            start = own if is_include else base
+            url = urlsplit(urljoin(start, written))
+            yield Address(match, start, unquote(url.path) if url.hostname == HOST else None)
+
+
+def relink(page, before, after, final):
+    """Returns the page's new contents, and the links that can't be rewritten."""
+    contents = before.files[page]
+    links = [address.link for address in addresses_in(page, contents)]
+    goals = [final.get(link and before.answer(link)) for link in links]
+    while True:
+        addresses = zip(addresses_in(final[page], contents), links, goals)
+        wrong = [each for each in addresses if each[2] and after.answer(each[0].link) != each[2]]
+        stuck = {link for address, link, _ in wrong if address.match[1].startswith(b"file")}
+        if stuck or not wrong:
+            return contents, stuck
+
+        for address, link, goal in reversed(wrong):
+            folder = "/" + goal[: goal.rfind("/") + 1]
+            names_folder = link[1:] not in before.files and after.answer(folder) == goal
+            path = new_path(address, folder if names_folder else "/" + goal)
+            start, end = address.match.span(3)
+            contents = contents[:start] + quote(path).encode() + contents[end:]
+
+
+def new_path(address, target):
+    if address.match[2] or address.match[3].startswith(b"/"):
+        return target
+    folder, file = posixpath.split(target)
+    start = posixpath.dirname(unquote(urlsplit(address.base).path))
+    way = posixpath.relpath(folder, start)
+    return file if way == "." and file else f"{way}/{file}"
 
 
 def lines(form, names):
@@ -95,21 +189,24 @@ def links_in(page, contents):
     else:
         found.feed(text)
 
-    base = urljoin(f"https://{HOST}/{page}", found.base)
+    base = urljoin(f"https://{HOST}/{quote(page)}", found.base)
     urls = [urlsplit(urljoin(base, address)) for address in found.addresses]
     if page.endswith(".shtml"):
         includes = re.findall(r"""<!--#include (?:virtual|file)=["']([^$]*?)["'] -->""", text)
-        urls += [urlsplit(urljoin(f"https://{HOST}/{page}", address)) for address in includes]
+        urls += [urlsplit(urljoin(f"https://{HOST}/{quote(page)}", address)) for address in includes]
     return {unquote(url.path) for url in urls if url.hostname == HOST}
 
 
 def decode(contents):
-    try:
-        return contents.decode("cp874" if b"tis-620" in contents else "utf-8")
-    except UnicodeDecodeError:
-        if b"charset=utf-8" in contents or is_mostly_thai_utf8(contents):
-            return contents.decode("utf-8", "replace")
-        return contents.decode("cp874", "replace")
+    return contents.decode(charset_of(contents), "replace")
+
+
+def charset_of(contents):
+    if b"tis-620" in contents:
+        return "cp874"
+    is_valid = contents.decode("utf-8", "replace").encode() == contents
+    is_utf8 = is_valid or b"charset=utf-8" in contents or is_mostly_thai_utf8(contents)
+    return "utf-8" if is_utf8 else "cp874"
 
 
 def is_mostly_thai_utf8(contents):

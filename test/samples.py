@@ -1,8 +1,8 @@
-"""Draws small sites and bundles. There are few names, so that they often meet."""
+"""Draws small sites, bundles and moves. There are few names, so that they often meet."""
 import posixpath
 from urllib.parse import quote
 
-from model import HOST, Bundle, Site, folders_above
+from model import HOST, Bundle, Move, Site, folders_above, is_at
 
 PAGES = ["index.html", "ข่าว/ก.html", "ข่าว/ข.html", "กอง/index.html", "กอง/index.htm"]
 PAGES += ["กอง/index.shtml", "ข่าว/index.shtml"]
@@ -11,6 +11,15 @@ FORMS = ["แบบ/ก.pdf", "แบบ/ข ค.pdf", "แบบ/50%25.pdf"]
 
 # The last two can't both be on a site, since one is the other's folder.
 NAMES = PAGES + SHEETS + FORMS + ["ใหม่", "ใหม่/ก.pdf"]
+
+# A move is between two names in one of these lists.
+PLACES = [
+    [name for name in PAGES if not name.endswith(".shtml")] + ["ข่าว/index.html", "ปี/2570/ก.htm"],
+    [name for name in PAGES if name.endswith(".shtml")] + ["ก.shtml"],
+    SHEETS + ["แบบ/ก.css"],
+    FORMS + ["ใหม่", "ใหม่/ก.pdf"],
+    ["ข่าว", "กอง", "แบบ", "ใหม่", "ปี/2570", "กอง/ข่าว"],
+]
 
 CSS_LINKS = ["@import '{}';", "p {{ background: url('{}') }}", "/* url('{}') */"]
 HTML_LINKS = [
@@ -40,6 +49,17 @@ def random_bundle(dice, site):
     present = sorted({*site.files, *added} - {*removed})
     files = {name: random_file(dice, name, present) for name in added}
     return Bundle(files, [spell(dice, name) for name in removed])
+
+
+def random_move(dice, site):
+    def is_used(place):
+        return any(is_at(name, place) for name in site.files)
+
+    while True:
+        old, new = dice.sample(dice.choice(PLACES), 2)
+        is_likely = is_used(old) and new not in site.files
+        if not is_at(old, new) and not is_at(new, old) and (is_likely or dice.random() < 0.1):
+            return Move(spell(dice, old), spell(dice, new))
 
 
 def random_names(dice, count):
