@@ -70,6 +70,8 @@
 - A rewritten link to its own page names the file, and is never left empty.
 - A move doesn't make OLD's empty folders again below NEW. Folders above NEW are made as a bundle's.
 - A moved file is a copy, so it has a new modification time, and shares no hard link.
+- What's moved keeps its mode, ACLs and group, and its owner if root moves it. If the group can't be
+  kept, the mode is narrowed. A file keeps its set-ID bits only along with its owner and group.
 - OLD that is or holds only a symbolic link is refused for that alone, and not as missing too.
 - An extension matters only if OLD is a plain file. It may change between .html and .htm, between
   .xhtml and .svg, or between any two that aren't pages.

@@ -78,8 +78,10 @@ fn write_drafts(site: Site, bundle: Bundle, plan: Plan, draft: Str) {
   permissions.create_draft(site.folder, "{draft}/plan", plan.path()).add(bytes.encode(plan))
   var written: List<Text> = [draft, "{draft}/plan"]
   for position, name in plan.published {
-    model = plan.origins.files.get(name) else name
-    bundle.copy_to(name, permissions.create_draft(site.folder, "{draft}/{position}", model))
+    origin = plan.origins.files.get(name)
+    file = permissions.create_draft(site.folder, "{draft}/{position}", origin else name)
+    bundle.copy_to(name, file)
+    if origin is some(old_name) { permissions.keep_special_bits(site.folder, file, old_name) }
     written.push("{draft}/{position}")
   }
 

@@ -1021,7 +1021,7 @@ const moved_modes: List<(Text, Int)> = [
   ("", 0o2770),
   ("/a.html", 0o600),
   ("/sub", 0o1711),
-  ("/sub/run.cgi", 0o755),
+  ("/sub/run.cgi", 0o2755),
   ("/sub/signed.pdf", 0o444),
 ]
 
@@ -1068,7 +1068,7 @@ test "a folder that's already there keeps its own permissions" with scenarios {
 
     // A file's new folder isn't a moved one.
     expect run_command("move site e/sub/run.cgi bin/run.cgi").exit_code == 0
-    expect mode_of("site/bin") == 0o775 and mode_of("site/bin/run.cgi") == 0o755
+    expect mode_of("site/bin") == 0o775 and mode_of("site/bin/run.cgi") == 0o2755
   })
 }
 

@@ -4,7 +4,7 @@
 // lock in between, and a crash could leave a folder private for good.
 import file_details
 import io
-import unix { Process, ProcessControl }
+import unix { FileControl, FileInfo, Process, ProcessControl }
 import ./names
 
 type Mode = Int where 0 <= it <= 0o777
@@ -26,13 +26,38 @@ pub fn make_folder_like(top: io.Folder, folder: Str, origin: Str) {
   if not parent.is_empty() { make_folders(top, parent, durable: false) }
   top.make_folders(folder, mode: original.mode & 0o777, durable: false)
 
-  made = top.subfolder(folder)
+  (from, made) = (top.subfolder(origin), top.subfolder(folder))
   {
     // If this user can't keep the group, the mode is narrowed, and has to stay so.
-    if file_details.copy_permissions(top.subfolder(origin), made) {
-      file_details.set_metadata(made, mode: original.mode)
-    }
+    if not file_details.copy_permissions(from, made) { return }
+    file_details.set_metadata(made, mode: original.mode)
+    copy_default_acl(from, made)
   } catch io.Error { reason: :denied, .. } {}
+}
+
+const default_acl = "system.posix_acl_default"
+
+fn copy_default_acl(from: io.Folder, to: io.Folder) {
+  acl = match FileInfo.get_attribute(from.handle, default_acl) {
+    :ok(found) => found
+    :failed(:missing | :unsupported) => return
+    :failed(reason) => fail from.error("", reason)
+  }
+
+  if FileControl.set_attribute(to.handle, default_acl, acl) is :failed(reason) {
+    fail to.error("", reason)
+  }
+}
+
+// Gives a moved file's finished draft the set-ID and sticky bits that a copy loses. With another
+// owner or group, those would lend someone else's rights.
+pub fn keep_special_bits(top: io.Folder, draft: io.File, origin: Str) {
+  original = file_details.metadata_in(top, origin) else fail top.error(origin, :missing)
+  if original.mode <= 0o777 { return }
+  made = file_details.metadata_of(draft)
+  if (made.user, made.group) == (original.user, original.group) {
+    file_details.set_metadata(draft, mode: original.mode)
+  }
 }
 
 // Whoever makes a folder owns it, so a mode such as 570 shuts out anyone but root.

@@ -24,3 +24,13 @@ test "a moved folder isn't opened to another group if this user can't keep its o
   made = file_details.metadata_in(top, "e") else panic("it was made")
   expect (made.mode, made.group) == (0o755, 1000)
 }
+
+test "a moved program doesn't come to run as whoever moved it" {
+  top = site_with_folder(0o777, 33)
+  top.save("d/run.cgi", "")
+  file_details.set_metadata(top, "d/run.cgi", mode: 0o6755, user: 33)
+  (Fs.user, Process.own_user) = (1000, 1000)
+  draft = create_draft(top, "d/draft", "d/run.cgi")
+  keep_special_bits(top, draft, "d/run.cgi")
+  expect file_details.metadata_of(draft).mode == 0o755
+}

@@ -1,0 +1,29 @@
+#!/usr/bin/env python3
+"""Moves a folder that has ACLs, which the simulated disk doesn't support."""
+import errno
+import os
+import struct
+import sys
+from pathlib import Path
+
+from program import run, write_files
+
+# The kernel's form of user::rwx, user:77:r-x, group::r-x, mask::r-x and other::---.
+NOBODY = 2**32 - 1
+ENTRIES = [(1, 7, NOBODY), (2, 5, 77), (4, 5, NOBODY), (16, 5, NOBODY), (32, 0, NOBODY)]
+ACL = struct.pack("<I", 2) + b"".join(struct.pack("<HHI", *entry) for entry in ENTRIES)
+PLACES = [("", "access"), ("", "default"), ("/a.pdf", "access")]
+
+write_files("site", {"old/a.pdf": b""})
+try:
+    for name, kind in PLACES:
+        os.setxattr(f"site/old{name}", f"system.posix_acl_{kind}", ACL)
+except OSError as error:
+    if error.errno != errno.ENOTSUP:
+        raise
+    Path(os.environ["SKIP_FILE"]).write_text("this disk has no ACLs")
+    sys.exit()
+
+assert run("move", "site", "old", "new").exit_code == 0
+for name, kind in PLACES:
+    assert os.getxattr(f"site/new{name}", f"system.posix_acl_{kind}") == ACL, (name, kind)
