@@ -23,6 +23,9 @@ pub fn Link.targets(self) -> List<Name> {
 
 // Returns the file that this link leads to, in a site with these files.
 pub fn Link.answer(self, files: Set<Name>) -> Name? {
+  claim (result is not none) == any file: Name { can_answer(file, self) and files.has(file) }
+  claim if result is some(file) { is_served(file, self, files) }
+
   if not @is_folder and files.has(@path) { return @path }
   for index in index_files {
     file = names.child(@path, index)
@@ -43,6 +46,27 @@ pub spec fn can_answer(file: Name, link: Link) -> Bool {
         or file.bytes == path + "/index.htm".bytes
         or file.bytes == path + "/index.shtml".bytes
     }
+}
+
+// Whether the file is there, and no other that could answer the link comes before it.
+pub spec fn is_served(file: Name, link: Link, files: Set<Name>) -> Bool {
+  files.has(file) and can_answer(file, link) and every other: Name {
+    if files.has(other) and can_answer(other, link) { rank(file, link) <= rank(other, link) }
+  }
+}
+
+// Of the files that could answer the link, a web server takes the one with the lowest rank.
+spec fn rank(file: Name, link: Link) -> Int {
+  folder = if link.path.is_empty() { link.path.bytes } else { link.path.bytes + "/".bytes }
+  if file == link.path {
+    0
+  } else if file.bytes == folder + "index.html".bytes {
+    1
+  } else if file.bytes == folder + "index.htm".bytes {
+    2
+  } else {
+    3
+  }
 }
 
 pub fn Link.address(self) -> Text {

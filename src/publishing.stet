@@ -4,7 +4,7 @@ import ./changes { Change, Pages, Snapshot, are_replaced }
 import ./installing { Plan }
 import ./lock_files { Held }
 import ./locks { Needs, protects }
-import ./moves { Move, Proposal }
+import ./moves { InvalidMove, Move, Proposal }
 import ./names { Name }
 import ./order
 import ./site { Site, reads_agree }
@@ -52,23 +52,49 @@ pub fn submit(site: Site, bundle: Bundle, deadline: MonotonicTime) -> Plan {
   }
 }
 
+type MoveAttempt = moved(Proposal) | needs_other_locks(Needs)
+
 // Returns what was done, or fails with a moves.Refusal.
 pub fn move(site: Site, request: Move, deadline: MonotonicTime) -> Proposal {
+  claim before attempt_move(_, _, held) {
+    last turns.wait_for(_, asked, _) returned _ and identical(asked, held.needs)
+  }
+
+  claim if succeeds { installing.install returned _ }
+
+  // A refused move changes nothing. Taking a turn may finish another's interrupted bundle.
+  claim if fails moves.Refusal(_) | Refusal(_) | InvalidMove(_) { installing.install never called }
+  claim never uses files except [files.read, turns.wait_for, installing.install]
+
   // Which pages to lock isn't known until the site has been read, so it's read at least twice.
   var needs = request.first_needs()
   loop {
     held = turns.wait_for(site, needs, deadline)
-    proposal = request.propose(site)
-    if not held.needs.covers(proposal.needs) {
-      needs = proposal.needs
-      continue
-    }
-
-    if proposal.refusal is some(refusal) { fail refusal }
-    match attempt(site, proposal.bundle, held) {
-      :installed(_) => return proposal
+    match take attempt_move(site, request, held) {
+      :moved(proposal) => return proposal
       :needs_other_locks(others) => needs = others
     }
+  }
+}
+
+fn attempt_move(site: Site, request: Move, held: Held) -> MoveAttempt {
+  // What's installed was worked out under `held`, and needs no other locks. So no page in it is
+  // from before someone else's edit.
+  claim before attempt(_, tried, locked) {
+    identical(locked.needs, held.needs)
+      and any Move.propose(_, _) returned proposal {
+        identical(tried.change, proposal.bundle.change)
+          and proposal.refusal is none
+          and held.needs.covers(proposal.needs)
+      }
+  }
+
+  proposal = request.propose(site)
+  if not held.needs.covers(proposal.needs) { return :needs_other_locks(proposal.needs) }
+  if proposal.refusal is some(refusal) { fail refusal }
+  match attempt(site, proposal.bundle, held) {
+    :installed(_) => :moved(proposal)
+    :needs_other_locks(others) => :needs_other_locks(others)
   }
 }
 

@@ -1,6 +1,6 @@
 // Rewrites a page's addresses, so that each leads to the same file once some files have moved.
 import ./excerpts { Span }
-import ./links { Link }
+import ./links { Link, is_served }
 import ./names { Name }
 import ./pages { Format, Page }
 
@@ -12,6 +12,12 @@ pub type Renaming {
 }
 
 pub fn Renaming.new(take before: Set<Name>, take new_names: Map<Name, Name>) -> Renaming {
+  claim identical(result.before, before) and identical(result.new_names, new_names)
+  claim every file: Name {
+    result.after.has(file)
+      == ((before.has(file) and not new_names.has(file)) or new_names.values().has(file))
+  }
+
   after = before.difference(Set.of(new_names.keys())).union(Set.of(new_names.values()))
   Renaming { before, after, new_names }
 }
@@ -52,6 +58,15 @@ pub fn relink(
   hosts: [Text],
   renaming: Renaming,
 ) -> Relinked {
+  claim if succeeds {
+    result.old_links == Page(name, format, contents, hosts).links()
+      and result.new_links
+        == Page(renaming.final_name(name), format, result.contents, hosts).links()
+      and links_follow(result.old_links, result.new_links, renaming)
+  }
+
+  claim if succeeds and not result.is_edited { result.contents == contents }
+
   var page = Page(name, format, contents, hosts)
   old_links = page.links()
   var relinked = Relinked { contents, is_edited: false, old_links, new_links: old_links }
@@ -76,8 +91,28 @@ pub fn relink(
   }
 }
 
+// Whether each link that works now will lead to the same file, under that file's final name.
+spec fn links_follow(old_links: [Link?], new_links: [Link?], renaming: Renaming) -> Bool {
+  every position in 0..old_links.size {
+    follows(old_links[position], new_links.get(position) else none, renaming)
+  }
+}
+
+spec fn follows(old_link: Link?, new_link: Link?, renaming: Renaming) -> Bool {
+  every file: Name {
+    if old_link is some(link) and is_served(file, link, renaming.before) {
+      new_link is some(moved)
+        and is_served(renaming.new_names.get(file) else file, moved, renaming.after)
+    }
+  }
+}
+
 // Returns the positions of the links that work now, and wouldn't lead to the same file.
 fn find_strays(relinked: Relinked, renaming: Renaming) -> List<Int> {
+  claim if result.is_empty() {
+    links_follow(relinked.old_links, relinked.new_links, renaming)
+  }
+
   var strays = List<Int>()
   for position, link in relinked.old_links {
     goal = renaming.goal_of(link) else continue
