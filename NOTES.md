@@ -66,7 +66,8 @@
   keeps its old one.
 - A link that was broken may come to work, or lead somewhere else, once its page has moved.
 - If rewriting a page changes the guess at its charset, the working links that would then be misread
-  are rewritten too.
+  are rewritten too. The move is refused if that would garble a link's host, or if two paths overlap,
+  as they can where an include is inside a style.
 - A rewritten link to its own page names the file, and is never left empty.
 - A move doesn't make OLD's empty folders again below NEW. Folders above NEW are made as a bundle's.
 - A moved file is a copy, so it has a new modification time, and shares no hard link.

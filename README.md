@@ -2,13 +2,15 @@
 
 `publish` is a Linux command that lets departments change one static site at the same time. It
 installs a bundle of additions and removals, targets first, or refuses it and lists the pages that
-it would break. Unrelated bundles go ahead together, and related ones take turns.
+it would break. Unrelated bundles go ahead together, and related ones take turns. It also
+moves a file or a folder, and rewrites the links to it.
 
 ## Running it
 Build it with `stet build -o tmp/publish`, and put that file on your PATH.
 
     publish submit SITE BUNDLE   # install a bundle, or refuse it
-    publish check SITE           # finish any interrupted bundle, and list the broken links
+    publish move SITE OLD NEW    # move a file or a folder, and take its links along
+    publish check SITE           # finish any interrupted bundle or move, and list the broken links
 
 A bundle is a folder with either or both of these:
 - `add/` has the files to publish or replace, laid out as on the site.
@@ -33,7 +35,8 @@ withdrew index.html
 withdrew ก.pdf
 ```
 
-Both commands wait for as long as a related run takes, unless you add a limit such as `--wait 30s`.
+Each command waits for as long as a related run takes, unless you add a limit such as `--wait 30s`.
+A move has the same exit codes as a bundle.
 
 | Exit code | Meaning |
 |-|-|
@@ -45,9 +48,50 @@ Both commands wait for as long as a related run takes, unless you add a limit su
 | 5 | The disk failed as the bundle was being accepted. The next run installs all of it or none. |
 | 101 | The report couldn't be written, or the program crashed. The bundle may have been installed. |
 
+## Moving files
+OLD and NEW are spelled like lines of remove.txt. If OLD is a folder, each file below it goes to the
+same place below NEW, which may exist already. Emptied folders stay. Moved files and folders keep
+their permissions, but a folder that's already there keeps its own.
+
+```console
+$ mkdir -p ministry/news
+$ echo '<a href="news">news</a>' > ministry/index.html
+$ echo '<a href="../index.html">home</a>' > ministry/news/index.html
+$ publish move ministry news 2570/news
+moved news/index.html -> 2570/news/index.html
+updated 2570/news/index.html
+updated index.html
+$ cat ministry/index.html
+<a href="2570/news/">news</a>
+```
+
+Every working link leads to the same file afterward. A link to a folder leads to the first that
+exists of index.html, index.htm and index.shtml.
+- An address that will still be right is left alone, and so are one that was broken and `<base>`.
+- In any other, only the path is replaced. A path from the top stays one, and a relative path
+  becomes the shortest from its base. All but ASCII letters, digits and `-._~/` are percent-encoded.
+- A link to a folder then names the file's folder, with a slash, if that leads to the file.
+  Otherwise it names the file.
+
+A refused move changes nothing, and lists all of its reasons:
+
+| Line | Reason |
+|-|-|
+| `PAGE -> /link` | The link needs rewriting, and is an include by `file=`, or in a page that can't be edited in place. |
+| `OLD: there's no such file to move` | OLD is missing, or is a folder without files. |
+| `NAME: something is already there` | A file's new name is taken, or a needed folder's name is taken by something else. |
+| `NAME: only plain files can be moved` | There's a symbolic link or the like at or below OLD. |
+
+A page in UTF-16 can't be edited in place. Nor can one in ISO-2022-JP, Shift_JIS, Big5, GBK, GB18030
+or EUC-KR, if any of its other characters is spelled with an ASCII byte, as many are. UTF-8, TIS-620
+and all other charsets can be, even if they're damaged. NOTES.md has two rare exceptions.
+
+It's an error if either name is the site's top or one that a bundle couldn't use, if they're the
+same or one is inside the other, or if a new extension would change how a file's links are read.
+
 ## Setting up a site
 - `SITE` has to be the folder that the web server serves as `/`. If a folder above its real
-  location holds a `.publish` folder, both commands exit with 2, name that outer site and write
+  location holds a `.publish` folder, each command exits with 2, names that outer site and writes
   nothing. A site is recognized only once a command has run on it and made `.publish/`, so begin
   with `publish check SITE`. Until then, a department's folder would be taken for the whole site.
   If you ran a command on the wrong folder, remove the `.publish/` that it made there.
@@ -62,19 +106,23 @@ Both commands wait for as long as a related run takes, unless you add a limit su
 - Every department has to be able to read the whole site and to write in `.publish/`. With separate
   accounts, use a shared group and folders of mode 2775, or a default ACL. That goes for `check`
   too, which makes lock files.
+- Keep a site in one group. A new file takes the group of a file made in `.publish/`, so in a folder
+  that's closed to all but another group, the web server may be unable to read it.
 - Whatever the umask, a new folder gets the read, write and execute bits of the folder that holds
   it, and a new file gets that folder's read and write bits. So do `.publish/` and its locks.
   Existing folders and replaced files keep their permissions, so use `chmod` on any that are already
   too private, including a `.publish/` that you made by hand.
 - Keep the site on one local file system, and run `publish check` at boot.
 - Leave `.publish/drafts/` to the program. An interrupted bundle is finished from there.
+- Have everyone upgrade together. This version finishes an older one's bundles, but a version without
+  `move` takes this one's plans for damaged, and exits with 2 for as long as one is in progress.
 
 ## What's protected
 In a .shtml page, the address in `<!--#include virtual="…" -->` or `<!--#include file="…" -->` is a
 link, unless it has a `$`. `<base>` doesn't apply to it, and in other pages it's only a comment. A
 link to a folder needs its index.html, index.htm or index.shtml. NOTES.md lists the other links.
 
-These are outside the program's protection, so a withdrawal can break them:
+These are outside the program's protection, so a withdrawal or a move can break them:
 - Links to or through a symbolic link.
 - Links to a folder whose index has any other name, such as index.php.
 - Links in places that aren't searched: scripts, PDFs, PHP, `srcdoc`, form actions, `<param>`, and
@@ -88,6 +136,11 @@ on whatever they link to, before the change or after it. Each is a kernel lock o
 hash of the decoded name chooses, and they're taken in ascending order. The bundle is then judged
 against the files themselves, so a removal reads every page, which takes about 2 s for 50,000. An
 accepted bundle is copied to `.publish/`, its plan is saved, and its files are renamed into place.
+
+A move is a bundle that adds copies under the new names and the rewritten pages, and withdraws the
+old names. It reads every page to find out what to lock, again once it has those locks, and a third
+time as it's judged. It also locks OLD, and the folders that it makes for OLD's. The disk needs room
+for the copies. Rewriting all of 40,000 pages of 15 KB takes about 20 s and 1 GB of memory.
 
 ## What's proved, and what's tested
 The proofs begin with a bundle that has been read. Those about the whole site suppose that listing
@@ -123,7 +176,19 @@ Installing is proved:
 - `submit` succeeds only after that. It judges a bundle only when none of the unfinished plans that
   it found under its locks conflicts with them.
 
+For moves, these are proved:
+- A move is judged and installed as a bundle, so all of the above holds for it. Turning it into that
+  bundle, with the right files, links and locks, is only tested.
+- That bundle is worked out while locks are held, and is installed only if they're all that it asks
+  for. A refused move never reaches the code that installs.
+- A link leads to the file that it names, or else to the first index file that exists.
+- Each link in a page that worked leads to the same file afterward. That's checked for every page in
+  every move, by reading the page as it will be, and a move that fails the check is refused. That
+  moves aren't refused needlessly is only tested.
+
 These are only tested:
+- That a move changes nothing in a page but its links' paths, and how it spells the new ones.
+- That a move and the changes that race with it act as if they had come one at a time.
 - Reading a bundle, listing the site, and finding a page's links and where they lead.
 - That a folder inside a known site is turned away, with nothing written.
 - What's printed, the exit codes, and the list that `check` gives.
@@ -134,10 +199,10 @@ These are only tested:
   is that unrelated bundles don't wait, and that runs don't deadlock.
 - Saving and finding plans, and recovery from a kill or from a simulated power cut or failing disk.
 
-Two scripts compare the built program with a separate model, test/model.py. test/histories.py checks
+Three scripts compare the built program with a separate model, test/model.py. test/histories.py checks
 each line that it prints to standard output and each file, on sites with old broken links, style
-sheets, `<base>`, includes, full addresses, TIS-620 and damaged UTF-8. test/departments.py races and
-kills real processes under mixed umasks, and checks that their reports and the site are those of the
-bundles taken one at a time.
+sheets, `<base>`, includes, full addresses, TIS-620 and damaged UTF-8. test/moves.py does the same
+for moves. test/departments.py races and kills real processes under mixed umasks, and checks that
+their reports and the site are those of the bundles and moves taken one at a time.
 
 Departments with separate accounts haven't been tried.
