@@ -177,8 +177,8 @@ Installing is proved:
   it found under its locks conflicts with them.
 
 For moves, these are proved:
-- A move is judged and installed as a bundle, so all of the above holds for it. Turning it into that
-  bundle, with the right files, links and locks, is only tested.
+- A move is installed only as a bundle, which is judged and installed like any other. Turning it into
+  that bundle, with the right files and links, is only tested.
 - That bundle is worked out while locks are held, and is installed only if they're all that it asks
   for. A refused move never reaches the code that installs.
 - A link leads to the file that it names, or else to the first index file that exists.

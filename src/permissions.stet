@@ -20,6 +20,14 @@ pub fn make_folders(top: io.Folder, folder: Str, durable: Bool = true) {
 // Makes a moved folder, or finishes making it. A run that dies can leave it with just the mode's
 // lower bits, and then only its owner can do the rest.
 pub fn make_folder_like(top: io.Folder, folder: Str, origin: Str) {
+  claim never uses files except [
+    files.read,
+    io.Folder.make_folders,
+    file_details.copy_permissions,
+    file_details.set_metadata,
+    FileControl.set_attribute,
+  ]
+
   // Once a move has emptied a folder, someone may remove it by hand.
   original = file_details.metadata_in(top, origin) else return
   parent = names.parent(folder)
