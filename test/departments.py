@@ -38,7 +38,7 @@ def test_spellings_share_a_lock():
     assert waiter.communicate()[0] == "a.html -> /ก.pdf\nb.html -> /ก.pdf\n"
 
 
-def has_serial_order(site, runs, final):
+def has_serial_order(site, runs, final, tried=None):
     """Whether taking these runs one at a time, in some order, gives their outcomes and `final`.
 
     Each is a bundle or a move, and its outcome. A kill can cut a report short, and a run that was killed
@@ -46,6 +46,13 @@ def has_serial_order(site, runs, final):
     """
     if not runs:
         return site == final
+
+    # Unrelated runs reach the same state in any order, and it only needs trying once.
+    tried = set() if tried is None else tried
+    state = (frozenset(site.files.items()), site.folders, tuple(map(id, runs)))
+    if state in tried:
+        return False
+    tried.add(state)
 
     for position, (bundle, outcome) in enumerate(runs):
         expected, after = site.apply(bundle)
@@ -56,8 +63,8 @@ def has_serial_order(site, runs, final):
 
         # A run that changes nothing can't affect the rest, so no other place for it need be tried.
         if after == site and outcome != KILLED:
-            return has_serial_order(site, others, final)
-        if has_serial_order(after, others, final):
+            return has_serial_order(site, others, final, tried)
+        if has_serial_order(after, others, final, tried):
             return True
     return site == final and all(outcome == KILLED for _, outcome in runs)
 
