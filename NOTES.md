@@ -1,10 +1,7 @@
 # Notes
 
 ## Open questions
-- **Should a move rewrite the relative links in an included file?** It does, since an included file
-  is read as a page of its own. But a browser resolves them from the page that includes it. If
-  dept/head.html has `logo.png` and moves to inc/, that becomes `../dept/logo.png`, which is right
-  for a page in dept/, and may not be for a deeper one. Paths from the top are always safe.
+None.
 
 ## Rules that must always hold
 1. No completed change leaves a local link pointing at a missing file, even if other departments
@@ -20,11 +17,14 @@
 8. A command that's given a folder inside a known site changes nothing.
 9. Who can read a published file never depends on the umask of whoever published it.
 10. After a move, every link that worked leads to the same file, and nothing in any file has changed
-    but those links' paths.
+    but those links' paths. A link that only reaches the file through a forwarding page doesn't count
+    as leading to it.
 11. A move never loses or undoes an edit that another department submits at the same moment, and
     together they break no link.
 12. A move that's refused changes nothing, and one that's cut off is either finished later or was
     never begun. Rules 5 and 6 hold for moves too.
+13. After a move with `--forward`, a moved page's old address takes a visitor to that page in its new
+    place. Without the option, nothing is left there.
 
 ## Other rules
 - An old broken link in a page that the bundle leaves alone doesn't refuse it. All links in the
@@ -78,3 +78,9 @@
   .xhtml and .svg, or between any two that aren't pages.
 - A move takes turns with every change below OLD, and below a folder that it makes for one of OLD's.
   It starts again if a new page has come to link to its files, so a stream of those can delay it.
+- A move rewrites an included file's relative links from that file's own address.
+- With `--forward`, a link to a folder is also rewritten if a forwarding page would answer it, as when
+  index.html becomes index.htm. If that link can't be rewritten, the move is refused.
+- Forwarding pages go in after the moved and updated files, and before the other old names are
+  withdrawn. Among themselves, they replace a page before the pages that it links to or includes.
+- A forwarding page keeps the page's permissions in the way that a moved file does.

@@ -130,6 +130,9 @@ These are outside the program's protection, so a withdrawal or a move can break 
 - Links that depend on the web server's rewrites, or on which page includes them. An included file
   is read as a page of its own, at its own address.
 
+So in included files, write paths from the top, such as `/logo.png`. A move rewrites their relative
+links from the included file's own address, but a browser follows them from the page that includes it.
+
 ## How it works
 A bundle takes exclusive locks on the files that it changes, and shared locks on their folders and
 on whatever they link to, before the change or after it. Each is a kernel lock on one byte, which a
