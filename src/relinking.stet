@@ -11,14 +11,23 @@ pub type Renaming {
   pub readonly new_names: Map<Name, Name>,
 }
 
-pub fn Renaming.new(take before: Set<Name>, take new_names: Map<Name, Name>) -> Renaming {
+// `forwarded` are the old names that forwarding pages will have. One of those can answer a link to
+// its folder, ahead of the file that the link should lead to.
+pub fn Renaming.new(
+  take before: Set<Name>,
+  take new_names: Map<Name, Name>,
+  forwarded: Set<Name> = Set(),
+) -> Renaming {
   claim identical(result.before, before) and identical(result.new_names, new_names)
   claim every file: Name {
     result.after.has(file)
-      == ((before.has(file) and not new_names.has(file)) or new_names.values().has(file))
+      == ((before.has(file) and not new_names.has(file))
+        or new_names.values().has(file)
+        or forwarded.has(file))
   }
 
-  after = before.difference(Set.of(new_names.keys())).union(Set.of(new_names.values()))
+  var after = before.difference(Set.of(new_names.keys())).union(Set.of(new_names.values()))
+  after.add_all(forwarded)
   Renaming { before, after, new_names }
 }
 

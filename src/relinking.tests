@@ -1,16 +1,18 @@
-// `files` are the site's other files, and `moves` are written as "a>b c>d".
+// `files` are the site's other files, and `moves` are written as "a>b c>d". "a>>b" leaves a
+// forwarding page.
 fn relinked_bytes(page: Str, contents: [u8], files: Str, moves: Str) -> List<u8> {
-  var before = Set<Name>(), new_names = Map<Name, Name>()
+  var before = Set<Name>(), new_names = Map<Name, Name>(), forwarded = Set<Name>()
   for file in "{page} {files}".words() { before.add(file) }
   for move in moves.words() {
     (from, some(to)) = move.cut('>') else panic("a move has two names")
     before.add(from)
-    new_names[from] = to
+    new_names[from] = to.trim_prefix(">")
+    if to.starts_with(">") { forwarded.add(from) }
   }
 
   format = pages.format_of(page) else panic("not a page")
   hosts = ["moi.example", "ก.ไทย"].map(host => links.host_of(host))
-  outcome = relink(page, format, contents, hosts, Renaming(before, new_names))
+  outcome = relink(page, format, contents, hosts, Renaming(before, new_names, forwarded))
   expect outcome.is_edited == (outcome.contents != contents)
   outcome.contents
 }
@@ -55,6 +57,14 @@ test "a link to a folder names the file's folder if that leads to it, and otherw
 test "a link to a folder keeps its index file when a preferred one moves in" {
   expect address_after("/n/", "a.html>n/index.html", files: "n/index.htm") == "/n/index.htm"
   expect address_after("/n/", "a.html>n/index.shtml", files: "n/index.htm") == "/n/"
+}
+
+test "no link is left leading to a forwarding page" {
+  expect address_after("a.html", "d/a.html>>e/a.html") == "../e/a.html"
+  expect address_after("/n/", "n/index.html>>m/index.html") == "/m/"
+  expect address_after("/n/", "n/index.html>>n/index.htm") == "/n/index.htm"
+  expect address_after("/n/", "n/index.htm>>n/index.html") == "/n/"
+  expect address_after("/n/", "n/index.htm>>a.htm", files: "n/index.html") == "/n/"
 }
 
 test "an include by file= can stay, but can't be rewritten" {
