@@ -141,14 +141,15 @@ fn host_size(reference: Str) -> Int {
 const plain_in_path =
   ascii_set_where(c => c.is_letter() or c.is_digit() or c is '-' | '.' | '_' | '~' | '/')
 
+pub fn escape_path(path: Str) -> Text { system.raw_name_bytes(path).percent_encode(plain_in_path) }
+
 // Returns the path to put in a local link's address, so that it leads to `link`. One that starts
 // from the site's top still will, and any other is the shortest from this base.
 pub fn Base.path_to(self, link: Link, address: Str) -> Text {
   slash = if link.is_folder and not link.path.is_empty() { "/" } else { "" }
   target = "{link.path}{slash}"
   is_from_top = without_web_scheme(clean(address))?.starts_with("/") == true
-  path = if is_from_top { "/{target}" } else { @relative_path(target) }
-  system.raw_name_bytes(path).percent_encode(plain_in_path)
+  escape_path(if is_from_top { "/{target}" } else { @relative_path(target) })
 }
 
 // A browser goes up through the base as it's spelled, where a part may be empty or escaped.

@@ -1,0 +1,17 @@
+// The page that a moved page can leave at its old address.
+import ./links
+import ./names { Name }
+import ./pages
+
+// Only HTML can send a visitor on.
+pub fn can_forward(name: Str) -> Bool { pages.format_of(name) is some(:html | :shtml) }
+
+// The path is fully escaped, so nothing in a name can be taken for markup.
+pub fn page_for(new_name: Name) -> List<u8> {
+  path = links.escape_path("/{new_name}")
+  concat([
+    `<!DOCTYPE html><meta charset="utf-8">`,
+    "<meta http-equiv=\"refresh\" content=\"0; url={path}\">",
+    "<a href=\"{path}\">This page has moved.</a>\n",
+  ])
+}
