@@ -31,15 +31,21 @@ claim never uses files except [
 type Command =
   | submit(site: cli.File, bundle: cli.File, Options)  // install a bundle, or refuse it
   // move a file or a folder, and its links
-  | move(site: cli.File, old: Text, new: Text, Options)
+  | move(site: cli.File, old: Text, new: Text, MoveOptions)
   | check(site: cli.File, Options)  // list the site's broken links
 
 data Options {
   wait: Duration?,  // give up if other bundles are still in the way after this long
 }
 
+data MoveOptions {
+  wait: Duration?,  // give up if other bundles are still in the way after this long
+  forward: Bool,    // leave a forwarding page at each HTML page's old address
+}
+
 Command is cli.Cli
 Options is cli.Cli
+MoveOptions is cli.Cli
 
 table Exit   | code: u8 {
   done       | 0
@@ -76,13 +82,15 @@ fn main() -> u8 {
 
 fn run(command: Command) -> Exit {
   match command {
-    :submit(site, bundle, options) => submit(site.path(), bundle.path(), options.deadline())
-    :move(site, from, to, options) => move(site.path(), Move(from, to), options.deadline())
-    :check(site, options) => check(site.path(), options.deadline())
+    :submit(site, bundle, options) =>
+      submit(site.path(), bundle.path(), deadline_after(options.wait))
+    :move(site, from, to, options) =>
+      move(site.path(), Move(from, to, options.forward), deadline_after(options.wait))
+    :check(site, options) => check(site.path(), deadline_after(options.wait))
   }
 }
 
-fn Options.deadline(self) -> MonotonicTime { Clock.monotonic() + (@wait else forever) }
+fn deadline_after(wait: Duration?) -> MonotonicTime { Clock.monotonic() + (wait else forever) }
 
 fn submit(site_path: Path, bundle_path: Path, deadline: MonotonicTime) -> Exit {
   site = Site.open(site_path)
@@ -115,11 +123,12 @@ fn report_refusal(refusal: Refusal) -> Exit {
 
 fn move(site_path: Path, request: Move, deadline: MonotonicTime) -> Exit {
   done = publishing.move(Site.open(site_path), request, deadline)
-  for from in names.sorted(done.bundle.change.removed.keys()) {
+  for from in names.sorted(done.moved) {
     Console.print("moved {names.to_url_path(from)} -> {names.to_url_path(request.new_name(from))}")
   }
 
   for page in names.sorted(done.updated) { Console.print("updated {names.to_url_path(page)}") }
+  for page in names.sorted(done.forwarded) { Console.print("forwarded {names.to_url_path(page)}") }
   :done
 }
 

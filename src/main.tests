@@ -1229,3 +1229,113 @@ test "a move finishes an interrupted bundle first, and rewrites that bundle's pa
     }
   })
 }
+
+fn expect_forwarding_page(old_name: Str, path: Str) {
+  expect read_file("site/{old_name}") == """
+    <!DOCTYPE html><meta charset="utf-8"><meta http-equiv="refresh" content="0; url={path}"><a href="{path}">This page has moved.</a>
+
+    """
+}
+
+test "a page leaves a forwarding page, which is then a page like any other" with scenarios {
+  files: [(Str, Str)] = [
+    ("index.html", `<a href="news/ก.html">notice</a>`),
+    ("news/ก.html", `<a href="../index.html">home</a>`),
+  ]
+  with_files(files, () => {
+    expect run_command("move site news/ก.html archive/ก.html --forward") == CommandResult {
+      stdout: "moved news/ก.html -> archive/ก.html\nupdated index.html\nforwarded news/ก.html\n",
+    }
+
+    expect_forwarding_page("news/ก.html", "/archive/%E0%B8%81.html")
+    expect read_file("site/index.html") == `<a href="archive/%E0%B8%81.html">notice</a>`
+    expect read_file("site/archive/ก.html") == `<a href="../index.html">home</a>`
+
+    write_file("b/remove.txt", "index.html\narchive/ก.html\n")
+    expect run_command("submit site b") == refusal_of("news/ก.html -> /archive/ก.html\n")
+    expect run_command("move site archive 2570") == CommandResult {
+      stdout: "moved archive/ก.html -> 2570/ก.html\nupdated index.html\nupdated news/ก.html\n",
+    }
+
+    expect_forwarding_page("news/ก.html", "/2570/%E0%B8%81.html")
+    expect_misfit("2570/ก.html news/ก.html --forward", "news/ก.html: something is already there\n")
+
+    write_file("c/add/news/ก.html", "another notice")
+    write_file("d/remove.txt", "news/ก.html")
+    (bundle, stdout) = each(("c", "published news/ก.html\n"), ("d", "withdrew news/ก.html\n"))
+    expect run_command("submit site {bundle}") == CommandResult { stdout }
+  })
+}
+
+test "only HTML pages leave forwarding pages" with scenarios {
+  files: [(Str, Str)] = [
+    ("index.html", `<a href="tax/rates.shtml">rates</a>`),
+    ("tax/Guide.HTM", `<a href="form.pdf">form</a>`),
+    ("tax/rates.shtml", `<link rel="stylesheet" href="s.css"><a href="../index.html">home</a>`),
+    ("tax/form.pdf", "form\n"),
+    ("tax/s.css", `h1 { color: red }`),
+    ("tax/seal.svg", `<svg xmlns="http://www.w3.org/2000/svg"/>`),
+  ]
+  with_files(files, () => {
+    expect run_command("move site tax dept/tax --forward --wait 5s") == CommandResult {
+      stdout: """
+        moved tax/Guide.HTM -> dept/tax/Guide.HTM
+        moved tax/form.pdf -> dept/tax/form.pdf
+        moved tax/rates.shtml -> dept/tax/rates.shtml
+        moved tax/s.css -> dept/tax/s.css
+        moved tax/seal.svg -> dept/tax/seal.svg
+        updated dept/tax/rates.shtml
+        updated index.html
+        forwarded tax/Guide.HTM
+        forwarded tax/rates.shtml
+
+        """,
+    }
+
+    expect_forwarding_page("tax/Guide.HTM", "/dept/tax/Guide.HTM")
+    expect_forwarding_page("tax/rates.shtml", "/dept/tax/rates.shtml")
+    expect site_contents().count((name, _) => name.starts_with("tax/")) == 2
+
+    expect run_command("move site dept/tax/form.pdf forms/tax.pdf --forward") == CommandResult {
+      stdout: "moved dept/tax/form.pdf -> forms/tax.pdf\nupdated dept/tax/Guide.HTM\n",
+    }
+
+    expect read_file("site/dept/tax/form.pdf") is none
+    expect run_command("check site") == CommandResult {}
+  })
+}
+
+test "only a move takes --forward" with scenarios {
+  with_departments(() => {
+    outcome = run_command("{each("check site", Department.cites_old_form.command())} --forward")
+    expect outcome.exit_code == 2 and outcome.stdout == "" and read_file("site/a.html") is none
+  })
+}
+
+test "a link to a folder still leads to its page, and not to the forwarding page" with scenarios {
+  with_files([("index.html", "<a href=d/>"), ("d/index.html", "<a href=./>")], () => {
+    expect run_command("move site d/index.html d/index.htm --forward").exit_code == 0
+    expect read_file("site/index.html") == "<a href=d/index.htm>"
+    expect read_file("site/d/index.htm") == "<a href=index.htm>"
+    expect_forwarding_page("d/index.html", "/d/index.htm")
+  })
+}
+
+test "a forwarding page doesn't excuse a link that can't be rewritten" with scenarios {
+  with_files([("a.shtml", `<!--#include file="head.html" -->`), ("head.html", "head")], () => {
+    expect_no_move(
+      "head.html top.html --forward",
+      1,
+      "a.shtml -> /head.html\n",
+      "refused: the move can't rewrite the links in 1 page",
+    )
+  })
+}
+
+test "forwarding pages are listed in the order of their names' bytes" with scenarios {
+  with_files([("d/ก.htm", ""), ("d/a/b.htm", ""), ("d/a.htm", ""), ("x.htm", "")], () => {
+    expect run_command("move site x.htm d/%A1.htm").exit_code == 0
+    expect run_command("move site d e --forward").stdout
+      .ends_with("forwarded d/a.htm\nforwarded d/a/b.htm\nforwarded d/%A1.htm\nforwarded d/ก.htm\n")
+  })
+}

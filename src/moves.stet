@@ -1,7 +1,8 @@
 // Turns a move into a bundle: the files under their new names, the pages whose links change, and
-// the old names to withdraw.
+// the old names to withdraw, or to replace with forwarding pages.
 import ./bundle { Bundle, Origins }
 import ./changes { Change, Pages }
+import ./forwarding
 import ./links
 import ./locks { Needs }
 import ./names { Name }
@@ -10,7 +11,7 @@ import ./relinking { Renaming, Stuck }
 import ./site { Site }
 
 // Neither name is the site's top, and neither is the other or inside it.
-pub type Move { from: Name, to: Name }
+pub type Move { from: Name, to: Name, forwards: Bool }
 
 pub table Mistake | message: Str {
   overlapping     | "the two names can't be the same, or inside each other"
@@ -19,13 +20,13 @@ pub table Mistake | message: Str {
 
 pub data InvalidMove { subject: Name, mistake: Mistake }
 
-pub fn Move.new(from_line: Str, to_line: Str) -> Move {
+pub fn Move.new(from_line: Str, to_line: Str, forwards: Bool) -> Move {
   (from, to) = (bundle.publishable_name(from_line), bundle.publishable_name(to_line))
   if from == to or names.folders_above(to).has(from) or names.folders_above(from).has(to) {
     fail InvalidMove { subject: from, mistake: :overlapping }
   }
 
-  Move { from, to }
+  Move { from, to, forwards }
 }
 
 pub fn Move.new_name(self, name: Str) -> Name { "{@to}{name[@from.size..]}" }
@@ -50,7 +51,9 @@ pub data Proposal {
   bundle: Bundle,
   needs: Needs,
   refusal: Refusal?,
-  updated: List<Name>,  // the pages whose contents change, by their final names
+  moved: List<Name>,      // by their old names
+  updated: List<Name>,    // the pages whose links change, by their final names
+  forwarded: List<Name>,  // the old names that get forwarding pages
 }
 
 pub fn Move.propose(self, site: Site) -> Proposal {
@@ -58,25 +61,32 @@ pub fn Move.propose(self, site: Site) -> Proposal {
   new_names = @find_files(site, edit refusal.obstacles)
   find_taken(site, new_names.values(), edit refusal.obstacles)
 
+  moved = new_names.keys()
+  forwarded = moved.filter(name => @forwards and forwarding.can_forward(name))
   var edits = Edits {}
   if not new_names.is_empty() {
     files = site.list_files()
-    renaming = Renaming(Set.of(files), new_names)
+    renaming = Renaming(Set.of(files), new_names, Set.of(forwarded))
     for from, to in new_names { edits.add_move(from, to) }
     for file in files {
       edits.relink(site, file, renaming) catch Stuck(stuck) { refusal.stuck[file] = stuck.links }
     }
   }
 
+  updated = edits.contents.keys()
+  for name in forwarded { edits.forward(name, @new_name(name)) }
+
   // If another run could make one of the new folders, it would choose that folder's permissions.
-  origins = @origins(site, new_names.keys())
+  origins = @origins(site, moved)
   var needs = locks.for_change(edits.change, edits.replaced)
   needs.exclusive.add(@from)
   needs.exclusive.extend(origins.folders.keys())
 
   is_refused = not refusal.stuck.is_empty() or not refusal.obstacles.is_empty()
   Proposal {
-    updated: edits.contents.keys(),
+    moved,
+    updated,
+    forwarded,
     bundle: Bundle.of_move(site.path, edits.change, edits.contents, origins),
     needs,
     refusal: if is_refused { refusal } else { none },
@@ -119,7 +129,7 @@ fn find_taken(site: Site, files: [Name], edit obstacles: Map<Name, Obstacle>) {
   }
 }
 
-// `replaced` has the present links of the pages that change, and `contents` what's rewritten.
+// `replaced` has the present links of the pages that change, and `contents` what's written anew.
 type Edits {
   change: Change = Change {},
   replaced: Pages = Map(),
@@ -129,6 +139,14 @@ type Edits {
 fn Edits.add_move(edit self, from: Name, to: Name) {
   @change.removed.add(from)
   @change.added[to] = []
+}
+
+// Replaces a moved page instead of withdrawing it. The forwarding page is read and judged like any.
+fn Edits.forward(edit self, from: Name, to: Name) {
+  page = forwarding.page_for(to)
+  _ = @change.removed.swap_remove(from)
+  @change.added[from] = pages.links_in(from, :html, page, [])
+  @contents[from] = page
 }
 
 fn Edits.relink(edit self, site: Site, file: Name, renaming: Renaming) {
