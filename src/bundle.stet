@@ -24,7 +24,7 @@ pub table Mistake   | message: Str {
 pub data InvalidBundle { subject: Text, mistake: Mistake }
 
 // The old name of each file and folder that a move makes, by its new name. A folder comes after the
-// one that holds it.
+// one that holds it. A forwarding page is its own origin, since it takes over from the page there.
 pub data Origins { files: Map<Name, Name> = Map(), folders: Map<Name, Name> = Map() }
 
 // `page_contents` keeps the bytes that the links came from, so that those are what gets published
@@ -36,7 +36,7 @@ pub type Bundle {
   pub readonly origins: Origins = Origins {},
 }
 
-// A move's files come from the site itself, apart from the pages that it has rewritten.
+// A move's files come from the site itself, apart from the pages that it has written.
 pub fn Bundle.of_move(
   site: Path,
   take change: Change,

@@ -1339,3 +1339,16 @@ test "forwarding pages are listed in the order of their names' bytes" with scena
       .ends_with("forwarded d/a.htm\nforwarded d/a/b.htm\nforwarded d/%A1.htm\nforwarded d/ก.htm\n")
   })
 }
+
+test "a forwarding page keeps the permissions that the page had" with scenarios {
+  with_folder_to_move(() => {
+    mode = each(0o600, 0o444, 0o2755)
+    main_host().run_function(() => {
+      file_details.set_metadata(io.Folder.open_to_edit("site"), "d/a.html", mode: mode)
+    })
+
+    expect run_command("move site d e --forward").exit_code == 0
+    expect_forwarding_page("d/a.html", "/e/a.html")
+    expect mode_of("site/d/a.html") == mode and mode_of("site/e/a.html") == mode
+  })
+}

@@ -77,7 +77,7 @@ pub fn Move.propose(self, site: Site) -> Proposal {
   for name in forwarded { edits.forward(name, @new_name(name)) }
 
   // If another run could make one of the new folders, it would choose that folder's permissions.
-  origins = @origins(site, moved)
+  origins = @origins(site, moved, forwarded)
   var needs = locks.for_change(edits.change, edits.replaced)
   needs.exclusive.add(@from)
   needs.exclusive.extend(origins.folders.keys())
@@ -109,14 +109,17 @@ fn Move.find_files(self, site: Site, edit obstacles: Map<Name, Obstacle>) -> Map
   new_names
 }
 
-fn Move.origins(self, site: Site, files: [Name]) -> Origins {
+fn Move.origins(self, site: Site, files: [Name], forwarded: [Name]) -> Origins {
   // The others are above `from`, and aren't moving.
   folders = locks.folders_of(Set.of(files)).keys().filter(folder => folder.size >= @from.size)
   to_make = folders.sorted().filter(folder => site.kind_of(@new_name(folder)) is none)
-  Origins {
+  var origins = Origins {
     files: Map.of(files, name => (@new_name(name), name)),
     folders: Map.of(to_make, name => (@new_name(name), name)),
   }
+
+  for name in forwarded { origins.files[name] = name }
+  origins
 }
 
 fn find_taken(site: Site, files: [Name], edit obstacles: Map<Name, Obstacle>) {
