@@ -27,6 +27,8 @@ pub data InvalidBundle { subject: Text, mistake: Mistake }
 // one that holds it. A forwarding page is its own origin, since it takes over from the page there.
 pub data Origins { files: Map<Name, Name> = Map(), folders: Map<Name, Name> = Map() }
 
+pub fn Origins.is_forwarding(self, name: Name) -> Bool { @files.get(name) == name }
+
 // `page_contents` keeps the bytes that the links came from, so that those are what gets published
 // even if someone edits a page while the bundle waits for its locks.
 pub type Bundle {

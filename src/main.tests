@@ -1352,3 +1352,49 @@ test "a forwarding page keeps the permissions that the page had" with scenarios 
     expect mode_of("site/d/a.html") == mode and mode_of("site/e/a.html") == mode
   })
 }
+
+const section_move = "move site d e --forward"
+
+// The home page and a page of the section both include the section's header.
+const section: List<(Text, Text)> = [
+  ("index.shtml", "<!--#include virtual=d/head.html --><a href=d/page.shtml>"),
+  ("d/head.html", "<img src=logo.png>"),
+  ("d/logo.png", "logo"),
+  ("d/page.shtml", "<!--#include virtual=head.html --><a href=/>"),
+]
+
+fn with_section(scene: fn()) {
+  with_files([], () => {
+    for (name, contents) in section { write_file("site/{name}", contents) }
+    scene()
+  })
+}
+
+// Whether each of the section's files, in that list's order, no longer has what it had.
+fn section_changes() -> List<Bool> {
+  section.map(((name, contents)) => read_file("site/{name}") != contents)
+}
+
+fn section_has_arrived() -> Bool {
+  section[1..].all(((name, contents)) => read_file("site/e{name[1..]}") == contents)
+}
+
+test "wherever a move stops, old addresses work and no page includes a forwarding page"
+    with scenarios {
+  with_section(() => {
+    operation = each(1..=2 * most_operations)
+    (outcome, paused) = sim.pause_at_file_operation(
+      operation,
+      1m,
+      () => run_command(section_move),
+      _ => {
+        [home, head, logo, page] = section_changes() else panic("there are four files")
+        expect logo <= head <= page <= home <= section_has_arrived()
+        if head { expect_forwarding_page("d/head.html", "/e/head.html") }
+        if page { expect_forwarding_page("d/page.shtml", "/e/page.shtml") }
+      },
+    )
+    expect outcome.exit_code == 0
+    if operation == 2 * most_operations { expect paused is none }
+  })
+}

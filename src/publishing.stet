@@ -162,8 +162,18 @@ fn plan_for(change: Change, replaced: Pages, needs: Needs, origins: Origins) -> 
 
   var removed = copy replaced
   removed.retain((name, _) => change.removed.has(name))
+
+  // A forwarding page takes the old page away, so it waits as a withdrawal does. Otherwise a page
+  // that includes the old one would include the redirect.
+  var forwarded: Pages = Map()
+  for name, old_links in replaced {
+    if change.added.has(name) and origins.is_forwarding(name) { forwarded[name] = old_links }
+  }
+
+  var published = order.targets_first(change.added, Set.of(replaced.keys()))
+  published.retain(name => not forwarded.has(name))
   Plan {
-    published: order.targets_first(change.added, Set.of(replaced.keys())),
+    published: published + order.targets_last(forwarded),
     withdrawn: order.targets_last(removed),
     needs,
     origins,
