@@ -144,8 +144,12 @@ pub fn finish(site: Site, plan: Plan, held: Held) {
   // A file that's moved into a folder would be lost along with that folder in a power cut.
   folders = locks.folders_of(Set.of(plan.published)).keys()
   site.folder.sync_all(folders)
+  first_forwarding = plan.published.find_where(name => plan.origins.is_forwarding(name))
   for position, name in plan.published {
     invariant every done in plan.published[..position] { is_in_place(done) }
+
+    // The forwarding pages come last, and are a stage of their own, since they take old pages away.
+    if position == first_forwarding { site.folder.sync_all(folders) }
 
     // A draft that's gone was moved by an earlier run, unless the site lacks it too.
     if site.folder.exists("{draft}/{position}") or not site.folder.exists(name) {

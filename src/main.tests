@@ -1398,3 +1398,41 @@ test "wherever a move stops, old addresses work and no page includes a forwardin
     if operation == 2 * most_operations { expect paused is none }
   })
 }
+
+test "whatever fails, a page gives way to its forwarding page only once it has safely moved"
+    with scenarios {
+  set_time_limit(120s)
+  with_section(() => {
+    set_mode("site/d/page.shtml", 0o640)
+    before = site_contents()
+    code = simulate(() => run_command(section_move)).exit_code
+    power_loss()
+    [home, head, _, page] = section_changes() else panic("there are four files")
+    if head or page { expect home and section_has_arrived() }
+
+    expect run_command("check site").exit_code == 0
+    if site_contents() == before {
+      expect code is 2 | 5 | 137 | 143
+      return
+    }
+
+    expect code is 0 | 4 | 5 | 137 | 143
+    expect section_has_arrived() and not section_changes().has(false)
+    expect_forwarding_page("d/head.html", "/e/head.html")
+    expect_forwarding_page("d/page.shtml", "/e/page.shtml")
+    expect mode_of("site/d/page.shtml") == 0o640
+  })
+}
+
+// A simulation seldom cuts the power at just the moment that shows this.
+test "a power cut never keeps a forwarding page and loses its target" with scenarios {
+  with_files([("d/a.html", "notice"), ("e/other", "")], () => {
+    most_changes = 60
+    (changes, seed) = (each(0..=most_changes), each(1..=16))
+    main_host().edit_disk(disk => { disk.power_loss_after = changes })
+    code = run_command("move site d e --forward").exit_code
+    if changes == most_changes { expect code == 0 }
+    main_host().edit_disk(disk => disk.restart(seed))
+    expect read_file("site/d/a.html") == "notice" or read_file("site/e/a.html") == "notice"
+  })
+}
