@@ -1436,3 +1436,25 @@ test "a power cut never keeps a forwarding page and loses its target" with scena
     expect read_file("site/d/a.html") == "notice" or read_file("site/e/a.html") == "notice"
   })
 }
+
+test "a move with --forward and a related change act as if one came after the other"
+    with scenarios {
+  set_time_limit(120s)
+  forwarding_move = "move site d/index.html e/a.html --forward"
+  other = each(
+    "submit site edits",
+    "submit site cites",
+    "submit site withdraws",
+    "move site e/a.html b.html --forward",
+  )
+  (first, second) = each((forwarding_move, other), (other, forwarding_move))
+  with_files([("d/index.html", "notice")], () => {
+    write_file("edits/add/d/index.html", "edited")
+    write_file("cites/add/a.html", "<a href=d/>")
+    write_file("withdraws/remove.txt", "d/index.html")
+
+    // Which empty lock files get made depends on how often a move has to start again.
+    for number in 0..256 { write_file("site/.publish/locks/{number}", "") }
+    check_concurrent(first, second)
+  })
+}

@@ -88,7 +88,7 @@ def test_serial_orders_are_told_apart():
 
 def command_for(change, folder, bundle_folder):
     if isinstance(change, Move):
-        return ["move", folder, *change]
+        return ["move", folder, *change.arguments()]
     return ["submit", folder, write_bundle(bundle_folder, change)]
 
 
@@ -117,7 +117,7 @@ def shared_mode(path):
     return 0o2775 if path.is_dir() else 0o664
 
 
-def test_races_and_kills(seeds, move_count):
+def test_races_and_kills(seeds, move_count, may_forward=False):
     rivals_refused = 0
     for seed in seeds:
         dice = random.Random(seed)
@@ -126,7 +126,7 @@ def test_races_and_kills(seeds, move_count):
         set_shared_modes(folder)
         for turn in range(5):
             bundles = [random_bundle(dice, site) for _ in range(8 - move_count)]
-            bundles += [random_move(dice, site) for _ in range(move_count)]
+            bundles += [random_move(dice, site, may_forward) for _ in range(move_count)]
             commands = [
                 command_for(each, folder, f"{seed}/{turn}-{n}") for n, each in enumerate(bundles)
             ]
@@ -156,3 +156,4 @@ test_spellings_share_a_lock()
 test_serial_orders_are_told_apart()
 test_races_and_kills(range(30), move_count=0)
 test_races_and_kills(range(30, 60), move_count=3)
+test_races_and_kills(range(60, 90), move_count=3, may_forward=True)

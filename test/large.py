@@ -48,3 +48,10 @@ expect("check site", 0, 0)
 expect("move site 2570/กอง0 กอง0", 0, len(PAGES[::50]) + PAGE_COUNT)
 expect("submit site remove-form", 1, PAGE_COUNT)
 expect("submit site remove-all", 0, PAGE_COUNT + 1)
+
+# Every page is moved, updated and forwarded, and then its forwarding page is updated too.
+for page, following in zip(PAGES, PAGES[1:] + PAGES[:1]):
+    write(f"site/เก่า/{page}", f'{body}<a href="/เก่า/{following}">')
+expect("move site เก่า ใหม่ --forward", 0, 3 * PAGE_COUNT)
+expect("move site ใหม่ 2571", 0, 3 * PAGE_COUNT)
+expect("check site", 0, 0)

@@ -1,7 +1,7 @@
 """A plain model of the program, written from SPEC.md, README.md and NOTES.md.
 
 It judges the whole site each time, and reads pages with Python's own parser and URL functions. It
-knows only the kinds of link that samples.py writes.
+knows only the kinds of link that samples.py writes, and those in a forwarding page.
 """
 import posixpath
 import re
@@ -12,6 +12,10 @@ from typing import NamedTuple
 from urllib.parse import quote, unquote, urljoin, urlsplit
 
 HOST = "ministry.example"
+FORWARDING_PAGE = (
+    '<!DOCTYPE html><meta charset="utf-8"><meta http-equiv="refresh" content="0; url=PATH">'
+    '<a href="PATH">This page has moved.</a>\n'
+)
 
 
 class Bundle(NamedTuple):
@@ -22,6 +26,10 @@ class Bundle(NamedTuple):
 class Move(NamedTuple):
     old: str  # as it's spelled on the command line
     new: str
+    forwards: bool = False
+
+    def arguments(self):
+        return [self.old, self.new] + ["--forward"] * self.forwards
 
 
 class Outcome(NamedTuple):
@@ -84,7 +92,12 @@ class Site(NamedTuple):
         moved = {name: new + name[len(old) :] for name in self.files if is_at(name, old)}
         folders = {folder for name in moved.values() for folder in folders_above(name)}
         final = {name: moved.get(name, name) for name in self.files}
-        renamed = Site(dict.fromkeys(final.values()), self.folders | folders)
+        forwarding = {
+            name: FORWARDING_PAGE.replace("PATH", quote("/" + moved[name])).encode()
+            for name in moved
+            if move.forwards and name.lower().endswith((".html", ".htm", ".shtml"))
+        }
+        renamed = Site(dict.fromkeys(final.values()) | forwarding, self.folders | folders)
 
         files, stuck = {}, set()
         for name in self.files:
@@ -101,7 +114,8 @@ class Site(NamedTuple):
             return Outcome(1, sorted(problems)), self
         updated = [final[name] for name in self.files if files[final[name]] != self.files[name]]
         done = lines("moved {}", map(" -> ".join, moved.items())) + lines("updated {}", updated)
-        return Outcome(0, sorted(done)), Site(files, renamed.folders)
+        done += lines("forwarded {}", forwarding)
+        return Outcome(0, sorted(done)), Site(files | forwarding, renamed.folders)
 
 
 def is_at(name, place):
@@ -110,6 +124,7 @@ def is_at(name, place):
 
 # What comes before an address, which may be inside a comment.
 OPENING = rb"""<!-- <|/\* url|<base href="|(?:href|src)="|url\('|@import '|(?:virtual|file)=["']"""
+OPENING += rb'|content="0; url='
 ADDRESS = re.compile(rb"""(%s)((?:https?:)?//[^/"'?#]*)?([^"'?#]*)""" % OPENING)
 
 
@@ -228,6 +243,8 @@ class Addresses(HTMLParser):
                 self.base = value
             elif name in ["href", "src"]:
                 self.addresses.append(value)
+            elif tag == "meta" and name == "content":
+                self.addresses.append(value.removeprefix("0; url="))
             elif name == "style":
                 self.add_css(value)
 

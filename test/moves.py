@@ -1,9 +1,10 @@
 #!/usr/bin/env python3
 """Takes sites through runs of moves, and compares each outcome and each byte with the model's.
 
-An argument sets the number of sites.
+An argument sets the number of sites. As many again have moves with --forward.
 """
 import random
+import re
 import sys
 from collections import Counter
 from urllib.parse import unquote
@@ -32,6 +33,19 @@ def expect_links_followed(site, move, after):
         assert wanted <= files_reached(after, final_name(page, move)), (site, move, page)
 
 
+def expect_old_addresses_work(site, move, after):
+    """Goes to each address that a moved page had, as a visitor with a bookmark would."""
+    folders = [f"/{folder}{slash}" for folder in site.folders for slash in ["", "/"]]
+    for address in ["/", *folders, *(f"/{name}" for name in site.files)]:
+        page = site.answer(address)
+        if page and page.endswith(("html", "htm")) and final_name(page, move) != page:
+            landed = after.answer(address)
+            if landed == page:
+                refresh = re.search(r'"refresh" content="0; url=(.*?)"', after.files[page].decode())
+                landed = after.answer(unquote(refresh[1]))
+            assert landed == final_name(page, move), (site, move, address)
+
+
 def cases_in(site, move, outcome, after):
     """Says of each case that the test is meant to reach whether this run did."""
     is_done = outcome.exit_code == 0
@@ -53,6 +67,11 @@ def cases_in(site, move, outcome, after):
         "a page with a full address is edited": any(HOST in decode(page) for page in pages),
         "a TIS-620 page is edited": any(charset_of(page) == "cp874" for page in pages),
         "a damaged page is edited": any("\ufffd" in decode(page) for page in pages),
+        "a page is forwarded": any(line.startswith("forwarded") for line in outcome.lines),
+        "a forwarding page is edited": any(b"has moved" in page for page in pages),
+        "a forwarding page moves": any(
+            b"has moved" in site.files[name] and final_name(name, move) != name for name in versions
+        ),
         "an include refuses": not is_done and any(" -> " in line for line in outcome.lines),
         "a name is taken": any("already there" in line for line in outcome.lines),
         "there's nothing to move": any("no such file" in line for line in outcome.lines),
@@ -60,18 +79,20 @@ def cases_in(site, move, outcome, after):
 
 
 reached = Counter()
-for seed in range(SITE_COUNT):
+for seed in range(2 * SITE_COUNT):
     dice = random.Random(seed)
     site = random_site(dice)
     folder = write_site(f"{seed}/site", site)
     for number in range(MOVES_PER_SITE):
-        move = random_move(dice, site)
+        move = random_move(dice, site, may_forward=seed >= SITE_COUNT)
         expected, after = site.move(move)
-        outcome = run("move", folder, *move)
+        outcome = run("move", folder, *move.arguments())
         assert outcome == expected, (seed, number, site, move, outcome, expected)
         assert Site.read(folder) == after, (seed, number, site, move, Site.read(folder), after)
         if outcome.exit_code == 0:
             expect_links_followed(site, move, after)
+            if move.forwards:
+                expect_old_addresses_work(site, move, after)
         reached.update(cases_in(site, move, outcome, after))
         site = after
 

@@ -51,7 +51,7 @@ def random_bundle(dice, site):
     return Bundle(files, [spell(dice, name) for name in removed])
 
 
-def random_move(dice, site):
+def random_move(dice, site, may_forward):
     def is_used(place):
         return any(is_at(name, place) for name in site.files)
 
@@ -59,7 +59,7 @@ def random_move(dice, site):
         old, new = dice.sample(dice.choice(PLACES), 2)
         is_likely = is_used(old) and new not in site.files
         if not is_at(old, new) and not is_at(new, old) and (is_likely or dice.random() < 0.1):
-            return Move(spell(dice, old), spell(dice, new))
+            return Move(spell(dice, old), spell(dice, new), may_forward and dice.random() < 0.7)
 
 
 def random_names(dice, count):
