@@ -57,6 +57,17 @@ pub data Proposal {
 }
 
 pub fn Move.propose(self, site: Site) -> Proposal {
+  // With the option, an HTML page's old name stays on the site. All other old names are withdrawn.
+  claim if succeeds {
+    every name in result.moved {
+      if @forwards and forwarding.can_forward(name) {
+        result.bundle.change.added.has(name) and not result.bundle.change.removed.has(name)
+      } else {
+        result.bundle.change.removed.has(name)
+      }
+    }
+  }
+
   var refusal = Refusal {}
   new_names = @find_files(site, edit refusal.obstacles)
   find_taken(site, new_names.values(), edit refusal.obstacles)
@@ -67,14 +78,26 @@ pub fn Move.propose(self, site: Site) -> Proposal {
   if not new_names.is_empty() {
     files = site.list_files()
     renaming = Renaming(Set.of(files), new_names, Set.of(forwarded))
-    for from, to in new_names { edits.add_move(from, to) }
+    for from, to in new_names {
+      invariant every name, _ in new_names { _rest.has(name) or edits.change.removed.has(name) }
+
+      edits.add_move(from, to)
+    }
+
     for file in files {
+      invariant every name in moved { edits.change.removed.has(name) }
+
       edits.relink(site, file, renaming) catch Stuck(stuck) { refusal.stuck[file] = stuck.links }
     }
   }
 
   updated = edits.contents.keys()
-  for name in forwarded { edits.forward(name, @new_name(name)) }
+  for at, name in forwarded {
+    invariant every done in forwarded[..at] { edits.change.added.has(done) }
+    invariant every file in moved { edits.change.removed.has(file) != forwarded[..at].has(file) }
+
+    edits.forward(name, @new_name(name))
+  }
 
   // If another run could make one of the new folders, it would choose that folder's permissions.
   origins = @origins(site, moved, forwarded)

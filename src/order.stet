@@ -20,7 +20,11 @@ pub fn targets_first(pages: Pages, existing: Set<Name>) -> List<Name> {
   ordered
 }
 
-pub fn targets_last(pages: Pages) -> List<Name> { targets_first(pages, Set()).reversed() }
+pub fn targets_last(pages: Pages) -> List<Name> {
+  claim every file: Name { result.has(file) == pages.has(file) }
+
+  targets_first(pages, Set()).reversed()
+}
 
 // Groups the files that can reach each other, with each group after those that it links to.
 fn circles(pages: Pages, files: [Name]) -> List<List<Name>> {

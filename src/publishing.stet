@@ -160,6 +160,13 @@ fn plan_for(change: Change, replaced: Pages, needs: Needs, origins: Origins) -> 
   proved require every name in change.removed { replaced.has(name) }
   claim is_plan_for(result, change) and identical(result.needs, needs)
 
+  // Once a forwarding page has replaced a page, nothing else is left to go in.
+  claim every at, name in result.published {
+    if origins.is_forwarding(name) and replaced.has(name) {
+      every later in result.published[at..] { origins.is_forwarding(later) }
+    }
+  }
+
   var removed = copy replaced
   removed.retain((name, _) => change.removed.has(name))
 
@@ -167,6 +174,14 @@ fn plan_for(change: Change, replaced: Pages, needs: Needs, origins: Origins) -> 
   // that includes the old one would include the redirect.
   var forwarded: Pages = Map()
   for name, old_links in replaced {
+    invariant every file: Name {
+      forwarded.has(file)
+        == (replaced.has(file)
+          and not _rest.has(file)
+          and change.added.has(file)
+          and origins.is_forwarding(file))
+    }
+
     if change.added.has(name) and origins.is_forwarding(name) { forwarded[name] = old_links }
   }
 
