@@ -3,7 +3,7 @@
 `publish` is a Linux command that lets departments change one static site at the same time. It
 installs a bundle of additions and removals, targets first, or refuses it and lists the pages that
 it would break. Unrelated bundles go ahead together, and related ones take turns. It also
-moves a file or a folder, and rewrites the links to it.
+moves a file or a folder, rewrites the links to it, and can leave forwarding pages behind.
 
 ## Running it
 Build it with `stet build -o tmp/publish`, and put that file on your PATH.
@@ -89,6 +89,28 @@ and all other charsets can be, even if they're damaged. NOTES.md has two rare ex
 It's an error if either name is the site's top or one that a bundle couldn't use, if they're the
 same or one is inside the other, or if a new extension would change how a file's links are read.
 
+## Forwarding old addresses
+Bookmarks, QR codes and search engines keep a page's old address. With `--forward`, each moved file
+that ends in .html, .htm or .shtml, in any case, leaves a forwarding page under its old name, with the
+permissions that it had. Other files leave nothing. The site's own links are still rewritten, so that
+none of those that worked goes through a forwarding page.
+
+```console
+$ mkdir office
+$ echo notice > office/a.html
+$ publish move office a.html 2570/ก.html --forward
+moved a.html -> 2570/ก.html
+forwarded a.html
+$ cat office/a.html
+<!DOCTYPE html><meta charset="utf-8"><meta http-equiv="refresh" content="0; url=/2570/%E0%B8%81.html"><a href="/2570/%E0%B8%81.html">This page has moved.</a>
+```
+
+From then on it's a page like any other, and a later move rewrites its links. So withdraw it along
+with the page that it leads to, or before you move that page back.
+
+An included file leaves one too. An include that the move can't see, such as one with a `$`, then
+puts the redirect into its own page, so mend those first.
+
 ## Setting up a site
 - `SITE` has to be the folder that the web server serves as `/`. If a folder above its real
   location holds a `.publish` folder, each command exits with 2, names that outer site and writes
@@ -141,9 +163,10 @@ against the files themselves, so a removal reads every page, which takes about 2
 accepted bundle is copied to `.publish/`, its plan is saved, and its files are renamed into place.
 
 A move is a bundle that adds copies under the new names and the rewritten pages, and withdraws the
-old names. It reads every page to find out what to lock, again once it has those locks, and a third
-time as it's judged. It also locks OLD, and the folders that it makes for OLD's. The disk needs room
-for the copies. Rewriting all of 40,000 pages of 15 KB takes about 20 s and 1 GB of memory.
+old names or replaces them with forwarding pages. It reads every page to find out what to lock, again
+once it has those locks, and a third time to judge any withdrawals. It also locks OLD, and the folders
+that it makes for OLD's. The disk needs room for the copies. Rewriting all of 40,000 pages of 15 KB
+takes about 20 s and 1 GB of memory.
 
 ## What's proved, and what's tested
 The proofs begin with a bundle that has been read. Those about the whole site suppose that listing
@@ -188,9 +211,14 @@ For moves, these are proved:
 - Each link in a page that worked leads to the same file afterward. That's checked for every page in
   every move, by reading the page as it will be, and a move that fails the check is refused. That
   moves aren't refused needlessly is only tested.
+- With `--forward`, that bundle publishes a file under each moved HTML page's old name, and withdraws
+  every other old name. Without it, it withdraws them all. Which files count as HTML is only tested.
+- A plan lists the files that are marked as forwarding pages after its other additions. Marking them,
+  and keeping to that order, are only tested.
 
 These are only tested:
 - That a move changes nothing in a page but its links' paths, and how it spells the new ones.
+- What a forwarding page holds, and that it leads to the moved page.
 - That a move and the changes that race with it act as if they had come one at a time.
 - Reading a bundle, listing the site, and finding a page's links and where they lead.
 - That a folder inside a known site is turned away, with nothing written.
@@ -202,10 +230,11 @@ These are only tested:
   is that unrelated bundles don't wait, and that runs don't deadlock.
 - Saving and finding plans, and recovery from a kill or from a simulated power cut or failing disk.
 
-Three scripts compare the built program with a separate model, test/model.py. test/histories.py checks
-each line that it prints to standard output and each file, on sites with old broken links, style
-sheets, `<base>`, includes, full addresses, TIS-620 and damaged UTF-8. test/moves.py does the same
-for moves. test/departments.py races and kills real processes under mixed umasks, and checks that
-their reports and the site are those of the bundles and moves taken one at a time.
+Three scripts compare the built program with a separate model, test/model.py. test/histories.py
+checks each line that it prints to standard output and each file, on sites with old broken links,
+style sheets, `<base>`, includes, full addresses, TIS-620 and damaged UTF-8. test/moves.py does the
+same for moves, with and without `--forward`. test/departments.py races and kills real processes
+under mixed umasks, and checks that their reports and the site are those of the bundles and moves
+taken one at a time.
 
 Departments with separate accounts haven't been tried.
