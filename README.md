@@ -213,8 +213,8 @@ For moves, these are proved:
   moves aren't refused needlessly is only tested.
 - With `--forward`, that bundle publishes a file under each moved HTML page's old name, and withdraws
   every other old name. Without it, it withdraws them all. Which files count as HTML is only tested.
-- A plan lists the files that are marked as forwarding pages after its other additions. Marking them,
-  and keeping to that order, are only tested.
+- A plan lists the replacements that are marked as forwarding pages after its other additions. Marking
+  them, and keeping to that order, are only tested.
 
 These are only tested:
 - That a move changes nothing in a page but its links' paths, and how it spells the new ones.
