@@ -53,3 +53,60 @@ Each was seen, and left as it was. In the first five, a withdrawal exits with 0 
    would then wait behind one that's only waiting.
 8. **Permissions.** Under umask 077, new files and folders are published so that only their owner
    can read them, and the lock files are as private. They could follow the site's folder instead.
+
+## 2027-01-07: review of moves, forwarding pages and includes
+
+### What was tried
+- About 60 odd sites: includes, `<base>`, charset labels, odd and very long names, ACLs, a site
+  inside a site, and moves that are repeated, chained or undone.
+- 30,000 moves over pages of random markup. None crashed, or changed a byte outside a link's path.
+- A kill, and then a disk error, at each of a move's file calls, with and without `--forward`: about
+  4,600 runs. Each left all of the old files or all of the new, as its exit code said.
+- 300 races of two moves and three bundles over one folder. No edit was lost, and no link broken.
+- Pages with 100,000 links to rewrite, which take under a second, and folders of 100,000 files.
+
+No web server or browser was at hand, and separate accounts still couldn't be tried.
+
+### Bugs, worst first
+None is fixed yet.
+1. **Links in an included file such as menu.inc aren't protected.** index.shtml has
+   `<!--#include virtual="/menu.inc" -->`, and menu.inc has `<a href="/form.pdf">`. Withdrawing
+   form.pdf has to be refused, and moving it has to rewrite that link: rule 1 counts includes, and
+   README.md says that an included file is read as a page of its own. Both exit with 0 and leave the
+   link broken. A new menu.inc that links to a missing file is published too. `check` lists nothing.
+   NOTES.md's list of pages leaves such files out, but README.md gives no warning.
+2. **A move breaks a working link under an included `<base>`.** h.html has `<base href="/">`, and
+   a.shtml has `<!--#include virtual="/h.html" --><a href="news/f.pdf">`, which works. After
+   `publish move site a.shtml news/a.shtml` it must still lead to news/f.pdf (rule 10), as it would if
+   left alone. The move exits with 0 and rewrites it to `f.pdf`, which under that base is the missing
+   /f.pdf. `check` lists nothing. Likewise, if news/a.shtml includes h.html and has `href="f.pdf"`,
+   the top's f.pdf can be withdrawn. README.md only excludes the links in the included file.
+3. **A page with a server-side `echo` in an address can't be published.** A bundle's a.shtml has
+   `<a href="<!--#echo var="DOCUMENT_URI" -->?print=1">`, or `<img src="<!--#echo var='root' -->/a.pdf">`.
+   It should go in: the server fills that address in, as it does an include with a `$`. It's refused
+   with `a.shtml -> /<!--`, a link that no visitor is ever given.
+4. **Moving a large folder takes minutes.** news/ has 50,000 one-line pages and a one-byte picture for
+   each, 200 pages to a folder. `publish move site news archive --forward` should take seconds, since
+   copying and syncing the site takes 3 s, and `check` about 1 s. It took 151 s. A plain move of
+   25,000, 50,000 and 100,000 pictures took 7, 23 and 88 s. Unrelated bundles weren't held up.
+
+### For the owner to decide
+Each was seen, and exits with 0.
+1. **A page that's its own base.** n/a.html has `<base href="/n/a.html">` and `<a href="#top">`. After
+   moving n to m, the base is unchanged, as the ticket asks, so `#top` leads to the missing n/a.html.
+2. **A forwarding page can be included.** After h.html is moved with `--forward`, a bundle that was
+   prepared earlier and still includes /h.html is accepted, so its page sends visitors to the header.
+3. **An include is read as an address, where a server takes its bytes.** A TIS-620 page includes a
+   file whose name on the disk is in TIS-620 too, or a page has `file="a%20b.html"` for a file with
+   just that name. `check` calls the include broken, and the file can be withdrawn.
+4. **A slash at the end of NEW is dropped.** With no docs/ yet, `publish move site f.pdf docs/` makes a
+   file named `docs`. `mv` refuses that.
+5. **A department's default ACL is skipped.** If only hr/ has one that lets the web server read, a file
+   that's made there by hand gets it, and a published one doesn't. And a moved folder that had no
+   default ACL gains that of its new parent.
+6. **A rewritten link can meet a symbolic link.** With d/index.html as one, moving x/index.htm to
+   d/index.htm turns `x/` into `d/`, which a server answers with the symbolic link's file.
+7. **Permissions can be lost.** A page of mode 2754 is 754 once a move has updated it. If the disk fails
+   to set a copy's mode, the file is moved with mode 600, and the warning doesn't name it.
+8. **A space that begins a name is printed as it is.** Pasting the printed ` a.pdf` into remove.txt
+   withdraws `a.pdf` instead.
