@@ -169,55 +169,55 @@ that it makes for OLD's. The disk needs room for the copies. Rewriting all of 40
 takes about 20 s and 1 GB of memory.
 
 ## What's proved, and what's tested
-The proofs begin with a bundle that has been read. Those about the whole site suppose that listing
-it, looking up a file and finding a page's links give true answers about what the bundle has locked.
+The proofs cover only the links that the program finds. They suppose that it reads the bundle and the
+site correctly, which is only tested.
 
 Judging is proved:
 - A bundle is installed only if it breaks no link in the whole site, though only a part is read.
-- A refusal has each link in the whole site that the bundle would break, and no other. A bundle
-  that breaks none is refused only for a name that doesn't fit, and finding those is only tested.
+- A bundle's refusal has every link that it would break, and no other. A bundle that breaks none is
+  refused only for a name that doesn't fit the site. Finding those names is only tested.
 - A link counts as working just if it names a file, or a folder that has index.html, index.htm or
   index.shtml.
 - A refused bundle never reaches the code that installs, and judging it only reads. Taking its turn
   can still make lock files, and finish another bundle that was interrupted.
 
 Locking is proved:
-- A change asks for exclusive locks on just the files that it changes. It asks for shared ones on
-  just their folders, the files that could answer their old and new links, and those that could
-  answer a link in place of one that it withdraws.
-- So two changes' locks conflict just if one of them changes a name that the other locks.
-- A run asks the kernel for those locks in ascending order, and goes on only once it has them all.
-  They're enough for the pages as they are by then. That it keeps them to the end is only tested.
-- A change whose locks don't conflict with those alters nothing that the verdict depends on. If
-  both are accepted, together they break no link.
+- A bundle is installed only once it has exclusive locks on the files that it changes. It also has
+  shared locks on their folders, on what they link to before and after, and on any file that could
+  stand in for one that it withdraws, as index.htm can for index.html.
+- Those locks conflict only if one bundle changes a name that the other needs. That a run takes no
+  other locks, and keeps its own to the end, is only tested. A move does take a few more.
+- Every run takes its locks in the same order, and goes on only once it has them all.
+- Two bundles whose locks don't conflict can't alter each other's verdict. If both are accepted,
+  together they break no link.
 - Paths whose escapes are well formed and decode to the same bytes give the same name to lock. So do
   a plain name that has no `%` and its percent-encoded spelling.
 
 Installing is proved:
-- The plan lists just the bundle's additions and removals. That sorting them loses none is checked
-  on every call.
+- A bundle's plan, the list of what to put in and take out, has just its additions and removals. That
+  sorting them loses none is checked on every call.
 - Carrying out a plan moves in and withdraws only its files. Nothing is withdrawn until each
   addition's name is on the site, and the plan is kept until the last withdrawal. That a replaced
   file has its new version by then is only tested.
-- `submit` succeeds only after that. It judges a bundle only when none of the unfinished plans that
-  it found under its locks conflicts with them.
+- `submit` and `move` succeed only once the whole plan has been carried out.
+- A bundle isn't judged while an interrupted one that the program has found is in its way.
 
-For moves, these are proved:
-- A move is installed only as a bundle, which is judged and installed like any other. Turning it into
-  that bundle, with the right files and links, is only tested.
-- That bundle is worked out while locks are held, and is installed only if they're all that it asks
-  for. A refused move never reaches the code that installs.
+A move is turned into a bundle, and only parts of that are proved:
+- The bundle is judged and installed like any other. A refused move never reaches the code that
+  installs.
+- It's installed only if it was worked out while holding every lock that it needs.
 - A link leads to the file that it names, or else to the first index file that exists.
-- Each link in a page that worked leads to the same file afterward. That's checked for every page in
-  every move, by reading the page as it will be, and a move that fails the check is refused. That
-  moves aren't refused needlessly is only tested.
-- With `--forward`, that bundle publishes a file under each moved HTML page's old name, and withdraws
-  every other old name. Without it, it withdraws them all. Which files count as HTML is only tested.
-- A plan lists the replacements that are marked as forwarding pages after its other additions. Marking
-  them, and keeping to that order, are only tested.
+- When a page's links are rewritten, each that worked leads to the same file afterward. That's checked
+  on every call, by reading the page as it will be.
+- Without `--forward`, the bundle withdraws each moved file's old name. With it, an HTML page's old
+  name gets a new file instead.
+- The plan puts the files that are marked as forwarding pages after its other additions.
 
 These are only tested:
-- That a move changes nothing in a page but its links' paths, and how it spells the new ones.
+- That a move finds every file to move, and publishes each under its new name.
+- That it puts every page through the check above, and is refused if one fails, but never needlessly.
+- That it changes nothing in a page but its links' paths, and how it spells the new ones.
+- Which files get forwarding pages, and that those really go in last.
 - What a forwarding page holds, and that it leads to the moved page.
 - That a move and the changes that race with it act as if they had come one at a time.
 - Reading a bundle, listing the site, and finding a page's links and where they lead.
