@@ -110,3 +110,74 @@ Each was seen, and exits with 0.
    to set a copy's mode, the file is moved with mode 600, and the warning doesn't name it.
 8. **A space that begins a name is printed as it is.** Pasting the printed ` a.pdf` into remove.txt
    withdraws `a.pdf` instead.
+
+## 2027-01-07: review of waiting, shared folders and changes during a run
+
+### What was tried
+- Unrelated bundles with `--wait 0s` beside large ones that were running, just done or killed.
+  Bundles of 50,000 pages in one chain of links, and a site map with 50,000 links.
+- A bundle or a site that's replaced during a run, and SIGINT, SIGTERM or SIGHUP during 150 moves.
+  After `check`, each of those moves was whole or never begun.
+- About 90 odd pages, and odd spellings of remove.txt, the list of hosts and `--wait`.
+- 60 moves over 131 pages of real manuals, with 11,892 links, against Python's HTML parser. Each link
+  kept its file, and each refused withdrawal listed the right pages.
+- Files and folders that belong to others. The program ran as root without the capabilities that
+  override permissions, so the kernel checked them as it does for anyone.
+
+Real separate accounts are still untried. No web server or browser was at hand, so bugs 1 and 6 rest
+on how those are known to read a page.
+
+### Bugs, worst first
+None is fixed yet, and nor are the last review's.
+1. **A server-side directive inside a tag hides the tag's link.** a.shtml marks its menu with
+   `<a <!--#if expr="$DOCUMENT_URI = /a.shtml" -->class="on"<!--#endif --> href="/form.pdf">`, or has
+   `<a title="<!--#echo var="t" -->" href="/form.pdf">`. Every visitor gets a plain link to /form.pdf,
+   so withdrawing it has to be refused, and moving it has to rewrite the link (rules 1 and 10). Both
+   exit with 0 and break it. The page is also published when form.pdf is missing. `check` lists nothing.
+2. **A move loses a file if SITE is switched while it runs.** `cur` is a symbolic link to v1/, which has
+   5,000 pages and an f.pdf that holds "one". v2/f.pdf holds "two". Start `publish move cur f.pdf g.pdf`,
+   and 0.1 s later run `ln -sfn v2 cur`. The move should keep to one site, or fail. It exits with 0,
+   v1/f.pdf is gone, and v1/g.pdf holds "two", so "one" is nowhere. The same happens if the site's folder
+   is renamed and another takes its name while a move waits.
+3. **A change that a sticky folder forbids is accepted, and blocks other departments.** hr/ has mode
+   3775, and it and hr/a.html, which links to `/`, belong to someone else, so `rm hr/a.html` is denied.
+   A bundle that withdraws hr/a.html should exit with 2 and change nothing, as it does if hr/ is 2755.
+   It exits with 4. Then `check`, and a bundle that only replaces index.html, exit with 2 for all who
+   can't remove that page. Once root runs `check`, as at boot, the page is withdrawn after all. Replacing
+   or moving such a file gets stuck too, as does withdrawing one that has `chattr +i`.
+4. **An unrelated bundle is held up by an interrupted one.** Move a folder of 50,000 pages, and kill the
+   move once its plan is in `.publish/plans/`. Then submit just tax/x.html, which has no links, with
+   `--wait 0s`. It should take its usual 0.01 s (rule 5). It took 50 s, since it finished the move before
+   its own work. With 20,000 pages it took 7 s.
+5. **`--wait` runs out when nothing related is running.** One process submits a bundle of 3,000 pages in
+   hr/, and once that has exited, a bundle of just hr/p0.html with `--wait 0s`. Meanwhile three others
+   keep submitting tax/x.html. No page has a link. The hr/ bundles should always go in (rule 5), and do
+   when they're alone. The small one exited with 3, "gave up waiting", in 35 of 150 tries. With one other
+   process, it did in 2 of 60.
+6. **After an `<svg>` that isn't closed, a script is read as markup.** A page has
+   `<div><svg><path d=""/></div>`, where a browser ends the picture at `</div>`. If
+   `<script>s='<img src="'+u+'">';</script>` follows, the page should go in, but it's refused with
+   `a.html -> /'+u+'`. If `<script>x="<!--"</script><a href="f.pdf">` follows, withdrawing f.pdf should
+   be refused, but exits with 0. Both are right once `</svg>` is added.
+
+### For the owner to decide
+Each was seen, and exits with 0.
+1. **A bundle that's edited while it waits goes in mixed.** Its pages are published as they were when
+   it was submitted, and its other files as they are when its turn comes. So the first version of a
+   notice went in with the second version of its PDF.
+2. **An edit by hand after a crash is lost.** A move of n/ is killed, and someone then corrects n/5.pdf.
+   The next run publishes the earlier copy and deletes the corrected file.
+3. **A moved or replaced file changes owner.** If the web server reads a file of mode 660 as its owner,
+   and isn't in the group, it's shut out with no warning. That goes for another department's page that
+   a move only updates, too. README.md's advice covers only groups.
+4. **More links aren't searched for:** `<!--#fsize virtual="/form.pdf" -->` and `#flastmod`, which a move
+   leaves behind while it rewrites the link beside them; `og:image`; and those in `<noframes>` or
+   `<!--[if lt IE 9]>`. Nor are links in pages behind a symbolic link, such as a department's folder
+   that's kept elsewhere. README.md only excludes links to or through one.
+5. **A `<base>` is applied to links that come before it.** With `<link rel=stylesheet href="s.css">` and
+   then `<base href="/x/">`, s.css can be withdrawn, though a browser has asked for it by then. `check`
+   does list /x/s.css as broken.
+6. **A slip in the list of hosts is silent.** With `moi.example, www.moi.example`, `//moi.example` or
+   `*.example` there, the targets of links to moi.example can be withdrawn.
+7. **Hidden files in add/ are published,** such as `.git/config` and a Mac's `._a.html`, though those
+   beside add/ are ignored.
