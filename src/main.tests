@@ -1458,3 +1458,29 @@ test "a move with --forward and a related change act as if one came after the ot
     check_concurrent(first, second)
   })
 }
+
+fn repoint(link: Path, target: Path) {
+  main_host().run_function(() => {
+    io.remove(link)
+    file_details.make_symlink(target, link)
+  })
+}
+
+test "a move loses no file when SITE is pointed at another folder meanwhile" with scenarios {
+  with_files([("f.pdf", "one")], () => {
+    write_file("v2/f.pdf", "two")
+    repoint("cur", "site")
+
+    // The first operation opens SITE.
+    operation = each(2..=most_operations)
+    (outcome, switched) = sim.pause_at_file_operation(
+      operation,
+      1m,
+      () => run_command("move cur f.pdf g.pdf"),
+      _ => repoint("cur", "v2"),
+    )
+    if operation == most_operations { expect switched is none }
+    expect read_file(if outcome.exit_code == 0 { "site/g.pdf" } else { "site/f.pdf" }) == "one"
+    expect read_file("v2/f.pdf") == "two"
+  })
+}
