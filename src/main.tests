@@ -730,9 +730,9 @@ test "a bundle that couldn't be moved into place is never committed" with scenar
 }
 
 // The mode of the site's top, and of all that's below it.
-fn site_modes() -> Map<Name, Int> {
+fn site_modes(site: Path = "site") -> Map<Name, Int> {
   main_host().run_function(() => {
-    top = io.Folder.open_to_read("site")
+    top = io.Folder.open_to_read(site)
     var modes = Map.of_pairs([(Name(), file_details.metadata_of(top).mode)])
     for entry in top.walk(enter: _ => true) {
       found = file_details.metadata_in(top, entry.name) else panic("it was listed")
@@ -817,9 +817,9 @@ fn with_files(files: [(Str, Str)], scene: fn()) {
 }
 
 // The contents of each of the site's files, and none for anything else that's there.
-fn site_contents() -> Map<Name, List<u8>?> {
-  listed = site_modes().keys().filter(name => not names.is_reserved(name))
-  Map.of(listed, name => (name, read_file_bytes("site/{name}")))
+fn site_contents(site: Path = "site") -> Map<Name, List<u8>?> {
+  listed = site_modes(site).keys().filter(name => not names.is_reserved(name))
+  Map.of(listed, name => (name, read_file_bytes("{site}/{name}")))
 }
 
 test "a moved form takes its links along, and they protect it under its new name" with scenarios {
@@ -1483,4 +1483,65 @@ test "a move loses no file when SITE is pointed at another folder meanwhile" wit
     expect read_file(if outcome.exit_code == 0 { "site/g.pdf" } else { "site/f.pdf" }) == "one"
     expect read_file("v2/f.pdf") == "two"
   })
+}
+
+// The site is in `place`/v1, and is named by the link `place`/cur.
+fn write_linked_site(place: Path) {
+  write_file("{place}/v1/a.html", "<a href=d/f.pdf><a href=gone>")
+  write_file("{place}/v1/d/f.pdf", "one")
+  write_file("{place}/v1/inner/add/a.pdf", "")
+  repoint("{place}/cur", "v1")
+}
+
+// Each * is the folder that holds the site. `other/v2` would give each of these another outcome.
+table SiteCommand | text: Str                 | exit_code: Int {
+  checks          | "check */cur"             | 1
+  submits         | "submit */cur b"          | 0
+  moves           | "move */cur d e"          | 0
+  submits_a_part  | "submit */cur */v1/inner" | 2
+  checks_a_part   | "check */cur/d"           | 2
+}
+
+test "whenever SITE comes to name another folder, a command does just what it would have"
+    with scenarios {
+  set_time_limit(120s)
+  command = each(SiteCommand.all)
+  is_renamed = command.exit_code != 2 and each(false, true)
+  scenarios.run(main, autostart: false, () => {
+    write_file("b/add/a.html", "<a href=d/g.pdf>")
+    write_file("b/add/d/g.pdf", "new")
+    write_file("b/remove.txt", "d/f.pdf")
+    for place in ["calm", "busy"] {
+      write_linked_site("./{place}")
+      write_file("{place}/v1/.publish/hosts", "")
+    }
+
+    write_file("other/v2/d/f.pdf", "two")
+    set_mode("other/v2/d", 0o555)
+    other_before = (site_modes("other/v2"), site_contents("other/v2"))
+    expected = run_command(command.text.replace("*", "calm"))
+    expect expected.exit_code == command.exit_code
+
+    // The first operation opens SITE.
+    operation = each(2..=2 * most_operations)
+    (outcome, switched) = sim.pause_at_file_operation(
+      operation,
+      1m,
+      () => run_command(command.text.replace("*", "busy")),
+      _ => if is_renamed {
+        swap_folders("busy/v1", "other/v2")
+      } else {
+        repoint("busy/cur", "../other/v2")
+      },
+    )
+    if operation == 2 * most_operations { expect switched is none }
+    if is_renamed and switched is not none { swap_folders("busy/v1", "other/v2") }
+    expect outcome == CommandResult { ..expected, stderr: expected.stderr.replace("calm", "busy") }
+    expect site_contents("busy/v1") == site_contents("calm/v1")
+    expect (site_modes("other/v2"), site_contents("other/v2")) == other_before
+  })
+}
+
+fn swap_folders(one: Path, other: Path) {
+  expect main_host().run_function(() => io.swap(one, other))
 }
