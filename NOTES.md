@@ -25,6 +25,7 @@ None.
     never begun. Rules 5 and 6 hold for moves too.
 13. After a move with `--forward`, a moved page's old address takes a visitor to that page in its new
     place. Without the option, nothing is left there.
+14. A command changes only one site, and uses only that site's files and its own bundle.
 
 ## Other rules
 - An old broken link in a page that the bundle leaves alone doesn't refuse it. All links in the

@@ -117,6 +117,8 @@ puts the redirect into its own page, so mend those first.
   nothing. A site is recognized only once a command has run on it and made `.publish/`, so begin
   with `publish check SITE`. Until then, a department's folder would be taken for the whole site.
   If you ran a command on the wrong folder, remove the `.publish/` that it made there.
+- A command keeps to the folder that `SITE` named when it began, even if that folder is then renamed,
+  or `SITE` is a symbolic link that's pointed elsewhere.
 - If pages link to the site by its full address, list its host names in `SITE/.publish/hosts`, one
   to a line. Otherwise those links count as another site's, and aren't protected.
 - Have pages name their charset, which is always believed. A page that names none and isn't valid
@@ -222,6 +224,7 @@ These are only tested:
 - That a move and the changes that race with it act as if they had come one at a time.
 - Reading a bundle, listing the site, and finding a page's links and where they lead.
 - That a folder inside a known site is turned away, with nothing written.
+- That a command keeps to one folder when `SITE` is switched.
 - What's printed, the exit codes, and the list that `check` gives.
 - That each file gets the right contents, and the order among the additions and among the removals.
 - That files and folders get the right permissions, under any umask and after a crash.

@@ -32,7 +32,7 @@ pub fn Origins.is_forwarding(self, name: Name) -> Bool { @files.get(name) == nam
 // `page_contents` keeps the bytes that the links came from, so that those are what gets published
 // even if someone edits a page while the bundle waits for its locks.
 pub type Bundle {
-  folder: io.Folder,
+  pub readonly folder: io.Folder? = none,  // a move has none
   pub readonly change: Change = Change {},
   page_contents: Map<Name, List<u8>> = Map(),
   pub readonly origins: Origins = Origins {},
@@ -40,35 +40,36 @@ pub type Bundle {
 
 // A move's files come from the site itself, apart from the pages that it has written.
 pub fn Bundle.of_move(
-  site: Path,
   take change: Change,
   take page_contents: Map<Name, List<u8>>,
   take origins: Origins,
 ) -> Bundle {
-  Bundle { folder: io.Folder.open_to_read(site), change, page_contents, origins }
+  Bundle { change, page_contents, origins }
 }
 
 pub fn Bundle.read(path: Path, hosts: [Text]) -> Bundle {
-  var bundle = Bundle { folder: io.Folder.open_to_read(path) }
-  parts = bundle.folder.list_names()
+  folder = io.Folder.open_to_read(path)
+  var bundle = Bundle {}
+  parts = folder.list_names()
   for part in parts {
     // A misspelled remove.txt mustn't pass for a bundle that withdraws nothing.
     if part != additions and part != removals and not part.starts_with(".") {
-      fail InvalidBundle { subject: bundle.folder.name_of(part), mistake: :unexpected }
+      fail InvalidBundle { subject: folder.name_of(part), mistake: :unexpected }
     }
   }
 
-  if parts.has(additions) { bundle.read_additions(hosts) }
-  if parts.has(removals) { bundle.read_removals() }
+  if parts.has(additions) { bundle.read_additions(folder, hosts) }
+  if parts.has(removals) { bundle.read_removals(folder) }
   if bundle.change.added.is_empty() and bundle.change.removed.is_empty() {
-    fail InvalidBundle { subject: bundle.folder.name, mistake: :empty }
+    fail InvalidBundle { subject: folder.name, mistake: :empty }
   }
 
+  bundle.folder = folder
   bundle
 }
 
-fn Bundle.read_additions(edit self, hosts: [Text]) {
-  entries = @folder.walk(additions, _ => true)
+fn Bundle.read_additions(edit self, folder: io.Folder, hosts: [Text]) {
+  entries = folder.walk(additions, _ => true)
   for entry in entries {
     name = entry.name
     if mistake_in(name, entry.stat.kind) is some(mistake) {
@@ -77,7 +78,7 @@ fn Bundle.read_additions(edit self, hosts: [Text]) {
 
     if entry.stat.kind is :folder { continue }
     if pages.format_of(name) is some(format) {
-      contents = @folder.read("{additions}/{name}")
+      contents = folder.read("{additions}/{name}")
       @change.added[name] = pages.links_in(name, format, contents, hosts)
       @page_contents[name] = contents
     } else {
@@ -93,8 +94,8 @@ fn mistake_in(name: Str, kind: FileKind) -> Mistake? {
   if kind is :file | :folder { none } else { :not_plain }
 }
 
-fn Bundle.read_removals(edit self) {
-  listed = @folder.read_text(removals)
+fn Bundle.read_removals(edit self, folder: io.Folder) {
+  listed = folder.read_text(removals)
   for line in listed.trim_prefix("\u{feff}").lines() {
     if line.is_blank() { continue }
     name = name_on(line)
@@ -126,11 +127,15 @@ pub fn publishable_name(argument: Str) -> Name {
 }
 
 // Writes the contents of one of the added files to `file`.
-pub fn Bundle.copy_to(self, name: Str, file: io.File) {
+pub fn Bundle.copy_to(self, name: Str, file: io.File, site: io.Folder) {
   if @page_contents.get(name) is some(contents) {
     file.add(contents)
   } else {
-    source = @folder.open(@origins.files.get(name) else "{additions}/{name}")
+    source = match @folder {
+      some(folder) => folder.open("{additions}/{name}")
+      none => site.open(@origins.files.get(name) else panic("a move's other files are moved ones"))
+    }
+
     source.fail_if_changed(() => source.read_with(piece => file.add(piece)))
   }
 }

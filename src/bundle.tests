@@ -21,7 +21,7 @@ test "a page is published as it was when its links were read" {
   Fs.write_file("b/add/a.html", "checked")
   bundle = Bundle.read("b", [])
   Fs.write_file("b/add/a.html", "<a href=unchecked>")
-  bundle.copy_to("a.html", io.open_to_write("out"))
+  bundle.copy_to("a.html", io.open_to_write("out"), io.Folder.open_or_create("site"))
   expect io.read_text("out") == "checked"
 }
 

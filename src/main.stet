@@ -95,7 +95,7 @@ fn deadline_after(wait: Duration?) -> MonotonicTime { Clock.monotonic() + (wait 
 fn submit(site_path: Path, bundle_path: Path, deadline: MonotonicTime) -> Exit {
   site = Site.open(site_path)
   bundle = Bundle.read(bundle_path, site.hosts)
-  if io.is_within(bundle_path, site_path) or io.is_within(site_path, bundle_path) {
+  if bundle.folder is some(folder) and site.overlaps(folder) {
     return report(:failed, "the bundle and the site can't be inside each other")
   }
 

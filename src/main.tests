@@ -1523,7 +1523,7 @@ test "whenever SITE comes to name another folder, a command does just what it wo
     expect expected.exit_code == command.exit_code
 
     // The first operation opens SITE.
-    operation = each(2..=2 * most_operations)
+    operation = each(2..=most_operations)
     (outcome, switched) = sim.pause_at_file_operation(
       operation,
       1m,
@@ -1534,7 +1534,7 @@ test "whenever SITE comes to name another folder, a command does just what it wo
         repoint("busy/cur", "../other/v2")
       },
     )
-    if operation == 2 * most_operations { expect switched is none }
+    if operation == most_operations { expect switched is none }
     if is_renamed and switched is not none { swap_folders("busy/v1", "other/v2") }
     expect outcome == CommandResult { ..expected, stderr: expected.stderr.replace("calm", "busy") }
     expect site_contents("busy/v1") == site_contents("calm/v1")

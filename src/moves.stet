@@ -110,7 +110,7 @@ pub fn Move.propose(self, site: Site) -> Proposal {
     moved,
     updated,
     forwarded,
-    bundle: Bundle.of_move(site.path, edits.change, edits.contents, origins),
+    bundle: Bundle.of_move(edits.change, edits.contents, origins),
     needs,
     refusal: if is_refused { refusal } else { none },
   }

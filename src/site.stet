@@ -2,7 +2,7 @@
 import file_details
 import io
 import system { FileKind }
-import unix { FileInfo }
+import unix { FileControl, FileInfo }
 import ./changes {
   Change, Pages, Snapshot, depends_on, endangers, has_link, is_referrer, judges_alike,
 }
@@ -14,26 +14,23 @@ import ./permissions
 // Lists the site's own host names, one to a line.
 const hosts_file: Text = "{names.state_folder}/hosts"
 
-pub type Site {
-  pub readonly path: Path,
-  pub readonly folder: io.Folder,
-  pub readonly hosts: List<Text>,
-}
+// It keeps no Path, since the one that it was opened by may come to name another site.
+pub type Site { pub readonly folder: io.Folder, pub readonly hosts: List<Text> }
 
 // The folder is only a part of the site at `outer`, whose other pages and locks it wouldn't see.
 pub data InsideSite { folder: Text, outer: Text }
 
 pub fn Site.open(path: Path) -> Site {
   folder = io.Folder.open_to_edit(path)
-  if outermost_site_above(path) is some(outer) { fail InsideSite { folder: folder.name, outer } }
+  if outermost_site_above(folder) is some(outer) { fail InsideSite { folder: folder.name, outer } }
 
   listed = folder.read_text(hosts_file) catch io.Error { reason: :missing, .. } { "" }
-  Site { path, folder, hosts: listed.trim_prefix("\u{feff}").words().map(listed_host) }
+  Site { folder, hosts: listed.trim_prefix("\u{feff}").words().map(listed_host) }
 }
 
 // Returns that site's real path.
-fn outermost_site_above(path: Path) -> Text? {
-  var folder = io.real_path(path), outermost: Text? = none
+fn outermost_site_above(top: io.Folder) -> Text? {
+  var folder = real_path_of(top), outermost: Text? = none
   while folder != "/" {
     parent: Text = names.parent(folder)
     folder = if parent.is_empty() { "/" } else { parent }
@@ -42,6 +39,23 @@ fn outermost_site_above(path: Path) -> Text? {
   }
 
   outermost
+}
+
+// Whether either of the two is the other or inside it.
+pub fn Site.overlaps(self, other: io.Folder) -> Bool {
+  (ours, theirs) = (real_path_of(@folder), real_path_of(other))
+  is_within(ours, theirs) or is_within(theirs, ours)
+}
+
+fn is_within(path: Str, folder: Str) -> Bool { "{path}/".starts_with("{folder.trim_suffix("/")}/") }
+
+fn real_path_of(folder: io.Folder) -> Text {
+  match FileInfo.real_path_of(folder.handle) {
+    :ok(path) => path
+    // Without /proc, there's only the name to go by.
+    :failed(:unsupported) => io.real_path(system.any_path(folder.name))
+    :failed(reason) => fail folder.error("", reason)
+  }
 }
 
 // An entry may be a whole address that was pasted from a browser.
@@ -218,12 +232,17 @@ pub fn Site.check_writable(self, folder: Str) {
     fail @folder.error(nearest, :cross_device)
   }
 
-  // The site's top is the one name that isn't inside it.
-  path = @path.inside(nearest) else @path
-  if FileInfo.check_access(path, :write) is :failed(reason) { fail @folder.error(nearest, reason) }
+  access =
+    @in_folder(nearest, opened => FileControl.check_write_access_in(opened.handle, [], false))
+  if access is :failed(reason) { fail @folder.error(nearest, reason) }
   if nearest != folder and not permissions.could_use_new_folder(@folder, folder) {
     fail @folder.error(folder, :denied)
   }
+}
+
+// The site's top is the one folder that isn't a subfolder.
+fn Site.in_folder<T: Owned>(self, name: Str, ask: fn(io.Folder) -> T) -> T {
+  if name.is_empty() { ask(@folder) } else { ask(@folder.subfolder(name)) }
 }
 
 // Returns all that's at or below this name, apart from folders.

@@ -16,6 +16,10 @@ from samples import random_bundle, random_move, random_site
 KILLED = Outcome(-signal.SIGKILL, [])
 
 
+def lock_key(name):
+    return int.from_bytes(hashlib.sha256(name.encode()).digest()[:8], "big") >> 2
+
+
 def test_spellings_share_a_lock():
     os.mkdir("site")
     assert run("submit", "site", write_bundle("form", Bundle({"ก.pdf": b""}, []))).exit_code == 0
@@ -27,7 +31,7 @@ def test_spellings_share_a_lock():
     def exit_codes(*bundles):
         return [run("submit", "site", bundle, "--wait", "0s").exit_code for bundle in bundles]
 
-    key = int.from_bytes(hashlib.sha256("ก.pdf".encode()).digest()[:8], "big") >> 2
+    key = lock_key("ก.pdf")
     with open(f"site/.publish/locks/{key % 256}", "r+") as locks:
         fcntl.lockf(locks, fcntl.LOCK_EX, 1, key)
         assert exit_codes(plain, escaped, withdraw, unrelated) == [3, 3, 3, 0]
@@ -36,6 +40,22 @@ def test_spellings_share_a_lock():
         assert waiter.stderr.readline() == "publish: waiting for /ก.pdf\n"
         assert exit_codes(plain, escaped) == [0, 0]
     assert waiter.communicate()[0] == "a.html -> /ก.pdf\nb.html -> /ก.pdf\n"
+
+
+def test_a_waiting_move_keeps_to_its_site():
+    ours, theirs = (Site({"d/f.pdf": text}, frozenset(["d"])) for text in [b"one", b"two"])
+    write_site("current", ours)
+    write_site("next", theirs)
+    key = lock_key("d")
+    os.mkdir("current/.publish/locks")
+    with open(f"current/.publish/locks/{key % 256}", "w") as locks:
+        fcntl.lockf(locks, fcntl.LOCK_EX, 1, key)
+        waiter = start("move", "current", "d", "e")
+        assert waiter.stderr.readline() == "publish: waiting for /d\n"
+        os.rename("current", "former")
+        os.rename("next", "current")
+    assert (outcome_of(waiter), Site.read("former")) == ours.move(Move("d", "e"))
+    assert Site.read("current") == theirs
 
 
 def has_serial_order(site, runs, final, tried=None):
@@ -153,6 +173,7 @@ def test_races_and_kills(seeds, move_count, may_forward=False):
 
 
 test_spellings_share_a_lock()
+test_a_waiting_move_keeps_to_its_site()
 test_serial_orders_are_told_apart()
 test_races_and_kills(range(30), move_count=0)
 test_races_and_kills(range(30, 60), move_count=3)
