@@ -1545,3 +1545,45 @@ test "whenever SITE comes to name another folder, a command does just what it wo
 fn swap_folders(one: Path, other: Path) {
   expect main_host().run_function(() => io.swap(one, other))
 }
+
+test "a link in an included menu protects its target, and follows it" with scenarios {
+  files: [(Str, Str)] = [
+    ("index.shtml", `<!--#include virtual="/menu.inc" -->`),
+    ("menu.inc", `<a href="/form.pdf">form</a>`),
+    ("form.pdf", "form"),
+  ]
+  with_files(files, () => {
+    write_file("b/remove.txt", "form.pdf\n")
+    expect run_command("submit site b") == refusal_of("menu.inc -> /form.pdf\n")
+    expect run_command("move site form.pdf forms/ก.pdf")
+      == CommandResult { stdout: "moved form.pdf -> forms/ก.pdf\nupdated menu.inc\n" }
+    expect read_file("site/menu.inc") == `<a href="/forms/%E0%B8%81.pdf">form</a>`
+  })
+}
+
+test "a .inc or .ssi file moves as a page does, but leaves no forwarding page" with scenarios {
+  files: [(Str, Str)] = [
+    ("index.shtml", `<!--#include virtual="/parts/FOOT.SSI" -->`),
+    ("parts/FOOT.SSI", `<!--#include virtual="/parts/menu.inc" -->`),
+    ("parts/menu.inc", `<a href="/parts/help.html">help</a>`),
+    ("parts/help.html", "help"),
+  ]
+  with_files(files, () => {
+    expect run_command("move site parts shared --forward") == CommandResult {
+      stdout: """
+        moved parts/FOOT.SSI -> shared/FOOT.SSI
+        moved parts/help.html -> shared/help.html
+        moved parts/menu.inc -> shared/menu.inc
+        updated index.shtml
+        updated shared/FOOT.SSI
+        updated shared/menu.inc
+        forwarded parts/help.html
+
+        """,
+    }
+
+    expect site_contents().count((name, _) => name.starts_with("parts/")) == 1
+    error = "shared/menu.inc: the new extension would change how this file's links are read"
+    expect_no_move("shared/menu.inc shared/menu.txt", 2, "", error)
+  })
+}
