@@ -3,7 +3,7 @@ import ./pages { Format, Page }
 
 expect ["a.html", "d/a.HTM", "a.b.sHtml", ".html"].all(name => can_forward(name))
 
-expect not ["a.xhtml", "a.svg", "a.css", "a.html.pdf", "a.html/b", "html"].any(
+expect not ["a.xhtml", "a.svg", "a.css", "a.inc", "a.SSI", "a.html.pdf", "a.html/b", "html"].any(
   name => can_forward(name)
 )
 

@@ -1000,9 +1000,15 @@ test "a name that a bundle couldn't use is an error, as either operand" with sce
 }
 
 test "a file's extension can change only if its links are still read the same way" with scenarios {
-  kinds: List<List<Text>> = [["html", "HTM"], ["shtml"], ["xhtml", "svg"], ["css"], ["pdf", "txt"]]
+  kinds: List<List<Text>> = [
+    ["html", "HTM"],
+    ["shtml", "inc", "SSI"],
+    ["xhtml", "svg"],
+    ["css"],
+    ["pdf", "txt"],
+  ]
   (one, other) = (each(kinds), each(kinds))
-  (from, to) = ("a.{one[0]}", "b.{other[other.size - 1]}")
+  (from, to) = ("a.{each(one)}", "b.{each(other)}")
   with_files([(from, ""), ("d/{from}/c", "")], () => {
     if one == other {
       expect run_command("move site {from} {to}").exit_code == 0

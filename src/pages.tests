@@ -300,7 +300,7 @@ test "a .shtml page has just its includes and links, and its base moves only the
     }
   }
 
-  expect found_in(each("d/p.shtml", "d/p.SHTML"), markup) == all.join(" ")
+  expect found_in(each("d/p.shtml", "d/p.SHTML", "d/p.inc", "d/p.Ssi"), markup) == all.join(" ")
   expect found_in(each("d/p.html", "d/p.htm"), markup) == plain.join(" ")
 }
 

@@ -26,6 +26,7 @@ def cases_in(site, bundle, outcome):
         "an old broken link is excused": is_accepted and bool(old_broken - bundle.added.keys()),
         "a page with an old broken link refuses": bool(old_broken & outside.keys()),
         "a style sheet refuses": any(page.endswith(".css") for page in outside),
+        "a .inc or .ssi file refuses": any(page.endswith((".inc", ".SSI")) for page in outside),
         "a base refuses": any(b"<base" in page for page in outside.values()),
         "a page with an include refuses": any(
             page.endswith(".shtml") and b"#include" in outside[page] for page in outside

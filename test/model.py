@@ -12,6 +12,8 @@ from typing import NamedTuple
 from urllib.parse import quote, unquote, urljoin, urlsplit
 
 HOST = "ministry.example"
+SERVER_PAGES = (".shtml", ".inc", ".ssi")
+PAGES = (".html", ".htm", ".css", *SERVER_PAGES)
 FORWARDING_PAGE = (
     '<!DOCTYPE html><meta charset="utf-8"><meta http-equiv="refresh" content="0; url=PATH">'
     '<a href="PATH">This page has moved.</a>\n'
@@ -118,6 +120,10 @@ class Site(NamedTuple):
         return Outcome(0, sorted(done)), Site(files | forwarding, renamed.folders)
 
 
+def is_server_page(name):
+    return name.lower().endswith(SERVER_PAGES)
+
+
 def is_at(name, place):
     return name == place or place in folders_above(name)
 
@@ -135,14 +141,14 @@ class Address(NamedTuple):
 
 
 def addresses_in(page, contents):
-    if not page.endswith((".html", ".htm", ".shtml", ".css")):
+    if not page.lower().endswith(PAGES):
         return
 
     own = base = f"https://{HOST}/{quote(page)}"
     for match in ADDRESS.finditer(contents):
         opening, is_include = match[1], match[1].startswith((b"virtual", b"file"))
         written = contents[match.end(1) : match.end()].decode(charset_of(contents), "replace")
-        is_comment = opening.startswith((b"<!--", b"/*")) or is_include and page[-6:] != ".shtml"
+        is_comment = opening.startswith((b"<!--", b"/*")) or is_include and not is_server_page(page)
         if opening.startswith(b"<base"):
             base = urljoin(own, written)
         elif not is_comment:
@@ -195,7 +201,7 @@ def folders_above(name):
 @cache
 def links_in(page, contents):
     """Returns the decoded paths of the page's local links."""
-    if not page.endswith((".html", ".htm", ".shtml", ".css")):
+    if not page.lower().endswith(PAGES):
         return set()
 
     found, text = Addresses(), decode(contents)
@@ -206,7 +212,7 @@ def links_in(page, contents):
 
     base = urljoin(f"https://{HOST}/{quote(page)}", found.base)
     urls = [urlsplit(urljoin(base, address)) for address in found.addresses]
-    if page.endswith(".shtml"):
+    if is_server_page(page):
         includes = re.findall(r"""<!--#include (?:virtual|file)=["']([^$]*?)["'] -->""", text)
         urls += [urlsplit(urljoin(f"https://{HOST}/{quote(page)}", address)) for address in includes]
     return {unquote(url.path) for url in urls if url.hostname == HOST}

@@ -63,6 +63,7 @@ def cases_in(site, move, outcome, after):
             page in edited for page, _ in site.broken_links()
         ),
         "a style sheet is edited": any(name.endswith(".css") for name in edited),
+        "a .inc or .ssi file is edited": any(name.endswith((".inc", ".SSI")) for name in edited),
         "a page with a base is edited": any(b"<base" in page for page in pages),
         "a page with a full address is edited": any(HOST in decode(page) for page in pages),
         "a TIS-620 page is edited": any(charset_of(page) == "cp874" for page in pages),

@@ -2,10 +2,10 @@
 import posixpath
 from urllib.parse import quote
 
-from model import HOST, Bundle, Move, Site, folders_above, is_at
+from model import HOST, Bundle, Move, Site, folders_above, is_at, is_server_page
 
 PAGES = ["index.html", "ข่าว/ก.html", "ข่าว/ข.html", "กอง/index.html", "กอง/index.htm"]
-PAGES += ["กอง/index.shtml", "ข่าว/index.shtml"]
+PAGES += ["กอง/index.shtml", "ข่าว/index.shtml", "เมนู.inc", "กอง/ท้าย.SSI"]
 SHEETS = ["ก.css", "ข่าว/ข.css"]
 FORMS = ["แบบ/ก.pdf", "แบบ/ข ค.pdf", "แบบ/50%25.pdf"]
 
@@ -14,8 +14,8 @@ NAMES = PAGES + SHEETS + FORMS + ["ใหม่", "ใหม่/ก.pdf"]
 
 # A move is between two names in one of these lists.
 PLACES = [
-    [name for name in PAGES if not name.endswith(".shtml")] + ["ข่าว/index.html", "ปี/2570/ก.htm"],
-    [name for name in PAGES if name.endswith(".shtml")] + ["ก.shtml"],
+    [name for name in PAGES if not is_server_page(name)] + ["ข่าว/index.html", "ปี/2570/ก.htm"],
+    [name for name in PAGES if is_server_page(name)] + ["ก.shtml"],
     SHEETS + ["แบบ/ก.css"],
     FORMS + ["ใหม่", "ใหม่/ก.pdf"],
     ["ข่าว", "กอง", "แบบ", "ใหม่", "ปี/2570", "กอง/ข่าว"],
@@ -78,7 +78,7 @@ def random_file(dice, name, present):
         host = dice.choice(["", f"https://{HOST}", "https://other.example"])
         text += f'<base href="{host}{spell(dice, folder)}">'
 
-    # Every page gets includes, which count only in a .shtml one.
+    # Every page gets includes, which count only in one that the server reads.
     if name in PAGES and dice.random() < 0.5:
         target = dice.choice(present or NAMES)
         address = random_address(dice, "/" + posixpath.dirname(name), target)
