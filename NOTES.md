@@ -26,6 +26,7 @@ None.
 13. After a move with `--forward`, a moved page's old address takes a visitor to that page in its new
     place. Without the option, nothing is left there.
 14. A command changes only one site, and uses only that site's files and its own bundle.
+15. No completed change breaks a link in a .shtml, .inc or .ssi file.
 
 ## Other rules
 - An old broken link in a page that the bundle leaves alone doesn't refuse it. All links in the
@@ -34,12 +35,12 @@ None.
   bundle that links to them.
 - If several folders above SITE hold a `.publish` folder, the error names the outermost. A file or a
   symbolic link of that name doesn't count. A folder above SITE that can't be searched is an error.
-- Pages are files that end in .html, .htm, .shtml, .xhtml, .svg or .css, in any case.
+- Pages are files that end in .html, .htm, .shtml, .inc, .ssi, .xhtml, .svg or .css, in any case.
 - Links are `href`, `xlink:href`, `src`, `srcset`, `imagesrcset`, `poster`, `background`, an
   object's `data`, a meta refresh, and CSS's `url()`, `@import` and `image-set()`.
 - The first `<base>` that isn't in a `<template>` applies. Links in a template still count.
 - SVG and XHTML are read as XML, so `xlink` may have any prefix, and `<?xml-stylesheet?>` is a link.
-- An include counts wherever it is in a .shtml page, even in a script or a comment, and with any
+- An include counts wherever it is in a page that has them, even in a script or a comment, with any
   case, spacing or lack of quotes. `file` and `virtual` are both read as addresses, with escapes.
 - TIS-620 is read as Windows-874.
 - A host matches in any case, with escapes, and in its Thai or `xn--` spelling. Ports 80 and 443 are
@@ -75,8 +76,8 @@ None.
 - What's moved keeps its mode, ACLs and group, and its owner if root moves it. If the group can't be
   kept, the mode is narrowed. A file keeps its set-ID bits only along with its owner and group.
 - OLD that is or holds only a symbolic link is refused for that alone, and not as missing too.
-- An extension matters only if OLD is a plain file. It may change between .html and .htm, between
-  .xhtml and .svg, or between any two that aren't pages.
+- An extension matters only if OLD is a plain file. It may change between .html and .htm, among
+  .shtml, .inc and .ssi, between .xhtml and .svg, or between any two that aren't pages.
 - A move takes turns with every change below OLD, and below a folder that it makes for one of OLD's.
   It starts again if a new page has come to link to its files, so a stream of those can delay it.
 - A move rewrites an included file's relative links from that file's own address.

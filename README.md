@@ -108,8 +108,8 @@ $ cat office/a.html
 From then on it's a page like any other, and a later move rewrites its links. So withdraw it along
 with the page that it leads to, or before you move that page back.
 
-An included file leaves one too. An include that the move can't see, such as one with a `$`, then
-puts the redirect into its own page, so mend those first.
+An included file with one of those extensions leaves one too. An include that the move can't see,
+such as one with a `$`, then puts the redirect into its own page, so mend those first.
 
 ## Setting up a site
 - `SITE` has to be the folder that the web server serves as `/`. If a folder above its real
@@ -142,15 +142,19 @@ puts the redirect into its own page, so mend those first.
   `move` takes this one's plans for damaged, and exits with 2 for as long as one is in progress.
 
 ## What's protected
-In a .shtml page, the address in `<!--#include virtual="…" -->` or `<!--#include file="…" -->` is a
-link, unless it has a `$`. `<base>` doesn't apply to it, and in other pages it's only a comment. A
-link to a folder needs its index.html, index.htm or index.shtml. NOTES.md lists the other links.
+A file that ends in .inc or .ssi, in any case, is read just as a .shtml page is, whether or not
+anything includes it. In those three kinds of page, the address in `<!--#include virtual="…" -->` or
+`<!--#include file="…" -->` is a link, unless it has a `$`. `<base>` doesn't apply to it, and in other
+pages it's only a comment. A link to a folder needs its index.html, index.htm or index.shtml.
+NOTES.md lists the other links.
 
 These are outside the program's protection, so a withdrawal or a move can break them:
 - Links to or through a symbolic link.
 - Links to a folder whose index has any other name, such as index.php.
 - Links in places that aren't searched: scripts, PDFs, PHP, `srcdoc`, form actions, `<param>`, and
   attributes such as `data-src` or an SVG's `fill`.
+- Links in an included file whose extension isn't a page's, such as menu.txt. It isn't searched, so
+  rename it to menu.inc by hand, and mend its includes.
 - Links that depend on the web server's rewrites, or on which page includes them. An included file
   is read as a page of its own, at its own address.
 

@@ -1,10 +1,11 @@
 // The page that a moved page can leave at its old address.
 import ./links
 import ./names { Name }
-import ./pages
 
-// Only HTML can send a visitor on.
-pub fn can_forward(name: Str) -> Bool { pages.format_of(name) is some(:html | :shtml) }
+// Only HTML can send a visitor on, and nobody visits a .inc or .ssi file.
+pub fn can_forward(name: Str) -> Bool {
+  name.cut_last('.').1?.lower_ascii() is some("html" | "htm" | "shtml")
+}
 
 // The path is fully escaped, so nothing in a name can be taken for markup.
 pub fn page_for(new_name: Name) -> List<u8> {

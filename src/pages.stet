@@ -20,7 +20,7 @@ pub table Format | content_type: Str {
 pub fn format_of(name: Str) -> Format? {
   match (try name.cut_last('.').1).lower_ascii() {
     "html" | "htm" => :html
-    "shtml" => :shtml
+    "shtml" | "inc" | "ssi" => :shtml
     "xhtml" => :xhtml
     "svg" => :svg
     "css" => :css
