@@ -1593,3 +1593,33 @@ test "a .inc or .ssi file moves as a page does, but leaves no forwarding page" w
     expect_no_move("shared/menu.inc shared/menu.txt", 2, "", error)
   })
 }
+
+// Expects that each of these pages keeps form.pdf from being withdrawn, and follows it in a move.
+fn expect_form_is_protected_by(pages: [(Str, Str)]) {
+  for (name, contents) in pages { write_file("site/{name}", contents) }
+  write_file("b/remove.txt", "form.pdf\n")
+  expect run_command("submit site b") == CommandResult {
+    exit_code: 1,
+    stdout: pages.map(((name, _)) => "{name} -> /form.pdf\n").join(""),
+    stderr: "publish: refused: the bundle would break {pages.size} pages\n",
+  }
+
+  updated = pages.map(((name, _)) => "updated {name}\n").join("")
+  expect run_command("move site form.pdf forms/ก.pdf")
+    == CommandResult { stdout: "moved form.pdf -> forms/ก.pdf\n{updated}" }
+  for (name, contents) in pages {
+    expect read_file("site/{name}") == contents.replace("/form.pdf", "/forms/%E0%B8%81.pdf")
+  }
+}
+
+const pages_with_directives: List<(Str, Str)> = [
+  (
+    "a.shtml",
+    `<a <!--#if expr="$DOCUMENT_URI = /a.shtml" -->class="on"<!--#endif --> href="/form.pdf">form</a>`,
+  ),
+  ("b.shtml", `<a title="<!--#echo var="t" -->" href="/form.pdf">form</a>`),
+]
+
+test "a directive inside a tag doesn't hide the tag's link" with scenarios {
+  with_files([("form.pdf", "form")], () => expect_form_is_protected_by(pages_with_directives))
+}
