@@ -364,3 +364,93 @@ expect paths_in("p.svg", "<style>url(a<!-- -->b<![CDATA[c]]>)</style>") == [conc
 
 expect paths_in("p.html", `<img srcset=" a 1x,b,c 2x , d,">`)
   == ["a", "b,c", "d"].map(path => concat([path]))
+
+// In these, ^ is an `#echo`, and [a|b] is an `#if` with its `#else`. Each $ is a link's address.
+table Served    | markup: Str {
+  between       | `[<a href="$">|<img src="$">]^`
+  own_attribute | `<a [class="on"|id='x'] href="$">`
+  no_space      | `<a [class="on"|]href="$" ^>`
+  either        | `<img [src="$"|srcset="$ 2x"]>`
+  either_bare   | `<video [src=$|poster=$]>`
+  before_bare   | `<a [class=on |]href=$[ id=x|]>`
+  quoted        | `<a title="^[a|b]" alt='^ ' href="$">`
+  bare          | `<a title=^ alt=a^b href="$">`
+  tag_name      | `<h^ style="a:url($)"><[a|b] href="$">`
+  raw_text      | `<script[ async|]>^"<a href=no>"</script><a href="$">`
+  foreign       | `<svg [id="x"|]><title/><a href="$"/></svg>`
+  comment       | `<!-- ^ <a href=no> --><a href="$">`
+  style         | `<style[ id=x|]>[@import "$";|a{b:url($)}]*{}/* ^ */c{d:"^" url($)}</style>`
+  inline_style  | `<p style="a:^;b:[url($)|url('$')]">`
+  srcset        | `<img srcset="$ ^x[, $ 2x|],[ $ 3x | $ 4x, $ 5x ]">`
+  refresh       | `<meta http-equiv=refresh content="^[0|5]; url=$">`
+}
+
+// What a directive may hold that would mean something in markup.
+table Argument | text: Str {
+  quote        | `"`
+  apostrophe   | "'"
+  tag_end      | ">"
+  link         | "<a href=no>"
+  element_end  | "</script></style>"
+  style        | " url(no), */ "
+  line_break   | "\r\n"
+  thai         | "ก"
+  query        | "?#"
+}
+
+fn as_written(markup: Str, arguments: [Argument]) -> Text {
+  text = arguments.map(argument => argument.text).join("")
+  var written = ""
+  for letter in markup.chars {
+    written.add(match letter {
+      '^' => "<!--#echo {text}-->"
+      '[' => "<!--#if {text}-->"
+      '|' => "<!--#else-->"
+      ']' => "<!--#ENDIF -->"
+      else => "{letter}"
+    })
+  }
+
+  written
+}
+
+// Returns what a server sends if every condition holds, or if none does.
+fn as_sent(markup: Str, holds: Bool) -> Text {
+  var sent = "", is_sending = true
+  for letter in markup.chars {
+    match letter {
+      '[' => is_sending = holds
+      '|' => is_sending = not holds
+      ']' => is_sending = true
+      '^' => if is_sending { sent.add("1") }
+      else => if is_sending { sent.push_char(letter) }
+    }
+  }
+
+  sent
+}
+
+test "a page has just the links that its server could send, wherever its directives are" (
+  pieces: List<Served>,
+  arguments: List<Argument>,
+) {
+  var markup = ""
+  for number, part in pieces.map(piece => piece.markup).join("").split('$').list() {
+    markup.add(if number == 0 { part } else { "/ก{number}.pdf{part}" })
+  }
+
+  sent = [true, false].map(holds => found_in("p.html", as_sent(markup, holds))).join(" ")
+  written = as_written(markup, arguments)
+  found = found_in(each("p.shtml", "p.inc", "p.SSI"), written)
+  expect Set.of(found.words().list()) == Set.of(sent.words().list())
+  expect paths_in("p.shtml", written) == found.words().map(path => concat([path]))
+}
+
+test "if branches give a tag the same attribute twice, the first counts" {
+  expect found_in("p.shtml", as_written(`<a [href="a"|href="b"]>`, [])) == "/a"
+}
+
+test "other pages have no directives" {
+  markup = `<a title="<!--#echo var="t" -->" href="a"><a href="<!--#echo -->">`
+  expect found_in(each("p.html", "p.xhtml", "p.svg"), markup) == "/<!--"
+}

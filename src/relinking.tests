@@ -126,6 +126,7 @@ table Scrap | text: Str {
   inline    | `<p style="a:url(&quot;*&quot;)">`
   refresh   | `<meta http-equiv="refresh" content="0;*"/>`
   include   | `<!--#include virtual="*" -->`
+  in_tag    | `<a <!--#if expr="url(*)" -->href="*"<!--#endif -->>`
   sheet     | `<?xml-stylesheet href="*"?>`
   url       | "url( * )"
   rule      | "@import '*';"

@@ -208,7 +208,7 @@ def links_in(page, contents):
     if page.endswith(".css"):
         found.add_css(text)
     else:
-        found.feed(text)
+        found.feed(re.sub("<!--#.*?-->", "", text) if is_server_page(page) else text)
 
     base = urljoin(f"https://{HOST}/{quote(page)}", found.base)
     urls = [urlsplit(urljoin(base, address)) for address in found.addresses]

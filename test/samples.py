@@ -31,6 +31,11 @@ HTML_LINKS = [
     "<style>@import '{}';</style>",
     '<!-- <a href="{}"> -->',
 ]
+SERVER_LINKS = [
+    '<a <!--#if expr="$A > 1" -->class="on"<!--#endif --> href="{}">',
+    '<a title="<!--#echo var="t" -->" href="{}">',
+    '<img <!--#if expr="$A" -->alt=a <!--#else -->src="{}"<!--#endif -->>',
+]
 INCLUDES = ['<!--#include virtual="{}" -->', "<!--#include file='{}' -->"]
 
 
@@ -87,7 +92,8 @@ def random_file(dice, name, present):
     # A form gets links too, which mustn't count.
     for _ in range(dice.randint(0, 3)):
         target = dice.choice(present if present and dice.random() < 0.85 else NAMES)
-        form = dice.choice(CSS_LINKS if name in SHEETS else HTML_LINKS)
+        markup = HTML_LINKS + SERVER_LINKS * is_server_page(name)
+        form = dice.choice(CSS_LINKS if name in SHEETS else markup)
         text += form.format(random_address(dice, folder, target))
     headline = "ข่าว".encode(encoding)[:-1] if dice.random() < 0.3 else b""
     return text.encode(encoding) + headline
