@@ -1623,3 +1623,44 @@ const pages_with_directives: List<(Str, Str)> = [
 test "a directive inside a tag doesn't hide the tag's link" with scenarios {
   with_files([("form.pdf", "form")], () => expect_form_is_protected_by(pages_with_directives))
 }
+
+test "a page whose server fills in an address can be published" with scenarios {
+  with_files([("robots.txt", "\n")], () => {
+    write_file(
+      "b/add/a.shtml",
+      `<a href="<!--#echo var="DOCUMENT_URI" -->?print=1">print</a>`
+        + `<img src="/img/<!--#echo var='dept' -->.png">`,
+    )
+    expect run_command("submit site b") == CommandResult { stdout: "published a.shtml\n" }
+  })
+}
+
+test "a directive in a query leaves a link, and one before it doesn't" with scenarios {
+  filled_in = `<a href="<!--#echo var="root" -->/form.pdf">form</a>`
+  dated = `<a href="/form.pdf?d=<!--#echo var="DATE_LOCAL" -->">form</a>`
+  with_files([("form.pdf", "form"), ("d.shtml", filled_in)], () => {
+    expect_form_is_protected_by(pages_with_directives + [("c.shtml", dated)])
+    expect read_file("site/d.shtml") == filled_in
+  })
+}
+
+test "check lists an include in an address, and the links in every branch" with scenarios {
+  files: [(Str, Str)] = [
+    (
+      "a.shtml",
+      `<img alt="<!--#echo var="t" -->" src="<!--#include virtual="/root.txt" -->/seal.png">`,
+    ),
+    (
+      "b.inc",
+      `<!--#if expr="$A > 1" --><a href="/one.pdf"><!--#else --><a href="/two.pdf"><!--#endif -->`,
+    ),
+    ("c.txt", `<a href="/three.pdf">`),
+  ]
+  with_files(files, () => {
+    expect run_command("check site") == CommandResult {
+      exit_code: 1,
+      stdout: "a.shtml -> /root.txt\nb.inc -> /one.pdf\nb.inc -> /two.pdf\n",
+      stderr: "publish: found broken links in 2 pages\n",
+    }
+  })
+}
