@@ -454,3 +454,33 @@ test "other pages have no directives" {
   markup = `<a title="<!--#echo var="t" -->" href="a"><a href="<!--#echo -->">`
   expect found_in(each("p.html", "p.xhtml", "p.svg"), markup) == "/<!--"
 }
+
+// Returns the address with a directive at each place in turn, and whether that's in its query or
+// its fragment.
+fn with_directive(address: Str, directive: Str) -> (Text, Bool) {
+  at = each(0..=address.size)
+  ("{address[..at]}{directive}{address[at..]}", address[..at].has('?') or address[..at].has('#'))
+}
+
+test "an address is a link just if no directive comes before its query or fragment" {
+  (before, after) = each(
+    Holder.all.map(holder => (holder.before, holder.after))
+      + [(`<a href="`, `">`), ("<a href=", ">")]
+  )
+  (directive, included) = each(
+    (`<!--#echo var="?#" -->`, ""),
+    ("<!--#if a -->1<!--#endif -->", ""),
+    ("<!--#include virtual='/i' -->", "/i"),
+  )
+  (address, is_link) = with_directive(each("/a.pdf?b#c", "a.pdf#c"), directive)
+  found = found_in(each("p.shtml", "p.inc"), "{before}{address}{after}")
+  expect found.words().list().sorted()
+    == [if is_link { "/a.pdf" } else { "" }, included].filter(link => link != "")
+}
+
+test "a base is ignored just if a directive comes before its query or fragment" {
+  (address, applies) = with_directive("/x/?a", `<!--#echo var="root" -->`)
+  (second, otherwise) = each(("", "/d/a"), ("<base href=/y/>", "/y/a"))
+  expect found_in("d/p.shtml", "<base href=\"{address}\">{second}<a href=a>")
+    == if applies { "/x/a" } else { otherwise }
+}

@@ -208,7 +208,7 @@ def links_in(page, contents):
     if page.endswith(".css"):
         found.add_css(text)
     else:
-        found.feed(re.sub("<!--#.*?-->", "", text) if is_server_page(page) else text)
+        found.feed(as_sent(text) if is_server_page(page) else text)
 
     base = urljoin(f"https://{HOST}/{quote(page)}", found.base)
     urls = [urlsplit(urljoin(base, address)) for address in found.addresses]
@@ -216,6 +216,11 @@ def links_in(page, contents):
         includes = re.findall(r"""<!--#include (?:virtual|file)=["']([^$]*?)["'] -->""", text)
         urls += [urlsplit(urljoin(f"https://{HOST}/{quote(page)}", address)) for address in includes]
     return {unquote(url.path) for url in urls if url.hostname == HOST}
+
+
+def as_sent(text):
+    """Takes every branch, and fills in an address with another site's."""
+    return re.sub("<!--#.*?-->", "", text.replace('<!--#echo var="root" -->', "//other.example/"))
 
 
 def decode(contents):

@@ -34,6 +34,8 @@ HTML_LINKS = [
 SERVER_LINKS = [
     '<a <!--#if expr="$A > 1" -->class="on"<!--#endif --> href="{}">',
     '<a title="<!--#echo var="t" -->" href="{}">',
+    '<a href="{}#<!--#echo var="t" -->">',
+    '<a href="<!--#echo var="root" -->{}">',
     '<img <!--#if expr="$A" -->alt=a <!--#else -->src="{}"<!--#endif -->>',
 ]
 INCLUDES = ['<!--#include virtual="{}" -->', "<!--#include file='{}' -->"]
