@@ -1,7 +1,9 @@
 # Notes
 
 ## Open questions
-None.
+- Should a branch of an `#if` that doesn't close just what it opens be supported? Branches are read
+  one after the other, so if each has a `<script src>` and they share one `</script>`, only the first
+  counts. That's an exception to rule 15, like an attribute that's given twice, and README.md gives it.
 
 ## Rules that must always hold
 1. No completed change leaves a local link pointing at a missing file, even if other departments
@@ -42,6 +44,10 @@ None.
 - SVG and XHTML are read as XML, so `xlink` may have any prefix, and `<?xml-stylesheet?>` is a link.
 - An include counts wherever it is in a page that has them, even in a script or a comment, with any
   case, spacing or lack of quotes. `file` and `virtual` are both read as addresses, with escapes.
+- A directive's `-->` doesn't end a comment that it's in, and nothing in it ends a script or a style.
+- A value without quotes ends at an `#elif`, `#else` or `#endif`, or at an `#if` that a space follows.
+  So `href=/a.pdf<!--#endif -->` is a link.
+- If a `<base>` is ignored for having a directive, the next one applies.
 - TIS-620 is read as Windows-874.
 - A host matches in any case, with escapes, and in its Thai or `xn--` spelling. Ports 80 and 443 are
   ignored. If the list of hosts has a whole address, only its host counts.
@@ -68,8 +74,7 @@ None.
   keeps its old one.
 - A link that was broken may come to work, or lead somewhere else, once its page has moved.
 - If rewriting a page changes the guess at its charset, the working links that would then be misread
-  are rewritten too. The move is refused if that would garble a link's host, or if two paths overlap,
-  as they can where an include is inside a style.
+  are rewritten too. The move is refused if that would garble a link's host.
 - A rewritten link to its own page names the file, and is never left empty.
 - A move doesn't make OLD's empty folders again below NEW. Folders above NEW are made as a bundle's.
 - A moved file is a copy, so it has a new modification time, and shares no hard link.

@@ -84,7 +84,7 @@ A refused move changes nothing, and lists all of its reasons:
 
 A page in UTF-16 can't be edited in place. Nor can one in ISO-2022-JP, Shift_JIS, Big5, GBK, GB18030
 or EUC-KR, if any of its other characters is spelled with an ASCII byte, as many are. UTF-8, TIS-620
-and all other charsets can be, even if they're damaged. NOTES.md has two rare exceptions.
+and all other charsets can be, even if they're damaged. NOTES.md has one rare exception.
 
 It's an error if either name is the site's top or one that a bundle couldn't use, if they're the
 same or one is inside the other, or if a new extension would change how a file's links are read.
@@ -148,6 +148,11 @@ anything includes it. In those three kinds of page, the address in `<!--#include
 pages it's only a comment. A link to a folder needs its index.html, index.htm or index.shtml.
 NOTES.md lists the other links.
 
+In those pages a directive runs from `<!--#` to the next `-->`, and nothing in it ends a tag or a
+quoted value. A move changes nothing in it but an include's path. The links in every branch of an
+`#if` count, and so do an address with a directive in its query or fragment, and an include inside
+any address.
+
 These are outside the program's protection, so a withdrawal or a move can break them:
 - Links to or through a symbolic link.
 - Links to a folder whose index has any other name, such as index.php.
@@ -155,6 +160,12 @@ These are outside the program's protection, so a withdrawal or a move can break 
   attributes such as `data-src` or an SVG's `fill`.
 - Links in an included file whose extension isn't a page's, such as menu.txt. It isn't searched, so
   rename it to menu.inc by hand, and mend its includes.
+- An address with a directive before its query or fragment, such as `<!--#echo var="root" -->/a.pdf`.
+  It's neither checked nor rewritten, and such a `<base>` is ignored.
+- All but the first, if the branches of an `#if` give one tag the same attribute twice. Give each
+  branch a whole tag instead.
+- Links that an earlier branch hides, since branches are read one after the other. That takes a branch
+  that leaves a script, an iframe or a comment open, or closes a tag that began before the `#if`.
 - Links that depend on the web server's rewrites, or on which page includes them. An included file
   is read as a page of its own, at its own address.
 

@@ -175,7 +175,7 @@ fn clean(address: Str) -> Text {
   before_query(address).replace("\t", "").replace("\n", "").replace("\r", "").replace("\\", "/")
 }
 
-fn before_query(address: Str) -> Str { address.trim_chars(padding).cut('#').0.cut('?').0 }
+pub fn before_query(address: Str) -> Str { address.trim_chars(padding).cut('#').0.cut('?').0 }
 
 // Removes "http:" or "https:". Returns none if the address has any other scheme.
 fn without_web_scheme(address: Str) -> Str? {

@@ -2,6 +2,7 @@
 import html
 import extra/mime
 import ./css
+import ./directives
 import ./excerpts { Excerpt, Span }
 import ./includes { Include }
 import ./links { Base, Link }
@@ -42,6 +43,7 @@ pub fn links_in(page: Str, format: Format, contents: [u8], hosts: [Text]) -> Lis
 pub type Page {
   pub readonly addresses: List<Address>,
   text: Text,
+  directives: List<directives.Directive>,
   styles: List<Style>,
   own_place: Base,
   base: Base,
@@ -67,7 +69,14 @@ pub fn Page.new(name: Str, format: Format, contents: [u8], hosts: [Text]) -> Pag
   found = scan(text, format)
   own_place = Base(name, hosts)
   base = if found.base is some(address) { own_place.moved_to(address) } else { own_place }
-  Page { addresses: found.addresses, text, styles: found.styles, own_place, base }
+  Page {
+    addresses: found.addresses,
+    text,
+    directives: found.directives,
+    styles: found.styles,
+    own_place,
+    base,
+  }
 }
 
 // Returns each address's link, or none if it isn't a local one.
@@ -85,10 +94,12 @@ pub fn Page.base_for(self, kind: Kind) -> read Base {
 // none if the page's charset doesn't allow that to be worked out.
 pub fn Page.find_paths(self, positions: [Int], contents: [u8]) -> List<List<Span>>? {
   whole = try excerpts.of_decoded(@text, contents)
+  masked = directives.mask(@text, @directives)
   var containers = Map<Container, Excerpt>(), paths = List<List<Span>>()
   for position in positions {
     address = @addresses[position]
-    container = containers.get_or_insert_by(address.container, () => @trace(address.container))
+    container =
+      containers.get_or_insert_by(address.container, () => @trace(masked, address.container))
     path = address.excerpt.source_of(links.path_in(address.excerpt.text))
     paths.push(container.pieces_of(path).map(piece => whole.source_of(piece)))
   }
@@ -96,12 +107,12 @@ pub fn Page.find_paths(self, positions: [Int], contents: [u8]) -> List<List<Span
   paths
 }
 
-fn Page.trace(self, container: Container) -> Excerpt {
+fn Page.trace(self, masked: Str, container: Container) -> Excerpt {
   match container {
     :page => Excerpt(@text, 0)
-    :attribute(tag, position) => markup.attribute_value(@text, tag, position)
+    :attribute(tag, position) => markup.attribute_value(masked, tag, position)
     :style(position) =>
-      markup.element_text(@text, @styles[position].tokens, @styles[position].context)
+      markup.element_text(masked, @styles[position].tokens, @styles[position].context)
   }
 }
 
@@ -136,6 +147,7 @@ fn Format.in_charset(self, label: Str) -> Text { "{@content_type}; charset={labe
 type Found {
   addresses: List<Address> = [],
   base: Text? = none,  // that of the first `<base>` outside a template
+  directives: List<directives.Directive> = [],
   open_templates: Int = 0,
   styles: List<Style> = [],
   open_style: (Style, Text)? = none,  // a `<style>` that's open, and its text so far
@@ -145,7 +157,13 @@ fn scan(text: Str, format: Format) -> Found {
   var found = Found {}
   match format {
     :html => found.add_html(text, [])
-    :shtml => found.add_html(text, includes.find_in(text))
+    :shtml => {
+      found.directives = directives.find_in(text)
+      found.add_html(
+        directives.mask(text, found.directives),
+        includes.find_in(text, found.directives),
+      )
+    }
     :xhtml | :svg => found.add_xml(text)
     :css => found.add_all(css.addresses(text), :page)
   }
@@ -212,7 +230,8 @@ fn Found.end_style(edit self) {
 
 fn Found.add_tag(edit self, tag: html.Tag, written: Span) {
   if tag.name == "base" {
-    if @base is none and @open_templates == 0 { @base = tag.get("href") }
+    address = tag.get("href") else return
+    if @base is none and @open_templates == 0 and not @is_filled_in(address) { @base = address }
     return
   }
 
@@ -230,7 +249,12 @@ fn Found.add_tag(edit self, tag: html.Tag, written: Span) {
 }
 
 fn Found.add(edit self, take excerpt: Excerpt, container: Container) {
-  @addresses.push(Address { excerpt, container })
+  if not @is_filled_in(excerpt.text) { @addresses.push(Address { excerpt, container }) }
+}
+
+// Whether only the server can say where the address leads.
+fn Found.is_filled_in(self, address: Str) -> Bool {
+  not @directives.is_empty() and directives.was_in(links.before_query(address))
 }
 
 fn Found.add_all(edit self, take addresses: List<Excerpt>, container: Container) {
@@ -239,7 +263,7 @@ fn Found.add_all(edit self, take addresses: List<Excerpt>, container: Container)
 
 const spaces = ascii_set(" \t\r\n")
 const srcset_separators = ascii_set(" \t\r\n,")
-const delay_digits = ascii_set("0123456789.")
+const digits = ascii_set("0123456789.")
 
 // Reads a list such as "a.png 1x, b.png 2x". An address may have commas inside it.
 fn srcset_addresses(srcset: Str) -> List<Excerpt> {
@@ -252,8 +276,12 @@ fn srcset_addresses(srcset: Str) -> List<Excerpt> {
     rest = rest.trim_start_chars(srcset_separators)
   }
 
+  // A branch may begin with an address, or with the width of the one before it.
+  if directives.was_in(srcset) { addresses.retain(address => not is_width(address.text)) }
   addresses
 }
+
+fn is_width(word: Str) -> Bool { word.trim_start_chars(digits) is "w" | "x" }
 
 fn is_refresh(tag: html.Tag) -> Bool {
   tag.name == "meta" and tag.get("http-equiv")?.lower_ascii() == "refresh"
@@ -263,7 +291,7 @@ fn is_refresh(tag: html.Tag) -> Bool {
 // if browsers ignore the redirect because it doesn't begin with a delay.
 fn refresh_address(content: Str) -> Excerpt {
   trimmed = content.trim()
-  delay_size = trimmed.bytes.skip(0, delay_digits)
+  delay_size = size_of_delay(trimmed)
   if delay_size == 0 { return Excerpt("", 0) }
 
   after_delay = trimmed[delay_size..]
@@ -280,4 +308,13 @@ fn refresh_address(content: Str) -> Excerpt {
   if address.strip_prefix("'") is some(quoted) { return Excerpt(quoted.cut('\'').0, start + 1) }
   if address.strip_prefix("\"") is some(quoted) { return Excerpt(quoted.cut('"').0, start + 1) }
   Excerpt(address, start)
+}
+
+fn size_of_delay(content: Str) -> Int {
+  // The server may fill the delay in.
+  if content.cut(';') is (delay, some(_)) and directives.was_in(delay) and not delay.has('=') {
+    return delay.size
+  }
+
+  content.bytes.skip(0, digits)
 }

@@ -382,6 +382,7 @@ table Served    | markup: Str {
   style         | `<style[ id=x|]>[@import "$";|a{b:url($)}]*{}/* ^ */c{d:"^" url($)}</style>`
   inline_style  | `<p style="a:^;b:[url($)|url('$')]">`
   srcset        | `<img srcset="$ ^x[, $ 2x|],[ $ 3x | $ 4x, $ 5x ]">`
+  widths        | `<img srcset="[ $ | $ ] 1.5x, $ [ 100w | 200w ], $?[1|2] 3x">`
   refresh       | `<meta http-equiv=refresh content="^[0|5]; url=$">`
 }
 

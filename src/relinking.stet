@@ -157,15 +157,14 @@ fn rewrite(page: Page, relinked: Relinked, strays: [Int], renaming: Renaming) ->
     }
   }
 
-  apply(edits, relinked.contents) else fail relinked.stuck_at(strays)
+  apply(edits, relinked.contents)
 }
 
-// Returns none if two edits overlap, as they can where an include is inside a style.
-fn apply(take edits: List<Edit>, contents: [u8]) -> List<u8>? {
+fn apply(take edits: List<Edit>, contents: [u8]) -> List<u8> {
   edits.sort_by(change => change.span.start)
   var edited = List<u8>(), at = 0
   for change in edits {
-    edited.extend(try contents.slice(at, change.span.start))
+    edited.extend(contents.slice(at, change.span.start) else panic("no two paths overlap"))
     edited.extend(change.text)
     at = change.span.end
   }

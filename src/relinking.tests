@@ -113,9 +113,12 @@ test "markup in the middle of a path stays" {
     == "<style>url(c<![CDATA[)]]></style>".bytes
 }
 
-test "paths that overlap are refused" {
+test "nothing in a directive is rewritten but an include's path" {
   page = `<style><!--#include virtual=url(a) --></style>`
-  expect relinked_bytes("p.shtml", page, "", "a>b url(a)>c") fails Stuck { .. }
+  expect relinked_bytes("p.shtml", page, "", "a>b url(a)>c") == page.replace("url(a)", "c").bytes
+  in_query = `<a href="a?<!--#include virtual="a" --><!--#fsize file="a" -->">`
+  expect relinked_bytes("p.inc", in_query, "", "a>b")
+    == `<a href="b?<!--#include virtual="b" --><!--#fsize file="a" -->">`.bytes
 }
 
 // Scraps of markup and style. Each * is an address, which may or may not end up as a link.
