@@ -29,6 +29,7 @@
     place. Without the option, nothing is left there.
 14. A command changes only one site, and uses only that site's files and its own bundle.
 15. No completed change breaks a link in a .shtml, .inc or .ssi file.
+16. A change that I'm not allowed to make is never left for someone else's run to finish.
 
 ## Other rules
 - An old broken link in a page that the bundle leaves alone doesn't refuse it. All links in the
@@ -65,7 +66,9 @@
 - A new file takes the group of a file made in .publish/, and not that of its own folder.
 - A default ACL can narrow the mode of a new file or folder.
 - A bundle or a move is an error if it needs a new folder whose mode, such as 570, would shut its
-  maker out.
+  maker out, or if its user can't read each folder above its files.
+- In a sticky folder that everyone can write, nobody can replace a file that has a second hard link.
+  Even root may be unable to replace another user's there. Either can still be withdrawn.
 - A draft that's deleted by hand isn't detected. If it was to replace a file, the old one stays.
 - `check` holds up all bundles while it runs.
 - Waiting runs aren't served in order, so an unbroken stream of bundles that link to a file can keep

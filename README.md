@@ -130,6 +130,10 @@ such as one with a `$`, then puts the redirect into its own page, so mend those 
 - Every department has to be able to read the whole site and to write in `.publish/`. With separate
   accounts, use a shared group and folders of mode 2775, or a default ACL. That goes for `check`
   too, which makes lock files.
+- A change exits with 2 and names the file if it would withdraw, replace, move or update one that you
+  may not delete, such as another's in a sticky folder, or one under `chattr +i`. That's asked just
+  before the change is accepted. If you lose the right after that, it exits with 4 and holds up
+  related changes, until the right is restored or someone who has it runs `check`.
 - Keep a site in one group. A new file takes the group of a file made in `.publish/`, so in a folder
   that's closed to all but another group, the web server may be unable to read it.
 - Whatever the umask, a new folder gets the read, write and execute bits of the folder that holds

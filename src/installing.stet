@@ -52,14 +52,14 @@ pub fn install(site: Site, bundle: Bundle, plan: Plan, held: Held) {
 
   claim if succeeds { finish returned _ }
 
-  // A committed plan that can't be finished would hold up every related bundle.
-  for folder in parents_of(plan.published + plan.withdrawn) { site.check_writable(folder) }
-  for folder, origin in plan.origins.folders {
-    if not permissions.could_use_new_folder(site.folder, origin) {
-      fail site.folder.error(folder, :denied)
+  // The plan isn't committed until the system has been asked about each of its files.
+  claim before io.Folder.rename(_, _, _, _, _) {
+    every name: Name {
+      if plan.published.has(name) or plan.withdrawn.has(name) { was_found_removable(name) }
     }
   }
 
+  check_allowed(site, plan)
   draft = "{drafts}/{plan.id()}"
   write_drafts(site, bundle, plan, draft) catch cause {
     // The first failure is the one to report. If this fails too, `check` clears the drafts later.
@@ -69,6 +69,29 @@ pub fn install(site: Site, bundle: Bundle, plan: Plan, held: Held) {
 
   site.folder.rename("{draft}/plan", plan.path()) catch cause { fail Uncertain { cause } }
   finish(site, plan, held) catch cause { fail Unfinished { cause } }
+}
+
+// A committed plan that this user can't finish would hold up every related bundle, until someone
+// with more rights finished it for them.
+fn check_allowed(site: Site, plan: Plan) {
+  files = plan.published + plan.withdrawn
+  for folder in parents_of(files) { site.check_writable(folder) }
+  for folder in locks.folders_of(Set.of(files)) { site.check_syncable(folder) }
+  for folder, origin in plan.origins.folders {
+    if not permissions.could_use_new_folder(site.folder, origin) {
+      fail site.folder.error(folder, :denied)
+    }
+  }
+
+  for at, name in files {
+    invariant every done in files[..at] { was_found_removable(done) }
+
+    site.check_removable(name)
+  }
+}
+
+spec fn was_found_removable(name: Name) -> Bool {
+  any Site.check_removable(_, asked) returned _ { asked == name }
 }
 
 fn write_drafts(site: Site, bundle: Bundle, plan: Plan, draft: Str) {

@@ -70,7 +70,17 @@ pub fn keep_special_bits(top: io.Folder, draft: io.File, origin: Str) {
 
 // Whoever makes a folder owns it, so a mode such as 570 shuts out anyone but root.
 pub fn could_use_new_folder(top: io.Folder, folder: Str) -> Bool {
-  (folder_mode(top, folder) & 0o700) == 0o700 or Process.user() == 0
+  (folder_mode(top, folder) & 0o700) == 0o700 or overrides_modes()
+}
+
+const cap_dac_override = 1 << 1
+
+// Even root doesn't if it has been started without that capability, as a service may be.
+fn overrides_modes() -> Bool {
+  status = io.read_text("/proc/self/status") catch io.Error { reason: :missing, .. } { "" }
+  listed = status.cut_text("\nCapEff:").1 else return Process.user() == 0
+  capabilities = listed.cut('\n').0.trim().parse_digits(16) else panic("Linux lists them in hex")
+  (capabilities & cap_dac_override) != 0
 }
 
 // Makes the file if it's missing, and doesn't sync its name.

@@ -240,6 +240,25 @@ pub fn Site.check_writable(self, folder: Str) {
   }
 }
 
+// Fails if there's a file here that this user may not delete or replace, as in a sticky folder or
+// under `chattr +i`. Linux decides that for rmdir too, before it objects that a file isn't a
+// folder.
+pub fn Site.check_removable(self, file: Str) {
+  if not @has_file(file) { return }
+  @folder.with_parent(file, (parent, name) => {
+    answer = FileControl.remove_folder_in(parent.handle, system.raw_name_bytes(name))
+    if answer is :failed(reason) and reason is not :not_folder { fail reason }
+  })
+}
+
+// Fails if the folder exists and this user couldn't sync it, which takes leave to read it.
+pub fn Site.check_syncable(self, folder: Str) {
+  if @kind_of(folder) is none { return }
+  if @in_folder(folder, opened => FileControl.reopen(opened.handle)) is :failed(reason) {
+    fail @folder.error(folder, reason)
+  }
+}
+
 // The site's top is the one folder that isn't a subfolder.
 fn Site.in_folder<T: Owned>(self, name: Str, ask: fn(io.Folder) -> T) -> T {
   if name.is_empty() { ask(@folder) } else { ask(@folder.subfolder(name)) }

@@ -45,6 +45,11 @@ def shell(command, prefix=(), folder="."):
     return subprocess.run([*prefix, "sh", "-ec", command], cwd=folder, capture_output=True)
 
 
+def write_protected_site(folder, protection):
+    write_site(folder, SITE)
+    assert shell(f"mkdir hr/sub; {protection}", folder=folder).returncode == 0, protection
+
+
 def attempt(change, prefix, folder):
     if isinstance(change, Move):
         arguments = ["move", folder, *change.arguments()]
@@ -54,8 +59,7 @@ def attempt(change, prefix, folder):
 
 
 def test_a_sticky_folder_blocks_nobody():
-    write_site("site", SITE)
-    assert shell("chown -R 77 site/hr; chmod 3775 site/hr").returncode == 0
+    write_protected_site("site", "chown -R 77 hr; chmod 3775 hr")
     result = attempt(Bundle({}, ["hr/a.html"]), DEPARTMENT, "site")
     assert (result.returncode, result.stderr) == (2, b"publish: site/hr/a.html: access is denied\n")
     assert run("check", "site").exit_code == 0 and Site.read("site") == SITE
@@ -67,9 +71,8 @@ def test_just_what_is_allowed_is_accepted(name, protections):
     for number, (protection, (change, by_hand), prefix) in enumerate(cases):
         case, folder, twin = (protection, change, prefix), f"{name}/{number}", f"{name}/twin{number}"
         try:
-            for each in [folder, twin]:
-                write_site(each, SITE)
-                assert shell(f"mkdir hr/sub; {protection}", folder=each).returncode == 0, case
+            write_protected_site(folder, protection)
+            write_protected_site(twin, protection)
             is_allowed = shell(by_hand, prefix, twin).returncode == 0
             result = attempt(change, prefix, folder)
         finally:
