@@ -176,6 +176,39 @@ These are outside the program's protection, so a withdrawal or a move can break 
 So in included files, write paths from the top, such as `/logo.png`. A move rewrites their relative
 links from the included file's own address, but a browser follows them from the page that includes it.
 
+## Known limits
+Reviews found these, and REVIEWS.md has an input for each.
+
+Links:
+- A `<base>` in an included file isn't applied to the page that includes it, so a move or a withdrawal
+  can break that page's relative links. A page's own `<base>` is applied even to links before it.
+- If a page's `<base>` names the page itself, its `#top` breaks when it moves.
+- After an `<svg>` that isn't closed, a script is read as markup, which can refuse a page or hide a link.
+- `#fsize`, `#flastmod`, `og:image`, `<noframes>`, `<!--[if IE]>` and pages behind a symbolic link
+  aren't searched.
+- An include is read as an address, so a file whose name is in TIS-620 or has a `%` can be missed.
+- A later bundle can include a forwarding page, and a rewritten link to a folder can meet an index
+  file that's a symbolic link.
+- A slip in the list of hosts, such as a comma or a `*`, is silent, and leaves those links unprotected.
+
+Waiting:
+- Moving a folder of 100,000 files takes minutes.
+- A bundle finishes an unrelated interrupted one first, which can take a minute whatever `--wait` says.
+- `--wait 0s` sometimes runs out when only unrelated bundles are running.
+
+Files:
+- A bundle that's edited while it waits goes in with its earlier pages and its later other files.
+- An edit by hand to a file whose move was interrupted is lost when the move is finished.
+- Hidden files in `add/`, such as `.git/config`, are published.
+- A slash at the end of NEW is dropped, so moving f.pdf to `docs/` makes a file named `docs`.
+- A space that begins a name is printed as it is, but needs `%20` in remove.txt.
+
+Permissions:
+- A moved, replaced or updated file changes owner, unless root does it.
+- A published file doesn't get its own folder's default ACL, and a moved folder that had none gains
+  its new parent's.
+- An updated page loses its set-ID bits, and a disk error can leave a moved file with mode 600.
+
 ## How it works
 A bundle takes exclusive locks on the files that it changes, and shared locks on their folders and
 on whatever they link to, before the change or after it. Each is a kernel lock on one byte, which a
@@ -217,6 +250,8 @@ Locking is proved:
 Installing is proved:
 - A bundle's plan, the list of what to put in and take out, has just its additions and removals. That
   sorting them loses none is checked on every call.
+- A bundle or a move is accepted only once each of its files has passed the check that you may delete
+  it. That the check gives the kernel's answer is only tested.
 - Carrying out a plan moves in and withdraws only its files. Nothing is withdrawn until each
   addition's name is on the site, and the plan is kept until the last withdrawal. That a replaced
   file has its new version by then is only tested.
@@ -241,7 +276,8 @@ These are only tested:
 - Which files get forwarding pages, and that those really go in last.
 - What a forwarding page holds, and that it leads to the moved page.
 - That a move and the changes that race with it act as if they had come one at a time.
-- Reading a bundle, listing the site, and finding a page's links and where they lead.
+- Reading a bundle, listing the site, and finding a page's links and where they lead. That includes
+  which files are pages, and how directives are read.
 - That a folder inside a known site is turned away, with nothing written.
 - That a command keeps to one folder when `SITE` is switched.
 - What's printed, the exit codes, and the list that `check` gives.
@@ -254,9 +290,11 @@ These are only tested:
 
 Three scripts compare the built program with a separate model, test/model.py. test/histories.py
 checks each line that it prints to standard output and each file, on sites with old broken links,
-style sheets, `<base>`, includes, full addresses, TIS-620 and damaged UTF-8. test/moves.py does the
-same for moves, with and without `--forward`. test/departments.py races and kills real processes
-under mixed umasks, and checks that their reports and the site are those of the bundles and moves
-taken one at a time.
+style sheets, `<base>`, includes and other directives, full addresses, TIS-620 and damaged UTF-8.
+test/moves.py does the same for moves, with and without `--forward`. test/departments.py races and
+kills real processes under mixed umasks, and checks that their reports and the site are those of the
+bundles and moves taken one at a time.
 
-Departments with separate accounts haven't been tried.
+test/forbidden.py checks that a change is accepted just if a shell could make it, under various
+owners, modes and attributes. It needs root, and plays a department by dropping root's capabilities.
+Departments with separate accounts haven't been tried, and nor has a real web server.

@@ -68,7 +68,7 @@ Each was seen, and left as it was. In the first five, a withdrawal exits with 0 
 No web server or browser was at hand, and separate accounts still couldn't be tried.
 
 ### Bugs, worst first
-None is fixed yet.
+1 and 3 are fixed. README.md lists the others, and the questions below, as known limits.
 1. **Links in an included file such as menu.inc aren't protected.** index.shtml has
    `<!--#include virtual="/menu.inc" -->`, and menu.inc has `<a href="/form.pdf">`. Withdrawing
    form.pdf has to be refused, and moving it has to rewrite that link: rule 1 counts includes, and
@@ -128,7 +128,7 @@ Real separate accounts are still untried. No web server or browser was at hand, 
 on how those are known to read a page.
 
 ### Bugs, worst first
-None is fixed yet, and nor are the last review's.
+1, 2 and 3 are fixed. README.md lists the others, and the questions below, as known limits.
 1. **A server-side directive inside a tag hides the tag's link.** a.shtml marks its menu with
    `<a <!--#if expr="$DOCUMENT_URI = /a.shtml" -->class="on"<!--#endif --> href="/form.pdf">`, or has
    `<a title="<!--#echo var="t" -->" href="/form.pdf">`. Every visitor gets a plain link to /form.pdf,
