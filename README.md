@@ -125,7 +125,8 @@ such as one with a `$`, then puts the redirect into its own page, so mend those 
   UTF-8 is still read as UTF-8 if more than half of its bytes above 127 belong to well-formed UTF-8
   Thai characters, and otherwise as TIS-620. That's a guess. It's wrong for a damaged UTF-8 page
   with little Thai, and for part of a page that mixes the two. Plain Thai links that are misread
-  aren't protected, and `check` lists them as broken.
+  aren't protected, and `check` lists them as broken. Keep directives out of the `<meta>` tag that
+  names the charset, or it may be missed.
 - Have the web server deny `/.publish/`, which also holds the locks and the bundles in progress.
 - Every department has to be able to read the whole site and to write in `.publish/`. With separate
   accounts, use a shared group and folders of mode 2775, or a default ACL. That goes for `check`

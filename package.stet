@@ -3,7 +3,8 @@ stet 55 sha384:26ddffcae810c9e652173bd82c143449b901fbec22662ef3d37be99e9c436ea6b
 // All that this program may access. If its code needs more, stet check says what to add.
 limits src/main.stet
   may edit $1
-  // Beyond the site and the bundle, it only looks for a .publish in each folder above the site.
+  // Beyond the site and the bundle, it only looks for a .publish in each folder above the site, and
+  // at its own capabilities in /proc.
   may read anything
   only src/site may use system.any_path
   // The umask is cleared, so whatever was made without a mode would be open to everyone.
