@@ -1,35 +1,31 @@
 # Notes
 
-## Open questions
-- Should a branch of an `#if` that doesn't close just what it opens be supported? Branches are read
-  one after the other, so if each has a `<script src>` and they share one `</script>`, only the first
-  counts. That's an exception to rule 15, like an attribute that's given twice, and README.md gives it.
+There are no open questions about the spec.
 
 ## Rules that must always hold
+A change is a bundle or a move.
+
 1. No completed change leaves a local link pointing at a missing file, even if other departments
-   submit theirs at the same moment. That counts includes and index.shtml.
-2. A refused bundle changes nothing, and I'm told every page that it would have broken.
+   submit theirs at the same moment. That counts includes, links to a folder's index.shtml, and the
+   links in .shtml, .inc and .ssi files.
+2. A refused change alters nothing, and I'm told every page that it would have broken.
 3. The percent-encoded and plain spellings of a filename are one file, with one lock.
 4. Pages that link only to each other can be withdrawn together, but never while an outside page
    needs them.
-5. My bundle doesn't wait for an unrelated one, and no two bundles wait for each other forever.
+5. My change doesn't wait for an unrelated one, and no two changes wait for each other forever.
 6. A file is in place before the pages that link to it, and stays until they have gone.
-7. A bundle that's cut off by a crash is either finished later or was never begun, and one that was
+7. A change that's cut off by a crash is either finished later or was never begun, and one that was
    reported as done stays done.
-8. A command that's given a folder inside a known site changes nothing.
+8. A command changes only one site, and uses only that site's files and its own bundle. If it's given
+   a folder inside a known site, it changes nothing.
 9. Who can read a published file never depends on the umask of whoever published it.
 10. After a move, every link that worked leads to the same file, and nothing in any file has changed
     but those links' paths. A link that only reaches the file through a forwarding page doesn't count
     as leading to it.
-11. A move never loses or undoes an edit that another department submits at the same moment, and
-    together they break no link.
-12. A move that's refused changes nothing, and one that's cut off is either finished later or was
-    never begun. Rules 5 and 6 hold for moves too.
-13. After a move with `--forward`, a moved page's old address takes a visitor to that page in its new
-    place. Without the option, nothing is left there.
-14. A command changes only one site, and uses only that site's files and its own bundle.
-15. No completed change breaks a link in a .shtml, .inc or .ssi file.
-16. A change that I'm not allowed to make is never left for someone else's run to finish.
+11. A move never loses or undoes an edit that another department submits at the same moment.
+12. After a move with `--forward`, a moved page's old address takes a visitor to that page in its new
+    place.
+13. A change that I'm not allowed to make is never left for someone else's run to finish.
 
 ## Other rules
 - An old broken link in a page that the bundle leaves alone doesn't refuse it. All links in the
@@ -63,7 +59,6 @@
 - Withdrawing a file that isn't there is refused, so a typo can't leave a form published unnoticed.
   That includes submitting a bundle again once its removals have been made.
 - Folders are made as needed and never removed. A file can't replace a folder, or the reverse.
-- A new file takes the group of a file made in .publish/, and not that of its own folder.
 - A default ACL can narrow the mode of a new file or folder.
 - A bundle or a move is an error if it needs a new folder whose mode, such as 570, would shut its
   maker out, or if its user can't read each folder above its files.
@@ -88,7 +83,6 @@
   .shtml, .inc and .ssi, between .xhtml and .svg, or between any two that aren't pages.
 - A move takes turns with every change below OLD, and below a folder that it makes for one of OLD's.
   It starts again if a new page has come to link to its files, so a stream of those can delay it.
-- A move rewrites an included file's relative links from that file's own address.
 - With `--forward`, a link to a folder is also rewritten if a forwarding page would answer it, as when
   index.html becomes index.htm. If that link can't be rewritten, the move is refused.
 - Forwarding pages go in after the moved and updated files, and before the other old names are
