@@ -178,8 +178,6 @@ So in included files, write paths from the top, such as `/logo.png`. A move rewr
 links from the included file's own address, but a browser follows them from the page that includes it.
 
 ## Known limits
-Reviews found these, and REVIEWS.md has an input for each.
-
 Links:
 - A `<base>` in an included file isn't applied to the page that includes it, so a move or a withdrawal
   can break that page's relative links. A page's own `<base>` is applied even to links before it.
