@@ -10,19 +10,24 @@ import server/scenarios {
 import ./locks
 import ./names { Name }
 
-// The home page links to a guide, which links to a form. Nothing links to เก่า.pdf.
-fn with_site(scene: fn()) {
+// Runs the scene on a new machine, which has these files in site/.
+fn with_site(files: [(Str, Str)], scene: fn()) {
   scenarios.run(main, autostart: false, () => {
-    write_file("site/index.html", "<a href=guide/>")
-    write_file("site/guide/index.html", "<a href=../%E0%B8%81.pdf><a href=/>")
-    write_file("site/ก.pdf", "form")
-    write_file("site/เก่า.pdf", "old form")
+    for (name, contents) in files { write_file("site/{name}", contents) }
     scene()
   })
 }
 
+// The home page links to a guide, which links to a form. Nothing links to เก่า.pdf.
+const small_site: List<(Str, Str)> = [
+  ("index.html", "<a href=guide/>"),
+  ("guide/index.html", "<a href=../%E0%B8%81.pdf><a href=/>"),
+  ("ก.pdf", "form"),
+  ("เก่า.pdf", "old form"),
+]
+
 test "a bundle goes in targets first, and then its removals come out targets last" with scenarios {
-  with_site(() => {
+  with_site(small_site, () => {
     write_file("b/add/index.html", "<a href=news/a.html>")
     write_file("b/add/news/a.html", "<a href=%E0%B8%82.pdf><a href=/>")
     write_file("b/add/news/ข.pdf", "new form")
@@ -44,7 +49,7 @@ test "a bundle goes in targets first, and then its removals come out targets las
 }
 
 test "a refused bundle lists every page that it would break, and changes nothing" with scenarios {
-  with_site(() => {
+  with_site(small_site, () => {
     write_file("b/add/a.html", "<a href=ก.pdf><img src=gone.png>")
     write_file("b/remove.txt", "ก.pdf\nเก่า.pdf")
     expect run_command("submit site b") == CommandResult {
@@ -58,7 +63,7 @@ test "a refused bundle lists every page that it would break, and changes nothing
 }
 
 test "pages that link to each other go together, unless an outside page needs one" with scenarios {
-  with_site(() => {
+  with_site(small_site, () => {
     write_file("b/remove.txt", "index.html\nguide/index.html")
     write_file("site/a.html", "<a href=guide>")
     expect run_command("submit site b").stdout == "a.html -> /guide\n"
@@ -69,7 +74,7 @@ test "pages that link to each other go together, unless an outside page needs on
 }
 
 test "a link to what no file of the site could be is broken" with scenarios {
-  with_site(() => {
+  with_site(small_site, () => {
     address = each(".publish/hosts", "a%00", "ก.pdf/a", "ก".repeat(100))
     write_file("site/.publish/hosts", "")
     write_file("b/add/a.html", "<a href={address}>")
@@ -78,7 +83,8 @@ test "a link to what no file of the site could be is broken" with scenarios {
 }
 
 test "what's under a reserved name neither needs a file nor answers a link" with scenarios {
-  with_departments(() => {
+  with_site(small_site, () => {
+    write_departments()
     name = each(".publish/a.html", "lost+found/a.html", "lost+found")
     write_file("site/{name}", "<a href=/เก่า.pdf>")
     write_file("site/a.html", "<a href={name}>")
@@ -104,7 +110,7 @@ fn mode_of(path: Path) -> Int? {
 }
 
 test "others can read what's published under umask 077, and take its locks" with scenarios {
-  with_site(() => {
+  with_site(small_site, () => {
     write_file("b/add/d/f.pdf", "form")
     set_mode("site", 0o2775)
     set_umask(0o077)
@@ -116,7 +122,8 @@ test "others can read what's published under umask 077, and take its locks" with
 }
 
 test "a replaced file keeps its permissions" with scenarios {
-  with_departments(() => {
+  with_site(small_site, () => {
+    write_departments()
     main_host().run_function(() => file_details.chmod("site/guide/index.html", 0o664))
     expect run_command(Department.rewrites_guide.command()).exit_code == 0
     replaced = main_host().run_function(() => file_details.metadata("site/guide/index.html", false))
@@ -125,7 +132,7 @@ test "a replaced file keeps its permissions" with scenarios {
 }
 
 test "a bundle whose names don't fit the site is refused" with scenarios {
-  with_site(() => {
+  with_site(small_site, () => {
     write_file("b/add/guide", "")
     write_file("b/add/ก.pdf/a", "")
     write_file("b/remove.txt", "typo.pdf")
@@ -143,7 +150,7 @@ test "a bundle whose names don't fit the site is refused" with scenarios {
 }
 
 test "a bundle that's malformed or inside the site is an error" with scenarios {
-  with_site(() => {
+  with_site(small_site, () => {
     write_file("b/a.html", "")
     expect run_command("submit site b") == CommandResult {
       exit_code: 2,
@@ -159,7 +166,7 @@ test "a bundle that's malformed or inside the site is an error" with scenarios {
 }
 
 test "an escaped .. in remove.txt withdraws nothing" with scenarios {
-  with_site(() => {
+  with_site(small_site, () => {
     write_file("b/remove.txt", "..%2Fเก่า.pdf")
     expect run_command("submit site b").exit_code == 2
     expect read_file("site/เก่า.pdf") == "old form"
@@ -167,14 +174,14 @@ test "an escaped .. in remove.txt withdraws nothing" with scenarios {
 }
 
 test "a link to a file with an escaped slash after it is broken" with scenarios {
-  with_site(() => {
+  with_site(small_site, () => {
     write_file("b/add/a.html", "<a href=ก.pdf%2F>")
     expect run_command("submit site b").stdout == "a.html -> /ก.pdf/\n"
   })
 }
 
 test "check lists the broken links" with scenarios {
-  with_site(() => {
+  with_site(small_site, () => {
     expect run_command("check site") == CommandResult {}
     write_file("site/a.html", "<a href=ข.pdf><a href=guide><a href=ก.pdf/>")
     expect run_command("check site") == CommandResult {
@@ -186,7 +193,7 @@ test "check lists the broken links" with scenarios {
 }
 
 test "full addresses are local once the site lists its hosts" with scenarios {
-  with_site(() => {
+  with_site(small_site, () => {
     write_file("site/a.html", "<a href=https://ministry.example/gone>")
     expect run_command("check site") == CommandResult {}
     write_file(
@@ -205,7 +212,7 @@ fn expect_old_form_is_needed(page: Str, contents: [u8]) {
 }
 
 test "a link by the xn-- spelling of the site's Thai host protects its target" with scenarios {
-  with_site(() => {
+  with_site(small_site, () => {
     write_file("site/.publish/hosts", "กระทรวง.ไทย")
     expect_old_form_is_needed("a.html", "<a href=https://xn--12cm1c6bby4d.xn--o3cw4h/เก่า.pdf>")
   })
@@ -213,13 +220,13 @@ test "a link by the xn-- spelling of the site's Thai host protects its target" w
 
 test "a UTF-8 style sheet with a comment in TIS-620 protects its target" with scenarios {
   sheet = concat([`@charset "UTF-8"; a { background: url(เก่า.pdf) } /* `, [0xa1], " */"])
-  with_site(() => expect_old_form_is_needed("a.css", sheet))
+  with_site(small_site, () => expect_old_form_is_needed("a.css", sheet))
 }
 
 test "a UTF-8 page whose headline is cut short protects its target" with scenarios {
   headline = "ข่าวประชาสัมพันธ์".bytes
   page = concat(["<h1>", headline[..headline.size - 1], "</h1><a href=เก่า.pdf>"])
-  with_site(() => expect_old_form_is_needed("a.html", page))
+  with_site(small_site, () => expect_old_form_is_needed("a.html", page))
 }
 
 test "a link that only XML's rules find protects its target" with scenarios {
@@ -229,11 +236,11 @@ test "a link that only XML's rules find protects its target" with scenarios {
     ("a.svg", `<?xml-stylesheet href="เก่า.pdf"?><svg/>`),
     ("a.xhtml", `<html><style>a { background: url(&quot;เก่า.pdf&quot;) }</style></html>`),
   )
-  with_site(() => expect_old_form_is_needed(page, markup))
+  with_site(small_site, () => expect_old_form_is_needed(page, markup))
 }
 
 test "a redirect without url= protects its target" with scenarios {
-  with_site(() => {
+  with_site(small_site, () => {
     write_file("site/a.html", `<meta http-equiv=refresh content="0; 2570.html">`)
     write_file("site/2570.html", "")
     write_file("b/remove.txt", "2570.html")
@@ -246,11 +253,11 @@ test "a style's link protects its target, however the style is spaced" with scen
     `<style><!--@import "เก่า.pdf";--></style>`,
     "<p style='background: image-set(url(\n  ก.pdf\n) 1x, \"เก่า.pdf\" 2x)'>",
   )
-  with_site(() => expect_old_form_is_needed("a.html", markup))
+  with_site(small_site, () => expect_old_form_is_needed("a.html", markup))
 }
 
 test "index.shtml can't be withdrawn while a page links to its folder" with scenarios {
-  with_site(() => {
+  with_site(small_site, () => {
     write_file("site/index.html", `<a href="news/">news</a>`)
     write_file("site/news/index.shtml", "news")
     write_file("b/remove.txt", "news/index.shtml\n")
@@ -267,7 +274,7 @@ fn refusal_of(one_page: Str) -> CommandResult {
 }
 
 test "a header can't be withdrawn while a .shtml page includes it" with scenarios {
-  with_site(() => {
+  with_site(small_site, () => {
     write_file("site/ข่าว/a.shtml", `<base href="/x/"><!--#include virtual="../inc/หัว.html" -->`)
     write_file("site/inc/หัว.html", "<h1>กระทรวง</h1>")
     write_file("b/remove.txt", "inc/หัว.html\n")
@@ -276,7 +283,7 @@ test "a header can't be withdrawn while a .shtml page includes it" with scenario
 }
 
 test "an included file goes in before its page, and a variable isn't a link" with scenarios {
-  with_site(() => {
+  with_site(small_site, () => {
     write_file("b/add/index.html", `<a href="news/">news</a>`)
     write_file(
       "b/add/news/index.shtml",
@@ -290,7 +297,7 @@ test "an included file goes in before its page, and a variable isn't a link" wit
 }
 
 test "an include in a .html page is only a comment" with scenarios {
-  with_site(() => {
+  with_site(small_site, () => {
     write_file("site/a.html", `<!--#include virtual="/head.html" -->`)
     write_file("site/head.html", "head")
     write_file("b/remove.txt", "head.html\n")
@@ -299,7 +306,7 @@ test "an include in a .html page is only a comment" with scenarios {
 }
 
 test "a base in a template doesn't hide a page's links" with scenarios {
-  with_site(() => {
+  with_site(small_site, () => {
     write_file(
       "site/index.html",
       `<template><base href="/x/"><img src="i.png"></template><a href="f.pdf">form</a>`,
@@ -313,17 +320,19 @@ test "a base in a template doesn't hide a page's links" with scenarios {
 }
 
 test "a site that isn't there is an error" with scenarios {
-  with_site(() => {
+  with_site(small_site, () => {
     expect run_command("check x")
       == CommandResult { exit_code: 2, stderr: "publish: x: no such file or folder\n" }
   })
 }
 
 test "a department's folder isn't taken for the site" with scenarios {
-  scenarios.run(main, autostart: false, () => {
-    write_file("site/.publish/hosts", "moi.example\n")
-    write_file("site/index.html", `<a href="dept/f.pdf">form</a>`)
-    write_file("site/dept/f.pdf", "form")
+  files: [(Str, Str)] = [
+    (".publish/hosts", "moi.example\n"),
+    ("index.html", `<a href="dept/f.pdf">form</a>`),
+    ("dept/f.pdf", "form"),
+  ]
+  with_site(files, () => {
     write_file("b/remove.txt", "f.pdf\n")
     expect run_command("submit site/dept b") == CommandResult {
       exit_code: 2,
@@ -341,7 +350,7 @@ type Marker = nothing | file | folder
 test "a command runs just if no site is above its folder, however that's named" (
   markers: [Marker; 3],
 ) with scenarios {
-  scenarios.run(main, autostart: false, () => {
+  with_site([], () => {
     folders = ["/srv", "/srv/กอง", "/srv/กอง/dept"]
     for level, folder in folders {
       match markers[level] {
@@ -384,11 +393,8 @@ table Department      | file: Str              | contents: Str {
   withdraws_form      | "remove.txt"           | "%E0%B8%81.pdf"
 }
 
-fn with_departments(scene: fn()) {
-  with_site(() => {
-    for bundle in Department.all { write_file("{bundle.name}/{bundle.file}", bundle.contents) }
-    scene()
-  })
+fn write_departments() {
+  for bundle in Department.all { write_file("{bundle.name}/{bundle.file}", bundle.contents) }
 }
 
 fn Department.command(self) -> Text { "submit site {@name}" }
@@ -404,11 +410,14 @@ test "related bundles act as if one came after the other" with scenarios {
   ]
   (one, other) = each(pairs)
   (first, second) = each((one, other), (other, one))
-  with_departments(() => check_concurrent(first.command(), second.command()))
+  with_site(small_site, () => {
+    write_departments()
+    check_concurrent(first.command(), second.command())
+  })
 }
 
 test "when an include and its target's withdrawal come at once, just one wins" with scenarios {
-  with_site(() => {
+  with_site(small_site, () => {
     write_file("site/news/index.shtml", "")
     write_file("b/add/a.shtml", `<!--#include virtual="news/" -->`)
     write_file("c/remove.txt", "news/index.shtml")
@@ -422,7 +431,8 @@ test "when an include and its target's withdrawal come at once, just one wins" w
 }
 
 test "a bundle locks again if the page that it replaces gains a link meanwhile" with scenarios {
-  with_departments(() => {
+  with_site(small_site, () => {
+    write_departments()
     write_file("b/add/guide/index.html", "no links")
     check_concurrent("submit site b", Department.rewrites_guide.command())
   })
@@ -432,7 +442,8 @@ test "a bundle locks again if the page that it replaces gains a link meanwhile" 
 const most_operations = 400
 
 test "a bundle never waits for an unrelated one, wherever that one stops" with scenarios {
-  with_departments(() => {
+  with_site(small_site, () => {
+    write_departments()
     operation = each(1..=most_operations)
     (paused, other) = sim.pause_at_file_operation(
       operation,
@@ -449,7 +460,8 @@ test "a bundle never waits for an unrelated one, wherever that one stops" with s
 }
 
 test "a withdrawal reads on when unrelated bundles take away a page that it listed" with scenarios {
-  with_departments(() => {
+  with_site(small_site, () => {
+    write_departments()
     write_file("site/lone.html", "")
     write_file("b/remove.txt", "lone.html")
     write_file("c/add/lone.html/a.pdf", "")
@@ -468,7 +480,7 @@ test "a withdrawal reads on when unrelated bundles take away a page that it list
 }
 
 test "a form that's edited while it's copied is published whole or not at all" with scenarios {
-  with_site(() => {
+  with_site(small_site, () => {
     write_file("b/add/a.pdf", "first")
     operation = each(1..=most_operations)
     (outcome, edited) = sim.pause_at_file_operation(
@@ -490,7 +502,8 @@ test "a form that's edited while it's copied is published whole or not at all" w
 }
 
 test "when all departments submit at once, just one of each rival pair wins" with scenarios {
-  with_departments(() => {
+  with_site(small_site, () => {
+    write_departments()
     codes = simulate(
       only: [],
       () => tasks.map(Department.all, bundle => run_command(bundle.command()).exit_code),
@@ -525,7 +538,7 @@ fn reorganization_steps() -> List<Bool> {
 }
 
 test "whatever fails, the next run finds all of a bundle or none, as it reported" with scenarios {
-  with_site(() => {
+  with_site(small_site, () => {
     write_reorganization()
     code = simulate(() => run_command("submit site b")).exit_code
     expect run_command("check site").exit_code == 0
@@ -540,9 +553,7 @@ test "whatever fails, the next run finds all of a bundle or none, as it reported
 }
 
 test "after a power cut, a page's new version and its form are in just one place" with scenarios {
-  scenarios.run(main, autostart: false, () => {
-    write_file("site/a.html", `<a href="f.pdf">form</a>`)
-    write_file("site/f.pdf", "old")
+  with_site([("a.html", `<a href="f.pdf">form</a>`), ("f.pdf", "old")], () => {
     write_file("b/add/a.html", `<a href="g.pdf">form</a>`)
     write_file("b/add/g.pdf", "new")
     write_file("b/remove.txt", "f.pdf\n")
@@ -569,7 +580,8 @@ fn is_draft(name: Name) -> Bool {
 }
 
 test "a bundle that was cut off still keeps a rival from withdrawing its target" with scenarios {
-  with_departments(() => {
+  with_site(small_site, () => {
+    write_departments()
     write_reorganization()
     _ = simulate(() => run_command("submit site b"))
     rival = run_command(Department.withdraws_old_form.command())
@@ -580,7 +592,8 @@ test "a bundle that was cut off still keeps a rival from withdrawing its target"
 }
 
 test "an unrelated bundle finishes one that was cut off" with scenarios {
-  with_departments(() => {
+  with_site(small_site, () => {
+    write_departments()
     write_reorganization()
     _ = simulate(() => run_command("submit site b"))
     expect run_command(Department.adds_news_file.command()).stdout == "published news\n"
@@ -589,7 +602,7 @@ test "an unrelated bundle finishes one that was cut off" with scenarios {
 }
 
 test "a bundle that was cut off can be submitted again" with scenarios {
-  with_site(() => {
+  with_site(small_site, () => {
     write_reorganization()
     _ = simulate(() => run_command("submit site b"))
     again = run_command("submit site b")
@@ -624,7 +637,8 @@ fn abandon_reorganization() {
 
 test "a run that fails as it finishes another's bundle leaves all of that or none" with scenarios {
   set_time_limit(120s)
-  with_departments(() => {
+  with_site(small_site, () => {
+    write_departments()
     abandon_reorganization()
     _ = simulate(() => run_command(Department.adds_news_file.command()))
     expect run_command("check site").exit_code == 0
@@ -633,7 +647,8 @@ test "a run that fails as it finishes another's bundle leaves all of that or non
 }
 
 test "two runs that find one interrupted bundle finish it just once" with scenarios {
-  with_departments(() => {
+  with_site(small_site, () => {
+    write_departments()
     abandon_reorganization()
     write_file("restores/add/ก.pdf", "the form is back")
     check_concurrent(Department.adds_news_file.command(), "submit site restores")
@@ -641,7 +656,8 @@ test "two runs that find one interrupted bundle finish it just once" with scenar
 }
 
 test "an interrupted bundle that can't be finished holds up only related ones" with scenarios {
-  with_departments(() => {
+  with_site(small_site, () => {
+    write_departments()
     abandon_reorganization()
     main_host().run_function(() => file_details.chmod("site/guide", 0o555))
     stuck = "publish: can't finish an interrupted bundle: site/guide/index.html: access is denied\n"
@@ -658,7 +674,7 @@ test "an interrupted bundle that can't be finished holds up only related ones" w
 }
 
 test "a bundle whose draft was lost publishes no page that needs it" with scenarios {
-  with_site(() => {
+  with_site(small_site, () => {
     abandon_reorganization()
     remove_file("site/.publish/drafts/{reorganization_id()}/0")
     expect run_command("check site").exit_code == 2
@@ -667,7 +683,7 @@ test "a bundle whose draft was lost publishes no page that needs it" with scenar
 }
 
 test "a plan under another's name is damaged" with scenarios {
-  with_site(() => {
+  with_site(small_site, () => {
     abandon_reorganization()
     write_file("site/.publish/plans/0", saved_plan() else panic("it was committed"))
     expect run_command("check site") == CommandResult {
@@ -678,7 +694,7 @@ test "a plan under another's name is damaged" with scenarios {
 }
 
 test "visitors see a bundle's steps in order, and check waits for the last" with scenarios {
-  with_site(() => {
+  with_site(small_site, () => {
     write_reorganization()
     operation = each(1..=most_operations)
     (outcome, paused) = sim.pause_at_file_operation(
@@ -701,14 +717,15 @@ test "visitors see a bundle's steps in order, and check waits for the last" with
 }
 
 test "check keeps bundles out for as long as it reads" with scenarios {
-  with_site(() => {
+  with_site(small_site, () => {
     write_reorganization()
     check_concurrent("check site", "submit site b")
   })
 }
 
 test "a plan that can't be read stops the work" with scenarios {
-  with_departments(() => {
+  with_site(small_site, () => {
+    write_departments()
     write_file("site/.publish/plans/0", "?")
     expect run_command(Department.adds_news_file.command()) == CommandResult {
       exit_code: 2,
@@ -718,7 +735,8 @@ test "a plan that can't be read stops the work" with scenarios {
 }
 
 test "a bundle that couldn't be moved into place is never committed" with scenarios {
-  with_departments(() => {
+  with_site(small_site, () => {
+    write_departments()
     main_host().edit_disk(disk => {
       disk.folders["site/guide"] = true
       disk.mount("site/guide")
@@ -769,7 +787,7 @@ test "whatever the umask, all that's new has its folder's permissions" (
   top: FolderMode,
   guide: FolderMode,
 ) with scenarios {
-  with_site(() => {
+  with_site(small_site, () => {
     added = ["a.pdf", "ก.pdf", "new/a.html", "guide/a.pdf", "guide/new/deeper/a.pdf"]
     for name in added { write_file("b/add/{name}", "") }
     set_mode("site", top.bits())
@@ -783,7 +801,7 @@ test "whatever the umask, all that's new has its folder's permissions" (
 }
 
 test "wherever a bundle is cut off, neither run's umask shows" with scenarios {
-  with_site(() => {
+  with_site(small_site, () => {
     write_file("b/add/guide/new/a.pdf", "")
     set_mode("site", 0o2775)
     set_mode("site/guide", 0o750)
@@ -798,7 +816,7 @@ test "wherever a bundle is cut off, neither run's umask shows" with scenarios {
 }
 
 test "a draft that an older version left private isn't published that way" with scenarios {
-  with_site(() => {
+  with_site(small_site, () => {
     before = site_modes()
     abandon_reorganization()
     set_mode("site/.publish/drafts/{reorganization_id()}/0", 0o600)
@@ -806,13 +824,6 @@ test "a draft that an older version left private isn't published that way" with 
     expect run_command("check site").exit_code == 0
     power_loss()
     expect_modes_follow_folders(before)
-  })
-}
-
-fn with_files(files: [(Str, Str)], scene: fn()) {
-  scenarios.run(main, autostart: false, () => {
-    for (name, contents) in files { write_file("site/{name}", contents) }
-    scene()
   })
 }
 
@@ -834,7 +845,7 @@ test "a moved form takes its links along, and they protect it under its new name
     ),
     ("other.html", other),
   ]
-  with_files(files, () => {
+  with_site(files, () => {
     expect run_command("move site forms/%E0%B8%81.pdf docs/ข.pdf") == CommandResult {
       stdout: "moved forms/ก.pdf -> docs/ข.pdf\nupdated index.html\nupdated news/a.html\n",
     }
@@ -865,7 +876,7 @@ test "a folder moves with the links into it and out of it, and stays behind empt
     ("news/top.png", "top"),
     ("newsletter.pdf", "letter"),
   ]
-  with_files(files, () => {
+  with_site(files, () => {
     expect run_command("move site news 2570/news") == CommandResult {
       stdout: """
         moved news/a.html -> 2570/news/a.html
@@ -891,7 +902,7 @@ test "a link to a folder follows its index file, though another could answer it"
     ("news/index.html", "this year"),
     ("news/index.htm", "last year"),
   ]
-  with_files(files, () => {
+  with_site(files, () => {
     expect run_command("move site news/index.html news/old.html")
       == CommandResult { stdout: "moved news/index.html -> news/old.html\nupdated index.html\n" }
     expect read_file("site/index.html") == `<a href="news/old.html">news</a>`
@@ -899,14 +910,14 @@ test "a link to a folder follows its index file, though another could answer it"
 }
 
 test "a link that was already broken doesn't refuse a move" with scenarios {
-  with_files([("d/a.html", "<a href=gone><a href=../b>"), ("b", ""), ("e/f/c", "")], () => {
+  with_site([("d/a.html", "<a href=gone><a href=../b>"), ("b", ""), ("e/f/c", "")], () => {
     expect run_command("move site ' /d/ ' e/f").exit_code == 0
     expect read_file("site/e/f/a.html") == "<a href=gone><a href=../../b>"
   })
 }
 
 test "a move's report is in the order of the names' bytes" with scenarios {
-  with_files([("d/ก", ""), ("d/a/b", ""), ("d/a.b", ""), ("x", "")], () => {
+  with_site([("d/ก", ""), ("d/a/b", ""), ("d/a.b", ""), ("x", "")], () => {
     expect run_command("move site x d/%A1").stdout == "moved x -> d/%A1\n"
     expect run_command("move site d e").stdout
       == "moved d/a.b -> e/a.b\nmoved d/a/b -> e/a/b\nmoved d/%A1 -> e/%A1\nmoved d/ก -> e/ก\n"
@@ -929,7 +940,7 @@ test "a refused move lists its links and then its names, and changes nothing" wi
     ("inc/foot.html", "foot"),
     ("parts/foot.html", "another foot"),
   ]
-  with_files(files, () => {
+  with_site(files, () => {
     expect_no_move(
       "inc parts",
       1,
@@ -951,7 +962,7 @@ fn expect_misfit(operands: Str, stdout: Str) {
 }
 
 test "only plain files move, and only to names that are free" with scenarios {
-  with_files(
+  with_site(
     [("m/a", ""), ("m/b/c", ""), ("n/a/a", ""), ("n/b", ""), ("p.html", "<a href=m/a>")],
     () => {
       main_host().run_function(() => {
@@ -978,7 +989,7 @@ test "only plain files move, and only to names that are free" with scenarios {
 }
 
 test "a name that a bundle couldn't use is an error, as either operand" with scenarios {
-  with_files([("a", "")], () => {
+  with_site([("a", "")], () => {
     name = each(
       "/",
       "''",
@@ -1009,7 +1020,7 @@ test "a file's extension can change only if its links are still read the same wa
   ]
   (one, other) = (each(kinds), each(kinds))
   (from, to) = ("a.{each(one)}", "b.{each(other)}")
-  with_files([(from, ""), ("d/{from}/c", "")], () => {
+  with_site([(from, ""), ("d/{from}/c", "")], () => {
     if one == other {
       expect run_command("move site {from} {to}").exit_code == 0
     } else {
@@ -1031,25 +1042,23 @@ const moved_modes: List<(Text, Int)> = [
   ("/sub/signed.pdf", 0o444),
 ]
 
-fn with_folder_to_move(scene: fn()) {
-  files: [(Str, Str)] = [
-    ("index.html", "<a href=d/a.html>"),
-    ("d/a.html", "<a href=../index.html><a href=sub/signed.pdf>"),
-    ("d/sub/run.cgi", "script"),
-    ("d/sub/signed.pdf", "form"),
-  ]
-  with_files(files, () => {
-    set_mode("site", 0o775)
-    set_mode("site/index.html", 0o640)
-    main_host().run_function(() => {
-      top = io.Folder.open_to_edit("site")
-      for (name, mode) in moved_modes { file_details.set_metadata(top, "d{name}", mode: mode) }
-      top.sync_tree()
-    })
+const folder_to_move: List<(Str, Str)> = [
+  ("index.html", "<a href=d/a.html>"),
+  ("d/a.html", "<a href=../index.html><a href=sub/signed.pdf>"),
+  ("d/sub/run.cgi", "script"),
+  ("d/sub/signed.pdf", "form"),
+]
 
-    set_umask(0o077)
-    scene()
+fn set_modes_to_move() {
+  set_mode("site", 0o775)
+  set_mode("site/index.html", 0o640)
+  main_host().run_function(() => {
+    top = io.Folder.open_to_edit("site")
+    for (name, mode) in moved_modes { file_details.set_metadata(top, "d{name}", mode: mode) }
+    top.sync_tree()
   })
+
+  set_umask(0o077)
 }
 
 fn expect_modes_were_moved() {
@@ -1059,14 +1068,16 @@ fn expect_modes_were_moved() {
 }
 
 test "moved files and folders keep their permissions" with scenarios {
-  with_folder_to_move(() => {
+  with_site(folder_to_move, () => {
+    set_modes_to_move()
     expect run_command("move site d x/e").exit_code == 0
     expect_modes_were_moved()
   })
 }
 
 test "a folder that's already there keeps its own permissions" with scenarios {
-  with_folder_to_move(() => {
+  with_site(folder_to_move, () => {
+    set_modes_to_move()
     write_file("site/e/other", "")
     set_mode("site/e", 0o750)
     expect run_command("move site d e").exit_code == 0
@@ -1080,7 +1091,8 @@ test "a folder that's already there keeps its own permissions" with scenarios {
 
 test "whatever fails, the next run finds all of a move or none, permissions too" with scenarios {
   set_time_limit(120s)
-  with_folder_to_move(() => {
+  with_site(folder_to_move, () => {
+    set_modes_to_move()
     before = site_contents()
     code = simulate(() => run_command("move site d x/e")).exit_code
     expect run_command("check site").exit_code == 0
@@ -1121,7 +1133,7 @@ test "a move and a related bundle act as if one came after the other" with scena
   set_time_limit(120s)
   rival = each(Rival.all)
   (first, second) = each((form_move, "submit site b"), ("submit site b", form_move))
-  with_site(() => {
+  with_site(small_site, () => {
     write_file("b/{rival.file}", rival.contents)
     check_concurrent(first, second)
   })
@@ -1132,7 +1144,7 @@ test "a folder's move takes turns with other moves, and with what's added to it"
   other =
     each(form_move, "move site index.html home.html", "move site guide manual", "submit site b")
   (first, second) = each(("move site guide a/guide", other), (other, "move site guide a/guide"))
-  with_site(() => {
+  with_site(small_site, () => {
     write_file("b/add/guide/more/a.pdf", "")
 
     // Which empty lock files get made depends on how often a move has to start again.
@@ -1147,7 +1159,7 @@ test "a link to a folder keeps its file, whether it's published before a move or
     ("move site a.html d/index.html", "submit site b"),
     ("submit site b", "move site a.html d/index.html"),
   )
-  with_files([("a.html", ""), ("d/index.htm", "")], () => {
+  with_site([("a.html", ""), ("d/index.htm", "")], () => {
     write_file("b/add/b.html", "<a href=d/>")
     check_concurrent(first, second)
   })
@@ -1155,7 +1167,7 @@ test "a link to a folder keeps its file, whether it's published before a move or
 
 test "a bundle that adds to a folder that a move is making gets one folder's permissions"
     with scenarios {
-  with_files([("d/a", "")], () => {
+  with_site([("d/a", "")], () => {
     set_mode("site/d", 0o700)
     write_file("b/add/e/b", "")
     operation = each(1..=most_operations)
@@ -1174,7 +1186,8 @@ test "a bundle that adds to a folder that a move is making gets one folder's per
 
 test "a move neither holds up an unrelated bundle nor breaks a link, wherever it stops"
     with scenarios {
-  with_departments(() => {
+  with_site(small_site, () => {
+    write_departments()
     operation = each(1..=2 * most_operations)
     (paused, other) = sim.pause_at_file_operation(
       operation,
@@ -1197,7 +1210,7 @@ test "a move neither holds up an unrelated bundle nor breaks a link, wherever it
 }
 
 test "a move gives up when its time runs out, and changes nothing" with scenarios {
-  with_site(() => {
+  with_site(small_site, () => {
     operation = each(1..=most_operations)
     (_, moved) = sim.pause_at_file_operation(
       operation,
@@ -1214,7 +1227,7 @@ test "a move gives up when its time runs out, and changes nothing" with scenario
 
 test "a move that was cut off is finished before a page that it rewrites is edited" with scenarios {
   set_time_limit(120s)
-  with_site(() => {
+  with_site(small_site, () => {
     write_file("b/add/guide/index.html", "edited")
     _ = simulate(() => run_command(form_move))
     expect run_command("submit site b").exit_code == 0
@@ -1227,7 +1240,7 @@ test "a move that was cut off is finished before a page that it rewrites is edit
 
 test "a move finishes an interrupted bundle first, and rewrites that bundle's pages"
     with scenarios {
-  with_site(() => {
+  with_site(small_site, () => {
     abandon_reorganization()
     expect run_command("move site เก่า.pdf old.pdf") == CommandResult {
       stdout: "moved เก่า.pdf -> old.pdf\nupdated new/a.html\n",
@@ -1248,7 +1261,7 @@ test "a page leaves a forwarding page, which is then a page like any other" with
     ("index.html", `<a href="news/ก.html">notice</a>`),
     ("news/ก.html", `<a href="../index.html">home</a>`),
   ]
-  with_files(files, () => {
+  with_site(files, () => {
     expect run_command("move site news/ก.html archive/ก.html --forward") == CommandResult {
       stdout: "moved news/ก.html -> archive/ก.html\nupdated index.html\nforwarded news/ก.html\n",
     }
@@ -1282,7 +1295,7 @@ test "only HTML pages leave forwarding pages" with scenarios {
     ("tax/s.css", `h1 { color: red }`),
     ("tax/seal.svg", `<svg xmlns="http://www.w3.org/2000/svg"/>`),
   ]
-  with_files(files, () => {
+  with_site(files, () => {
     expect run_command("move site tax dept/tax --forward --wait 5s") == CommandResult {
       stdout: """
         moved tax/Guide.HTM -> dept/tax/Guide.HTM
@@ -1312,14 +1325,15 @@ test "only HTML pages leave forwarding pages" with scenarios {
 }
 
 test "only a move takes --forward" with scenarios {
-  with_departments(() => {
+  with_site(small_site, () => {
+    write_departments()
     outcome = run_command("{each("check site", Department.cites_old_form.command())} --forward")
     expect outcome.exit_code == 2 and outcome.stdout == "" and read_file("site/a.html") is none
   })
 }
 
 test "a link to a folder still leads to its page, and not to the forwarding page" with scenarios {
-  with_files([("index.html", "<a href=d/>"), ("d/index.html", "<a href=./>")], () => {
+  with_site([("index.html", "<a href=d/>"), ("d/index.html", "<a href=./>")], () => {
     expect run_command("move site d/index.html d/index.htm --forward").exit_code == 0
     expect read_file("site/index.html") == "<a href=d/index.htm>"
     expect read_file("site/d/index.htm") == "<a href=index.htm>"
@@ -1328,7 +1342,7 @@ test "a link to a folder still leads to its page, and not to the forwarding page
 }
 
 test "a forwarding page doesn't excuse a link that can't be rewritten" with scenarios {
-  with_files([("a.shtml", `<!--#include file="head.html" -->`), ("head.html", "head")], () => {
+  with_site([("a.shtml", `<!--#include file="head.html" -->`), ("head.html", "head")], () => {
     expect_no_move(
       "head.html top.html --forward",
       1,
@@ -1339,7 +1353,7 @@ test "a forwarding page doesn't excuse a link that can't be rewritten" with scen
 }
 
 test "forwarding pages are listed in the order of their names' bytes" with scenarios {
-  with_files([("d/ก.htm", ""), ("d/a/b.htm", ""), ("d/a.htm", ""), ("x.htm", "")], () => {
+  with_site([("d/ก.htm", ""), ("d/a/b.htm", ""), ("d/a.htm", ""), ("x.htm", "")], () => {
     expect run_command("move site x.htm d/%A1.htm").exit_code == 0
     expect run_command("move site d e --forward").stdout
       .ends_with("forwarded d/a.htm\nforwarded d/a/b.htm\nforwarded d/%A1.htm\nforwarded d/ก.htm\n")
@@ -1347,7 +1361,8 @@ test "forwarding pages are listed in the order of their names' bytes" with scena
 }
 
 test "a forwarding page keeps the permissions that the page had" with scenarios {
-  with_folder_to_move(() => {
+  with_site(folder_to_move, () => {
+    set_modes_to_move()
     mode = each(0o600, 0o444, 0o2755)
     main_host().run_function(() => {
       file_details.set_metadata(io.Folder.open_to_edit("site"), "d/a.html", mode: mode)
@@ -1362,19 +1377,12 @@ test "a forwarding page keeps the permissions that the page had" with scenarios 
 const section_move = "move site d e --forward"
 
 // The home page and a page of the section both include the section's header.
-const section: List<(Text, Text)> = [
+const section: List<(Str, Str)> = [
   ("index.shtml", "<!--#include virtual=d/head.html --><a href=d/page.shtml>"),
   ("d/head.html", "<img src=logo.png>"),
   ("d/logo.png", "logo"),
   ("d/page.shtml", "<!--#include virtual=head.html --><a href=/>"),
 ]
-
-fn with_section(scene: fn()) {
-  with_files([], () => {
-    for (name, contents) in section { write_file("site/{name}", contents) }
-    scene()
-  })
-}
 
 // Whether each of the section's files, in that list's order, no longer has what it had.
 fn section_changes() -> List<Bool> {
@@ -1387,7 +1395,7 @@ fn section_has_arrived() -> Bool {
 
 test "wherever a move stops, old addresses work and no page includes a forwarding page"
     with scenarios {
-  with_section(() => {
+  with_site(section, () => {
     operation = each(1..=2 * most_operations)
     (outcome, paused) = sim.pause_at_file_operation(
       operation,
@@ -1408,7 +1416,7 @@ test "wherever a move stops, old addresses work and no page includes a forwardin
 test "whatever fails, a page gives way to its forwarding page only once it has safely moved"
     with scenarios {
   set_time_limit(120s)
-  with_section(() => {
+  with_site(section, () => {
     set_mode("site/d/page.shtml", 0o640)
     before = site_contents()
     code = simulate(() => run_command(section_move)).exit_code
@@ -1432,7 +1440,7 @@ test "whatever fails, a page gives way to its forwarding page only once it has s
 
 // A simulation seldom cuts the power at just the moment that shows this.
 test "a power cut never keeps a forwarding page and loses its target" with scenarios {
-  with_files([("d/a.html", "notice"), ("e/other", "")], () => {
+  with_site([("d/a.html", "notice"), ("e/other", "")], () => {
     most_changes = 60
     (changes, seed) = (each(0..=most_changes), each(1..=16))
     main_host().edit_disk(disk => { disk.power_loss_after = changes })
@@ -1454,7 +1462,7 @@ test "a move with --forward and a related change act as if one came after the ot
     "move site e/a.html b.html --forward",
   )
   (first, second) = each((forwarding_move, other), (other, forwarding_move))
-  with_files([("d/index.html", "notice")], () => {
+  with_site([("d/index.html", "notice")], () => {
     write_file("edits/add/d/index.html", "edited")
     write_file("cites/add/a.html", "<a href=d/>")
     write_file("withdraws/remove.txt", "d/index.html")
@@ -1473,7 +1481,7 @@ fn repoint(link: Path, target: Path) {
 }
 
 test "a move loses no file when SITE is pointed at another folder meanwhile" with scenarios {
-  with_files([("f.pdf", "one")], () => {
+  with_site([("f.pdf", "one")], () => {
     write_file("v2/f.pdf", "two")
     repoint("cur", "site")
 
@@ -1513,7 +1521,7 @@ test "whenever SITE comes to name another folder, a command does just what it wo
   set_time_limit(120s)
   command = each(SiteCommand.all)
   is_renamed = command.exit_code != 2 and each(false, true)
-  scenarios.run(main, autostart: false, () => {
+  with_site([], () => {
     write_file("b/add/a.html", "<a href=d/g.pdf>")
     write_file("b/add/d/g.pdf", "new")
     write_file("b/remove.txt", "d/f.pdf")
@@ -1558,7 +1566,7 @@ test "a link in an included menu protects its target, and follows it" with scena
     ("menu.inc", `<a href="/form.pdf">form</a>`),
     ("form.pdf", "form"),
   ]
-  with_files(files, () => {
+  with_site(files, () => {
     write_file("b/remove.txt", "form.pdf\n")
     expect run_command("submit site b") == refusal_of("menu.inc -> /form.pdf\n")
     expect run_command("move site form.pdf forms/ก.pdf")
@@ -1574,7 +1582,7 @@ test "a .inc or .ssi file moves as a page does, but leaves no forwarding page" w
     ("parts/menu.inc", `<a href="/parts/help.html">help</a>`),
     ("parts/help.html", "help"),
   ]
-  with_files(files, () => {
+  with_site(files, () => {
     expect run_command("move site parts shared --forward") == CommandResult {
       stdout: """
         moved parts/FOOT.SSI -> shared/FOOT.SSI
@@ -1621,11 +1629,11 @@ const pages_with_directives: List<(Str, Str)> = [
 ]
 
 test "a directive inside a tag doesn't hide the tag's link" with scenarios {
-  with_files([("form.pdf", "form")], () => expect_form_is_protected_by(pages_with_directives))
+  with_site([("form.pdf", "form")], () => expect_form_is_protected_by(pages_with_directives))
 }
 
 test "a page whose server fills in an address can be published" with scenarios {
-  with_files([("robots.txt", "\n")], () => {
+  with_site([("robots.txt", "\n")], () => {
     write_file(
       "b/add/a.shtml",
       `<a href="<!--#echo var="DOCUMENT_URI" -->?print=1">print</a>`
@@ -1638,7 +1646,7 @@ test "a page whose server fills in an address can be published" with scenarios {
 test "a directive in a query leaves a link, and one before it doesn't" with scenarios {
   filled_in = `<a href="<!--#echo var="root" -->/form.pdf">form</a>`
   dated = `<a href="/form.pdf?d=<!--#echo var="DATE_LOCAL" -->">form</a>`
-  with_files([("form.pdf", "form"), ("d.shtml", filled_in)], () => {
+  with_site([("form.pdf", "form"), ("d.shtml", filled_in)], () => {
     expect_form_is_protected_by(pages_with_directives + [("c.shtml", dated)])
     expect read_file("site/d.shtml") == filled_in
   })
@@ -1656,7 +1664,7 @@ test "check lists an include in an address, and the links in every branch" with 
     ),
     ("c.txt", `<a href="/three.pdf">`),
   ]
-  with_files(files, () => {
+  with_site(files, () => {
     expect run_command("check site") == CommandResult {
       exit_code: 1,
       stdout: "a.shtml -> /root.txt\nb.inc -> /one.pdf\nb.inc -> /two.pdf\n",
