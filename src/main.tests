@@ -441,18 +441,34 @@ test "a bundle locks again if the page that it replaces gains a link meanwhile" 
 // More file operations than any of these tests' bundles takes.
 const most_operations = 400
 
+// The first operation opens SITE.
+const after_opening_site = 2
+
+// Tries the scene once for each of the command's file operations, and calls `meanwhile` while the
+// command is paused just before that one. The second result is none if it had already ended.
+fn pause_at_each_operation<T: Owned>(
+  command: Str,
+  first: Int = 1,
+  last: Int = most_operations,
+  meanwhile: concurrent fn() -> T,
+) -> (CommandResult, T?) {
+  operation = each(first..=last)
+  (outcome, result) =
+    sim.pause_at_file_operation(operation, 1m, () => run_command(command), _ => meanwhile())
+
+  // Otherwise the command has later operations, at which it was never paused.
+  if operation == last { expect result is none }
+  (outcome, result)
+}
+
 test "a bundle never waits for an unrelated one, wherever that one stops" with scenarios {
   with_site(small_site, () => {
     write_departments()
-    operation = each(1..=most_operations)
-    (paused, other) = sim.pause_at_file_operation(
-      operation,
-      1m,
-      () => run_command(Department.cites_old_form.command()),
-      _ => run_command("{Department.also_cites_old_form.command()} --wait 0s"),
+    (paused, other) = pause_at_each_operation(
+      Department.cites_old_form.command(),
+      () => run_command("{Department.also_cites_old_form.command()} --wait 0s"),
     )
     expect paused == CommandResult { stdout: "published a.html\n" }
-    if operation == most_operations { expect other is none }
     if other is some(outcome) {
       expect outcome == CommandResult { stdout: "published b.html\n" }
     }
@@ -466,15 +482,11 @@ test "a withdrawal reads on when unrelated bundles take away a page that it list
     write_file("b/remove.txt", "lone.html")
     write_file("c/add/lone.html/a.pdf", "")
     others = each(["b"][..], ["b", "c"][..])
-    operation = each(1..=most_operations)
-    (paused, codes) = sim.pause_at_file_operation(
-      operation,
-      1m,
-      () => run_command(Department.withdraws_old_form.command()),
-      _ => others.map(bundle => run_command("submit site {bundle} --wait 0s").exit_code),
+    (paused, codes) = pause_at_each_operation(
+      Department.withdraws_old_form.command(),
+      () => others.map(bundle => run_command("submit site {bundle} --wait 0s").exit_code),
     )
     expect paused == CommandResult { stdout: "withdrew เก่า.pdf\n" }
-    if operation == most_operations { expect codes is none }
     expect (codes else []).all(code => code == 0)
   })
 }
@@ -482,14 +494,8 @@ test "a withdrawal reads on when unrelated bundles take away a page that it list
 test "a form that's edited while it's copied is published whole or not at all" with scenarios {
   with_site(small_site, () => {
     write_file("b/add/a.pdf", "first")
-    operation = each(1..=most_operations)
-    (outcome, edited) = sim.pause_at_file_operation(
-      operation,
-      1m,
-      () => run_command("submit site b"),
-      _ => write_file("b/add/a.pdf", "the second draft"),
-    )
-    if operation == most_operations { expect edited is none }
+    (outcome, _) =
+      pause_at_each_operation("submit site b", () => write_file("b/add/a.pdf", "the second draft"))
     if read_file("site/a.pdf") is some(published) {
       expect outcome.exit_code == 0 and published is "first" | "the second draft"
     } else {
@@ -696,23 +702,17 @@ test "a plan under another's name is damaged" with scenarios {
 test "visitors see a bundle's steps in order, and check waits for the last" with scenarios {
   with_site(small_site, () => {
     write_reorganization()
-    operation = each(1..=most_operations)
-    (outcome, paused) = sim.pause_at_file_operation(
-      operation,
-      1m,
-      () => run_command("submit site b"),
-      _ => {
-        [a, b, home, guide, form] = reorganization_steps() else panic("there are five steps")
-        expect form <= guide <= home <= (a and b)
-        checked = run_command("check site --wait 10ms")
-        if a or b {
-          expect form
-            or checked == CommandResult { exit_code: 3, stderr: "publish: gave up waiting for /\n" }
-        }
-      },
-    )
+    (outcome, _) = pause_at_each_operation("submit site b", () => {
+      [a, b, home, guide, form] = reorganization_steps() else panic("there are five steps")
+      expect form <= guide <= home <= (a and b)
+      checked = run_command("check site --wait 10ms")
+      if a or b {
+        expect form
+          or checked == CommandResult { exit_code: 3, stderr: "publish: gave up waiting for /\n" }
+      }
+    })
+
     expect outcome.exit_code == 0
-    if operation == most_operations { expect paused is none }
   })
 }
 
@@ -1170,15 +1170,11 @@ test "a bundle that adds to a folder that a move is making gets one folder's per
   with_site([("d/a", "")], () => {
     set_mode("site/d", 0o700)
     write_file("b/add/e/b", "")
-    operation = each(1..=most_operations)
-    (paused, other) = sim.pause_at_file_operation(
-      operation,
-      1m,
-      () => run_command("submit site b"),
-      _ => run_command("move site d e --wait 0s").exit_code,
+    (paused, other) = pause_at_each_operation(
+      "submit site b",
+      () => run_command("move site d e --wait 0s").exit_code,
     )
     expect paused.exit_code == 0 and other is none | some(0 | 3)
-    if operation == most_operations { expect other is none }
     expect (mode_of("site/e"), mode_of("site/e/b")) is (some(0o700), some(0o600))
       | (some(0o755), some(0o644))
   })
@@ -1188,12 +1184,10 @@ test "a move neither holds up an unrelated bundle nor breaks a link, wherever it
     with scenarios {
   with_site(small_site, () => {
     write_departments()
-    operation = each(1..=2 * most_operations)
-    (paused, other) = sim.pause_at_file_operation(
-      operation,
-      1m,
-      () => run_command(form_move),
-      _ => {
+    (paused, other) = pause_at_each_operation(
+      form_move,
+      last: 2 * most_operations,
+      meanwhile: () => {
         is_updated =
           read_file("site/guide/index.html") == "<a href=../forms/%E0%B8%81.pdf><a href=/>"
         expect read_file(if is_updated { "site/forms/ก.pdf" } else { "site/ก.pdf" }) == "form"
@@ -1202,7 +1196,6 @@ test "a move neither holds up an unrelated bundle nor breaks a link, wherever it
     )
     expect paused
       == CommandResult { stdout: "moved ก.pdf -> forms/ก.pdf\nupdated guide/index.html\n" }
-    if operation == 2 * most_operations { expect other is none }
     if other is some(outcome) {
       expect outcome == CommandResult { stdout: "published a.html\n" }
     }
@@ -1211,13 +1204,7 @@ test "a move neither holds up an unrelated bundle nor breaks a link, wherever it
 
 test "a move gives up when its time runs out, and changes nothing" with scenarios {
   with_site(small_site, () => {
-    operation = each(1..=most_operations)
-    (_, moved) = sim.pause_at_file_operation(
-      operation,
-      1m,
-      () => run_command("check site"),
-      _ => run_command("{form_move} --wait 10ms"),
-    )
+    (_, moved) = pause_at_each_operation("check site", () => run_command("{form_move} --wait 10ms"))
     outcome = moved else return
     if outcome.exit_code == 0 { return }
     expect outcome == CommandResult { exit_code: 3, stderr: "publish: gave up waiting for /\n" }
@@ -1396,12 +1383,10 @@ fn section_has_arrived() -> Bool {
 test "wherever a move stops, old addresses work and no page includes a forwarding page"
     with scenarios {
   with_site(section, () => {
-    operation = each(1..=2 * most_operations)
-    (outcome, paused) = sim.pause_at_file_operation(
-      operation,
-      1m,
-      () => run_command(section_move),
-      _ => {
+    (outcome, _) = pause_at_each_operation(
+      section_move,
+      last: 2 * most_operations,
+      meanwhile: () => {
         [home, head, logo, page] = section_changes() else panic("there are four files")
         expect logo <= head <= page <= home <= section_has_arrived()
         if head { expect_forwarding_page("d/head.html", "/e/head.html") }
@@ -1409,7 +1394,6 @@ test "wherever a move stops, old addresses work and no page includes a forwardin
       },
     )
     expect outcome.exit_code == 0
-    if operation == 2 * most_operations { expect paused is none }
   })
 }
 
@@ -1485,15 +1469,11 @@ test "a move loses no file when SITE is pointed at another folder meanwhile" wit
     write_file("v2/f.pdf", "two")
     repoint("cur", "site")
 
-    // The first operation opens SITE.
-    operation = each(2..=most_operations)
-    (outcome, switched) = sim.pause_at_file_operation(
-      operation,
-      1m,
-      () => run_command("move cur f.pdf g.pdf"),
-      _ => repoint("cur", "v2"),
+    (outcome, _) = pause_at_each_operation(
+      "move cur f.pdf g.pdf",
+      first: after_opening_site,
+      meanwhile: () => repoint("cur", "v2"),
     )
-    if operation == most_operations { expect switched is none }
     expect read_file(if outcome.exit_code == 0 { "site/g.pdf" } else { "site/f.pdf" }) == "one"
     expect read_file("v2/f.pdf") == "two"
   })
@@ -1536,19 +1516,15 @@ test "whenever SITE comes to name another folder, a command does just what it wo
     expected = run_command(command.text.replace("*", "calm"))
     expect expected.exit_code == command.exit_code
 
-    // The first operation opens SITE.
-    operation = each(2..=most_operations)
-    (outcome, switched) = sim.pause_at_file_operation(
-      operation,
-      1m,
-      () => run_command(command.text.replace("*", "busy")),
-      _ => if is_renamed {
+    (outcome, switched) = pause_at_each_operation(
+      command.text.replace("*", "busy"),
+      first: after_opening_site,
+      meanwhile: () => if is_renamed {
         swap_folders("busy/v1", "other/v2")
       } else {
         repoint("busy/cur", "../other/v2")
       },
     )
-    if operation == most_operations { expect switched is none }
     if is_renamed and switched is not none { swap_folders("busy/v1", "other/v2") }
     expect outcome == CommandResult { ..expected, stderr: expected.stderr.replace("calm", "busy") }
     expect site_contents("busy/v1") == site_contents("calm/v1")
