@@ -52,11 +52,8 @@ test "a refused bundle lists every page that it would break, and changes nothing
   with_site(small_site, () => {
     write_file("b/add/a.html", "<a href=ก.pdf><img src=gone.png>")
     write_file("b/remove.txt", "ก.pdf\nเก่า.pdf")
-    expect run_command("submit site b") == CommandResult {
-      exit_code: 1,
-      stdout: "a.html -> /ก.pdf\na.html -> /gone.png\nguide/index.html -> /ก.pdf\n",
-      stderr: "publish: refused: the bundle would break 2 pages\n",
-    }
+    expect run_command("submit site b")
+      == refusal_of("a.html -> /ก.pdf\na.html -> /gone.png\nguide/index.html -> /ก.pdf\n", pages: 2)
 
     expect read_file("site/a.html") is none and read_file("site/เก่า.pdf") == "old form"
   })
@@ -93,15 +90,19 @@ test "what's under a reserved name neither needs a file nor answers a link" with
   })
 }
 
+// How often anything has tried to change the disk.
+fn changes_tried() -> Int { main_host().edit_disk(disk => disk.changes_tried) }
+
 fn set_umask(mask: Int) {
   main_host().edit_disk(disk => { disk.default_umask = mask })
 }
 
 // It syncs, so that a power cut in the test doesn't undo the setup.
-fn set_mode(path: Path, mode: Int) {
+fn set_mode(path: Str, mode: Int) {
   main_host().run_function(() => {
-    file_details.chmod(path, mode)
-    io.sync(path)
+    here = io.Folder.open_to_edit(".")
+    file_details.set_metadata(here, path, mode: mode)
+    here.sync(path)
   })
 }
 
@@ -124,10 +125,9 @@ test "others can read what's published under umask 077, and take its locks" with
 test "a replaced file keeps its permissions" with scenarios {
   with_site(small_site, () => {
     write_departments()
-    main_host().run_function(() => file_details.chmod("site/guide/index.html", 0o664))
+    set_mode("site/guide/index.html", 0o664)
     expect run_command(Department.rewrites_guide.command()).exit_code == 0
-    replaced = main_host().run_function(() => file_details.metadata("site/guide/index.html", false))
-    expect replaced?.mode == 0o664
+    expect mode_of("site/guide/index.html") == 0o664
   })
 }
 
@@ -136,32 +136,26 @@ test "a bundle whose names don't fit the site is refused" with scenarios {
     write_file("b/add/guide", "")
     write_file("b/add/ก.pdf/a", "")
     write_file("b/remove.txt", "typo.pdf")
-    expect run_command("submit site b") == CommandResult {
-      exit_code: 1,
-      stdout: """
-        typo.pdf: there's no such file to withdraw
-        guide: only a plain file can be replaced
-        ก.pdf: the bundle needs a folder here
+    reasons = """
+      typo.pdf: there's no such file to withdraw
+      guide: only a plain file can be replaced
+      ก.pdf: the bundle needs a folder here
 
-        """,
-      stderr: "publish: refused: the bundle doesn't fit the site\n",
-    }
+      """
+    expect run_command("submit site b")
+      == stopped(1, "refused: the bundle doesn't fit the site", reasons)
   })
 }
 
 test "a bundle that's malformed or inside the site is an error" with scenarios {
   with_site(small_site, () => {
     write_file("b/a.html", "")
-    expect run_command("submit site b") == CommandResult {
-      exit_code: 2,
-      stderr: "publish: b/a.html: a bundle holds only add/ and remove.txt\n",
-    }
+    expect run_command("submit site b")
+      == error_of("b/a.html: a bundle holds only add/ and remove.txt")
 
     write_file("site/b/add/a.html", "")
-    expect run_command("submit site site/b") == CommandResult {
-      exit_code: 2,
-      stderr: "publish: the bundle and the site can't be inside each other\n",
-    }
+    expect run_command("submit site site/b")
+      == error_of("the bundle and the site can't be inside each other")
   })
 }
 
@@ -184,11 +178,8 @@ test "check lists the broken links" with scenarios {
   with_site(small_site, () => {
     expect run_command("check site") == CommandResult {}
     write_file("site/a.html", "<a href=ข.pdf><a href=guide><a href=ก.pdf/>")
-    expect run_command("check site") == CommandResult {
-      exit_code: 1,
-      stdout: "a.html -> /ข.pdf\na.html -> /ก.pdf/\n",
-      stderr: "publish: found broken links in 1 page\n",
-    }
+    expect run_command("check site")
+      == stopped(1, "found broken links in 1 page", "a.html -> /ข.pdf\na.html -> /ก.pdf/\n")
   })
 }
 
@@ -265,12 +256,15 @@ test "index.shtml can't be withdrawn while a page links to its folder" with scen
   })
 }
 
-fn refusal_of(one_page: Str) -> CommandResult {
-  CommandResult {
-    exit_code: 1,
-    stdout: one_page,
-    stderr: "publish: refused: the bundle would break 1 page\n",
-  }
+fn stopped(exit_code: Int, message: Str, stdout: Str = "") -> CommandResult {
+  CommandResult { exit_code, stdout, stderr: "publish: {message}\n" }
+}
+
+fn error_of(message: Str) -> CommandResult { stopped(2, message) }
+
+// A bundle's refusal, in which `stdout` lists the links that would break in that many pages.
+fn refusal_of(stdout: Str, pages: Int = 1) -> CommandResult {
+  stopped(1, "refused: the bundle would break {pages.with_noun("page", "pages")}", stdout)
 }
 
 test "a header can't be withdrawn while a .shtml page includes it" with scenarios {
@@ -321,8 +315,7 @@ test "a base in a template doesn't hide a page's links" with scenarios {
 
 test "a site that isn't there is an error" with scenarios {
   with_site(small_site, () => {
-    expect run_command("check x")
-      == CommandResult { exit_code: 2, stderr: "publish: x: no such file or folder\n" }
+    expect run_command("check x") == error_of("x: no such file or folder")
   })
 }
 
@@ -334,10 +327,8 @@ test "a department's folder isn't taken for the site" with scenarios {
   ]
   with_site(files, () => {
     write_file("b/remove.txt", "f.pdf\n")
-    expect run_command("submit site/dept b") == CommandResult {
-      exit_code: 2,
-      stderr: "publish: site/dept: this folder is inside the site /here/site\n",
-    }
+    expect run_command("submit site/dept b")
+      == error_of("site/dept: this folder is inside the site /here/site")
 
     expect run_command("check site") == CommandResult {}
   })
@@ -365,16 +356,16 @@ test "a command runs just if no site is above its folder, however that's named" 
 
     // The link is in a site, which has no bearing on where it leads.
     write_file("other/.publish/hosts", "")
-    main_host().run_function(() => file_details.make_symlink("/srv/กอง/dept", "other/link"))
+    point_link("other/link", "/srv/กอง/dept")
 
     way = each("/srv/กอง/dept", "../srv/./กอง/dept", "other/link")
     given = "{way}{each("", "/", "/.", "/below/..")}"
-    changes_before = main_host().edit_disk(disk => disk.changes_tried)
+    changes_before = changes_tried()
     outcome = run_command(each("check {given}", "submit {given} b"))
     if markers[..2].find(:folder) is some(level) {
       expect outcome.exit_code == 2 and outcome.stdout == ""
       expect outcome.stderr.ends_with(" inside the site {folders[level]}\n")
-      expect main_host().edit_disk(disk => disk.changes_tried) == changes_before
+      expect changes_tried() == changes_before
     } else {
       expect outcome.exit_code == 0
     }
@@ -409,10 +400,9 @@ test "related bundles act as if one came after the other" with scenarios {
     (:withdraws_old_form, :withdraws_old_form),
   ]
   (one, other) = each(pairs)
-  (first, second) = each((one, other), (other, one))
   with_site(small_site, () => {
     write_departments()
-    check_concurrent(first.command(), second.command())
+    check_both_ways(one.command(), other.command())
   })
 }
 
@@ -421,10 +411,7 @@ test "when an include and its target's withdrawal come at once, just one wins" w
     write_file("site/news/index.shtml", "")
     write_file("b/add/a.shtml", `<!--#include virtual="news/" -->`)
     write_file("c/remove.txt", "news/index.shtml")
-    codes = simulate(
-      only: [],
-      () => tasks.map(["b", "c"], bundle => run_command("submit site {bundle}").exit_code),
-    )
+    codes = exit_codes_at_once(["submit site b", "submit site c"])
     expect codes.sorted() == [0, 1]
     expect (read_file("site/a.shtml") is none) == (read_file("site/news/index.shtml") is none)
   })
@@ -436,6 +423,22 @@ test "a bundle locks again if the page that it replaces gains a link meanwhile" 
     write_file("b/add/guide/index.html", "no links")
     check_concurrent("submit site b", Department.rewrites_guide.command())
   })
+}
+
+// Starts the commands together, in each order of their steps that the simulation tries.
+fn exit_codes_at_once(commands: [Text]) -> List<Int> {
+  simulate(only: [], () => tasks.map(commands, command => run_command(command).exit_code))
+}
+
+// Checks that the two act as if one came after the other, whichever of them is interrupted.
+fn check_both_ways(one: Str, other: Str) {
+  (first, second) = each((one, other), (other, one))
+  check_concurrent(first, second)
+}
+
+// Otherwise, which empty lock files get made depends on how often a move has to start again.
+fn write_lock_files() {
+  for number in 0..256 { write_file("site/.publish/locks/{number}", "") }
 }
 
 // More file operations than any of these tests' bundles takes.
@@ -499,10 +502,7 @@ test "a form that's edited while it's copied is published whole or not at all" w
     if read_file("site/a.pdf") is some(published) {
       expect outcome.exit_code == 0 and published is "first" | "the second draft"
     } else {
-      expect outcome == CommandResult {
-        exit_code: 2,
-        stderr: "publish: b/add/a.pdf: it has changed since it was read\n",
-      }
+      expect outcome == error_of("b/add/a.pdf: it has changed since it was read")
     }
   })
 }
@@ -510,10 +510,7 @@ test "a form that's edited while it's copied is published whole or not at all" w
 test "when all departments submit at once, just one of each rival pair wins" with scenarios {
   with_site(small_site, () => {
     write_departments()
-    codes = simulate(
-      only: [],
-      () => tasks.map(Department.all, bundle => run_command(bundle.command()).exit_code),
-    )
+    codes = exit_codes_at_once(Department.all.map(bundle => bundle.command()))
     [cites, also_cites, withdraws_old, file, folder, rewrites, withdraws] =
       codes else panic("one for each")
     expect codes.all(code => code is 0 | 1)
@@ -665,14 +662,13 @@ test "an interrupted bundle that can't be finished holds up only related ones" w
   with_site(small_site, () => {
     write_departments()
     abandon_reorganization()
-    main_host().run_function(() => file_details.chmod("site/guide", 0o555))
-    stuck = "publish: can't finish an interrupted bundle: site/guide/index.html: access is denied\n"
+    set_mode("site/guide", 0o555)
+    stuck = error_of("can't finish an interrupted bundle: site/guide/index.html: access is denied")
     expect run_command(Department.adds_news_file.command())
-      == CommandResult { stdout: "published news\n", stderr: stuck }
-    expect run_command(Department.withdraws_old_form.command())
-      == CommandResult { exit_code: 2, stderr: stuck }
+      == CommandResult { stdout: "published news\n", stderr: stuck.stderr }
+    expect run_command(Department.withdraws_old_form.command()) == stuck
 
-    main_host().run_function(() => file_details.chmod("site/guide", 0o755))
+    set_mode("site/guide", 0o755)
     expect run_command("check site") == CommandResult {
       stderr: "publish: finished an interrupted bundle (3 published, 2 withdrawn)\n",
     }
@@ -692,10 +688,8 @@ test "a plan under another's name is damaged" with scenarios {
   with_site(small_site, () => {
     abandon_reorganization()
     write_file("site/.publish/plans/0", saved_plan() else panic("it was committed"))
-    expect run_command("check site") == CommandResult {
-      exit_code: 2,
-      stderr: "publish: site/.publish/plans/0: this bundle's plan is damaged\n",
-    }
+    expect run_command("check site")
+      == error_of("site/.publish/plans/0: this bundle's plan is damaged")
   })
 }
 
@@ -707,8 +701,7 @@ test "visitors see a bundle's steps in order, and check waits for the last" with
       expect form <= guide <= home <= (a and b)
       checked = run_command("check site --wait 10ms")
       if a or b {
-        expect form
-          or checked == CommandResult { exit_code: 3, stderr: "publish: gave up waiting for /\n" }
+        expect form or checked == stopped(3, "gave up waiting for /")
       }
     })
 
@@ -727,10 +720,8 @@ test "a plan that can't be read stops the work" with scenarios {
   with_site(small_site, () => {
     write_departments()
     write_file("site/.publish/plans/0", "?")
-    expect run_command(Department.adds_news_file.command()) == CommandResult {
-      exit_code: 2,
-      stderr: "publish: site/.publish/plans/0: this bundle's plan is damaged\n",
-    }
+    expect run_command(Department.adds_news_file.command())
+      == error_of("site/.publish/plans/0: this bundle's plan is damaged")
   })
 }
 
@@ -858,11 +849,8 @@ test "a moved form takes its links along, and they protect it under its new name
     expect read_file("site/other.html") == other
 
     write_file("b/remove.txt", "docs/ข.pdf\n")
-    expect run_command("submit site b") == CommandResult {
-      exit_code: 1,
-      stdout: "index.html -> /docs/ข.pdf\nnews/a.html -> /docs/ข.pdf\n",
-      stderr: "publish: refused: the bundle would break 2 pages\n",
-    }
+    expect run_command("submit site b")
+      == refusal_of("index.html -> /docs/ข.pdf\nnews/a.html -> /docs/ข.pdf\n", pages: 2)
   })
 }
 
@@ -925,11 +913,19 @@ test "a move's report is in the order of the names' bytes" with scenarios {
 }
 
 // Expects this outcome, and that the site stays just as it was.
-fn expect_no_move(operands: Str, exit_code: Int, stdout: Str, error: Str) {
+fn expect_no_move(operands: Str, outcome: CommandResult) {
   before = site_contents()
-  expect run_command("move site {operands}")
-    == CommandResult { exit_code, stdout, stderr: "publish: {error}\n" }
+  expect run_command("move site {operands}") == outcome
   expect site_contents() == before
+}
+
+// A move's refusal, in which `stdout` lists the links of one page that can't be rewritten.
+fn stuck_move_of(stdout: Str) -> CommandResult {
+  stopped(1, "refused: the move can't rewrite the links in 1 page", stdout)
+}
+
+fn misfit_move_of(stdout: Str) -> CommandResult {
+  stopped(1, "refused: the move doesn't fit the site", stdout)
 }
 
 test "a refused move lists its links and then its names, and changes nothing" with scenarios {
@@ -943,49 +939,43 @@ test "a refused move lists its links and then its names, and changes nothing" wi
   with_site(files, () => {
     expect_no_move(
       "inc parts",
-      1,
-      "a.shtml -> /inc/head.html\nparts/foot.html: something is already there\n",
-      "refused: the move can't rewrite the links in 1 page",
+      stuck_move_of("a.shtml -> /inc/head.html\nparts/foot.html: something is already there\n"),
     )
-    expect_misfit("inc/haed.html inc/top.html", "inc/haed.html: there's no such file to move\n")
+    expect_no_move(
+      "inc/haed.html inc/top.html",
+      misfit_move_of("inc/haed.html: there's no such file to move\n"),
+    )
     expect_no_move(
       "inc inc/old",
-      2,
-      "",
-      "inc: the two names can't be the same, or inside each other",
+      error_of("inc: the two names can't be the same, or inside each other"),
     )
   })
 }
 
-fn expect_misfit(operands: Str, stdout: Str) {
-  expect_no_move(operands, 1, stdout, "refused: the move doesn't fit the site")
-}
-
 test "only plain files move, and only to names that are free" with scenarios {
-  with_site(
-    [("m/a", ""), ("m/b/c", ""), ("n/a/a", ""), ("n/b", ""), ("p.html", "<a href=m/a>")],
-    () => {
-      main_host().run_function(() => {
-        file_details.make_symlink("b", "site/m/link")
-        io.make_folders("site/empty/below")
-      })
+  files: [(Str, Str)] = [
+    ("m/a", ""),
+    ("m/b/c", ""),
+    ("n/a/a", ""),
+    ("n/b", ""),
+    ("p.html", "<a href=m/a>"),
+  ]
+  with_site(files, () => {
+    point_link("site/m/link", "b")
+    main_host().run_function(() => io.make_folders("site/empty/below"))
+    reasons = """
+      m/link: only plain files can be moved
+      n/a: something is already there
+      n/b: something is already there
 
-      expect_misfit(
-        "m n",
-        """
-          m/link: only plain files can be moved
-          n/a: something is already there
-          n/b: something is already there
-
-          """,
-      )
-      expect_misfit("m/link x", "m/link: only plain files can be moved\n")
-      expect_misfit("m/link/c x", "m/link/c: there's no such file to move\n")
-      expect_misfit("m/a m/link/a", "m/link: something is already there\n")
-      expect_misfit("m/a empty", "empty: something is already there\n")
-      expect_misfit("empty n/b", "empty: there's no such file to move\n")
-    },
-  )
+      """
+    expect_no_move("m n", misfit_move_of(reasons))
+    expect_no_move("m/link x", misfit_move_of("m/link: only plain files can be moved\n"))
+    expect_no_move("m/link/c x", misfit_move_of("m/link/c: there's no such file to move\n"))
+    expect_no_move("m/a m/link/a", misfit_move_of("m/link: something is already there\n"))
+    expect_no_move("m/a empty", misfit_move_of("empty: something is already there\n"))
+    expect_no_move("empty n/b", misfit_move_of("empty: there's no such file to move\n"))
+  })
 }
 
 test "a name that a bundle couldn't use is an error, as either operand" with scenarios {
@@ -1003,10 +993,10 @@ test "a name that a bundle couldn't use is an error, as either operand" with sce
       "./%61",
       "a/b",
     )
-    changes_before = main_host().edit_disk(disk => disk.changes_tried)
+    changes_before = changes_tried()
     outcome = run_command(each("move site a {name}", "move site {name} a"))
     expect outcome.exit_code == 2 and outcome.stdout == ""
-    expect main_host().edit_disk(disk => disk.changes_tried) == changes_before
+    expect changes_tried() == changes_before
   })
 }
 
@@ -1025,7 +1015,7 @@ test "a file's extension can change only if its links are still read the same wa
       expect run_command("move site {from} {to}").exit_code == 0
     } else {
       error = "{from}: the new extension would change how this file's links are read"
-      expect_no_move("{from} {to}", 2, "", error)
+      expect_no_move("{from} {to}", error_of(error))
     }
 
     // A folder's name has no extension.
@@ -1052,12 +1042,7 @@ const folder_to_move: List<(Str, Str)> = [
 fn set_modes_to_move() {
   set_mode("site", 0o775)
   set_mode("site/index.html", 0o640)
-  main_host().run_function(() => {
-    top = io.Folder.open_to_edit("site")
-    for (name, mode) in moved_modes { file_details.set_metadata(top, "d{name}", mode: mode) }
-    top.sync_tree()
-  })
-
+  for (name, mode) in moved_modes { set_mode("site/d{name}", mode) }
   set_umask(0o077)
 }
 
@@ -1132,10 +1117,9 @@ table Rival        | file: Str              | contents: Str {
 test "a move and a related bundle act as if one came after the other" with scenarios {
   set_time_limit(120s)
   rival = each(Rival.all)
-  (first, second) = each((form_move, "submit site b"), ("submit site b", form_move))
   with_site(small_site, () => {
     write_file("b/{rival.file}", rival.contents)
-    check_concurrent(first, second)
+    check_both_ways(form_move, "submit site b")
   })
 }
 
@@ -1143,25 +1127,18 @@ test "a folder's move takes turns with other moves, and with what's added to it"
   set_time_limit(120s)
   other =
     each(form_move, "move site index.html home.html", "move site guide manual", "submit site b")
-  (first, second) = each(("move site guide a/guide", other), (other, "move site guide a/guide"))
   with_site(small_site, () => {
     write_file("b/add/guide/more/a.pdf", "")
-
-    // Which empty lock files get made depends on how often a move has to start again.
-    for number in 0..256 { write_file("site/.publish/locks/{number}", "") }
-    check_concurrent(first, second)
+    write_lock_files()
+    check_both_ways("move site guide a/guide", other)
   })
 }
 
 test "a link to a folder keeps its file, whether it's published before a move or after"
     with scenarios {
-  (first, second) = each(
-    ("move site a.html d/index.html", "submit site b"),
-    ("submit site b", "move site a.html d/index.html"),
-  )
   with_site([("a.html", ""), ("d/index.htm", "")], () => {
     write_file("b/add/b.html", "<a href=d/>")
-    check_concurrent(first, second)
+    check_both_ways("move site a.html d/index.html", "submit site b")
   })
 }
 
@@ -1207,7 +1184,7 @@ test "a move gives up when its time runs out, and changes nothing" with scenario
     (_, moved) = pause_at_each_operation("check site", () => run_command("{form_move} --wait 10ms"))
     outcome = moved else return
     if outcome.exit_code == 0 { return }
-    expect outcome == CommandResult { exit_code: 3, stderr: "publish: gave up waiting for /\n" }
+    expect outcome == stopped(3, "gave up waiting for /")
     expect read_file("site/ก.pdf") == "form" and not site_contents().has("forms")
   })
 }
@@ -1264,7 +1241,10 @@ test "a page leaves a forwarding page, which is then a page like any other" with
     }
 
     expect_forwarding_page("news/ก.html", "/2570/%E0%B8%81.html")
-    expect_misfit("2570/ก.html news/ก.html --forward", "news/ก.html: something is already there\n")
+    expect_no_move(
+      "2570/ก.html news/ก.html --forward",
+      misfit_move_of("news/ก.html: something is already there\n"),
+    )
 
     write_file("c/add/news/ก.html", "another notice")
     write_file("d/remove.txt", "news/ก.html")
@@ -1330,12 +1310,7 @@ test "a link to a folder still leads to its page, and not to the forwarding page
 
 test "a forwarding page doesn't excuse a link that can't be rewritten" with scenarios {
   with_site([("a.shtml", `<!--#include file="head.html" -->`), ("head.html", "head")], () => {
-    expect_no_move(
-      "head.html top.html --forward",
-      1,
-      "a.shtml -> /head.html\n",
-      "refused: the move can't rewrite the links in 1 page",
-    )
+    expect_no_move("head.html top.html --forward", stuck_move_of("a.shtml -> /head.html\n"))
   })
 }
 
@@ -1351,10 +1326,7 @@ test "a forwarding page keeps the permissions that the page had" with scenarios 
   with_site(folder_to_move, () => {
     set_modes_to_move()
     mode = each(0o600, 0o444, 0o2755)
-    main_host().run_function(() => {
-      file_details.set_metadata(io.Folder.open_to_edit("site"), "d/a.html", mode: mode)
-    })
-
+    set_mode("site/d/a.html", mode)
     expect run_command("move site d e --forward").exit_code == 0
     expect_forwarding_page("d/a.html", "/e/a.html")
     expect mode_of("site/d/a.html") == mode and mode_of("site/e/a.html") == mode
@@ -1445,19 +1417,17 @@ test "a move with --forward and a related change act as if one came after the ot
     "submit site withdraws",
     "move site e/a.html b.html --forward",
   )
-  (first, second) = each((forwarding_move, other), (other, forwarding_move))
   with_site([("d/index.html", "notice")], () => {
     write_file("edits/add/d/index.html", "edited")
     write_file("cites/add/a.html", "<a href=d/>")
     write_file("withdraws/remove.txt", "d/index.html")
-
-    // Which empty lock files get made depends on how often a move has to start again.
-    for number in 0..256 { write_file("site/.publish/locks/{number}", "") }
-    check_concurrent(first, second)
+    write_lock_files()
+    check_both_ways(forwarding_move, other)
   })
 }
 
-fn repoint(link: Path, target: Path) {
+// Makes a symbolic link, or points it elsewhere.
+fn point_link(link: Path, target: Path) {
   main_host().run_function(() => {
     io.remove(link)
     file_details.make_symlink(target, link)
@@ -1467,12 +1437,12 @@ fn repoint(link: Path, target: Path) {
 test "a move loses no file when SITE is pointed at another folder meanwhile" with scenarios {
   with_site([("f.pdf", "one")], () => {
     write_file("v2/f.pdf", "two")
-    repoint("cur", "site")
+    point_link("cur", "site")
 
     (outcome, _) = pause_at_each_operation(
       "move cur f.pdf g.pdf",
       first: after_opening_site,
-      meanwhile: () => repoint("cur", "v2"),
+      meanwhile: () => point_link("cur", "v2"),
     )
     expect read_file(if outcome.exit_code == 0 { "site/g.pdf" } else { "site/f.pdf" }) == "one"
     expect read_file("v2/f.pdf") == "two"
@@ -1484,7 +1454,7 @@ fn write_linked_site(place: Path) {
   write_file("{place}/v1/a.html", "<a href=d/f.pdf><a href=gone>")
   write_file("{place}/v1/d/f.pdf", "one")
   write_file("{place}/v1/inner/add/a.pdf", "")
-  repoint("{place}/cur", "v1")
+  point_link("{place}/cur", "v1")
 }
 
 // Each * is the folder that holds the site. `other/v2` would give each of these another outcome.
@@ -1522,7 +1492,7 @@ test "whenever SITE comes to name another folder, a command does just what it wo
       meanwhile: () => if is_renamed {
         swap_folders("busy/v1", "other/v2")
       } else {
-        repoint("busy/cur", "../other/v2")
+        point_link("busy/cur", "../other/v2")
       },
     )
     if is_renamed and switched is not none { swap_folders("busy/v1", "other/v2") }
@@ -1574,7 +1544,7 @@ test "a .inc or .ssi file moves as a page does, but leaves no forwarding page" w
 
     expect site_contents().count((name, _) => name.starts_with("parts/")) == 1
     error = "shared/menu.inc: the new extension would change how this file's links are read"
-    expect_no_move("shared/menu.inc shared/menu.txt", 2, "", error)
+    expect_no_move("shared/menu.inc shared/menu.txt", error_of(error))
   })
 }
 
@@ -1582,11 +1552,8 @@ test "a .inc or .ssi file moves as a page does, but leaves no forwarding page" w
 fn expect_form_is_protected_by(pages: [(Str, Str)]) {
   for (name, contents) in pages { write_file("site/{name}", contents) }
   write_file("b/remove.txt", "form.pdf\n")
-  expect run_command("submit site b") == CommandResult {
-    exit_code: 1,
-    stdout: pages.map(((name, _)) => "{name} -> /form.pdf\n").join(""),
-    stderr: "publish: refused: the bundle would break {pages.size} pages\n",
-  }
+  expect run_command("submit site b")
+    == refusal_of(pages.map(((name, _)) => "{name} -> /form.pdf\n").join(""), pages: pages.size)
 
   updated = pages.map(((name, _)) => "updated {name}\n").join("")
   expect run_command("move site form.pdf forms/ก.pdf")
@@ -1641,10 +1608,10 @@ test "check lists an include in an address, and the links in every branch" with 
     ("c.txt", `<a href="/three.pdf">`),
   ]
   with_site(files, () => {
-    expect run_command("check site") == CommandResult {
-      exit_code: 1,
-      stdout: "a.shtml -> /root.txt\nb.inc -> /one.pdf\nb.inc -> /two.pdf\n",
-      stderr: "publish: found broken links in 2 pages\n",
-    }
+    expect run_command("check site") == stopped(
+      1,
+      "found broken links in 2 pages",
+      "a.shtml -> /root.txt\nb.inc -> /one.pdf\nb.inc -> /two.pdf\n",
+    )
   })
 }
