@@ -1,30 +1,22 @@
 // These tests run the real main on a simulated machine.
-import file_details
 import io
-import sim
-import tasks
 import server/scenarios {
   CommandResult, check_concurrent, main_host, power_loss, read_file, read_file_bytes, remove_file,
-  run_command, set_disk_fault, write_file,
+  run_command, write_file,
 }
 import ./locks
 import ./names { Name }
-
-// Runs the scene on a new machine, which has these files in site/.
-fn with_site(files: [(Str, Str)], scene: fn()) {
-  scenarios.run(main, autostart: false, () => {
-    for (name, contents) in files { write_file("site/{name}", contents) }
-    scene()
-  })
+import ./scenes/fixtures {
+  Department, abandon_reorganization, expect_modes_were_moved, folder_to_move, form_move,
+  reorganization_id, reorganization_steps, saved_plan, set_modes_to_move, small_site,
+  write_departments, write_reorganization,
 }
-
-// The home page links to a guide, which links to a form. Nothing links to เก่า.pdf.
-const small_site: List<(Str, Str)> = [
-  ("index.html", "<a href=guide/>"),
-  ("guide/index.html", "<a href=../%E0%B8%81.pdf><a href=/>"),
-  ("ก.pdf", "form"),
-  ("เก่า.pdf", "old form"),
-]
+import ./scenes/helpers {
+  after_opening_site, changes_tried, check_both_ways, error_of, exit_codes_at_once,
+  expect_forwarding_page, expect_no_move, is_draft, misfit_move_of, mode_of, most_operations,
+  pause_at_each_operation, point_link, refusal_of, set_mode, set_umask, site_contents, site_modes,
+  stopped, stuck_move_of, with_site, write_lock_files,
+}
 
 test "a bundle goes in targets first, and then its removals come out targets last" with scenarios {
   with_site(small_site, () => {
@@ -88,26 +80,6 @@ test "what's under a reserved name neither needs a file nor answers a link" with
     expect run_command(Department.withdraws_old_form.command()).exit_code == 0
     expect run_command("check site").stdout == "a.html -> /{name}\n"
   })
-}
-
-// How often anything has tried to change the disk.
-fn changes_tried() -> Int { main_host().edit_disk(disk => disk.changes_tried) }
-
-fn set_umask(mask: Int) {
-  main_host().edit_disk(disk => { disk.default_umask = mask })
-}
-
-// It syncs, so that a power cut in the test doesn't undo the setup.
-fn set_mode(path: Str, mode: Int) {
-  main_host().run_function(() => {
-    here = io.Folder.open_to_edit(".")
-    file_details.set_metadata(here, path, mode: mode)
-    here.sync(path)
-  })
-}
-
-fn mode_of(path: Path) -> Int? {
-  main_host().run_function(() => file_details.metadata(path, follow: false))?.mode
 }
 
 test "others can read what's published under umask 077, and take its locks" with scenarios {
@@ -256,17 +228,6 @@ test "index.shtml can't be withdrawn while a page links to its folder" with scen
   })
 }
 
-fn stopped(exit_code: Int, message: Str, stdout: Str = "") -> CommandResult {
-  CommandResult { exit_code, stdout, stderr: "publish: {message}\n" }
-}
-
-fn error_of(message: Str) -> CommandResult { stopped(2, message) }
-
-// A bundle's refusal, in which `stdout` lists the links that would break in that many pages.
-fn refusal_of(stdout: Str, pages: Int = 1) -> CommandResult {
-  stopped(1, "refused: the bundle would break {pages.with_noun("page", "pages")}", stdout)
-}
-
 test "a header can't be withdrawn while a .shtml page includes it" with scenarios {
   with_site(small_site, () => {
     write_file("site/ข่าว/a.shtml", `<base href="/x/"><!--#include virtual="../inc/หัว.html" -->`)
@@ -372,24 +333,6 @@ test "a command runs just if no site is above its folder, however that's named" 
   })
 }
 
-// Bundles that are each harmless on the starting site, apart from the last, which needs the one
-// before it. `file` is the bundle's only file.
-table Department      | file: Str              | contents: Str {
-  cites_old_form      | "add/a.html"           | "<a href=%E0%B9%80%E0%B8%81%E0%B9%88%E0%B8%B2.pdf>"
-  also_cites_old_form | "add/b.html"           | "<a href=เก่า.pdf>"
-  withdraws_old_form  | "remove.txt"           | "เก่า.pdf"
-  adds_news_file      | "add/news"             | ""
-  adds_news_folder    | "add/news/a.pdf"       | ""
-  rewrites_guide      | "add/guide/index.html" | "<a href=../เก่า.pdf>"
-  withdraws_form      | "remove.txt"           | "%E0%B8%81.pdf"
-}
-
-fn write_departments() {
-  for bundle in Department.all { write_file("{bundle.name}/{bundle.file}", bundle.contents) }
-}
-
-fn Department.command(self) -> Text { "submit site {@name}" }
-
 test "related bundles act as if one came after the other" with scenarios {
   set_time_limit(120s)
   pairs: List<(Department, Department)> = [
@@ -423,45 +366,6 @@ test "a bundle locks again if the page that it replaces gains a link meanwhile" 
     write_file("b/add/guide/index.html", "no links")
     check_concurrent("submit site b", Department.rewrites_guide.command())
   })
-}
-
-// Starts the commands together, in each order of their steps that the simulation tries.
-fn exit_codes_at_once(commands: [Text]) -> List<Int> {
-  simulate(only: [], () => tasks.map(commands, command => run_command(command).exit_code))
-}
-
-// Checks that the two act as if one came after the other, whichever of them is interrupted.
-fn check_both_ways(one: Str, other: Str) {
-  (first, second) = each((one, other), (other, one))
-  check_concurrent(first, second)
-}
-
-// Otherwise, which empty lock files get made depends on how often a move has to start again.
-fn write_lock_files() {
-  for number in 0..256 { write_file("site/.publish/locks/{number}", "") }
-}
-
-// More file operations than any of these tests' bundles takes.
-const most_operations = 400
-
-// The first operation opens SITE.
-const after_opening_site = 2
-
-// Tries the scene once for each of the command's file operations, and calls `meanwhile` while the
-// command is paused just before that one. The second result is none if it had already ended.
-fn pause_at_each_operation<T: Owned>(
-  command: Str,
-  first: Int = 1,
-  last: Int = most_operations,
-  meanwhile: concurrent fn() -> T,
-) -> (CommandResult, T?) {
-  operation = each(first..=last)
-  (outcome, result) =
-    sim.pause_at_file_operation(operation, 1m, () => run_command(command), _ => meanwhile())
-
-  // Otherwise the command has later operations, at which it was never paused.
-  if operation == last { expect result is none }
-  (outcome, result)
 }
 
 test "a bundle never waits for an unrelated one, wherever that one stops" with scenarios {
@@ -521,25 +425,6 @@ test "when all departments submit at once, just one of each rival pair wins" wit
   })
 }
 
-// A bundle with every kind of step: a new folder, a new circle, a replacement and two removals.
-fn write_reorganization() {
-  write_file("b/add/index.html", "<a href=new/a.html>")
-  write_file("b/add/new/a.html", "<a href=b.html><a href=../เก่า.pdf>")
-  write_file("b/add/new/b.html", "<a href=a.html><a href=/>")
-  write_file("b/remove.txt", "guide/index.html\nก.pdf")
-}
-
-// Whether each step of that bundle has been made.
-fn reorganization_steps() -> List<Bool> {
-  [
-    read_file("site/new/a.html") == read_file("b/add/new/a.html"),
-    read_file("site/new/b.html") == read_file("b/add/new/b.html"),
-    read_file("site/index.html") == read_file("b/add/index.html"),
-    read_file("site/guide/index.html") is none,
-    read_file("site/ก.pdf") is none,
-  ]
-}
-
 test "whatever fails, the next run finds all of a bundle or none, as it reported" with scenarios {
   with_site(small_site, () => {
     write_reorganization()
@@ -578,10 +463,6 @@ test "after a power cut, a page's new version and its form are in just one place
   })
 }
 
-fn is_draft(name: Name) -> Bool {
-  name.starts_with(".publish/drafts/") and read_file_bytes("site/{name}") is not none
-}
-
 test "a bundle that was cut off still keeps a rival from withdrawing its target" with scenarios {
   with_site(small_site, () => {
     write_departments()
@@ -616,26 +497,6 @@ test "a bundle that was cut off can be submitted again" with scenarios {
       """
     expect reorganization_steps().all(is_made => is_made)
   })
-}
-
-// The bundle's id, which its plan and its drafts go by.
-fn reorganization_id() -> Text { locks.key_of("new/a.html").hex(16) }
-
-fn saved_plan() -> List<u8>? { read_file_bytes("site/.publish/plans/{reorganization_id()}") }
-
-// Fails each sync in turn until it's the commit's. That leaves a plan which a power cut could lose,
-// with no step made.
-fn abandon_reorganization() {
-  write_reorganization()
-  var good_syncs = 0
-  while saved_plan() is none {
-    set_disk_fault(:error_after(good_syncs))
-    expect run_command("submit site b").exit_code is 2 | 5
-    good_syncs += 1
-  }
-
-  set_disk_fault(:ok)
-  expect not reorganization_steps().has(true)
 }
 
 test "a run that fails as it finishes another's bundle leaves all of that or none" with scenarios {
@@ -738,20 +599,6 @@ test "a bundle that couldn't be moved into place is never committed" with scenar
   })
 }
 
-// The mode of the site's top, and of all that's below it.
-fn site_modes(site: Path = "site") -> Map<Name, Int> {
-  main_host().run_function(() => {
-    top = io.Folder.open_to_read(site)
-    var modes = Map.of_pairs([(Name(), file_details.metadata_of(top).mode)])
-    for entry in top.walk(enter: _ => true) {
-      found = file_details.metadata_in(top, entry.name) else panic("it was listed")
-      modes[entry.name] = found.mode
-    }
-
-    modes
-  })
-}
-
 // Expects that what's new has the permissions of its folder, and that the rest have kept theirs.
 // The simulated disk never passes on a setgid bit, so test/departments.py looks at that.
 fn expect_modes_follow_folders(before: Map<Name, Int>) {
@@ -816,12 +663,6 @@ test "a draft that an older version left private isn't published that way" with 
     power_loss()
     expect_modes_follow_folders(before)
   })
-}
-
-// The contents of each of the site's files, and none for anything else that's there.
-fn site_contents(site: Path = "site") -> Map<Name, List<u8>?> {
-  listed = site_modes(site).keys().filter(name => not names.is_reserved(name))
-  Map.of(listed, name => (name, read_file_bytes("{site}/{name}")))
 }
 
 test "a moved form takes its links along, and they protect it under its new name" with scenarios {
@@ -910,22 +751,6 @@ test "a move's report is in the order of the names' bytes" with scenarios {
     expect run_command("move site d e").stdout
       == "moved d/a.b -> e/a.b\nmoved d/a/b -> e/a/b\nmoved d/%A1 -> e/%A1\nmoved d/ก -> e/ก\n"
   })
-}
-
-// Expects this outcome, and that the site stays just as it was.
-fn expect_no_move(operands: Str, outcome: CommandResult) {
-  before = site_contents()
-  expect run_command("move site {operands}") == outcome
-  expect site_contents() == before
-}
-
-// A move's refusal, in which `stdout` lists the links of one page that can't be rewritten.
-fn stuck_move_of(stdout: Str) -> CommandResult {
-  stopped(1, "refused: the move can't rewrite the links in 1 page", stdout)
-}
-
-fn misfit_move_of(stdout: Str) -> CommandResult {
-  stopped(1, "refused: the move doesn't fit the site", stdout)
 }
 
 test "a refused move lists its links and then its names, and changes nothing" with scenarios {
@@ -1023,35 +848,6 @@ test "a file's extension can change only if its links are still read the same wa
   })
 }
 
-// A folder to move, in which nothing has the mode that it would get as a new file or folder.
-const moved_modes: List<(Text, Int)> = [
-  ("", 0o2770),
-  ("/a.html", 0o600),
-  ("/sub", 0o1711),
-  ("/sub/run.cgi", 0o2755),
-  ("/sub/signed.pdf", 0o444),
-]
-
-const folder_to_move: List<(Str, Str)> = [
-  ("index.html", "<a href=d/a.html>"),
-  ("d/a.html", "<a href=../index.html><a href=sub/signed.pdf>"),
-  ("d/sub/run.cgi", "script"),
-  ("d/sub/signed.pdf", "form"),
-]
-
-fn set_modes_to_move() {
-  set_mode("site", 0o775)
-  set_mode("site/index.html", 0o640)
-  for (name, mode) in moved_modes { set_mode("site/d{name}", mode) }
-  set_umask(0o077)
-}
-
-fn expect_modes_were_moved() {
-  modes = site_modes()
-  for (name, mode) in moved_modes { expect (name, modes.get("x/e{name}")) == (name, mode) }
-  expect modes.get("x") == 0o775 and modes.get("index.html") == 0o640
-}
-
 test "moved files and folders keep their permissions" with scenarios {
   with_site(folder_to_move, () => {
     set_modes_to_move()
@@ -1100,8 +896,6 @@ test "whatever fails, the next run finds all of a move or none, permissions too"
       ]
   })
 }
-
-const form_move = "move site ก.pdf forms/ก.pdf"
 
 // Bundles that bear on that move. `file` is the bundle's only file.
 table Rival        | file: Str              | contents: Str {
@@ -1211,13 +1005,6 @@ test "a move finishes an interrupted bundle first, and rewrites that bundle's pa
       stderr: "publish: finished an interrupted bundle (3 published, 2 withdrawn)\n",
     }
   })
-}
-
-fn expect_forwarding_page(old_name: Str, path: Str) {
-  expect read_file("site/{old_name}") == """
-    <!DOCTYPE html><meta charset="utf-8"><meta http-equiv="refresh" content="0; url={path}"><a href="{path}">This page has moved.</a>
-
-    """
 }
 
 test "a page leaves a forwarding page, which is then a page like any other" with scenarios {
@@ -1423,14 +1210,6 @@ test "a move with --forward and a related change act as if one came after the ot
     write_file("withdraws/remove.txt", "d/index.html")
     write_lock_files()
     check_both_ways(forwarding_move, other)
-  })
-}
-
-// Makes a symbolic link, or points it elsewhere.
-fn point_link(link: Path, target: Path) {
-  main_host().run_function(() => {
-    io.remove(link)
-    file_details.make_symlink(target, link)
   })
 }
 
