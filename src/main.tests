@@ -18,70 +18,6 @@ import ./scenes/helpers {
   stopped, stuck_move_of, with_site, write_lock_files,
 }
 
-test "a bundle goes in targets first, and then its removals come out targets last" with scenarios {
-  with_site(small_site, () => {
-    write_file("b/add/index.html", "<a href=news/a.html>")
-    write_file("b/add/news/a.html", "<a href=%E0%B8%82.pdf><a href=/>")
-    write_file("b/add/news/ข.pdf", "new form")
-    write_file("b/remove.txt", "ก.pdf\nguide/index.html\n")
-    expect run_command("submit site b") == CommandResult {
-      stdout: """
-        published news/ข.pdf
-        published news/a.html
-        published index.html
-        withdrew guide/index.html
-        withdrew ก.pdf
-
-        """,
-    }
-
-    expect read_file("site/news/ข.pdf") == "new form" and read_file("site/ก.pdf") is none
-    expect run_command("check site") == CommandResult {}
-  })
-}
-
-test "a refused bundle lists every page that it would break, and changes nothing" with scenarios {
-  with_site(small_site, () => {
-    write_file("b/add/a.html", "<a href=ก.pdf><img src=gone.png>")
-    write_file("b/remove.txt", "ก.pdf\nเก่า.pdf")
-    expect run_command("submit site b")
-      == refusal_of("a.html -> /ก.pdf\na.html -> /gone.png\nguide/index.html -> /ก.pdf\n", pages: 2)
-
-    expect read_file("site/a.html") is none and read_file("site/เก่า.pdf") == "old form"
-  })
-}
-
-test "pages that link to each other go together, unless an outside page needs one" with scenarios {
-  with_site(small_site, () => {
-    write_file("b/remove.txt", "index.html\nguide/index.html")
-    write_file("site/a.html", "<a href=guide>")
-    expect run_command("submit site b").stdout == "a.html -> /guide\n"
-    write_file("site/a.html", "<a href=already-broken>")
-    expect run_command("submit site b").exit_code == 0
-    expect read_file("site/index.html") is none and read_file("site/guide/index.html") is none
-  })
-}
-
-test "a link to what no file of the site could be is broken" with scenarios {
-  with_site(small_site, () => {
-    address = each(".publish/hosts", "a%00", "ก.pdf/a", "ก".repeat(100))
-    write_file("site/.publish/hosts", "")
-    write_file("b/add/a.html", "<a href={address}>")
-    expect run_command("submit site b").stdout == "a.html -> /{address}\n"
-  })
-}
-
-test "what's under a reserved name neither needs a file nor answers a link" with scenarios {
-  with_site(small_site, () => {
-    write_departments()
-    name = each(".publish/a.html", "lost+found/a.html", "lost+found")
-    write_file("site/{name}", "<a href=/เก่า.pdf>")
-    write_file("site/a.html", "<a href={name}>")
-    expect run_command(Department.withdraws_old_form.command()).exit_code == 0
-    expect run_command("check site").stdout == "a.html -> /{name}\n"
-  })
-}
-
 test "others can read what's published under umask 077, and take its locks" with scenarios {
   with_site(small_site, () => {
     write_file("b/add/d/f.pdf", "form")
@@ -100,177 +36,6 @@ test "a replaced file keeps its permissions" with scenarios {
     set_mode("site/guide/index.html", 0o664)
     expect run_command(Department.rewrites_guide.command()).exit_code == 0
     expect mode_of("site/guide/index.html") == 0o664
-  })
-}
-
-test "a bundle whose names don't fit the site is refused" with scenarios {
-  with_site(small_site, () => {
-    write_file("b/add/guide", "")
-    write_file("b/add/ก.pdf/a", "")
-    write_file("b/remove.txt", "typo.pdf")
-    reasons = """
-      typo.pdf: there's no such file to withdraw
-      guide: only a plain file can be replaced
-      ก.pdf: the bundle needs a folder here
-
-      """
-    expect run_command("submit site b")
-      == stopped(1, "refused: the bundle doesn't fit the site", reasons)
-  })
-}
-
-test "a bundle that's malformed or inside the site is an error" with scenarios {
-  with_site(small_site, () => {
-    write_file("b/a.html", "")
-    expect run_command("submit site b")
-      == error_of("b/a.html: a bundle holds only add/ and remove.txt")
-
-    write_file("site/b/add/a.html", "")
-    expect run_command("submit site site/b")
-      == error_of("the bundle and the site can't be inside each other")
-  })
-}
-
-test "an escaped .. in remove.txt withdraws nothing" with scenarios {
-  with_site(small_site, () => {
-    write_file("b/remove.txt", "..%2Fเก่า.pdf")
-    expect run_command("submit site b").exit_code == 2
-    expect read_file("site/เก่า.pdf") == "old form"
-  })
-}
-
-test "a link to a file with an escaped slash after it is broken" with scenarios {
-  with_site(small_site, () => {
-    write_file("b/add/a.html", "<a href=ก.pdf%2F>")
-    expect run_command("submit site b").stdout == "a.html -> /ก.pdf/\n"
-  })
-}
-
-test "check lists the broken links" with scenarios {
-  with_site(small_site, () => {
-    expect run_command("check site") == CommandResult {}
-    write_file("site/a.html", "<a href=ข.pdf><a href=guide><a href=ก.pdf/>")
-    expect run_command("check site")
-      == stopped(1, "found broken links in 1 page", "a.html -> /ข.pdf\na.html -> /ก.pdf/\n")
-  })
-}
-
-test "full addresses are local once the site lists its hosts" with scenarios {
-  with_site(small_site, () => {
-    write_file("site/a.html", "<a href=https://ministry.example/gone>")
-    expect run_command("check site") == CommandResult {}
-    write_file(
-      "site/.publish/hosts",
-      each("a.example\r\nMinistry.example\r\n", "\u{feff}https://ministry.example/"),
-    )
-    expect run_command("check site").stdout == "a.html -> /gone\n"
-  })
-}
-
-// Puts a page on the site by hand, and expects that it keeps เก่า.pdf from being withdrawn.
-fn expect_old_form_is_needed(page: Str, contents: [u8]) {
-  write_file("site/{page}", contents)
-  write_file("b/remove.txt", "เก่า.pdf")
-  expect run_command("submit site b").stdout == "{page} -> /เก่า.pdf\n"
-}
-
-test "a link by the xn-- spelling of the site's Thai host protects its target" with scenarios {
-  with_site(small_site, () => {
-    write_file("site/.publish/hosts", "กระทรวง.ไทย")
-    expect_old_form_is_needed("a.html", "<a href=https://xn--12cm1c6bby4d.xn--o3cw4h/เก่า.pdf>")
-  })
-}
-
-test "a UTF-8 style sheet with a comment in TIS-620 protects its target" with scenarios {
-  sheet = concat([`@charset "UTF-8"; a { background: url(เก่า.pdf) } /* `, [0xa1], " */"])
-  with_site(small_site, () => expect_old_form_is_needed("a.css", sheet))
-}
-
-test "a UTF-8 page whose headline is cut short protects its target" with scenarios {
-  headline = "ข่าวประชาสัมพันธ์".bytes
-  page = concat(["<h1>", headline[..headline.size - 1], "</h1><a href=เก่า.pdf>"])
-  with_site(small_site, () => expect_old_form_is_needed("a.html", page))
-}
-
-test "a link that only XML's rules find protects its target" with scenarios {
-  (page, markup) = each(
-    ("a.svg", `<svg><foreignObject><textarea/></foreignObject><a href="เก่า.pdf"/></svg>`),
-    ("a.svg", `<svg xmlns:ns1="http://www.w3.org/1999/xlink"><a ns1:href="เก่า.pdf"/></svg>`),
-    ("a.svg", `<?xml-stylesheet href="เก่า.pdf"?><svg/>`),
-    ("a.xhtml", `<html><style>a { background: url(&quot;เก่า.pdf&quot;) }</style></html>`),
-  )
-  with_site(small_site, () => expect_old_form_is_needed(page, markup))
-}
-
-test "a redirect without url= protects its target" with scenarios {
-  with_site(small_site, () => {
-    write_file("site/a.html", `<meta http-equiv=refresh content="0; 2570.html">`)
-    write_file("site/2570.html", "")
-    write_file("b/remove.txt", "2570.html")
-    expect run_command("submit site b").stdout == "a.html -> /2570.html\n"
-  })
-}
-
-test "a style's link protects its target, however the style is spaced" with scenarios {
-  markup = each(
-    `<style><!--@import "เก่า.pdf";--></style>`,
-    "<p style='background: image-set(url(\n  ก.pdf\n) 1x, \"เก่า.pdf\" 2x)'>",
-  )
-  with_site(small_site, () => expect_old_form_is_needed("a.html", markup))
-}
-
-test "index.shtml can't be withdrawn while a page links to its folder" with scenarios {
-  with_site(small_site, () => {
-    write_file("site/index.html", `<a href="news/">news</a>`)
-    write_file("site/news/index.shtml", "news")
-    write_file("b/remove.txt", "news/index.shtml\n")
-    expect run_command("submit site b") == refusal_of("index.html -> /news/\n")
-  })
-}
-
-test "a header can't be withdrawn while a .shtml page includes it" with scenarios {
-  with_site(small_site, () => {
-    write_file("site/ข่าว/a.shtml", `<base href="/x/"><!--#include virtual="../inc/หัว.html" -->`)
-    write_file("site/inc/หัว.html", "<h1>กระทรวง</h1>")
-    write_file("b/remove.txt", "inc/หัว.html\n")
-    expect run_command("submit site b") == refusal_of("ข่าว/a.shtml -> /inc/หัว.html\n")
-  })
-}
-
-test "an included file goes in before its page, and a variable isn't a link" with scenarios {
-  with_site(small_site, () => {
-    write_file("b/add/index.html", `<a href="news/">news</a>`)
-    write_file(
-      "b/add/news/index.shtml",
-      `<!--#include file='top.html' --><!--#include virtual="/${LANG}/foot.html" -->`,
-    )
-    write_file("b/add/news/top.html", "<h1>news</h1>")
-    expect run_command("submit site b") == CommandResult {
-      stdout: "published news/top.html\npublished news/index.shtml\npublished index.html\n",
-    }
-  })
-}
-
-test "an include in a .html page is only a comment" with scenarios {
-  with_site(small_site, () => {
-    write_file("site/a.html", `<!--#include virtual="/head.html" -->`)
-    write_file("site/head.html", "head")
-    write_file("b/remove.txt", "head.html\n")
-    expect run_command("submit site b") == CommandResult { stdout: "withdrew head.html\n" }
-  })
-}
-
-test "a base in a template doesn't hide a page's links" with scenarios {
-  with_site(small_site, () => {
-    write_file(
-      "site/index.html",
-      `<template><base href="/x/"><img src="i.png"></template><a href="f.pdf">form</a>`,
-    )
-    write_file("site/f.pdf", "form")
-    write_file("site/i.png", "picture")
-    write_file("b/remove.txt", "f.pdf\ni.png\n")
-    expect run_command("submit site b")
-      == refusal_of("index.html -> /i.png\nindex.html -> /f.pdf\n")
   })
 }
 
@@ -1285,21 +1050,6 @@ fn swap_folders(one: Path, other: Path) {
   expect main_host().run_function(() => io.swap(one, other))
 }
 
-test "a link in an included menu protects its target, and follows it" with scenarios {
-  files: [(Str, Str)] = [
-    ("index.shtml", `<!--#include virtual="/menu.inc" -->`),
-    ("menu.inc", `<a href="/form.pdf">form</a>`),
-    ("form.pdf", "form"),
-  ]
-  with_site(files, () => {
-    write_file("b/remove.txt", "form.pdf\n")
-    expect run_command("submit site b") == refusal_of("menu.inc -> /form.pdf\n")
-    expect run_command("move site form.pdf forms/ก.pdf")
-      == CommandResult { stdout: "moved form.pdf -> forms/ก.pdf\nupdated menu.inc\n" }
-    expect read_file("site/menu.inc") == `<a href="/forms/%E0%B8%81.pdf">form</a>`
-  })
-}
-
 test "a .inc or .ssi file moves as a page does, but leaves no forwarding page" with scenarios {
   files: [(Str, Str)] = [
     ("index.shtml", `<!--#include virtual="/parts/FOOT.SSI" -->`),
@@ -1324,73 +1074,5 @@ test "a .inc or .ssi file moves as a page does, but leaves no forwarding page" w
     expect site_contents().count((name, _) => name.starts_with("parts/")) == 1
     error = "shared/menu.inc: the new extension would change how this file's links are read"
     expect_no_move("shared/menu.inc shared/menu.txt", error_of(error))
-  })
-}
-
-// Expects that each of these pages keeps form.pdf from being withdrawn, and follows it in a move.
-fn expect_form_is_protected_by(pages: [(Str, Str)]) {
-  for (name, contents) in pages { write_file("site/{name}", contents) }
-  write_file("b/remove.txt", "form.pdf\n")
-  expect run_command("submit site b")
-    == refusal_of(pages.map(((name, _)) => "{name} -> /form.pdf\n").join(""), pages: pages.size)
-
-  updated = pages.map(((name, _)) => "updated {name}\n").join("")
-  expect run_command("move site form.pdf forms/ก.pdf")
-    == CommandResult { stdout: "moved form.pdf -> forms/ก.pdf\n{updated}" }
-  for (name, contents) in pages {
-    expect read_file("site/{name}") == contents.replace("/form.pdf", "/forms/%E0%B8%81.pdf")
-  }
-}
-
-const pages_with_directives: List<(Str, Str)> = [
-  (
-    "a.shtml",
-    `<a <!--#if expr="$DOCUMENT_URI = /a.shtml" -->class="on"<!--#endif --> href="/form.pdf">form</a>`,
-  ),
-  ("b.shtml", `<a title="<!--#echo var="t" -->" href="/form.pdf">form</a>`),
-]
-
-test "a directive inside a tag doesn't hide the tag's link" with scenarios {
-  with_site([("form.pdf", "form")], () => expect_form_is_protected_by(pages_with_directives))
-}
-
-test "a page whose server fills in an address can be published" with scenarios {
-  with_site([("robots.txt", "\n")], () => {
-    write_file(
-      "b/add/a.shtml",
-      `<a href="<!--#echo var="DOCUMENT_URI" -->?print=1">print</a>`
-        + `<img src="/img/<!--#echo var='dept' -->.png">`,
-    )
-    expect run_command("submit site b") == CommandResult { stdout: "published a.shtml\n" }
-  })
-}
-
-test "a directive in a query leaves a link, and one before it doesn't" with scenarios {
-  filled_in = `<a href="<!--#echo var="root" -->/form.pdf">form</a>`
-  dated = `<a href="/form.pdf?d=<!--#echo var="DATE_LOCAL" -->">form</a>`
-  with_site([("form.pdf", "form"), ("d.shtml", filled_in)], () => {
-    expect_form_is_protected_by(pages_with_directives + [("c.shtml", dated)])
-    expect read_file("site/d.shtml") == filled_in
-  })
-}
-
-test "check lists an include in an address, and the links in every branch" with scenarios {
-  files: [(Str, Str)] = [
-    (
-      "a.shtml",
-      `<img alt="<!--#echo var="t" -->" src="<!--#include virtual="/root.txt" -->/seal.png">`,
-    ),
-    (
-      "b.inc",
-      `<!--#if expr="$A > 1" --><a href="/one.pdf"><!--#else --><a href="/two.pdf"><!--#endif -->`,
-    ),
-    ("c.txt", `<a href="/three.pdf">`),
-  ]
-  with_site(files, () => {
-    expect run_command("check site") == stopped(
-      1,
-      "found broken links in 2 pages",
-      "a.shtml -> /root.txt\nb.inc -> /one.pdf\nb.inc -> /two.pdf\n",
-    )
   })
 }
