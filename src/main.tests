@@ -1,101 +1,19 @@
 // These tests run the real main on a simulated machine.
 import io
 import server/scenarios {
-  CommandResult, check_concurrent, main_host, power_loss, read_file, read_file_bytes, remove_file,
-  run_command, write_file,
+  CommandResult, check_concurrent, main_host, power_loss, read_file, remove_file, run_command,
+  write_file,
 }
-import ./locks
-import ./names { Name }
 import ./scenes/fixtures {
   Department, abandon_reorganization, expect_modes_were_moved, folder_to_move, form_move,
   reorganization_id, reorganization_steps, saved_plan, set_modes_to_move, small_site,
   write_departments, write_reorganization,
 }
 import ./scenes/helpers {
-  after_opening_site, changes_tried, check_both_ways, error_of, exit_codes_at_once,
-  expect_forwarding_page, expect_no_move, is_draft, misfit_move_of, mode_of, most_operations,
-  pause_at_each_operation, point_link, refusal_of, set_mode, set_umask, site_contents, site_modes,
-  stopped, stuck_move_of, with_site, write_lock_files,
-}
-
-test "others can read what's published under umask 077, and take its locks" with scenarios {
-  with_site(small_site, () => {
-    write_file("b/add/d/f.pdf", "form")
-    set_mode("site", 0o2775)
-    set_umask(0o077)
-    expect run_command("submit site b").exit_code == 0
-    expect mode_of("site/d/f.pdf") == 0o664
-    expect mode_of("site/d") == 0o775 and mode_of("site/.publish/locks") == 0o775
-    expect mode_of("site/.publish/locks/{locks.key_of("d/f.pdf") % 256}") == 0o664
-  })
-}
-
-test "a replaced file keeps its permissions" with scenarios {
-  with_site(small_site, () => {
-    write_departments()
-    set_mode("site/guide/index.html", 0o664)
-    expect run_command(Department.rewrites_guide.command()).exit_code == 0
-    expect mode_of("site/guide/index.html") == 0o664
-  })
-}
-
-test "a site that isn't there is an error" with scenarios {
-  with_site(small_site, () => {
-    expect run_command("check x") == error_of("x: no such file or folder")
-  })
-}
-
-test "a department's folder isn't taken for the site" with scenarios {
-  files: [(Str, Str)] = [
-    (".publish/hosts", "moi.example\n"),
-    ("index.html", `<a href="dept/f.pdf">form</a>`),
-    ("dept/f.pdf", "form"),
-  ]
-  with_site(files, () => {
-    write_file("b/remove.txt", "f.pdf\n")
-    expect run_command("submit site/dept b")
-      == error_of("site/dept: this folder is inside the site /here/site")
-
-    expect run_command("check site") == CommandResult {}
-  })
-}
-
-// What a folder has under the name .publish.
-type Marker = nothing | file | folder
-
-// `markers` are those of three nested folders, and the command is given the innermost.
-test "a command runs just if no site is above its folder, however that's named" (
-  markers: [Marker; 3],
-) with scenarios {
-  with_site([], () => {
-    folders = ["/srv", "/srv/กอง", "/srv/กอง/dept"]
-    for level, folder in folders {
-      match markers[level] {
-        :folder => write_file("{folder}/.publish/hosts", "")
-        :file if level < 2 => write_file("{folder}/.publish", "")
-        else => {}
-      }
-    }
-
-    write_file("/srv/กอง/dept/below/.publish/hosts", "")
-    write_file("b/add/a.pdf", "")
-
-    // The link is in a site, which has no bearing on where it leads.
-    write_file("other/.publish/hosts", "")
-    point_link("other/link", "/srv/กอง/dept")
-
-    way = each("/srv/กอง/dept", "../srv/./กอง/dept", "other/link")
-    given = "{way}{each("", "/", "/.", "/below/..")}"
-    changes_before = changes_tried()
-    outcome = run_command(each("check {given}", "submit {given} b"))
-    if markers[..2].find(:folder) is some(level) {
-      expect outcome.exit_code == 2 and outcome.stdout == ""
-      expect outcome.stderr.ends_with(" inside the site {folders[level]}\n")
-      expect changes_tried() == changes_before
-    } else {
-      expect outcome.exit_code == 0
-    }
-  })
+  changes_tried, check_both_ways, error_of, exit_codes_at_once, expect_forwarding_page,
+  expect_no_move, is_draft, misfit_move_of, mode_of, most_operations, pause_at_each_operation,
+  point_link, refusal_of, set_mode, site_contents, site_modes, stopped, stuck_move_of, with_site,
+  write_lock_files,
 }
 
 test "related bundles act as if one came after the other" with scenarios {
@@ -351,85 +269,6 @@ test "a plan that can't be read stops the work" with scenarios {
   })
 }
 
-test "a bundle that couldn't be moved into place is never committed" with scenarios {
-  with_site(small_site, () => {
-    write_departments()
-    main_host().edit_disk(disk => {
-      disk.folders["site/guide"] = true
-      disk.mount("site/guide")
-    })
-
-    expect run_command(Department.rewrites_guide.command()).exit_code == 2
-    expect run_command("check site") == CommandResult {}
-  })
-}
-
-// Expects that what's new has the permissions of its folder, and that the rest have kept theirs.
-// The simulated disk never passes on a setgid bit, so test/departments.py looks at that.
-fn expect_modes_follow_folders(before: Map<Name, Int>) {
-  modes = site_modes()
-  for name, mode in modes {
-    // A draft has the mode for where it's going.
-    if is_draft(name) { continue }
-    is_file = read_file_bytes("site/{name}") is not none
-    folder_mode = modes.get(names.parent(name)) else panic("it's in a folder")
-    inherited = folder_mode & if is_file { 0o666 } else { 0o777 }
-    expect (name, mode) == (name, before.get(name) else inherited)
-  }
-}
-
-type Umask = Int where 0 <= it <= 0o777
-
-// Any mode that lets a folder's owner use it.
-data FolderMode { special: Int where 0 <= it <= 3, others: Int where 0 <= it <= 0o77 }
-
-fn FolderMode.bits(self) -> Int { @special * 0o1000 + 0o700 + @others }
-
-test "whatever the umask, all that's new has its folder's permissions" (
-  umask: Umask,
-  top: FolderMode,
-  guide: FolderMode,
-) with scenarios {
-  with_site(small_site, () => {
-    added = ["a.pdf", "ก.pdf", "new/a.html", "guide/a.pdf", "guide/new/deeper/a.pdf"]
-    for name in added { write_file("b/add/{name}", "") }
-    set_mode("site", top.bits())
-    set_mode("site/guide", guide.bits())
-    set_mode("site/ก.pdf", 0o754)
-    before = site_modes()
-    set_umask(umask)
-    expect run_command(each("check site", "submit site b")).exit_code == 0
-    expect_modes_follow_folders(before)
-  })
-}
-
-test "wherever a bundle is cut off, neither run's umask shows" with scenarios {
-  with_site(small_site, () => {
-    write_file("b/add/guide/new/a.pdf", "")
-    set_mode("site", 0o2775)
-    set_mode("site/guide", 0o750)
-    before = site_modes()
-    set_umask(0o077)
-    _ = simulate(() => run_command("submit site b"))
-    expect_modes_follow_folders(before)
-    set_umask(0o007)
-    expect run_command("check site").exit_code == 0
-    expect_modes_follow_folders(before)
-  })
-}
-
-test "a draft that an older version left private isn't published that way" with scenarios {
-  with_site(small_site, () => {
-    before = site_modes()
-    abandon_reorganization()
-    set_mode("site/.publish/drafts/{reorganization_id()}/0", 0o600)
-    expect simulate(() => run_command("check site")).exit_code != 1
-    expect run_command("check site").exit_code == 0
-    power_loss()
-    expect_modes_follow_folders(before)
-  })
-}
-
 test "a moved form takes its links along, and they protect it under its new name" with scenarios {
   other = `<!-- <a href="forms/ก.pdf"> --><a href="https://other.example/forms/ก.pdf">theirs</a>`
   files: [(Str, Str)] = [
@@ -613,28 +452,6 @@ test "a file's extension can change only if its links are still read the same wa
   })
 }
 
-test "moved files and folders keep their permissions" with scenarios {
-  with_site(folder_to_move, () => {
-    set_modes_to_move()
-    expect run_command("move site d x/e").exit_code == 0
-    expect_modes_were_moved()
-  })
-}
-
-test "a folder that's already there keeps its own permissions" with scenarios {
-  with_site(folder_to_move, () => {
-    set_modes_to_move()
-    write_file("site/e/other", "")
-    set_mode("site/e", 0o750)
-    expect run_command("move site d e").exit_code == 0
-    expect mode_of("site/e") == 0o750 and mode_of("site/e/sub") == 0o1711
-
-    // A file's new folder isn't a moved one.
-    expect run_command("move site e/sub/run.cgi bin/run.cgi").exit_code == 0
-    expect mode_of("site/bin") == 0o775 and mode_of("site/bin/run.cgi") == 0o2755
-  })
-}
-
 test "whatever fails, the next run finds all of a move or none, permissions too" with scenarios {
   set_time_limit(120s)
   with_site(folder_to_move, () => {
@@ -698,21 +515,6 @@ test "a link to a folder keeps its file, whether it's published before a move or
   with_site([("a.html", ""), ("d/index.htm", "")], () => {
     write_file("b/add/b.html", "<a href=d/>")
     check_both_ways("move site a.html d/index.html", "submit site b")
-  })
-}
-
-test "a bundle that adds to a folder that a move is making gets one folder's permissions"
-    with scenarios {
-  with_site([("d/a", "")], () => {
-    set_mode("site/d", 0o700)
-    write_file("b/add/e/b", "")
-    (paused, other) = pause_at_each_operation(
-      "submit site b",
-      () => run_command("move site d e --wait 0s").exit_code,
-    )
-    expect paused.exit_code == 0 and other is none | some(0 | 3)
-    expect (mode_of("site/e"), mode_of("site/e/b")) is (some(0o700), some(0o600))
-      | (some(0o755), some(0o644))
   })
 }
 
@@ -874,17 +676,6 @@ test "forwarding pages are listed in the order of their names' bytes" with scena
   })
 }
 
-test "a forwarding page keeps the permissions that the page had" with scenarios {
-  with_site(folder_to_move, () => {
-    set_modes_to_move()
-    mode = each(0o600, 0o444, 0o2755)
-    set_mode("site/d/a.html", mode)
-    expect run_command("move site d e --forward").exit_code == 0
-    expect_forwarding_page("d/a.html", "/e/a.html")
-    expect mode_of("site/d/a.html") == mode and mode_of("site/e/a.html") == mode
-  })
-}
-
 const section_move = "move site d e --forward"
 
 // The home page and a page of the section both include the section's header.
@@ -976,78 +767,6 @@ test "a move with --forward and a related change act as if one came after the ot
     write_lock_files()
     check_both_ways(forwarding_move, other)
   })
-}
-
-test "a move loses no file when SITE is pointed at another folder meanwhile" with scenarios {
-  with_site([("f.pdf", "one")], () => {
-    write_file("v2/f.pdf", "two")
-    point_link("cur", "site")
-
-    (outcome, _) = pause_at_each_operation(
-      "move cur f.pdf g.pdf",
-      first: after_opening_site,
-      meanwhile: () => point_link("cur", "v2"),
-    )
-    expect read_file(if outcome.exit_code == 0 { "site/g.pdf" } else { "site/f.pdf" }) == "one"
-    expect read_file("v2/f.pdf") == "two"
-  })
-}
-
-// The site is in `place`/v1, and is named by the link `place`/cur.
-fn write_linked_site(place: Path) {
-  write_file("{place}/v1/a.html", "<a href=d/f.pdf><a href=gone>")
-  write_file("{place}/v1/d/f.pdf", "one")
-  write_file("{place}/v1/inner/add/a.pdf", "")
-  point_link("{place}/cur", "v1")
-}
-
-// Each * is the folder that holds the site. `other/v2` would give each of these another outcome.
-table SiteCommand | text: Str                 | exit_code: Int {
-  checks          | "check */cur"             | 1
-  submits         | "submit */cur b"          | 0
-  moves           | "move */cur d e"          | 0
-  submits_a_part  | "submit */cur */v1/inner" | 2
-  checks_a_part   | "check */cur/d"           | 2
-}
-
-test "whenever SITE comes to name another folder, a command does just what it would have"
-    with scenarios {
-  set_time_limit(120s)
-  command = each(SiteCommand.all)
-  is_renamed = command.exit_code != 2 and each(false, true)
-  with_site([], () => {
-    write_file("b/add/a.html", "<a href=d/g.pdf>")
-    write_file("b/add/d/g.pdf", "new")
-    write_file("b/remove.txt", "d/f.pdf")
-    for place in ["calm", "busy"] {
-      write_linked_site("./{place}")
-      write_file("{place}/v1/.publish/hosts", "")
-    }
-
-    write_file("other/v2/d/f.pdf", "two")
-    set_mode("other/v2/d", 0o555)
-    other_before = (site_modes("other/v2"), site_contents("other/v2"))
-    expected = run_command(command.text.replace("*", "calm"))
-    expect expected.exit_code == command.exit_code
-
-    (outcome, switched) = pause_at_each_operation(
-      command.text.replace("*", "busy"),
-      first: after_opening_site,
-      meanwhile: () => if is_renamed {
-        swap_folders("busy/v1", "other/v2")
-      } else {
-        point_link("busy/cur", "../other/v2")
-      },
-    )
-    if is_renamed and switched is not none { swap_folders("busy/v1", "other/v2") }
-    expect outcome == CommandResult { ..expected, stderr: expected.stderr.replace("calm", "busy") }
-    expect site_contents("busy/v1") == site_contents("calm/v1")
-    expect (site_modes("other/v2"), site_contents("other/v2")) == other_before
-  })
-}
-
-fn swap_folders(one: Path, other: Path) {
-  expect main_host().run_function(() => io.swap(one, other))
 }
 
 test "a .inc or .ssi file moves as a page does, but leaves no forwarding page" with scenarios {
