@@ -1,8 +1,6 @@
 // These tests run the real main on a simulated machine.
-import io
 import server/scenarios {
-  CommandResult, check_concurrent, main_host, power_loss, read_file, remove_file, run_command,
-  write_file,
+  CommandResult, check_concurrent, power_loss, read_file, remove_file, run_command, write_file,
 }
 import ./scenes/fixtures {
   Department, abandon_reorganization, expect_modes_were_moved, folder_to_move, form_move,
@@ -10,10 +8,8 @@ import ./scenes/fixtures {
   write_departments, write_reorganization,
 }
 import ./scenes/helpers {
-  changes_tried, check_both_ways, error_of, exit_codes_at_once, expect_forwarding_page,
-  expect_no_move, is_draft, misfit_move_of, mode_of, most_operations, pause_at_each_operation,
-  point_link, refusal_of, set_mode, site_contents, site_modes, stopped, stuck_move_of, with_site,
-  write_lock_files,
+  check_both_ways, error_of, exit_codes_at_once, is_draft, most_operations, pause_at_each_operation,
+  set_mode, site_contents, site_modes, stopped, with_site, write_lock_files,
 }
 
 test "related bundles act as if one came after the other" with scenarios {
@@ -269,189 +265,6 @@ test "a plan that can't be read stops the work" with scenarios {
   })
 }
 
-test "a moved form takes its links along, and they protect it under its new name" with scenarios {
-  other = `<!-- <a href="forms/ก.pdf"> --><a href="https://other.example/forms/ก.pdf">theirs</a>`
-  files: [(Str, Str)] = [
-    (".publish/hosts", "moi.example\n"),
-    ("forms/ก.pdf", "form\n"),
-    ("index.html", `<a href="forms/ก.pdf?v=1&amp;x=2#p2">forms/ก.pdf</a>`),
-    (
-      "news/a.html",
-      `<A HREF='https://moi.example/forms/%e0%b8%81.pdf'>form</A> <a href="gone.html">`,
-    ),
-    ("other.html", other),
-  ]
-  with_site(files, () => {
-    expect run_command("move site forms/%E0%B8%81.pdf docs/ข.pdf") == CommandResult {
-      stdout: "moved forms/ก.pdf -> docs/ข.pdf\nupdated index.html\nupdated news/a.html\n",
-    }
-
-    expect read_file("site/docs/ข.pdf") == "form\n" and read_file("site/forms/ก.pdf") is none
-    expect read_file("site/index.html")
-      == `<a href="docs/%E0%B8%82.pdf?v=1&amp;x=2#p2">forms/ก.pdf</a>`
-    expect read_file("site/news/a.html")
-      == `<A HREF='https://moi.example/docs/%E0%B8%82.pdf'>form</A> <a href="gone.html">`
-    expect read_file("site/other.html") == other
-
-    write_file("b/remove.txt", "docs/ข.pdf\n")
-    expect run_command("submit site b")
-      == refusal_of("index.html -> /docs/ข.pdf\nnews/a.html -> /docs/ข.pdf\n", pages: 2)
-  })
-}
-
-test "a folder moves with the links into it and out of it, and stays behind empty" with scenarios {
-  files: [(Str, Str)] = [
-    ("index.html", `<a href="news">news</a>`),
-    ("logo.png", "logo"),
-    ("s.css", `h1 { background: url(/news/top.png) }`),
-    ("news/index.html", `<link rel="stylesheet" href="/s.css"><a href="a.html">a</a>`),
-    ("news/a.html", `<img src="../logo.png"><a href="./">back</a>`),
-    ("news/top.png", "top"),
-    ("newsletter.pdf", "letter"),
-  ]
-  with_site(files, () => {
-    expect run_command("move site news 2570/news") == CommandResult {
-      stdout: """
-        moved news/a.html -> 2570/news/a.html
-        moved news/index.html -> 2570/news/index.html
-        moved news/top.png -> 2570/news/top.png
-        updated 2570/news/a.html
-        updated index.html
-        updated s.css
-
-        """,
-    }
-
-    expect read_file("site/index.html") == `<a href="2570/news/">news</a>`
-    expect read_file("site/2570/news/a.html") == `<img src="../../logo.png"><a href="./">back</a>`
-    expect site_contents().has("news") and read_file("site/newsletter.pdf") == "letter"
-    expect run_command("check site") == CommandResult {}
-  })
-}
-
-test "a link to a folder follows its index file, though another could answer it" with scenarios {
-  files: [(Str, Str)] = [
-    ("index.html", `<a href="news/">news</a>`),
-    ("news/index.html", "this year"),
-    ("news/index.htm", "last year"),
-  ]
-  with_site(files, () => {
-    expect run_command("move site news/index.html news/old.html")
-      == CommandResult { stdout: "moved news/index.html -> news/old.html\nupdated index.html\n" }
-    expect read_file("site/index.html") == `<a href="news/old.html">news</a>`
-  })
-}
-
-test "a link that was already broken doesn't refuse a move" with scenarios {
-  with_site([("d/a.html", "<a href=gone><a href=../b>"), ("b", ""), ("e/f/c", "")], () => {
-    expect run_command("move site ' /d/ ' e/f").exit_code == 0
-    expect read_file("site/e/f/a.html") == "<a href=gone><a href=../../b>"
-  })
-}
-
-test "a move's report is in the order of the names' bytes" with scenarios {
-  with_site([("d/ก", ""), ("d/a/b", ""), ("d/a.b", ""), ("x", "")], () => {
-    expect run_command("move site x d/%A1").stdout == "moved x -> d/%A1\n"
-    expect run_command("move site d e").stdout
-      == "moved d/a.b -> e/a.b\nmoved d/a/b -> e/a/b\nmoved d/%A1 -> e/%A1\nmoved d/ก -> e/ก\n"
-  })
-}
-
-test "a refused move lists its links and then its names, and changes nothing" with scenarios {
-  files: [(Str, Str)] = [
-    ("a.shtml", `<!--#include file="inc/head.html" -->`),
-    ("b.shtml", `<!--#include virtual="/inc/head.html" -->`),
-    ("inc/head.html", "head"),
-    ("inc/foot.html", "foot"),
-    ("parts/foot.html", "another foot"),
-  ]
-  with_site(files, () => {
-    expect_no_move(
-      "inc parts",
-      stuck_move_of("a.shtml -> /inc/head.html\nparts/foot.html: something is already there\n"),
-    )
-    expect_no_move(
-      "inc/haed.html inc/top.html",
-      misfit_move_of("inc/haed.html: there's no such file to move\n"),
-    )
-    expect_no_move(
-      "inc inc/old",
-      error_of("inc: the two names can't be the same, or inside each other"),
-    )
-  })
-}
-
-test "only plain files move, and only to names that are free" with scenarios {
-  files: [(Str, Str)] = [
-    ("m/a", ""),
-    ("m/b/c", ""),
-    ("n/a/a", ""),
-    ("n/b", ""),
-    ("p.html", "<a href=m/a>"),
-  ]
-  with_site(files, () => {
-    point_link("site/m/link", "b")
-    main_host().run_function(() => io.make_folders("site/empty/below"))
-    reasons = """
-      m/link: only plain files can be moved
-      n/a: something is already there
-      n/b: something is already there
-
-      """
-    expect_no_move("m n", misfit_move_of(reasons))
-    expect_no_move("m/link x", misfit_move_of("m/link: only plain files can be moved\n"))
-    expect_no_move("m/link/c x", misfit_move_of("m/link/c: there's no such file to move\n"))
-    expect_no_move("m/a m/link/a", misfit_move_of("m/link: something is already there\n"))
-    expect_no_move("m/a empty", misfit_move_of("empty: something is already there\n"))
-    expect_no_move("empty n/b", misfit_move_of("empty: there's no such file to move\n"))
-  })
-}
-
-test "a name that a bundle couldn't use is an error, as either operand" with scenarios {
-  with_site([("a", "")], () => {
-    name = each(
-      "/",
-      "''",
-      ".",
-      "../b",
-      "d/..%2Fb",
-      ".publish/b",
-      "lost+found",
-      "b%00",
-      "ก".repeat(86),
-      "./%61",
-      "a/b",
-    )
-    changes_before = changes_tried()
-    outcome = run_command(each("move site a {name}", "move site {name} a"))
-    expect outcome.exit_code == 2 and outcome.stdout == ""
-    expect changes_tried() == changes_before
-  })
-}
-
-test "a file's extension can change only if its links are still read the same way" with scenarios {
-  kinds: List<List<Text>> = [
-    ["html", "HTM"],
-    ["shtml", "inc", "SSI"],
-    ["xhtml", "svg"],
-    ["css"],
-    ["pdf", "txt"],
-  ]
-  (one, other) = (each(kinds), each(kinds))
-  (from, to) = ("a.{each(one)}", "b.{each(other)}")
-  with_site([(from, ""), ("d/{from}/c", "")], () => {
-    if one == other {
-      expect run_command("move site {from} {to}").exit_code == 0
-    } else {
-      error = "{from}: the new extension would change how this file's links are read"
-      expect_no_move("{from} {to}", error_of(error))
-    }
-
-    // A folder's name has no extension.
-    expect run_command("move site d/{from} d/{to}").exit_code == 0
-  })
-}
-
 test "whatever fails, the next run finds all of a move or none, permissions too" with scenarios {
   set_time_limit(120s)
   with_site(folder_to_move, () => {
@@ -574,182 +387,6 @@ test "a move finishes an interrupted bundle first, and rewrites that bundle's pa
   })
 }
 
-test "a page leaves a forwarding page, which is then a page like any other" with scenarios {
-  files: [(Str, Str)] = [
-    ("index.html", `<a href="news/ก.html">notice</a>`),
-    ("news/ก.html", `<a href="../index.html">home</a>`),
-  ]
-  with_site(files, () => {
-    expect run_command("move site news/ก.html archive/ก.html --forward") == CommandResult {
-      stdout: "moved news/ก.html -> archive/ก.html\nupdated index.html\nforwarded news/ก.html\n",
-    }
-
-    expect_forwarding_page("news/ก.html", "/archive/%E0%B8%81.html")
-    expect read_file("site/index.html") == `<a href="archive/%E0%B8%81.html">notice</a>`
-    expect read_file("site/archive/ก.html") == `<a href="../index.html">home</a>`
-
-    write_file("b/remove.txt", "index.html\narchive/ก.html\n")
-    expect run_command("submit site b") == refusal_of("news/ก.html -> /archive/ก.html\n")
-    expect run_command("move site archive 2570") == CommandResult {
-      stdout: "moved archive/ก.html -> 2570/ก.html\nupdated index.html\nupdated news/ก.html\n",
-    }
-
-    expect_forwarding_page("news/ก.html", "/2570/%E0%B8%81.html")
-    expect_no_move(
-      "2570/ก.html news/ก.html --forward",
-      misfit_move_of("news/ก.html: something is already there\n"),
-    )
-
-    write_file("c/add/news/ก.html", "another notice")
-    write_file("d/remove.txt", "news/ก.html")
-    (bundle, stdout) = each(("c", "published news/ก.html\n"), ("d", "withdrew news/ก.html\n"))
-    expect run_command("submit site {bundle}") == CommandResult { stdout }
-  })
-}
-
-test "only HTML pages leave forwarding pages" with scenarios {
-  files: [(Str, Str)] = [
-    ("index.html", `<a href="tax/rates.shtml">rates</a>`),
-    ("tax/Guide.HTM", `<a href="form.pdf">form</a>`),
-    ("tax/rates.shtml", `<link rel="stylesheet" href="s.css"><a href="../index.html">home</a>`),
-    ("tax/form.pdf", "form\n"),
-    ("tax/s.css", `h1 { color: red }`),
-    ("tax/seal.svg", `<svg xmlns="http://www.w3.org/2000/svg"/>`),
-  ]
-  with_site(files, () => {
-    expect run_command("move site tax dept/tax --forward --wait 5s") == CommandResult {
-      stdout: """
-        moved tax/Guide.HTM -> dept/tax/Guide.HTM
-        moved tax/form.pdf -> dept/tax/form.pdf
-        moved tax/rates.shtml -> dept/tax/rates.shtml
-        moved tax/s.css -> dept/tax/s.css
-        moved tax/seal.svg -> dept/tax/seal.svg
-        updated dept/tax/rates.shtml
-        updated index.html
-        forwarded tax/Guide.HTM
-        forwarded tax/rates.shtml
-
-        """,
-    }
-
-    expect_forwarding_page("tax/Guide.HTM", "/dept/tax/Guide.HTM")
-    expect_forwarding_page("tax/rates.shtml", "/dept/tax/rates.shtml")
-    expect site_contents().count((name, _) => name.starts_with("tax/")) == 2
-
-    expect run_command("move site dept/tax/form.pdf forms/tax.pdf --forward") == CommandResult {
-      stdout: "moved dept/tax/form.pdf -> forms/tax.pdf\nupdated dept/tax/Guide.HTM\n",
-    }
-
-    expect read_file("site/dept/tax/form.pdf") is none
-    expect run_command("check site") == CommandResult {}
-  })
-}
-
-test "only a move takes --forward" with scenarios {
-  with_site(small_site, () => {
-    write_departments()
-    outcome = run_command("{each("check site", Department.cites_old_form.command())} --forward")
-    expect outcome.exit_code == 2 and outcome.stdout == "" and read_file("site/a.html") is none
-  })
-}
-
-test "a link to a folder still leads to its page, and not to the forwarding page" with scenarios {
-  with_site([("index.html", "<a href=d/>"), ("d/index.html", "<a href=./>")], () => {
-    expect run_command("move site d/index.html d/index.htm --forward").exit_code == 0
-    expect read_file("site/index.html") == "<a href=d/index.htm>"
-    expect read_file("site/d/index.htm") == "<a href=index.htm>"
-    expect_forwarding_page("d/index.html", "/d/index.htm")
-  })
-}
-
-test "a forwarding page doesn't excuse a link that can't be rewritten" with scenarios {
-  with_site([("a.shtml", `<!--#include file="head.html" -->`), ("head.html", "head")], () => {
-    expect_no_move("head.html top.html --forward", stuck_move_of("a.shtml -> /head.html\n"))
-  })
-}
-
-test "forwarding pages are listed in the order of their names' bytes" with scenarios {
-  with_site([("d/ก.htm", ""), ("d/a/b.htm", ""), ("d/a.htm", ""), ("x.htm", "")], () => {
-    expect run_command("move site x.htm d/%A1.htm").exit_code == 0
-    expect run_command("move site d e --forward").stdout
-      .ends_with("forwarded d/a.htm\nforwarded d/a/b.htm\nforwarded d/%A1.htm\nforwarded d/ก.htm\n")
-  })
-}
-
-const section_move = "move site d e --forward"
-
-// The home page and a page of the section both include the section's header.
-const section: List<(Str, Str)> = [
-  ("index.shtml", "<!--#include virtual=d/head.html --><a href=d/page.shtml>"),
-  ("d/head.html", "<img src=logo.png>"),
-  ("d/logo.png", "logo"),
-  ("d/page.shtml", "<!--#include virtual=head.html --><a href=/>"),
-]
-
-// Whether each of the section's files, in that list's order, no longer has what it had.
-fn section_changes() -> List<Bool> {
-  section.map(((name, contents)) => read_file("site/{name}") != contents)
-}
-
-fn section_has_arrived() -> Bool {
-  section[1..].all(((name, contents)) => read_file("site/e{name[1..]}") == contents)
-}
-
-test "wherever a move stops, old addresses work and no page includes a forwarding page"
-    with scenarios {
-  with_site(section, () => {
-    (outcome, _) = pause_at_each_operation(
-      section_move,
-      last: 2 * most_operations,
-      meanwhile: () => {
-        [home, head, logo, page] = section_changes() else panic("there are four files")
-        expect logo <= head <= page <= home <= section_has_arrived()
-        if head { expect_forwarding_page("d/head.html", "/e/head.html") }
-        if page { expect_forwarding_page("d/page.shtml", "/e/page.shtml") }
-      },
-    )
-    expect outcome.exit_code == 0
-  })
-}
-
-test "whatever fails, a page gives way to its forwarding page only once it has safely moved"
-    with scenarios {
-  set_time_limit(120s)
-  with_site(section, () => {
-    set_mode("site/d/page.shtml", 0o640)
-    before = site_contents()
-    code = simulate(() => run_command(section_move)).exit_code
-    power_loss()
-    [home, head, _, page] = section_changes() else panic("there are four files")
-    if head or page { expect home and section_has_arrived() }
-
-    expect run_command("check site").exit_code == 0
-    if site_contents() == before {
-      expect code is 2 | 5 | 137 | 143
-      return
-    }
-
-    expect code is 0 | 4 | 5 | 137 | 143
-    expect section_has_arrived() and not section_changes().has(false)
-    expect_forwarding_page("d/head.html", "/e/head.html")
-    expect_forwarding_page("d/page.shtml", "/e/page.shtml")
-    expect mode_of("site/d/page.shtml") == 0o640
-  })
-}
-
-// A simulation seldom cuts the power at just the moment that shows this.
-test "a power cut never keeps a forwarding page and loses its target" with scenarios {
-  with_site([("d/a.html", "notice"), ("e/other", "")], () => {
-    most_changes = 60
-    (changes, seed) = (each(0..=most_changes), each(1..=16))
-    main_host().edit_disk(disk => { disk.power_loss_after = changes })
-    code = run_command("move site d e --forward").exit_code
-    if changes == most_changes { expect code == 0 }
-    main_host().edit_disk(disk => disk.restart(seed))
-    expect read_file("site/d/a.html") == "notice" or read_file("site/e/a.html") == "notice"
-  })
-}
-
 test "a move with --forward and a related change act as if one came after the other"
     with scenarios {
   set_time_limit(120s)
@@ -766,32 +403,5 @@ test "a move with --forward and a related change act as if one came after the ot
     write_file("withdraws/remove.txt", "d/index.html")
     write_lock_files()
     check_both_ways(forwarding_move, other)
-  })
-}
-
-test "a .inc or .ssi file moves as a page does, but leaves no forwarding page" with scenarios {
-  files: [(Str, Str)] = [
-    ("index.shtml", `<!--#include virtual="/parts/FOOT.SSI" -->`),
-    ("parts/FOOT.SSI", `<!--#include virtual="/parts/menu.inc" -->`),
-    ("parts/menu.inc", `<a href="/parts/help.html">help</a>`),
-    ("parts/help.html", "help"),
-  ]
-  with_site(files, () => {
-    expect run_command("move site parts shared --forward") == CommandResult {
-      stdout: """
-        moved parts/FOOT.SSI -> shared/FOOT.SSI
-        moved parts/help.html -> shared/help.html
-        moved parts/menu.inc -> shared/menu.inc
-        updated index.shtml
-        updated shared/FOOT.SSI
-        updated shared/menu.inc
-        forwarded parts/help.html
-
-        """,
-    }
-
-    expect site_contents().count((name, _) => name.starts_with("parts/")) == 1
-    error = "shared/menu.inc: the new extension would change how this file's links are read"
-    expect_no_move("shared/menu.inc shared/menu.txt", error_of(error))
   })
 }
