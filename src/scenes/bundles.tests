@@ -47,6 +47,22 @@ test "pages that link to each other go together, unless an outside page needs on
   })
 }
 
+test "a circle of pages can go once the same bundle mends the page that needs it" with scenarios {
+  files: [(Str, Str)] = [
+    ("index.html", `<a href="%E0%B8%81.html">notice</a>`),
+    ("ก.html", `<a href="ข.html">next</a>`),
+    ("ข.html", `<a href="ก.html">back</a>`),
+    ("old.html", `<a href="gone.html">gone</a>`),
+  ]
+  with_site(files, () => {
+    write_file("b/remove.txt", "ก.html\n%E0%B8%82.html\n")
+    expect run_command("submit site b") == refusal_of("index.html -> /ก.html\n")
+    write_file("b/add/index.html", "home")
+    expect run_command("submit site b --wait 0s")
+      == CommandResult { stdout: "published index.html\nwithdrew ข.html\nwithdrew ก.html\n" }
+  })
+}
+
 test "a bundle whose names don't fit the site is refused" with scenarios {
   with_site(small_site, () => {
     write_file("b/add/guide", "")
@@ -63,6 +79,24 @@ test "a bundle whose names don't fit the site is refused" with scenarios {
   })
 }
 
+test "a refusal lists its links, and then its removals, files and folders that don't fit"
+    with scenarios {
+  with_site([("guide/index.html", "guide"), ("f.pdf", "form")], () => {
+    write_file("b/add/a.html", `<img src="gone.png">`)
+    write_file("b/add/guide", "x")
+    write_file("b/add/f.pdf/a", "x")
+    write_file("b/remove.txt", "typo.pdf\n")
+    reasons = """
+      a.html -> /gone.png
+      typo.pdf: there's no such file to withdraw
+      guide: only a plain file can be replaced
+      f.pdf: the bundle needs a folder here
+
+      """
+    expect run_command("submit site b") == refusal_of(reasons)
+  })
+}
+
 test "a bundle that's malformed or inside the site is an error" with scenarios {
   with_site(small_site, () => {
     write_file("b/a.html", "")
@@ -72,6 +106,16 @@ test "a bundle that's malformed or inside the site is an error" with scenarios {
     write_file("site/b/add/a.html", "")
     expect run_command("submit site site/b")
       == error_of("the bundle and the site can't be inside each other")
+  })
+}
+
+test "a misspelled remove.txt publishes nothing" with scenarios {
+  with_site([("f.pdf", "form")], () => {
+    write_file("b/add/a.html", "new")
+    write_file("b/remove.txt.txt", "f.pdf\n")
+    expect run_command("submit site b")
+      == error_of("b/remove.txt.txt: a bundle holds only add/ and remove.txt")
+    expect read_file("site/a.html") is none
   })
 }
 

@@ -117,3 +117,27 @@ test "check lists an include in an address, and the links in every branch" with 
     )
   })
 }
+
+test "check lists the links beside a width or a delay that the server fills in" with scenarios {
+  files: [(Str, Str)] = [
+    (
+      "a.shtml",
+      `<img srcset="/a.png <!--#echo var="w" -->x, `
+        + `/b.png <!--#if expr="$A" --> 2x <!--#else --> 3x <!--#endif -->">`
+        + `<meta http-equiv="refresh" content="<!--#echo var="delay" -->; url=/c.html">`,
+    ),
+    ("s.css", `@import "d.css"; /* url(no.png) */`),
+    ("t.svg", `<svg xmlns:x="http://www.w3.org/1999/xlink"><image x:href="e.png"/></svg>`),
+  ]
+  broken = """
+    a.shtml -> /a.png
+    a.shtml -> /b.png
+    a.shtml -> /c.html
+    s.css -> /d.css
+    t.svg -> /e.png
+
+    """
+  with_site(files, () => {
+    expect run_command("check site") == stopped(1, "found broken links in 3 pages", broken)
+  })
+}

@@ -121,6 +121,17 @@ test "a link to a folder still leads to its page, and not to the forwarding page
   })
 }
 
+test "a link to a folder names the file if a forwarding page would answer it" with scenarios {
+  with_site([("index.html", `<a href="d/">`), ("d/index.html", "notice")], () => {
+    expect run_command("move site d/index.html d/index.htm --forward") == CommandResult {
+      stdout: "moved d/index.html -> d/index.htm\nupdated index.html\nforwarded d/index.html\n",
+    }
+
+    expect read_file("site/index.html") == `<a href="d/index.htm">`
+    expect_forwarding_page("d/index.html", "/d/index.htm")
+  })
+}
+
 test "a forwarding page doesn't excuse a link that can't be rewritten" with scenarios {
   with_site([("a.shtml", `<!--#include file="head.html" -->`), ("head.html", "head")], () => {
     expect_no_move("head.html top.html --forward", stuck_move_of("a.shtml -> /head.html\n"))

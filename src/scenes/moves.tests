@@ -118,6 +118,36 @@ test "a refused move lists its links and then its names, and changes nothing" wi
   })
 }
 
+test "a refused move's names are in the order of their bytes, whether files or folders"
+    with scenarios {
+  files: [(Str, Str)] = [
+    ("m/a/c.pdf", "one"),
+    ("m/b.pdf", "two"),
+    ("m/d.pdf", "three"),
+    ("n/a", "a file"),
+    ("n/b.pdf", "another"),
+  ]
+  taken = "n/a: something is already there\nn/b.pdf: something is already there\n"
+  with_site(files, () => expect_no_move("m n", misfit_move_of(taken)))
+}
+
+test "a name that isn't UTF-8 comes after Thai among pages, and before it among a move's names"
+    with scenarios {
+  files: [(Str, Str)] = [
+    ("d/ก.htm", "<a href=/gone>"),
+    ("e/ก.htm", ""),
+    ("x.htm", "<a href=/gone>"),
+    ("y.htm", ""),
+  ]
+  with_site(files, () => {
+    expect run_command("move site x.htm d/%A1.htm").exit_code == 0
+    expect run_command("move site y.htm e/%A1.htm").exit_code == 0
+    expect run_command("check site").stdout == "d/ก.htm -> /gone\nd/%A1.htm -> /gone\n"
+    taken = "e/%A1.htm: something is already there\ne/ก.htm: something is already there\n"
+    expect run_command("move site d e") == misfit_move_of(taken)
+  })
+}
+
 test "only plain files move, and only to names that are free" with scenarios {
   files: [(Str, Str)] = [
     ("m/a", ""),
