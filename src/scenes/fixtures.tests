@@ -1,7 +1,6 @@
 // The sites, bundles and moves that the scenes of several subjects start from.
-import server/scenarios { read_file, read_file_bytes, run_command, set_disk_fault, write_file }
-import ../locks
-import ./helpers { set_mode, set_umask, site_modes }
+import server/scenarios { read_file, write_file }
+import ./helpers { abandon, plan_id, set_mode, set_umask, site_modes }
 
 // The home page links to a guide, which links to a form. Nothing links to เก่า.pdf.
 pub const small_site: List<(Str, Str)> = [
@@ -51,23 +50,11 @@ pub fn reorganization_steps() -> List<Bool> {
   ]
 }
 
-// The bundle's id, which its plan and its drafts go by.
-pub fn reorganization_id() -> Text { locks.key_of("new/a.html").hex(16) }
+pub fn reorganization_id() -> Text { plan_id("new/a.html") }
 
-pub fn saved_plan() -> List<u8>? { read_file_bytes("site/.publish/plans/{reorganization_id()}") }
-
-// Fails each sync in turn until it's the commit's. That leaves a plan which a power cut could lose,
-// with no step made.
 pub fn abandon_reorganization() {
   write_reorganization()
-  var good_syncs = 0
-  while saved_plan() is none {
-    set_disk_fault(:error_after(good_syncs))
-    expect run_command("submit site b").exit_code is 2 | 5
-    good_syncs += 1
-  }
-
-  set_disk_fault(:ok)
+  abandon("submit site b", reorganization_id())
   expect not reorganization_steps().has(true)
 }
 

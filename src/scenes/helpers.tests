@@ -5,8 +5,10 @@ import io
 import sim
 import tasks
 import server/scenarios {
-  CommandResult, check_concurrent, main_host, read_file, read_file_bytes, run_command, write_file,
+  CommandResult, check_concurrent, main_host, read_file, read_file_bytes, run_command,
+  set_disk_fault, write_file,
 }
+import ../locks
 import ../main
 import ../names { Name }
 
@@ -103,6 +105,24 @@ pub fn point_link(link: Path, target: Path) {
 
 // How often anything has tried to change the disk.
 pub fn changes_tried() -> Int { main_host().edit_disk(disk => disk.changes_tried) }
+
+// A change's plan and drafts go by the first file that it publishes.
+pub fn plan_id(first_file: Str) -> Text { locks.key_of(first_file).hex(16) }
+
+pub fn saved_plan(id: Str) -> List<u8>? { read_file_bytes("site/.publish/plans/{id}") }
+
+// Fails each sync in turn until it's the commit's. That leaves a plan which a power cut could lose,
+// with no step made.
+pub fn abandon(command: Str, id: Str) {
+  var good_syncs = 0
+  while saved_plan(id) is none {
+    set_disk_fault(:error_after(good_syncs))
+    expect run_command(command).exit_code is 2 | 5
+    good_syncs += 1
+  }
+
+  set_disk_fault(:ok)
+}
 
 // Starts the commands together, in each order of their steps that the simulation tries.
 pub fn exit_codes_at_once(commands: [Text]) -> List<Int> {

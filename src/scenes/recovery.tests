@@ -1,14 +1,18 @@
 // Runs that are cut off by a kill, a power cut or a failing disk, and the runs that come after
 // them.
+import codec
 import server/scenarios {
   CommandResult, check_concurrent, power_loss, read_file, remove_file, run_command, write_file,
 }
 import ./fixtures {
   Department, abandon_reorganization, expect_modes_were_moved, folder_to_move, form_move,
-  reorganization_id, reorganization_steps, saved_plan, set_modes_to_move, small_site,
-  write_departments, write_reorganization,
+  reorganization_id, reorganization_steps, set_modes_to_move, small_site, write_departments,
+  write_reorganization,
 }
-import ./helpers { error_of, is_draft, set_mode, site_contents, site_modes, with_site }
+import ./helpers {
+  abandon, expect_forwarding_page, mode_of, plan_id, saved_plan, error_of, is_draft, set_mode,
+  site_contents, site_modes, with_site,
+}
 
 test "whatever fails, the next run finds all of a bundle or none, as it reported" with scenarios {
   with_site(small_site, () => {
@@ -133,7 +137,10 @@ test "a bundle whose draft was lost publishes no page that needs it" with scenar
 test "a plan under another's name is damaged" with scenarios {
   with_site(small_site, () => {
     abandon_reorganization()
-    write_file("site/.publish/plans/0", saved_plan() else panic("it was committed"))
+    write_file(
+      "site/.publish/plans/0",
+      saved_plan(reorganization_id()) else panic("it was committed"),
+    )
     expect run_command("check site")
       == error_of("site/.publish/plans/0: this bundle's plan is damaged")
   })
@@ -196,5 +203,37 @@ test "a move finishes an interrupted bundle first, and rewrites that bundle's pa
       stdout: "moved เก่า.pdf -> old.pdf\nupdated new/a.html\n",
       stderr: "publish: finished an interrupted bundle (3 published, 2 withdrawn)\n",
     }
+  })
+}
+
+// In hex, what earlier versions save for the move below. Any version may have to finish it.
+const forwarding_plan = """
+  84c13b834cab5396616448652f612e68746d6c43652f6243652f6348642f612e68746d6c82d4492ce06843642f634364
+  2f6248652f612e68746d6c43652f6243652f6348642f612e68746d6c416441656f53652f612e68746d6c2f696e646578
+  2e68746d6c52652f612e68746d6c2f696e6465782e68746d54652f612e68746d6c2f696e6465782e7368746d6c48652f
+  612e68746d6c4e642f632f696e6465782e68746d6c4d642f632f696e6465782e68746d4f642f632f696e6465782e7368
+  746d6c43642f634e642f622f696e6465782e68746d6c4d642f622f696e6465782e68746d4f642f622f696e6465782e73
+  68746d6c43642f62404164416582777ea2f76848652f612e68746d6c48642f612e68746d6c43652f6243642f6243652f
+  6343642f6348642f612e68746d6c48642f612e68746d6c62416541646243642f6243642f63
+  """
+
+test "a move's plan is saved and finished as it always was" with scenarios {
+  with_site([("d/a.html", "notice"), ("d/b", "one"), ("d/c", "two")], () => {
+    set_mode("site/d", 0o750)
+    set_mode("site/d/a.html", 0o2750)
+    set_mode("site/d/b", 0o600)
+    id = plan_id("e/a.html")
+    abandon("move site d e --forward", id)
+    expect codec.hex(saved_plan(id) else panic("it was committed"))
+      == forwarding_plan.replace("\n", "")
+
+    expect run_command("check site") == CommandResult {
+      stderr: "publish: finished an interrupted bundle (4 published, 2 withdrawn)\n",
+    }
+
+    expect_forwarding_page("d/a.html", "/e/a.html")
+    expect read_file("site/e/a.html") == "notice" and read_file("site/d/b") is none
+    expect mode_of("site/e") == 0o750 and mode_of("site/e/b") == 0o600
+    expect mode_of("site/d/a.html") == 0o2750 and mode_of("site/e/a.html") == 0o2750
   })
 }
