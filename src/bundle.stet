@@ -3,6 +3,7 @@ import io
 import system { FileKind }
 import ./changes { Change }
 import ./names { Name }
+import ./origins { Origins }
 import ./pages
 
 const additions = "add"
@@ -22,12 +23,6 @@ pub table Mistake   | message: Str {
 }
 
 pub data InvalidBundle { subject: Text, mistake: Mistake }
-
-// The old name of each file and folder that a move makes, by its new name. A folder comes after the
-// one that holds it. A forwarding page is its own origin, since it takes over from the page there.
-pub data Origins { files: Map<Name, Name> = Map(), folders: Map<Name, Name> = Map() }
-
-pub fn Origins.is_forwarding(self, name: Name) -> Bool { @files.get(name) == name }
 
 // `page_contents` keeps the bytes that the links came from, so that those are what gets published
 // even if someone edits a page while the bundle waits for its locks.

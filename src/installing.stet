@@ -5,10 +5,11 @@
 import bytes { Bytes }
 import file_details
 import io
-import ./bundle { Bundle, Origins }
+import ./bundle { Bundle }
 import ./lock_files { Held }
 import ./locks { Needs }
 import ./names { Name }
+import ./origins { Origins }
 import ./permissions
 import ./site { Site }
 
@@ -101,7 +102,7 @@ fn write_drafts(site: Site, bundle: Bundle, plan: Plan, draft: Str) {
   permissions.create_draft(site.folder, "{draft}/plan", plan.path()).add(bytes.encode(plan))
   var written: List<Text> = [draft, "{draft}/plan"]
   for position, name in plan.published {
-    origin = plan.origins.files.get(name)
+    origin = plan.origins.of_file(name)
     file = permissions.create_draft(site.folder, "{draft}/{position}", origin else name)
     bundle.copy_to(name, file, site.folder)
     if origin is some(old_name) { permissions.keep_special_bits(site.folder, file, old_name) }
@@ -117,7 +118,7 @@ pub fn refit_drafts(site: Site, plan: Plan, held: Held) {
   claim never uses files except [files.read, file_details.set_metadata, io.Folder.sync]
 
   for position, name in plan.published {
-    if plan.origins.files.has(name) { continue }
+    if plan.origins.of_file(name) is not none { continue }
     permissions.refit_draft(site.folder, "{drafts}/{plan.id()}/{position}", name)
   }
 }
@@ -167,7 +168,7 @@ pub fn finish(site: Site, plan: Plan, held: Held) {
   // A file that's moved into a folder would be lost along with that folder in a power cut.
   folders = locks.folders_of(Set.of(plan.published)).keys()
   site.folder.sync_all(folders)
-  first_forwarding = plan.published.find_where(name => plan.origins.is_forwarding(name))
+  first_forwarding = plan.published.find_where(name => plan.origins.forwarding_pages.has(name))
   for position, name in plan.published {
     invariant every done in plan.published[..position] { is_in_place(done) }
 

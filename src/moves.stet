@@ -1,11 +1,12 @@
 // Turns a move into a bundle: the files under their new names, the pages whose links change, and
 // the old names to withdraw, or to replace with forwarding pages.
-import ./bundle { Bundle, Origins }
+import ./bundle { Bundle }
 import ./changes { Change, Pages }
 import ./forwarding
 import ./links
 import ./locks { Needs }
 import ./names { Name }
+import ./origins { Origins }
 import ./pages
 import ./relinking { Renaming, Stuck }
 import ./site { Site }
@@ -136,13 +137,11 @@ fn Move.origins(self, site: Site, files: [Name], forwarded: [Name]) -> Origins {
   // The others are above `from`, and aren't moving.
   folders = locks.folders_of(Set.of(files)).keys().filter(folder => folder.size >= @from.size)
   to_make = folders.sorted().filter(folder => site.kind_of(@new_name(folder)) is none)
-  var origins = Origins {
+  Origins {
     files: Map.of(files, name => (@new_name(name), name)),
     folders: Map.of(to_make, name => (@new_name(name), name)),
+    forwarding_pages: Set.of(forwarded),
   }
-
-  for name in forwarded { origins.files[name] = name }
-  origins
 }
 
 fn find_taken(site: Site, files: [Name], edit obstacles: Map<Name, Obstacle>) {

@@ -1,5 +1,5 @@
 // Takes a bundle through its steps: lock, judge, install.
-import ./bundle { Bundle, Origins }
+import ./bundle { Bundle }
 import ./changes { Change, Pages, Snapshot, are_replaced }
 import ./installing { Plan }
 import ./lock_files { Held }
@@ -7,6 +7,7 @@ import ./locks { Needs, protects }
 import ./moves { InvalidMove, Move, Proposal }
 import ./names { Name }
 import ./order
+import ./origins { Origins }
 import ./site { Site, reads_agree }
 import ./turns
 
@@ -162,8 +163,8 @@ fn plan_for(change: Change, replaced: Pages, needs: Needs, origins: Origins) -> 
 
   // Once a forwarding page has replaced a page, nothing else is left to go in.
   claim every at, name in result.published {
-    if origins.is_forwarding(name) and replaced.has(name) {
-      every later in result.published[at..] { origins.is_forwarding(later) }
+    if origins.forwarding_pages.has(name) and replaced.has(name) {
+      every later in result.published[at..] { origins.forwarding_pages.has(later) }
     }
   }
 
@@ -179,10 +180,10 @@ fn plan_for(change: Change, replaced: Pages, needs: Needs, origins: Origins) -> 
         == (replaced.has(file)
           and not _rest.has(file)
           and change.added.has(file)
-          and origins.is_forwarding(file))
+          and origins.forwarding_pages.has(file))
     }
 
-    if change.added.has(name) and origins.is_forwarding(name) { forwarded[name] = old_links }
+    if change.added.has(name) and origins.forwarding_pages.has(name) { forwarded[name] = old_links }
   }
 
   var published = order.targets_first(change.added, Set.of(replaced.keys()))
