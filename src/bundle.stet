@@ -1,4 +1,5 @@
-// Reads a bundle: a folder with the files to publish in add/, and those to withdraw in remove.txt.
+// A bundle is a change together with the contents of its files. One that's submitted is read from a
+// folder, which has the files to publish in add/, and those to withdraw in remove.txt.
 import io
 import system { FileKind }
 import ./changes { Change }
@@ -24,27 +25,27 @@ pub table Mistake   | message: Str {
 
 pub data InvalidBundle { subject: Text, mistake: Mistake }
 
-// `page_contents` keeps the bytes that the links came from, so that those are what gets published
-// even if someone edits a page while the bundle waits for its locks.
+// Where an added file's contents come from.
+pub type Source = bytes(List<u8>) | file(path: Text)
+
 pub type Bundle {
-  pub readonly folder: io.Folder? = none,  // a move has none
+  folder: read io.Folder,  // where the sources' paths start
   pub readonly change: Change = Change {},
-  page_contents: Map<Name, List<u8>> = Map(),
+  sources: Map<Name, Source> = Map(),
   pub readonly origins: Origins = Origins {},
 }
 
-// A move's files come from the site itself, apart from the pages that it has written.
-pub fn Bundle.of_move(
+pub fn Bundle.new(
+  folder: io.Folder,
   take change: Change,
-  take page_contents: Map<Name, List<u8>>,
+  take sources: Map<Name, Source>,
   take origins: Origins,
 ) -> Bundle {
-  Bundle { change, page_contents, origins }
+  Bundle { folder, change, sources, origins }
 }
 
-pub fn Bundle.read(path: Path, hosts: [Text]) -> Bundle {
-  folder = io.Folder.open_to_read(path)
-  var bundle = Bundle {}
+pub fn Bundle.read(folder: io.Folder, hosts: [Text]) -> Bundle {
+  var bundle = Bundle { folder }
   parts = folder.list_names()
   for part in parts {
     // A misspelled remove.txt mustn't pass for a bundle that withdraws nothing.
@@ -53,18 +54,17 @@ pub fn Bundle.read(path: Path, hosts: [Text]) -> Bundle {
     }
   }
 
-  if parts.has(additions) { bundle.read_additions(folder, hosts) }
-  if parts.has(removals) { bundle.read_removals(folder) }
+  if parts.has(additions) { bundle.read_additions(hosts) }
+  if parts.has(removals) { bundle.read_removals() }
   if bundle.change.added.is_empty() and bundle.change.removed.is_empty() {
     fail InvalidBundle { subject: folder.name, mistake: :empty }
   }
 
-  bundle.folder = folder
   bundle
 }
 
-fn Bundle.read_additions(edit self, folder: io.Folder, hosts: [Text]) {
-  entries = folder.walk(additions, _ => true)
+fn Bundle.read_additions(edit self, hosts: [Text]) {
+  entries = @folder.walk(additions, _ => true)
   for entry in entries {
     name = entry.name
     if mistake_in(name, entry.stat.kind) is some(mistake) {
@@ -72,12 +72,16 @@ fn Bundle.read_additions(edit self, folder: io.Folder, hosts: [Text]) {
     }
 
     if entry.stat.kind is :folder { continue }
+    path = "{additions}/{name}"
     if pages.format_of(name) is some(format) {
-      contents = folder.read("{additions}/{name}")
+      // The bytes that the links came from are what gets published, even if someone edits the page
+      // while the bundle waits for its locks.
+      contents = @folder.read(path)
       @change.added[name] = pages.links_in(name, format, contents, hosts)
-      @page_contents[name] = contents
+      @sources[name] = :bytes(contents)
     } else {
       @change.added[name] = []
+      @sources[name] = :file(path)
     }
   }
 }
@@ -89,8 +93,8 @@ fn mistake_in(name: Str, kind: FileKind) -> Mistake? {
   if kind is :file | :folder { none } else { :not_plain }
 }
 
-fn Bundle.read_removals(edit self, folder: io.Folder) {
-  listed = folder.read_text(removals)
+fn Bundle.read_removals(edit self) {
+  listed = @folder.read_text(removals)
   for line in listed.trim_prefix("\u{feff}").lines() {
     if line.is_blank() { continue }
     name = name_on(line)
@@ -122,15 +126,12 @@ pub fn publishable_name(argument: Str) -> Name {
 }
 
 // Writes the contents of one of the added files to `file`.
-pub fn Bundle.copy_to(self, name: Str, file: io.File, site: io.Folder) {
-  if @page_contents.get(name) is some(contents) {
-    file.add(contents)
-  } else {
-    source = match @folder {
-      some(folder) => folder.open("{additions}/{name}")
-      none => site.open(@origins.files.get(name) else panic("a move's other files are moved ones"))
+pub fn Bundle.copy_to(self, name: Str, file: io.File) {
+  match @sources.get(name) else panic("each added file has a source") {
+    :bytes(contents) => file.add(contents)
+    :file(path) => {
+      source = @folder.open(path)
+      source.fail_if_changed(() => source.read_with(piece => file.add(piece)))
     }
-
-    source.fail_if_changed(() => source.read_with(piece => file.add(piece)))
   }
 }

@@ -4,8 +4,10 @@ import ./samples { Letter, change_of, two_spellings }
 
 with Fs, Disk, FileInfo, FileControl = FakeDisk.new()
 
+fn read_change() -> Change { Bundle.read(io.Folder.open_to_read("b"), []).change }
+
 fn mistake_in_bundle() -> Mistake? {
-  _ = Bundle.read("b", []) catch InvalidBundle(invalid) { return invalid.mistake }
+  _ = read_change() catch InvalidBundle(invalid) { return invalid.mistake }
   none
 }
 
@@ -14,14 +16,15 @@ test "a bundle has its files, their links, and each removal once" {
   Fs.write_file("b/add/d/f.pdf", "<a href=not-a-link>")
   Fs.write_file("b/remove.txt", "\u{feff}ก.pdf\r\n\r\n/%E0%B8%81.pdf \r\nx/y")
   Fs.write_file("b/.DS_Store", "")
-  expect Bundle.read("b", []).change == change_of("d/a.html:d/f.pdf d/f.pdf", ["ก.pdf", "x/y"])
+  expect read_change() == change_of("d/a.html:d/f.pdf d/f.pdf", ["ก.pdf", "x/y"])
 }
 
 test "a page is published as it was when its links were read" {
   Fs.write_file("b/add/a.html", "checked")
-  bundle = Bundle.read("b", [])
+  folder = io.Folder.open_to_read("b")
+  bundle = Bundle.read(folder, [])
   Fs.write_file("b/add/a.html", "<a href=unchecked>")
-  bundle.copy_to("a.html", io.open_to_write("out"), io.Folder.open_or_create("site"))
+  bundle.copy_to("a.html", io.open_to_write("out"))
   expect io.read_text("out") == "checked"
 }
 
@@ -38,8 +41,8 @@ test "a bundle can't reach outside the site" {
 
 fn removals_in(line: Str) -> Set<Name>? {
   Fs.write_file("b/remove.txt", line)
-  bundle = Bundle.read("b", []) catch InvalidBundle(_) { return none }
-  bundle.change.removed
+  change = read_change() catch InvalidBundle(_) { return none }
+  change.removed
 }
 
 test "a line of remove.txt means the same however it's escaped" (path: List<(Letter, Bool)>) {

@@ -104,7 +104,7 @@ fn write_drafts(site: Site, bundle: Bundle, plan: Plan, draft: Str) {
   for position, name in plan.published {
     origin = plan.origins.of_file(name)
     file = permissions.create_draft(site.folder, "{draft}/{position}", origin else name)
-    bundle.copy_to(name, file, site.folder)
+    bundle.copy_to(name, file)
     if origin is some(old_name) { permissions.keep_special_bits(site.folder, file, old_name) }
     written.push("{draft}/{position}")
   }

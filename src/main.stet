@@ -94,8 +94,9 @@ fn deadline_after(wait: Duration?) -> MonotonicTime { Clock.monotonic() + (wait 
 
 fn submit(site_path: Path, bundle_path: Path, deadline: MonotonicTime) -> Exit {
   site = Site.open(site_path)
-  bundle = Bundle.read(bundle_path, site.hosts)
-  if bundle.folder is some(folder) and site.overlaps(folder) {
+  folder = io.Folder.open_to_read(bundle_path)
+  bundle = Bundle.read(folder, site.hosts)
+  if site.overlaps(folder) {
     return report(:failed, "the bundle and the site can't be inside each other")
   }
 
@@ -122,7 +123,8 @@ fn report_refusal(refusal: Refusal) -> Exit {
 }
 
 fn move(site_path: Path, request: Move, deadline: MonotonicTime) -> Exit {
-  done = publishing.move(Site.open(site_path), request, deadline)
+  site = Site.open(site_path)
+  done = publishing.move(site, request, deadline)
   for from in names.sorted(done.moved) {
     Console.print("moved {names.to_url_path(from)} -> {names.to_url_path(request.new_name(from))}")
   }

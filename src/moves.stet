@@ -1,6 +1,6 @@
 // Turns a move into a bundle: the files under their new names, the pages whose links change, and
 // the old names to withdraw, or to replace with forwarding pages.
-import ./bundle { Bundle }
+import ./bundle { Bundle, Source }
 import ./changes { Change, Pages }
 import ./forwarding
 import ./links
@@ -92,7 +92,7 @@ pub fn Move.propose(self, site: Site) -> Proposal {
     }
   }
 
-  updated = edits.contents.keys()
+  updated = edits.updated
   for at, name in forwarded {
     invariant every done in forwarded[..at] { edits.change.added.has(done) }
     invariant every file in moved { edits.change.removed.has(file) != forwarded[..at].has(file) }
@@ -111,7 +111,7 @@ pub fn Move.propose(self, site: Site) -> Proposal {
     moved,
     updated,
     forwarded,
-    bundle: Bundle.of_move(edits.change, edits.contents, origins),
+    bundle: Bundle(site.folder, edits.change, edits.sources, origins),
     needs,
     refusal: if is_refused { refusal } else { none },
   }
@@ -154,16 +154,18 @@ fn find_taken(site: Site, files: [Name], edit obstacles: Map<Name, Obstacle>) {
   }
 }
 
-// `replaced` has the present links of the pages that change, and `contents` what's written anew.
+// `replaced` has the present links of the pages that change, and `updated` those with new ones.
 type Edits {
   change: Change = Change {},
   replaced: Pages = Map(),
-  contents: Map<Name, List<u8>> = Map(),
+  sources: Map<Name, Source> = Map(),
+  updated: List<Name> = [],
 }
 
 fn Edits.add_move(edit self, from: Name, to: Name) {
   @change.removed.add(from)
   @change.added[to] = []
+  @sources[to] = :file(from)
 }
 
 // Replaces a moved page instead of withdrawing it. The forwarding page is read and judged like any.
@@ -171,7 +173,7 @@ fn Edits.forward(edit self, from: Name, to: Name) {
   page = forwarding.page_for(to)
   _ = @change.removed.swap_remove(from)
   @change.added[from] = pages.links_in(from, :html, page, [])
-  @contents[from] = page
+  @sources[from] = :bytes(page)
 }
 
 fn Edits.relink(edit self, site: Site, file: Name, renaming: Renaming) {
@@ -185,5 +187,8 @@ fn Edits.relink(edit self, site: Site, file: Name, renaming: Renaming) {
   @change.added[final_name] =
     links.distinct(page.new_links).filter(link => link.answer(renaming.after) is not none)
   @replaced[file] = links.distinct(page.old_links)
-  if page.is_edited { @contents[final_name] = page.contents }
+  if page.is_edited {
+    @sources[final_name] = :bytes(page.contents)
+    @updated.push(final_name)
+  }
 }

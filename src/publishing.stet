@@ -79,6 +79,8 @@ pub fn move(site: Site, request: Move, deadline: MonotonicTime) -> Proposal {
 }
 
 fn attempt_move(site: Site, request: Move, held: Held) -> MoveAttempt {
+  from site, request
+
   // What's installed was worked out under `held`, and needs no other locks. So no page in it is
   // from before someone else's edit.
   claim before attempt(_, tried, locked) {
