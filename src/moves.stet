@@ -69,51 +69,25 @@ pub fn Move.propose(self, site: Site) -> Proposal {
     }
   }
 
-  var refusal = Refusal {}
-  new_names = @find_files(site, edit refusal.obstacles)
-  find_taken(site, new_names.values(), edit refusal.obstacles)
-
+  var obstacles = Map<Name, Obstacle>()
+  new_names = @find_files(site, edit obstacles)
+  find_taken(site, new_names.values(), edit obstacles)
   moved = new_names.keys()
   forwarded = moved.filter(name => @forwards and forwarding.can_forward(name))
-  var edits = Edits {}
-  if not new_names.is_empty() {
-    files = site.list_files()
-    renaming = Renaming(Set.of(files), new_names, Set.of(forwarded))
-    for from, to in new_names {
-      invariant every name, _ in new_names { _rest.has(name) or edits.change.removed.has(name) }
 
-      edits.add_move(from, to)
-    }
+  var edits = Edits(new_names)
+  edits.relink_site(site, new_names, forwarded)
+  edits.add_forwarding_pages(self, forwarded)
 
-    for file in files {
-      invariant every name in moved { edits.change.removed.has(name) }
-
-      edits.relink(site, file, renaming) catch Stuck(stuck) { refusal.stuck[file] = stuck.links }
-    }
-  }
-
-  updated = edits.updated
-  for at, name in forwarded {
-    invariant every done in forwarded[..at] { edits.change.added.has(done) }
-    invariant every file in moved { edits.change.removed.has(file) != forwarded[..at].has(file) }
-
-    edits.forward(name, @new_name(name))
-  }
-
-  // If another run could make one of the new folders, it would choose that folder's permissions.
+  change = Change { added: edits.added, removed: names_to_withdraw(moved, forwarded) }
   origins = @origins(site, moved, forwarded)
-  var needs = locks.for_change(edits.change, edits.replaced)
-  needs.exclusive.add(@from)
-  needs.exclusive.extend(origins.folders.keys())
-
-  is_refused = not refusal.stuck.is_empty() or not refusal.obstacles.is_empty()
   Proposal {
+    needs: @needs_for(change, edits.replaced, origins),
+    bundle: Bundle(site.folder, change, edits.sources, origins),
+    refusal: refusal_for(edits.stuck, obstacles),
     moved,
-    updated,
+    updated: edits.updated,
     forwarded,
-    bundle: Bundle(site.folder, edits.change, edits.sources, origins),
-    needs,
-    refusal: if is_refused { refusal } else { none },
   }
 }
 
@@ -133,6 +107,27 @@ fn Move.find_files(self, site: Site, edit obstacles: Map<Name, Obstacle>) -> Map
   new_names
 }
 
+fn find_taken(site: Site, files: [Name], edit obstacles: Map<Name, Obstacle>) {
+  for name in files {
+    if site.kind_of(name) is not none { obstacles[name] = :taken }
+  }
+
+  for name in locks.folders_of(Set.of(files)) {
+    if site.kind_of(name) is not none | some(:folder) { obstacles[name] = :taken }
+  }
+}
+
+// If several of these can't be withdrawn, their order decides which one the error names.
+fn names_to_withdraw(moved: [Name], forwarded: [Name]) -> Set<Name> {
+  claim every name: Name {
+    result.has(name) == (moved.has(name) and not forwarded.has(name))
+  }
+
+  var withdrawn = Set.of(moved)
+  for name in forwarded { _ = withdrawn.swap_remove(name) }
+  withdrawn
+}
+
 fn Move.origins(self, site: Site, files: [Name], forwarded: [Name]) -> Origins {
   // The others are above `from`, and aren't moving.
   folders = locks.folders_of(Set.of(files)).keys().filter(folder => folder.size >= @from.size)
@@ -144,36 +139,46 @@ fn Move.origins(self, site: Site, files: [Name], forwarded: [Name]) -> Origins {
   }
 }
 
-fn find_taken(site: Site, files: [Name], edit obstacles: Map<Name, Obstacle>) {
-  for name in files {
-    if site.kind_of(name) is not none { obstacles[name] = :taken }
-  }
+fn Move.needs_for(self, change: Change, replaced: Pages, origins: Origins) -> Needs {
+  var needs = locks.for_change(change, replaced)
+  needs.exclusive.add(@from)
 
-  for name in locks.folders_of(Set.of(files)) {
-    if site.kind_of(name) is not none | some(:folder) { obstacles[name] = :taken }
-  }
+  // If another run could make one of the new folders, it would choose that folder's permissions.
+  needs.exclusive.extend(origins.folders.keys())
+  needs
 }
 
-// `replaced` has the present links of the pages that change, and `updated` those with new ones.
+fn refusal_for(take stuck: Pages, take obstacles: Map<Name, Obstacle>) -> Refusal? {
+  if stuck.is_empty() and obstacles.is_empty() { none } else { Refusal { stuck, obstacles } }
+}
+
+// The files that a move writes.
 type Edits {
-  change: Change = Change {},
-  replaced: Pages = Map(),
+  added: Pages = Map(),
   sources: Map<Name, Source> = Map(),
+  replaced: Pages = Map(),  // the present links of the pages that move or change
   updated: List<Name> = [],
+  stuck: Pages = Map(),
 }
 
-fn Edits.add_move(edit self, from: Name, to: Name) {
-  @change.removed.add(from)
-  @change.added[to] = []
-  @sources[to] = :file(from)
+// Begins with a plain copy of each file under its new name.
+fn Edits.new(new_names: Map<Name, Name>) -> Edits {
+  var edits = Edits {}
+  for from, to in new_names {
+    edits.added[to] = []
+    edits.sources[to] = :file(from)
+  }
+
+  edits
 }
 
-// Replaces a moved page instead of withdrawing it. The forwarding page is read and judged like any.
-fn Edits.forward(edit self, from: Name, to: Name) {
-  page = forwarding.page_for(to)
-  _ = @change.removed.swap_remove(from)
-  @change.added[from] = pages.links_in(from, :html, page, [])
-  @sources[from] = :bytes(page)
+fn Edits.relink_site(edit self, site: Site, new_names: Map<Name, Name>, forwarded: [Name]) {
+  if new_names.is_empty() { return }
+  files = site.list_files()
+  renaming = Renaming(Set.of(files), new_names, Set.of(forwarded))
+  for file in files {
+    @relink(site, file, renaming) catch Stuck(stuck) { @stuck[file] = stuck.links }
+  }
 }
 
 fn Edits.relink(edit self, site: Site, file: Name, renaming: Renaming) {
@@ -184,11 +189,22 @@ fn Edits.relink(edit self, site: Site, file: Name, renaming: Renaming) {
 
   // All links in a bundle's pages must work, so those that stay broken are left out of it.
   final_name = renaming.final_name(file)
-  @change.added[final_name] =
+  @added[final_name] =
     links.distinct(page.new_links).filter(link => link.answer(renaming.after) is not none)
   @replaced[file] = links.distinct(page.old_links)
   if page.is_edited {
     @sources[final_name] = :bytes(page.contents)
     @updated.push(final_name)
+  }
+}
+
+// Each takes a moved page's old name, and is read and judged like any other page.
+fn Edits.add_forwarding_pages(edit self, move: Move, forwarded: [Name]) {
+  claim every name in forwarded { @added.has(name) }
+
+  for name in forwarded {
+    page = forwarding.page_for(move.new_name(name))
+    @added[name] = pages.links_in(name, :html, page, [])
+    @sources[name] = :bytes(page)
   }
 }
