@@ -8,7 +8,8 @@ import ./lock_files { Busy }
 import ./moves { InvalidMove, Move }
 import ./names
 import ./permissions
-import ./publishing { Refusal }
+import ./publishing
+import ./refusals { Refusal }
 import ./site { InsideSite, Site }
 import ./turns { Blocked }
 
@@ -62,7 +63,6 @@ fn main() -> u8 {
   exit = run(command) catch failure {
     match failure {
       Refusal(refusal) => report_refusal(refusal)
-      moves.Refusal(refusal) => report_move_refusal(refusal)
       InvalidMove(e) => report(:failed, "{names.to_url_path(e.subject)}: {e.mistake.message}")
       InvalidBundle(invalid) => report(:failed, "{invalid.subject}: {invalid.mistake.message}")
       InsideSite(e) => report(:failed, "{e.folder}: this folder is inside the site {e.outer}")
@@ -101,30 +101,18 @@ fn submit(site_path: Path, bundle_path: Path, deadline: MonotonicTime) -> Exit {
   }
 
   plan = publishing.submit(site, bundle, deadline)
+
+  // These are in the order that they went in and came out.
   for name in plan.published { Console.print("published {names.to_url_path(name)}") }
   for name in plan.withdrawn { Console.print("withdrew {names.to_url_path(name)}") }
   :done
 }
 
-fn report_refusal(refusal: Refusal) -> Exit {
-  print_broken(refusal.broken)
-  for name, obstacle in refusal.obstacles {
-    Console.print("{names.to_url_path(name)}: {obstacle.message}")
-  }
-
-  if refusal.broken.is_empty() {
-    return report(:refused, "refused: the bundle doesn't fit the site")
-  }
-
-  report(
-    :refused,
-    "refused: the bundle would break {refusal.broken.size.with_noun("page", "pages")}",
-  )
-}
-
 fn move(site_path: Path, request: Move, deadline: MonotonicTime) -> Exit {
   site = Site.open(site_path)
   done = publishing.move(site, request, deadline)
+
+  // Each list is in the order of the names' bytes, and not the order of the work.
   for from in names.sorted(done.moved) {
     Console.print("moved {names.to_url_path(from)} -> {names.to_url_path(request.new_name(from))}")
   }
@@ -134,21 +122,6 @@ fn move(site_path: Path, request: Move, deadline: MonotonicTime) -> Exit {
   :done
 }
 
-fn report_move_refusal(refusal: moves.Refusal) -> Exit {
-  print_broken(refusal.stuck)
-  for name in names.sorted(refusal.obstacles.keys()) {
-    obstacle = refusal.obstacles.get(name) else panic("the name came from this map")
-    Console.print("{names.to_url_path(name)}: {obstacle.message}")
-  }
-
-  if refusal.stuck.is_empty() {
-    return report(:refused, "refused: the move doesn't fit the site")
-  }
-
-  pages = refusal.stuck.size.with_noun("page", "pages")
-  report(:refused, "refused: the move can't rewrite the links in {pages}")
-}
-
 fn check(site_path: Path, deadline: MonotonicTime) -> Exit {
   broken = publishing.check(Site.open(site_path), deadline)
   print_broken(broken)
@@ -156,6 +129,24 @@ fn check(site_path: Path, deadline: MonotonicTime) -> Exit {
   report(:refused, "found broken links in {broken.size.with_noun("page", "pages")}")
 }
 
+fn report_refusal(refusal: Refusal) -> Exit {
+  print_broken(refusal.broken)
+  listed = match refusal.subject {
+    // They stay as they were found: the removals, then the files, then the folders.
+    :bundle => refusal.obstacles.keys()
+    :move => names.sorted(refusal.obstacles.keys())
+  }
+
+  for name in listed {
+    obstacle = refusal.obstacles.get(name) else panic("the name came from this map")
+    Console.print("{names.to_url_path(name)}: {obstacle.message}")
+  }
+
+  report(:refused, "refused: {refusal.message()}")
+}
+
+// The pages are sorted as text. That differs from `names.sorted` in putting a byte that isn't UTF-8
+// after every letter. Each page's links are in the order that it has them.
 fn print_broken(broken: Pages) {
   for entry in broken.entry_list().sorted_by(entry => entry.key[..]) {
     for link in entry.value {

@@ -8,6 +8,7 @@ import ./locks { Needs }
 import ./names { Name }
 import ./origins { Origins }
 import ./pages
+import ./refusals { Obstacle, Refusal }
 import ./relinking { Renaming, Stuck }
 import ./site { Site }
 
@@ -37,15 +38,6 @@ pub fn Move.first_needs(self) -> Needs {
   from = Set.of([@from])
   Needs { exclusive: from, shared: locks.folders_of(from) }
 }
-
-pub table Obstacle | message: Str {
-  nothing_to_move  | "there's no such file to move"
-  taken            | "something is already there"
-  not_plain        | "only plain files can be moved"
-}
-
-// `stuck` has the links that need rewriting and can't have it.
-pub data Refusal { stuck: Pages = Map(), obstacles: Map<Name, Obstacle> = Map() }
 
 // What a move would do to the site as it was read, which can be trusted only under `needs`.
 pub data Proposal {
@@ -84,7 +76,7 @@ pub fn Move.propose(self, site: Site) -> Proposal {
   Proposal {
     needs: @needs_for(change, edits.replaced, origins),
     bundle: Bundle(site.folder, change, edits.sources, origins),
-    refusal: refusal_for(edits.stuck, obstacles),
+    refusal: refusals.for_reasons(:move, edits.stuck, obstacles),
     moved,
     updated: edits.updated,
     forwarded,
@@ -146,10 +138,6 @@ fn Move.needs_for(self, change: Change, replaced: Pages, origins: Origins) -> Ne
   // If another run could make one of the new folders, it would choose that folder's permissions.
   needs.exclusive.extend(origins.folders.keys())
   needs
-}
-
-fn refusal_for(take stuck: Pages, take obstacles: Map<Name, Obstacle>) -> Refusal? {
-  if stuck.is_empty() and obstacles.is_empty() { none } else { Refusal { stuck, obstacles } }
 }
 
 // The files that a move writes.

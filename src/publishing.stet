@@ -8,16 +8,9 @@ import ./moves { InvalidMove, Move, Proposal }
 import ./names { Name }
 import ./order
 import ./origins { Origins }
+import ./refusals { Obstacle, Refusal }
 import ./site { Site, reads_agree }
 import ./turns
-
-pub table Obstacle    | message: Str {
-  nothing_to_withdraw | "there's no such file to withdraw"
-  not_a_file          | "only a plain file can be replaced"
-  not_a_folder        | "the bundle needs a folder here"
-}
-
-pub data Refusal { broken: Pages, obstacles: Map<Name, Obstacle> }
 
 type Attempt = installed(Plan) | needs_other_locks(Needs)
 
@@ -55,7 +48,7 @@ pub fn submit(site: Site, bundle: Bundle, deadline: MonotonicTime) -> Plan {
 
 type MoveAttempt = moved(Proposal) | needs_other_locks(Needs)
 
-// Returns what was done, or fails with a moves.Refusal.
+// Returns what was done, or fails with a Refusal.
 pub fn move(site: Site, request: Move, deadline: MonotonicTime) -> Proposal {
   claim before attempt_move(_, _, held) {
     last turns.wait_for(_, asked, _) returned _ and identical(asked, held.needs)
@@ -64,7 +57,7 @@ pub fn move(site: Site, request: Move, deadline: MonotonicTime) -> Proposal {
   claim if succeeds { installing.install returned _ }
 
   // A refused move changes nothing. Taking a turn may finish another's interrupted bundle.
-  claim if fails moves.Refusal(_) | Refusal(_) | InvalidMove(_) { installing.install never called }
+  claim if fails Refusal(_) | InvalidMove(_) { installing.install never called }
   claim never uses files except [files.read, turns.wait_for, installing.install]
 
   // Which pages to lock isn't known until the site has been read, so it's read at least twice.
@@ -145,7 +138,7 @@ fn attempt(site: Site, bundle: Bundle, held: Held) -> Attempt {
 
   obstacles = find_obstacles(site, change, replaced)
   broken = changes.broken_pages(site.survey(change), change)
-  if not broken.is_empty() or not obstacles.is_empty() { fail Refusal { broken, obstacles } }
+  if refusals.for_reasons(:bundle, broken, obstacles) is some(refusal) { fail refusal }
 
   plan = plan_for(change, replaced, held.needs, bundle.origins)
   installing.install(site, bundle, plan, held)
