@@ -32,7 +32,7 @@ claim never uses files except [
 type Command =
   | submit(site: cli.File, bundle: cli.File, Options)  // install a bundle, or refuse it
   // move a file or a folder, and its links
-  | move(site: cli.File, old: Text, new: Text, MoveOptions)
+  | move(site: cli.File, old: Text, new: Text, Options, MoveOptions)
   | check(site: cli.File, Options)  // list the site's broken links
 
 data Options {
@@ -40,8 +40,7 @@ data Options {
 }
 
 data MoveOptions {
-  wait: Duration?,  // give up if other bundles are still in the way after this long
-  forward: Bool,    // leave a forwarding page at each HTML page's old address
+  forward: Bool,  // leave a forwarding page at each HTML page's old address
 }
 
 Command is cli.Cli
@@ -84,8 +83,8 @@ fn run(command: Command) -> Exit {
   match command {
     :submit(site, bundle, options) =>
       submit(site.path(), bundle.path(), deadline_after(options.wait))
-    :move(site, from, to, options) =>
-      move(site.path(), Move(from, to, options.forward), deadline_after(options.wait))
+    :move(site, from, to, options, move_options) =>
+      move(site.path(), Move(from, to, move_options.forward), deadline_after(options.wait))
     :check(site, options) => check(site.path(), deadline_after(options.wait))
   }
 }

@@ -12,7 +12,8 @@ import ./refusals { Obstacle, Refusal }
 import ./site { Site, reads_agree }
 import ./turns
 
-type Attempt = installed(Plan) | needs_other_locks(Needs)
+// Taking more locks would break their order, so an attempt that lacks some has to start again.
+type Attempt<T> = done(T) | needs_other_locks(Needs)
 
 // Returns what was done, or fails with a Refusal.
 pub fn submit(site: Site, bundle: Bundle, deadline: MonotonicTime) -> Plan {
@@ -23,7 +24,7 @@ pub fn submit(site: Site, bundle: Bundle, deadline: MonotonicTime) -> Plan {
   }
 
   claim if succeeds {
-    last attempt returned :installed(plan) and identical(plan, result)
+    last attempt returned :done(plan) and identical(plan, result)
   }
 
   claim if fails Refusal(refusal) {
@@ -39,14 +40,11 @@ pub fn submit(site: Site, bundle: Bundle, deadline: MonotonicTime) -> Plan {
   loop {
     held = turns.wait_for(site, needs, deadline)
     match attempt(site, bundle, held) {
-      :installed(plan) => return plan
-      // Taking more locks now would break their order, so let go and start again.
+      :done(plan) => return plan
       :needs_other_locks(others) => needs = others
     }
   }
 }
-
-type MoveAttempt = moved(Proposal) | needs_other_locks(Needs)
 
 // Returns what was done, or fails with a Refusal.
 pub fn move(site: Site, request: Move, deadline: MonotonicTime) -> Proposal {
@@ -65,13 +63,13 @@ pub fn move(site: Site, request: Move, deadline: MonotonicTime) -> Proposal {
   loop {
     held = turns.wait_for(site, needs, deadline)
     match take attempt_move(site, request, held) {
-      :moved(proposal) => return proposal
+      :done(proposal) => return proposal
       :needs_other_locks(others) => needs = others
     }
   }
 }
 
-fn attempt_move(site: Site, request: Move, held: Held) -> MoveAttempt {
+fn attempt_move(site: Site, request: Move, held: Held) -> Attempt<Proposal> {
   from site, request
 
   // What's installed was worked out under `held`, and needs no other locks. So no page in it is
@@ -89,13 +87,13 @@ fn attempt_move(site: Site, request: Move, held: Held) -> MoveAttempt {
   if not held.needs.covers(proposal.needs) { return :needs_other_locks(proposal.needs) }
   if proposal.refusal is some(refusal) { fail refusal }
   match attempt(site, proposal.bundle, held) {
-    :installed(_) => :moved(proposal)
+    :done(_) => :done(proposal)
     :needs_other_locks(others) => :needs_other_locks(others)
   }
 }
 
 // Judges the bundle and installs it, all under `held`. In the claims, `whole` is the whole site.
-fn attempt(site: Site, bundle: Bundle, held: Held) -> Attempt {
+fn attempt(site: Site, bundle: Bundle, held: Held) -> Attempt<Plan> {
   // The plan is for just this bundle's files, and names the locks that are held.
   claim before installing.install(_, installed, plan, _) {
     identical(installed.change, bundle.change)
@@ -127,7 +125,7 @@ fn attempt(site: Site, bundle: Bundle, held: Held) -> Attempt {
     every _, dead in refusal.broken { not dead.is_empty() }
   }
 
-  claim if succeeds and result is :installed(plan) {
+  claim if succeeds and result is :done(plan) {
     last installing.install(_, _, done, _) returned _ and identical(done, plan)
   }
 
@@ -142,7 +140,7 @@ fn attempt(site: Site, bundle: Bundle, held: Held) -> Attempt {
 
   plan = plan_for(change, replaced, held.needs, bundle.origins)
   installing.install(site, bundle, plan, held)
-  :installed(plan)
+  :done(plan)
 }
 
 // Returns the site's broken pages, as they are between bundles.
