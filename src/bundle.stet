@@ -3,6 +3,7 @@
 import io
 import system { FileKind }
 import ./changes { Change }
+import ./formats
 import ./names { Name }
 import ./origins { Origins }
 import ./pages
@@ -73,7 +74,7 @@ fn Bundle.read_additions(edit self, hosts: [Text]) {
 
     if entry.stat.kind is :folder { continue }
     path = "{additions}/{name}"
-    if pages.format_of(name) is some(format) {
+    if formats.format_of(name) is some(format) {
       // The bytes that the links came from are what gets published, even if someone edits the page
       // while the bundle waits for its locks.
       contents = @folder.read(path)

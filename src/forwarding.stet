@@ -1,11 +1,9 @@
 // The page that a moved page can leave at its old address.
+import ./formats
 import ./links
 import ./names { Name }
 
-// Only HTML can send a visitor on, and nobody visits a .inc or .ssi file.
-pub fn can_forward(name: Str) -> Bool {
-  name.cut_last('.').1?.lower_ascii() is some("html" | "htm" | "shtml")
-}
+pub fn can_forward(name: Str) -> Bool { formats.extension_of(name)?.can_forward == true }
 
 // The path is fully escaped, so nothing in a name can be taken for markup.
 pub fn page_for(new_name: Name) -> List<u8> {

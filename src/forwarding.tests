@@ -1,5 +1,6 @@
+import ./formats { Extension }
 import ./links { Link }
-import ./pages { Format, Page }
+import ./pages { Page }
 
 expect ["a.html", "d/a.HTM", "a.b.sHtml", ".html"].all(name => can_forward(name))
 
@@ -13,9 +14,10 @@ expect page_for("archive/ก.html").utf8_lossy() == """
   """
 
 fn expect_page_leads_to(new_name: Name) {
-  format = each(Format.html, Format.shtml)
+  extension = each(Extension.html, Extension.shtml)
   link: Link? = Link { path: new_name }
-  expect Page("old/a.{format.name}", format, page_for(new_name), []).links() == [link, link]
+  expect Page("old/a.{extension.name}", extension.format, page_for(new_name), []).links()
+    == [link, link]
 }
 
 test "a name that looks like markup or an address is still just a name" {

@@ -2,6 +2,7 @@
 // the old names to withdraw, or to replace with forwarding pages.
 import ./bundle { Bundle, Source }
 import ./changes { Change, Pages }
+import ./formats
 import ./forwarding
 import ./links
 import ./locks { Needs }
@@ -92,7 +93,7 @@ fn Move.find_files(self, site: Site, edit obstacles: Map<Name, Obstacle>) -> Map
     if kind is :file { new_names[name] = @new_name(name) } else { obstacles[name] = :not_plain }
   }
 
-  if new_names.has(@from) and not pages.are_read_alike(@from, @to) {
+  if new_names.has(@from) and not formats.are_read_alike(@from, @to) {
     fail InvalidMove { subject: @from, mistake: :other_format }
   }
 
@@ -170,7 +171,7 @@ fn Edits.relink_site(edit self, site: Site, new_names: Map<Name, Name>, forwarde
 }
 
 fn Edits.relink(edit self, site: Site, file: Name, renaming: Renaming) {
-  format = pages.format_of(file) else return
+  format = formats.format_of(file) else return
   contents = site.read_page(file) else return
   page = relinking.relink(file, format, contents, site.hosts, renaming)
   if not page.is_edited and not renaming.new_names.has(file) { return }

@@ -1,39 +1,14 @@
 // Extracts the local links from a page. A page is any file that can hold links.
 import html
-import extra/mime
+import ./charsets
 import ./css
 import ./directives
 import ./excerpts { Excerpt, Span }
+import ./formats { Format }
 import ./includes { Include }
 import ./links { Base, Link }
 import ./markup { Context }
 import ./xml_tokens { XmlTokens }
-
-pub table Format | content_type: Str {
-  html           | "text/html"
-  shtml          | "text/html"
-  xhtml          | "application/xhtml+xml"
-  svg            | "image/svg+xml"
-  css            | "text/css"
-}
-
-// Returns none for a file that isn't a page. Like a web server, this goes by the extension.
-pub fn format_of(name: Str) -> Format? {
-  match (try name.cut_last('.').1).lower_ascii() {
-    "html" | "htm" => :html
-    "shtml" | "inc" | "ssi" => :shtml
-    "xhtml" => :xhtml
-    "svg" => :svg
-    "css" => :css
-    else => none
-  }
-}
-
-// Whether a file has the same links under either name.
-pub fn are_read_alike(one: Str, other: Str) -> Bool {
-  formats = (format_of(one), format_of(other))
-  formats.0 == formats.1 or formats is (some(:xhtml | :svg), some(:xhtml | :svg))
-}
 
 // Returns each of the page's local links once. `hosts` are the site's own host names.
 pub fn links_in(page: Str, format: Format, contents: [u8], hosts: [Text]) -> List<Link> {
@@ -65,7 +40,7 @@ type Container = page | attribute(tag: Span, position: Int) | style(position: In
 data Style { context: Context, tokens: List<Span> = [] }
 
 pub fn Page.new(name: Str, format: Format, contents: [u8], hosts: [Text]) -> Page {
-  text = decode(contents, format)
+  text = charsets.decode(contents, format)
   found = scan(text, format)
   own_place = Base(name, hosts)
   base = if found.base is some(address) { own_place.moved_to(address) } else { own_place }
@@ -116,33 +91,6 @@ fn Page.trace(self, masked: Str, container: Container) -> Excerpt {
   }
 }
 
-fn decode(contents: [u8], format: Format) -> Text {
-  // The library finds the charset that markup names, but not a style sheet's.
-  named = if format is :css { css.charset_of(contents) } else { none }
-  content_type = if named is some(label) { format.in_charset(label) } else { format.content_type }
-  mime.decode_web_page_strict(contents, content_type) catch failure {
-    if failure is mime.DecodeError(:no_charset) {
-      mime.decode_web_page_lossy(contents, format.in_charset(guess_charset(contents)))
-    } else {
-      mime.decode_web_page_lossy(contents, content_type)
-    }
-  }
-}
-
-// A page that names no charset and isn't valid UTF-8 is either damaged UTF-8, or else TIS-620.
-fn guess_charset(contents: [u8]) -> Str {
-  // In UTF-8, each of U+0E00 to U+0E7F is E0 and then two more bytes.
-  var thai_bytes = 0, rest = contents
-  while rest.cut(0xe0).1 is some(after) {
-    if after is [0xb8 | 0xb9, 0x80..=0xbf, ..] { thai_bytes += 3 }
-    rest = after
-  }
-
-  if thai_bytes * 2 > contents.count(byte => byte > 127) { "utf-8" } else { "windows-874" }
-}
-
-fn Format.in_charset(self, label: Str) -> Text { "{@content_type}; charset={label}" }
-
 // The addresses in a page as they're written.
 type Found {
   addresses: List<Address> = [],
@@ -157,7 +105,7 @@ fn scan(text: Str, format: Format) -> Found {
   var found = Found {}
   match format {
     :html => found.add_html(text, [])
-    :shtml => {
+    :server_parsed => {
       found.directives = directives.find_in(text)
       found.add_html(
         directives.mask(text, found.directives),

@@ -1,3 +1,5 @@
+import ./formats { format_of }
+
 fn found_in(page: Str, contents: [u8]) -> Text {
   format = format_of(page) else panic("not a page")
   links_in(page, format, contents, []).map(link => link.address()).join(" ")
@@ -84,7 +86,7 @@ test "one bad byte doesn't garble a page that says it's UTF-8" {
 // Returns a page that names its charset in its format's own way, and has one link.
 fn page_in(format: Format, label: Str, address: [u8]) -> List<u8> {
   match format {
-    :html | :shtml => concat(["<meta charset={label}><a href='", address, "'>"])
+    :html | :server_parsed => concat(["<meta charset={label}><a href='", address, "'>"])
     :xhtml | :svg => concat(["<?xml version='1.0' encoding='{label}'?><a href='", address, "'/>"])
     :css => concat(["@charset \"{label}\"; @import '", address, "';"])
   }

@@ -1,8 +1,9 @@
 // Rewrites a page's addresses, so that each leads to the same file once some files have moved.
 import ./excerpts { Span }
+import ./formats { Format }
 import ./links { Link, is_served }
 import ./names { Name }
-import ./pages { Format, Page }
+import ./pages { Page }
 
 // A site's files before and after a move, and the new name of each that moves.
 pub type Renaming {

@@ -1,3 +1,5 @@
+import ./formats { Extension }
+
 // `files` are the site's other files, and `moves` are written as "a>b c>d". "a>>b" leaves a
 // forwarding page.
 fn relinked_bytes(page: Str, contents: [u8], files: Str, moves: Str) -> List<u8> {
@@ -10,7 +12,7 @@ fn relinked_bytes(page: Str, contents: [u8], files: Str, moves: Str) -> List<u8>
     if to.starts_with(">") { forwarded.add(from) }
   }
 
-  format = pages.format_of(page) else panic("not a page")
+  format = formats.format_of(page) else panic("not a page")
   hosts = ["moi.example", "ก.ไทย"].map(host => links.host_of(host))
   outcome = relink(page, format, contents, hosts, Renaming(before, new_names, forwarded))
   expect outcome.is_edited == (outcome.contents != contents)
@@ -148,11 +150,11 @@ table Scrap | text: Str {
 }
 
 test "whatever a page holds, all of its links move and nothing else changes" (
-  format: Format,
+  extension: Extension,
   scraps: List<Scrap>,
 ) {
   page = scraps.map(scrap => scrap.text.replace("*", "ก.pdf")).join("")
-  name = "p.{format.name}"
+  (name, format) = ("p.{extension.name}", extension.format)
   edited = relinked_bytes(name, page, "", "ก.pdf>NEW").utf8_lossy()
   expect edited.replace("NEW", "ก.pdf") == page
 

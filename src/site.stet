@@ -6,6 +6,7 @@ import unix { FileControl, FileInfo }
 import ./changes {
   Change, Pages, Snapshot, depends_on, endangers, has_link, is_referrer, judges_alike,
 }
+import ./formats
 import ./links { Link }
 import ./names { Name }
 import ./pages
@@ -279,7 +280,7 @@ pub fn Site.list_files(self) -> List<Name> {
 }
 
 fn Site.links_of(self, file: Name) -> List<Link> {
-  format = pages.format_of(file) else return []
+  format = formats.format_of(file) else return []
   contents = @read_page(file) else return []
   pages.links_in(file, format, contents, @hosts)
 }
