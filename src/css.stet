@@ -1,7 +1,6 @@
 // Finds the addresses in a style sheet or a style attribute.
 import ./excerpts { Excerpt, Span }
-
-const spaces = ascii_set_where(c => c is ' ' | '\t' | '\n' | '\r' | 0x0c)
+import ./whitespace { spaces }
 
 // Returns the charset that a sheet names. Browsers heed only this exact form, at the very start.
 pub fn charset_of(sheet: [u8]) -> Str? {

@@ -1,10 +1,10 @@
 // A server replaces each directive before a browser reads the page. It knows nothing of HTML when
 // it looks for them, so they count even inside a tag, a script or another comment.
 import ./excerpts { Span }
+import ./whitespace { word_ends }
 
 const opening = "<!--#"
 const closing = "-->"
-const spaces = ascii_set(" \t\r\n")
 
 // `command` is in lower case. `arguments` is what comes between it and the closing.
 pub data Directive { written: Span, command: Text, arguments: Span }
@@ -29,7 +29,7 @@ pub fn find_in(page: Str) -> List<Directive> {
 }
 
 pub fn first_word(text: Str) -> (Str, Str) {
-  end = text.bytes.find_in(spaces) else text.size
+  end = text.bytes.find_in(word_ends) else text.size
   (text[..end], text[end..])
 }
 

@@ -2,8 +2,8 @@
 // where each token ends.
 import html
 import ./excerpts { Excerpt, Span }
+import ./whitespace { spaces }
 
-const spaces = ascii_set_where(c => c is ' ' | '\t' | '\n' | '\r' | 0x0c)
 const before_name = ascii_set_where(c => spaces.has(c) or c == '/')
 const tag_name_ends = ascii_set_where(c => before_name.has(c) or c == '>')
 const name_ends = ascii_set_where(c => tag_name_ends.has(c) or c == '=')

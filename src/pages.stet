@@ -8,6 +8,7 @@ import ./formats { Format }
 import ./includes { Include }
 import ./links { Base, Link }
 import ./markup { Context }
+import ./whitespace { word_ends }
 import ./xml_tokens { XmlTokens }
 
 // Returns each of the page's local links once. `hosts` are the site's own host names.
@@ -209,15 +210,14 @@ fn Found.add_all(edit self, take addresses: List<Excerpt>, container: Container)
   for address in take addresses { @add(address, container) }
 }
 
-const spaces = ascii_set(" \t\r\n")
-const srcset_separators = ascii_set(" \t\r\n,")
+const srcset_separators = ascii_set_where(c => word_ends.has(c) or c == ',')
 const digits = ascii_set("0123456789.")
 
 // Reads a list such as "a.png 1x, b.png 2x". An address may have commas inside it.
 fn srcset_addresses(srcset: Str) -> List<Excerpt> {
   var addresses = List<Excerpt>(), rest = srcset.trim_start_chars(srcset_separators)
   while not rest.is_empty() {
-    word = rest[..rest.bytes.find_in(spaces) else rest.size]
+    word = rest[..rest.bytes.find_in(word_ends) else rest.size]
     addresses.push(Excerpt(word.trim_end_chars(srcset_separators), srcset.size - rest.size))
     rest = rest[word.size..]
     if not word.ends_with(",") { rest = rest.cut(',').1 else "" }

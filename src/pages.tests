@@ -61,6 +61,12 @@ test "each picture in a srcset is a link" {
   expect found_in("p.html", `<img srcset=" a 1x,b,c 2x , d, e">`) == "/a /b,c /d /e"
 }
 
+test "a form feed is a space in a tag or a style, but not in a srcset or a directive" {
+  expect found_in("p.html", "<a\u{c}href=a\u{c}style='b:url(\u{c}\"b\")'>") == "/a /b"
+  expect found_in("p.html", "<img srcset='a\u{c}b 2x'>") == "/a%0Cb"
+  expect found_in("p.shtml", "<!--#include virtual=a\u{c}b -->") == "/a%0Cb"
+}
+
 test "comments, scripts and text hold no links" {
   expect found_in("p.html", `<!-- <a href=a> --><script>"<a href=b>"</script> href=c`) == ""
 }
