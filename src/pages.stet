@@ -8,7 +8,7 @@ import ./formats { Format }
 import ./includes { Include }
 import ./links { Base, Link }
 import ./markup { Context }
-import ./whitespace { word_ends }
+import ./masking
 import ./xml_tokens { XmlTokens }
 
 // Returns each of the page's local links once. `hosts` are the site's own host names.
@@ -44,7 +44,7 @@ pub fn Page.new(name: Str, format: Format, contents: [u8], hosts: [Text]) -> Pag
   text = charsets.decode(contents, format)
   found = scan(text, format)
   own_place = Base(name, hosts)
-  base = if found.base is some(address) { own_place.moved_to(address) } else { own_place }
+  base = if found.bases.first() is some(address) { own_place.moved_to(address) } else { own_place }
   Page {
     addresses: found.addresses,
     text,
@@ -70,7 +70,7 @@ pub fn Page.base_for(self, kind: Kind) -> read Base {
 // none if the page's charset doesn't allow that to be worked out.
 pub fn Page.find_paths(self, positions: [Int], contents: [u8]) -> List<List<Span>>? {
   whole = try excerpts.of_decoded(@text, contents)
-  masked = directives.mask(@text, @directives)
+  masked = masking.mask(@text, @directives)
   var containers = Map<Container, Excerpt>(), paths = List<List<Span>>()
   for position in positions {
     address = @addresses[position]
@@ -95,7 +95,7 @@ fn Page.trace(self, masked: Str, container: Container) -> Excerpt {
 // The addresses in a page as they're written.
 type Found {
   addresses: List<Address> = [],
-  base: Text? = none,  // that of the first `<base>` outside a template
+  bases: List<Text> = [],  // those of each `<base>` outside a template
   directives: List<directives.Directive> = [],
   open_templates: Int = 0,
   styles: List<Style> = [],
@@ -108,17 +108,23 @@ fn scan(text: Str, format: Format) -> Found {
     :html => found.add_html(text, [])
     :server_parsed => {
       found.directives = directives.find_in(text)
-      found.add_html(
-        directives.mask(text, found.directives),
-        includes.find_in(text, found.directives),
-      )
+      found.add_html(masking.mask(text, found.directives), includes.find_in(text, found.directives))
     }
     :xhtml | :svg => found.add_xml(text)
     :css => found.add_all(css.addresses(text), :page)
   }
 
   found.end_style()
+  if not found.directives.is_empty() { found.drop_filled_in() }
   found
+}
+
+// An include's own address is read from its directive, and never has filler.
+fn Found.drop_filled_in(edit self) {
+  @addresses.retain(
+    address => address.kind is not :link or not masking.is_filled_in(address.excerpt.text)
+  )
+  @bases.retain(address => not masking.is_filled_in(address))
 }
 
 // Keeps the includes in the page's order, among its other addresses.
@@ -180,7 +186,7 @@ fn Found.end_style(edit self) {
 fn Found.add_tag(edit self, tag: html.Tag, written: Span) {
   if tag.name == "base" {
     address = tag.get("href") else return
-    if @base is none and @open_templates == 0 and not @is_filled_in(address) { @base = address }
+    if @open_templates == 0 { @bases.push(address) }
     return
   }
 
@@ -189,80 +195,22 @@ fn Found.add_tag(edit self, tag: html.Tag, written: Span) {
     match attribute {
       "href" | "xlink:href" | "src" | "poster" | "background" => @add(Excerpt(value, 0), container)
       "data" if tag.name == "object" => @add(Excerpt(value, 0), container)
-      "srcset" | "imagesrcset" => @add_all(srcset_addresses(value), container)
+      "srcset" | "imagesrcset" => @add_all(masking.srcset_addresses(value), container)
       "style" => @add_all(css.addresses(value), container)
-      "content" if is_refresh(tag) => @add(refresh_address(value), container)
+      "content" if is_refresh(tag) => @add(masking.refresh_address(value), container)
       else => {}
     }
   }
 }
 
 fn Found.add(edit self, take excerpt: Excerpt, container: Container) {
-  if not @is_filled_in(excerpt.text) { @addresses.push(Address { excerpt, container }) }
-}
-
-// Whether only the server can say where the address leads.
-fn Found.is_filled_in(self, address: Str) -> Bool {
-  not @directives.is_empty() and directives.was_in(links.before_query(address))
+  @addresses.push(Address { excerpt, container })
 }
 
 fn Found.add_all(edit self, take addresses: List<Excerpt>, container: Container) {
   for address in take addresses { @add(address, container) }
 }
 
-const srcset_separators = ascii_set_where(c => word_ends.has(c) or c == ',')
-const digits = ascii_set("0123456789.")
-
-// Reads a list such as "a.png 1x, b.png 2x". An address may have commas inside it.
-fn srcset_addresses(srcset: Str) -> List<Excerpt> {
-  var addresses = List<Excerpt>(), rest = srcset.trim_start_chars(srcset_separators)
-  while not rest.is_empty() {
-    word = rest[..rest.bytes.find_in(word_ends) else rest.size]
-    addresses.push(Excerpt(word.trim_end_chars(srcset_separators), srcset.size - rest.size))
-    rest = rest[word.size..]
-    if not word.ends_with(",") { rest = rest.cut(',').1 else "" }
-    rest = rest.trim_start_chars(srcset_separators)
-  }
-
-  // A branch may begin with an address, or with the width of the one before it.
-  if directives.was_in(srcset) { addresses.retain(address => not is_width(address.text)) }
-  addresses
-}
-
-fn is_width(word: Str) -> Bool { word.trim_start_chars(digits) is "w" | "x" }
-
 fn is_refresh(tag: html.Tag) -> Bool {
   tag.name == "meta" and tag.get("http-equiv")?.lower_ascii() == "refresh"
-}
-
-// Reads a redirect such as "5; url='new.html'". The address is empty if the page only reloads, or
-// if browsers ignore the redirect because it doesn't begin with a delay.
-fn refresh_address(content: Str) -> Excerpt {
-  trimmed = content.trim()
-  delay_size = size_of_delay(trimmed)
-  if delay_size == 0 { return Excerpt("", 0) }
-
-  after_delay = trimmed[delay_size..]
-  var address = after_delay.trim()
-  if address.get(0) is some(';' | ',') { address = address[1..].trim() }
-  is_separated = address.size < after_delay.size
-  if not is_separated { return Excerpt("", 0) }
-
-  if address.cut('=') is (key, some(value)) and key.trim().equals_no_case_ascii("url") {
-    address = value.trim()
-  }
-
-  start = content.trim_end().size - address.size
-  if address.strip_prefix("'") is some(quoted) { return Excerpt(quoted.cut('\'').0, start + 1) }
-  if address.strip_prefix("\"") is some(quoted) { return Excerpt(quoted.cut('"').0, start + 1) }
-  Excerpt(address, start)
-}
-
-fn size_of_delay(content: Str) -> Int {
-  // The server may fill the delay in.
-  if content.cut(';') is (delay, some(_)) and directives.was_in(delay) and not delay.has('=') {
-    return delay.size
-  }
-
-  content.bytes.skip(0, digits)
 }
