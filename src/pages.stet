@@ -1,15 +1,13 @@
 // Extracts the local links from a page. A page is any file that can hold links.
-import html
 import ./charsets
-import ./css
-import ./directives
+import ./directives { Directive }
 import ./excerpts { Excerpt, Span }
 import ./formats { Format }
-import ./includes { Include }
+import ./includes
 import ./links { Base, Link }
-import ./markup { Context }
+import ./markup
 import ./masking
-import ./xml_tokens { XmlTokens }
+import ./scanning { Address, Container, Found, Kind, Style }
 
 // Returns each of the page's local links once. `hosts` are the site's own host names.
 pub fn links_in(page: Str, format: Format, contents: [u8], hosts: [Text]) -> List<Link> {
@@ -19,36 +17,22 @@ pub fn links_in(page: Str, format: Format, contents: [u8], hosts: [Text]) -> Lis
 pub type Page {
   pub readonly addresses: List<Address>,
   text: Text,
-  directives: List<directives.Directive>,
+  directives: List<Directive>,
   styles: List<Style>,
   own_place: Base,
   base: Base,
 }
 
-// `excerpt` traces the address to the text of its container.
-pub type Address {
-  pub readonly excerpt: Excerpt,
-  pub readonly kind: Kind = :link,
-  container: Container,
-}
-
-pub type Kind = link | virtual_include | file_include
-
-// What an address was read from: the page itself, an attribute, or one of the page's styles.
-type Container = page | attribute(tag: Span, position: Int) | style(position: Int)
-
-// A `<style>` element, and where its text tokens are.
-data Style { context: Context, tokens: List<Span> = [] }
-
 pub fn Page.new(name: Str, format: Format, contents: [u8], hosts: [Text]) -> Page {
   text = charsets.decode(contents, format)
-  found = scan(text, format)
+  page_directives = if format is :server_parsed { directives.find_in(text) } else { [] }
+  found = scan(text, format, page_directives)
   own_place = Base(name, hosts)
   base = if found.bases.first() is some(address) { own_place.moved_to(address) } else { own_place }
   Page {
     addresses: found.addresses,
     text,
-    directives: found.directives,
+    directives: page_directives,
     styles: found.styles,
     own_place,
     base,
@@ -92,125 +76,24 @@ fn Page.trace(self, masked: Str, container: Container) -> Excerpt {
   }
 }
 
-// The addresses in a page as they're written.
-type Found {
-  addresses: List<Address> = [],
-  bases: List<Text> = [],  // those of each `<base>` outside a template
-  directives: List<directives.Directive> = [],
-  open_templates: Int = 0,
-  styles: List<Style> = [],
-  open_style: (Style, Text)? = none,  // a `<style>` that's open, and its text so far
-}
-
-fn scan(text: Str, format: Format) -> Found {
-  var found = Found {}
+fn scan(text: Str, format: Format, page_directives: [Directive]) -> Found {
   match format {
-    :html => found.add_html(text, [])
-    :server_parsed => {
-      found.directives = directives.find_in(text)
-      found.add_html(masking.mask(text, found.directives), includes.find_in(text, found.directives))
-    }
-    :xhtml | :svg => found.add_xml(text)
-    :css => found.add_all(css.addresses(text), :page)
+    :html => scanning.in_html(text, [])
+    :server_parsed => scan_masked(text, page_directives)
+    :xhtml | :svg => scanning.in_xml(text)
+    :css => scanning.in_css(text)
   }
+}
 
-  found.end_style()
-  if not found.directives.is_empty() { found.drop_filled_in() }
+// Leaves out the links and bases that the server fills in.
+fn scan_masked(text: Str, page_directives: [Directive]) -> Found {
+  if page_directives.is_empty() { return scanning.in_html(text, []) }
+  masked = masking.mask(text, page_directives)
+  var found = scanning.in_html(masked, includes.find_in(text, page_directives))
+  found.addresses.retain(address => {
+    address.kind is not :link or not masking.is_filled_in(address.excerpt.text)
+  })
+
+  found.bases.retain(address => not masking.is_filled_in(address))
   found
-}
-
-// An include's own address is read from its directive, and never has filler.
-fn Found.drop_filled_in(edit self) {
-  @addresses.retain(
-    address => address.kind is not :link or not masking.is_filled_in(address.excerpt.text)
-  )
-  @bases.retain(address => not masking.is_filled_in(address))
-}
-
-// Keeps the includes in the page's order, among its other addresses.
-fn Found.add_html(edit self, text: Str, take page_includes: List<Include>) {
-  var tokenizer = html.tokenizer(text)
-  for include in take page_includes {
-    @add_tokens_before(include.at, edit tokenizer)
-    kind: Kind = if include.is_file { :file_include } else { :virtual_include }
-    @addresses.push(Address { excerpt: include.address, kind, container: :page })
-  }
-
-  @add_tokens_before(text.size, edit tokenizer)
-}
-
-fn Found.add_tokens_before(edit self, end: Int, edit tokenizer: html.Tokenizer) {
-  while tokenizer.position < end {
-    start = tokenizer.position
-    token = tokenizer.next() else return
-    @add_token(token, Span { start, end: tokenizer.position }, is_xml: false)
-  }
-}
-
-fn Found.add_xml(edit self, text: Str) {
-  var tokens = XmlTokens(text)
-  while tokens.next() is some(token) { @add_token(token, tokens.written, is_xml: true) }
-}
-
-fn Found.add_token(edit self, token: html.Token, written: Span, is_xml: Bool) {
-  match token {
-    :start(tag) => {
-      @end_style()
-      @add_tag(tag, written)
-      is_empty = tag.is_self_closing and (tag.foreign or is_xml)
-      if tag.name == "style" and not is_empty {
-        context: Context = if is_xml { :xml_text } else if tag.foreign { :text } else { :raw_text }
-        @open_style = (Style { context }, "")
-      }
-
-      if tag.name == "template" and not is_empty { @open_templates += 1 }
-    }
-    :text(text) => if edit @open_style is some((style, sheet)) {
-      style.tokens.push(written)
-      sheet.add(text)
-    }
-    :end(name) => {
-      @end_style()
-      if name == "template" and @open_templates > 0 { @open_templates -= 1 }
-    }
-    :comment(_) => {}
-  }
-}
-
-fn Found.end_style(edit self) {
-  (style, sheet) = @open_style.take() else return
-  @add_all(css.addresses(sheet), :style(@styles.size))
-  @styles.push(style)
-}
-
-fn Found.add_tag(edit self, tag: html.Tag, written: Span) {
-  if tag.name == "base" {
-    address = tag.get("href") else return
-    if @open_templates == 0 { @bases.push(address) }
-    return
-  }
-
-  for position, (attribute, value) in tag.attributes {
-    container = Container.attribute(written, position)
-    match attribute {
-      "href" | "xlink:href" | "src" | "poster" | "background" => @add(Excerpt(value, 0), container)
-      "data" if tag.name == "object" => @add(Excerpt(value, 0), container)
-      "srcset" | "imagesrcset" => @add_all(masking.srcset_addresses(value), container)
-      "style" => @add_all(css.addresses(value), container)
-      "content" if is_refresh(tag) => @add(masking.refresh_address(value), container)
-      else => {}
-    }
-  }
-}
-
-fn Found.add(edit self, take excerpt: Excerpt, container: Container) {
-  @addresses.push(Address { excerpt, container })
-}
-
-fn Found.add_all(edit self, take addresses: List<Excerpt>, container: Container) {
-  for address in take addresses { @add(address, container) }
-}
-
-fn is_refresh(tag: html.Tag) -> Bool {
-  tag.name == "meta" and tag.get("http-equiv")?.lower_ascii() == "refresh"
 }

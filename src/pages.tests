@@ -259,13 +259,13 @@ test "the first base outside every template moves all of a page's links" (
   expect found_in(page, markup) == linked.map(number => "{base}/{number}").join(" ")
 }
 
-table Directive | before: Str                              | after: Str {
-  virtual       | `<!--#include virtual="`                 | `" -->`
-  file          | `<!--#include file='`                    | `'-->`
-  capitals      | `<!--#INCLUDE Virtual="`                 | `?a=b c='d'" -->`
-  spaced        | "<!--# include\n\tfile = '"              | "'\r\n-->"
-  unquoted      | `<!--#include virtual=`                  | ` -->`
-  second        | `<!--#include file="$a" set='no' file="` | `" -->`
+table IncludeForm | before: Str                              | after: Str {
+  virtual         | `<!--#include virtual="`                 | `" -->`
+  file            | `<!--#include file='`                    | `'-->`
+  capitals        | `<!--#INCLUDE Virtual="`                 | `?a=b c='d'" -->`
+  spaced          | "<!--# include\n\tfile = '"              | "'\r\n-->"
+  unquoted        | `<!--#include virtual=`                  | ` -->`
+  second          | `<!--#include file="$a" set='no' file="` | `" -->`
 }
 
 // The server puts the file in before a browser sees any of these.
@@ -285,7 +285,7 @@ table IncludeDecoy | markup: Str {
   text             | ` #include file="no" `
 }
 
-type ServerPiece = include(Directive, Surrounding) | link | decoy(IncludeDecoy)
+type ServerPiece = include(IncludeForm, Surrounding) | link | decoy(IncludeDecoy)
 
 test "a .shtml page has just its includes and links, and its base moves only the links" (
   pieces: List<ServerPiece>,
@@ -352,7 +352,7 @@ test "a path's bytes are found, whatever holds it and whatever the charset" {
 test "a path's bytes are found in XML and in includes" {
   link = each(XmlLink.all)
   expect_path("p.svg", "<r xmlns:x='http://www.w3.org/1999/xlink'>{link.before}", "ก", link.after)
-  directive = each(Directive.all)
+  directive = each(IncludeForm.all)
   expect_path("p.shtml", "ข่าว{directive.before}", "ก", directive.after)
 }
 
