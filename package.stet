@@ -6,6 +6,6 @@ limits src/main.stet
   // Beyond the site and the bundle, it only looks for a .publish in each folder above the site, and
   // at its own capabilities in /proc.
   may read anything
-  only src/site may use system.any_path
+  only src/nesting may use system.any_path
   // The umask is cleared, so whatever was made without a mode would be open to everyone.
   only src/permissions may use io.Folder.make_folders, io.Folder.create_new, io.Folder.open_to_write

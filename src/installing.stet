@@ -77,7 +77,7 @@ pub fn install(site: Site, bundle: Bundle, plan: Plan, held: Held) {
 fn check_allowed(site: Site, plan: Plan) {
   files = plan.published + plan.withdrawn
   for folder in parents_of(files) { site.check_writable(folder) }
-  for folder in locks.folders_of(Set.of(files)) { site.check_syncable(folder) }
+  for folder in names.folders_of(Set.of(files)) { site.check_syncable(folder) }
   for folder, origin in plan.origins.folders {
     if not permissions.could_use_new_folder(site.folder, origin) {
       fail site.folder.error(folder, :denied)
@@ -166,7 +166,7 @@ pub fn finish(site: Site, plan: Plan, held: Held) {
   }
 
   // A file that's moved into a folder would be lost along with that folder in a power cut.
-  folders = locks.folders_of(Set.of(plan.published)).keys()
+  folders = names.folders_of(Set.of(plan.published)).keys()
   site.folder.sync_all(folders)
   first_forwarding = plan.published.find_where(name => plan.origins.forwarding_pages.has(name))
   for position, name in plan.published {

@@ -23,10 +23,10 @@ pub fn for_change(change: Change, replaced: Pages) -> Needs {
 
   exclusive = change.files()
   targets = changes.targets_of(change.added).union(changes.targets_of(replaced))
-  Needs {
-    exclusive,
-    shared: targets.union(stand_ins_of(change.removed)).union(folders_of(exclusive)),
-  }
+
+  // Without locks on these, one change could put a file where another is making a folder.
+  folders = names.folders_of(exclusive)
+  Needs { exclusive, shared: targets.union(stand_ins_of(change.removed)).union(folders) }
 }
 
 // Without these, two changes could each remove one of a folder's index files, relying on the other.
@@ -38,18 +38,6 @@ fn stand_ins_of(removed: Set<Name>) -> Set<Name> {
   var stand_ins = Set<Name>()
   for file in removed { stand_ins.extend(links.stand_ins(file)) }
   stand_ins
-}
-
-// Returns every folder that holds one of the files. Without locks on these, one change could put a
-// file where another is making a folder.
-pub fn folders_of(files: Set<Name>) -> Set<Name> {
-  claim every folder: Name {
-    result.has(folder) == (folder == "" or any file in files { is_inside(file, folder) })
-  }
-
-  var folders = Set.of([top])
-  for file in files { folders.extend(names.folders_above(file)) }
-  folders
 }
 
 pub fn Needs.has(self, name: Str) -> Bool { @exclusive.has(name) or @shared.has(name) }

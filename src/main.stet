@@ -7,10 +7,11 @@ import ./installing { DamagedPlan, Uncertain, Unfinished }
 import ./lock_files { Busy }
 import ./moves { InvalidMove, Move }
 import ./names
+import ./nesting { InsideSite }
 import ./permissions
 import ./publishing
 import ./refusals { Refusal }
-import ./site { InsideSite, Site }
+import ./site { Site }
 import ./turns { Blocked }
 
 // No command has another way to change the site, so the claims on these cover them all.
@@ -95,7 +96,7 @@ fn submit(site_path: Path, bundle_path: Path, deadline: MonotonicTime) -> Exit {
   site = Site.open(site_path)
   folder = io.Folder.open_to_read(bundle_path)
   bundle = Bundle.read(folder, site.hosts)
-  if site.overlaps(folder) {
+  if nesting.overlap(site.folder, folder) {
     return report(:failed, "the bundle and the site can't be inside each other")
   }
 

@@ -37,7 +37,7 @@ pub fn Move.new_name(self, name: Str) -> Name { "{@to}{name[@from.size..]}" }
 // Every change to a file shares the locks on its folders, so these keep the moving files still.
 pub fn Move.first_needs(self) -> Needs {
   from = Set.of([@from])
-  Needs { exclusive: from, shared: locks.folders_of(from) }
+  Needs { exclusive: from, shared: names.folders_of(from) }
 }
 
 // What a move would do to the site as it was read, which can be trusted only under `needs`.
@@ -105,7 +105,7 @@ fn find_taken(site: Site, files: [Name], edit obstacles: Map<Name, Obstacle>) {
     if site.kind_of(name) is not none { obstacles[name] = :taken }
   }
 
-  for name in locks.folders_of(Set.of(files)) {
+  for name in names.folders_of(Set.of(files)) {
     if site.kind_of(name) is not none | some(:folder) { obstacles[name] = :taken }
   }
 }
@@ -123,7 +123,7 @@ fn names_to_withdraw(moved: [Name], forwarded: [Name]) -> Set<Name> {
 
 fn Move.origins(self, site: Site, files: [Name], forwarded: [Name]) -> Origins {
   // The others are above `from`, and aren't moving.
-  folders = locks.folders_of(Set.of(files)).keys().filter(folder => folder.size >= @from.size)
+  folders = names.folders_of(Set.of(files)).keys().filter(folder => folder.size >= @from.size)
   to_make = folders.sorted().filter(folder => site.kind_of(@new_name(folder)) is none)
   Origins {
     files: Map.of(files, name => (@new_name(name), name)),

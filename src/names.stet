@@ -122,6 +122,18 @@ pub fn folders_above(name: Str) -> List<Name> {
   folders
 }
 
+// Returns every folder that holds one of the files, beginning with the site's top.
+pub fn folders_of(files: Set<Name>) -> Set<Name> {
+  claim every folder: Name {
+    result.has(folder) == (folder == "" or any file in files { is_inside(file, folder) })
+  }
+
+  var folders = Set<Name>()
+  folders.add("")
+  for file in files { folders.extend(folders_above(file)) }
+  folders
+}
+
 // Whether the name is somewhere below the folder. Every name is below the site's top.
 pub spec fn is_inside(name: Str, folder: Str) -> Bool {
   folder == "" or (name.get(folder.size) == '/' and folder.bytes.is_prefix_of(name.bytes))

@@ -1,14 +1,14 @@
 // Reads the published site. Nothing is cached, so pages that were put there by hand count too.
-import file_details
 import io
 import system { FileKind }
-import unix { FileControl, FileInfo }
+import unix { FileControl }
 import ./changes {
   Change, Pages, Snapshot, depends_on, endangers, has_link, is_referrer, judges_alike,
 }
 import ./formats
 import ./links { Link }
 import ./names { Name }
+import ./nesting
 import ./pages
 import ./permissions
 
@@ -18,45 +18,11 @@ const hosts_file: Text = "{names.state_folder}/hosts"
 // It keeps no Path, since the one that it was opened by may come to name another site.
 pub type Site { pub readonly folder: io.Folder, pub readonly hosts: List<Text> }
 
-// The folder is only a part of the site at `outer`, whose other pages and locks it wouldn't see.
-pub data InsideSite { folder: Text, outer: Text }
-
 pub fn Site.open(path: Path) -> Site {
   folder = io.Folder.open_to_edit(path)
-  if outermost_site_above(folder) is some(outer) { fail InsideSite { folder: folder.name, outer } }
-
+  nesting.check_outermost(folder)
   listed = folder.read_text(hosts_file) catch io.Error { reason: :missing, .. } { "" }
   Site { folder, hosts: listed.trim_prefix("\u{feff}").words().map(listed_host) }
-}
-
-// Returns that site's real path.
-fn outermost_site_above(top: io.Folder) -> Text? {
-  var folder = real_path_of(top), outermost: Text? = none
-  while folder != "/" {
-    parent: Text = names.parent(folder)
-    folder = if parent.is_empty() { "/" } else { parent }
-    state = file_details.metadata(system.any_path("{parent}/{names.state_folder}"), follow: false)
-    if state?.kind is some(:folder) { outermost = folder }
-  }
-
-  outermost
-}
-
-// Whether either of the two is the other or inside it.
-pub fn Site.overlaps(self, other: io.Folder) -> Bool {
-  (ours, theirs) = (real_path_of(@folder), real_path_of(other))
-  is_within(ours, theirs) or is_within(theirs, ours)
-}
-
-fn is_within(path: Str, folder: Str) -> Bool { "{path}/".starts_with("{folder.trim_suffix("/")}/") }
-
-fn real_path_of(folder: io.Folder) -> Text {
-  match FileInfo.real_path_of(folder.handle) {
-    :ok(path) => path
-    // Without /proc, there's only the name to go by.
-    :failed(:unsupported) => io.real_path(system.any_path(folder.name))
-    :failed(reason) => fail folder.error("", reason)
-  }
 }
 
 // An entry may be a whole address that was pasted from a browser.

@@ -23,16 +23,6 @@ test "only root can fill a new folder whose mode would shut its owner out" {
   expect site.check_writable("shared/new") fails io.Error { reason: :denied, .. }
 }
 
-test "a folder overlaps the site just if one is inside the other, with or without /proc" {
-  io.make_folders("site/d")
-  io.make_folders("site2")
-  site = Site.open("site")
-  (path, overlaps) =
-    each(("site", true), ("site/d", true), (".", true), ("/", true), ("site2", false))
-  if each(false, true) { FileInfo.real_path_of.answer_next(:failed(:unsupported)) }
-  expect site.overlaps(io.Folder.open_to_read(system.any_path(path))) == overlaps
-}
-
 test "symbolic links aren't followed" {
   Fs.write_file("site/a.html", "<a href=link/a.pdf>")
   Fs.write_file("site/real/a.pdf", "")
