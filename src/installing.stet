@@ -11,6 +11,7 @@ import ./locks { Needs }
 import ./names { Name }
 import ./origins { Origins }
 import ./permissions
+import ./rights { was_found_removable }
 import ./site { Site }
 
 const drafts: Text = "{names.state_folder}/drafts"
@@ -60,7 +61,7 @@ pub fn install(site: Site, bundle: Bundle, plan: Plan, held: Held) {
     }
   }
 
-  check_allowed(site, plan)
+  rights.check_allowed(site, plan.published + plan.withdrawn, plan.origins)
   draft = "{drafts}/{plan.id()}"
   write_drafts(site, bundle, plan, draft) catch cause {
     // The first failure is the one to report. If this fails too, `check` clears the drafts later.
@@ -70,29 +71,6 @@ pub fn install(site: Site, bundle: Bundle, plan: Plan, held: Held) {
 
   site.folder.rename("{draft}/plan", plan.path()) catch cause { fail Uncertain { cause } }
   finish(site, plan, held) catch cause { fail Unfinished { cause } }
-}
-
-// A committed plan that this user can't finish would hold up every related bundle, until someone
-// with more rights finished it for them.
-fn check_allowed(site: Site, plan: Plan) {
-  files = plan.published + plan.withdrawn
-  for folder in parents_of(files) { site.check_writable(folder) }
-  for folder in names.folders_of(Set.of(files)) { site.check_syncable(folder) }
-  for folder, origin in plan.origins.folders {
-    if not permissions.could_use_new_folder(site.folder, origin) {
-      fail site.folder.error(folder, :denied)
-    }
-  }
-
-  for at, name in files {
-    invariant every done in files[..at] { was_found_removable(done) }
-
-    site.check_removable(name)
-  }
-}
-
-spec fn was_found_removable(name: Name) -> Bool {
-  any Site.check_removable(_, asked) returned _ { asked == name }
 }
 
 fn write_drafts(site: Site, bundle: Bundle, plan: Plan, draft: Str) {
@@ -159,7 +137,7 @@ pub fn finish(site: Site, plan: Plan, held: Held) {
     permissions.make_folder_like(site.folder, folder, origin)
   }
 
-  for folder in parents_of(plan.published) {
+  for folder in names.parents_of(plan.published) {
     if not folder.is_empty() {
       permissions.make_folders(site.folder, folder, durable: false)
     }
@@ -190,7 +168,7 @@ pub fn finish(site: Site, plan: Plan, held: Held) {
     site.folder.remove(name, durable: false)
   }
 
-  site.folder.sync_all(parents_of(plan.withdrawn))
+  site.folder.sync_all(names.parents_of(plan.withdrawn))
   site.folder.remove(plan.path())
   remove_drafts(site, plan)
 }
@@ -207,12 +185,6 @@ spec fn is_in_place(name: Name) -> Bool {
 
 spec fn was_removed(name: Str) -> Bool {
   any io.Folder.remove(_, gone, _) returned _ { gone == name }
-}
-
-fn parents_of(files: [Name]) -> List<Name> {
-  var folders = Set<Name>()
-  for file in files { folders.add(names.parent(file)) }
-  folders.keys()
 }
 
 // Returns the plans that are committed and not yet finished, whether or not their runs are alive.

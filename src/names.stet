@@ -98,6 +98,13 @@ pub fn parent(name: Str) -> Str {
   if name.cut_last('/') is (folder, some(_)) { folder } else { "" }
 }
 
+// Returns each folder that directly holds one of the files.
+pub fn parents_of(files: [Name]) -> List<Name> {
+  var folders = Set<Name>()
+  for file in files { folders.add(parent(file)) }
+  folders.keys()
+}
+
 pub fn child(folder: Str, file: Str) -> Name {
   if folder.is_empty() { file } else { "{folder}/{file}" }
 }

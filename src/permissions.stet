@@ -4,7 +4,7 @@
 // lock in between, and a crash could leave a folder private for good.
 import file_details
 import io
-import unix { FileControl, FileInfo, Process, ProcessControl }
+import unix { FileControl, FileInfo, Metadata, ProcessControl }
 import ./names
 
 type Mode = Int where 0 <= it <= 0o777
@@ -68,21 +68,6 @@ pub fn keep_special_bits(top: io.Folder, draft: io.File, origin: Str) {
   }
 }
 
-// Whoever makes a folder owns it, so a mode such as 570 shuts out anyone but root.
-pub fn could_use_new_folder(top: io.Folder, folder: Str) -> Bool {
-  (folder_mode(top, folder) & 0o700) == 0o700 or overrides_modes()
-}
-
-const cap_dac_override = 1 << 1
-
-// Even root doesn't if it has been started without that capability, as a service may be.
-fn overrides_modes() -> Bool {
-  status = io.read_text("/proc/self/status") catch io.Error { reason: :missing, .. } { "" }
-  listed = status.cut_text("\nCapEff:").1 else return Process.user() == 0
-  capabilities = listed.cut('\n').0.trim().parse_digits(16) else panic("Linux lists them in hex")
-  (capabilities & cap_dac_override) != 0
-}
-
 // Makes the file if it's missing, and doesn't sync its name.
 pub fn open_to_write(top: io.Folder, file: Str) -> io.File {
   top.open_to_write(file, mode: file_mode(top, file), durable: false)
@@ -108,12 +93,19 @@ pub fn refit_draft(top: io.Folder, draft: Str, target: Str) {
 fn file_mode(top: io.Folder, file: Str) -> Mode { folder_mode(top, names.parent(file)) & 0o666 }
 
 // Returns the mode that the folder has, or will have once it's made.
-fn folder_mode(top: io.Folder, folder: Str) -> Mode {
+pub fn folder_mode(top: io.Folder, folder: Str) -> Mode {
+  nearest_existing(top, folder).1.mode & 0o777
+}
+
+// Returns the folder itself if it exists, and otherwise the one in which making it would begin.
+pub fn nearest_existing(top: io.Folder, folder: Str) -> (Str, Metadata) {
+  from folder
+
   var nearest = folder
   while not nearest.is_empty() {
-    if file_details.metadata_in(top, nearest) is some(found) { return found.mode & 0o777 }
+    if file_details.metadata_in(top, nearest) is some(found) { return (nearest, found) }
     nearest = names.parent(nearest)
   }
 
-  file_details.metadata_of(top).mode & 0o777
+  (nearest, file_details.metadata_of(top))
 }

@@ -1,5 +1,5 @@
 import system { FakeDisk }
-import unix { FakeProcess }
+import unix { FakeProcess, Process }
 
 with Fs, Disk, FileInfo, FileControl = FakeDisk.new(), Process = FakeProcess.new()
 

@@ -1,7 +1,6 @@
 // Reads the published site. Nothing is cached, so pages that were put there by hand count too.
 import io
 import system { FileKind }
-import unix { FileControl }
 import ./changes {
   Change, Pages, Snapshot, depends_on, endangers, has_link, is_referrer, judges_alike,
 }
@@ -10,7 +9,6 @@ import ./links { Link }
 import ./names { Name }
 import ./nesting
 import ./pages
-import ./permissions
 
 // Lists the site's own host names, one to a line.
 const hosts_file: Text = "{names.state_folder}/hosts"
@@ -181,7 +179,7 @@ fn Site.links_to_removed(self, change: Change) -> Pages {
   found
 }
 
-fn Site.has_file(self, name: Str) -> Bool { @kind_of(name) is some(:file) }
+pub fn Site.has_file(self, name: Str) -> Bool { @kind_of(name) is some(:file) }
 
 // Returns none if the site has nothing there, as when the name is too long for the disk, or lies
 // behind a symbolic link.
@@ -189,46 +187,6 @@ pub fn Site.kind_of(self, name: Str) -> FileKind? {
   if names.is_reserved(name) { return none }
   stat = @folder.stat(name) catch io.Error { reason: :invalid | :link, .. } { none }
   stat?.kind
-}
-
-// Fails unless this user could make the folder if it's missing, and move drafts into it.
-pub fn Site.check_writable(self, folder: Str) {
-  var nearest = folder
-  while not nearest.is_empty() and not @folder.exists(nearest) { nearest = names.parent(nearest) }
-  if @folder.stat(nearest)?.device != @folder.stat()?.device {
-    fail @folder.error(nearest, :cross_device)
-  }
-
-  access =
-    @in_folder(nearest, opened => FileControl.check_write_access_in(opened.handle, [], false))
-  if access is :failed(reason) { fail @folder.error(nearest, reason) }
-  if nearest != folder and not permissions.could_use_new_folder(@folder, folder) {
-    fail @folder.error(folder, :denied)
-  }
-}
-
-// Fails if there's a file here that this user may not delete or replace, as in a sticky folder or
-// under `chattr +i`. Linux decides that for rmdir too, before it objects that a file isn't a
-// folder.
-pub fn Site.check_removable(self, file: Str) {
-  if not @has_file(file) { return }
-  @folder.with_parent(file, (parent, name) => {
-    answer = FileControl.remove_folder_in(parent.handle, system.raw_name_bytes(name))
-    if answer is :failed(reason) and reason is not :not_folder { fail reason }
-  })
-}
-
-// Fails if the folder exists and this user couldn't sync it, which takes leave to read it.
-pub fn Site.check_syncable(self, folder: Str) {
-  if @kind_of(folder) is none { return }
-  if @in_folder(folder, opened => FileControl.reopen(opened.handle)) is :failed(reason) {
-    fail @folder.error(folder, reason)
-  }
-}
-
-// The site's top is the one folder that isn't a subfolder.
-fn Site.in_folder<T: Owned>(self, name: Str, ask: fn(io.Folder) -> T) -> T {
-  if name.is_empty() { ask(@folder) } else { ask(@folder.subfolder(name)) }
 }
 
 // Returns all that's at or below this name, apart from folders.

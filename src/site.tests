@@ -1,27 +1,7 @@
 import file_details
 import system { FakeDisk }
-import unix { FakeProcess, Process }
 
-with Fs, Disk, FileInfo, FileControl = FakeDisk.new(), Process = FakeProcess.new()
-
-test "another department's folder isn't writable, and nor is a new one inside it" {
-  io.make_folders("site/theirs")
-  file_details.chmod("site/theirs", 0o555)
-  site = Site.open("site")
-  site.check_writable(each("", "ours/new"))
-  expect site.check_writable(each("theirs", "theirs/new")) fails io.Error { reason: :denied, .. }
-}
-
-test "only root can fill a new folder whose mode would shut its owner out" {
-  io.make_folders("site/shared")
-  file_details.chmod("site/shared", 0o570)
-  file_details.chown("site/shared", user: 33, group: none)
-  site = Site.open("site")
-  site.check_writable("shared/new")
-  Process.own_user = 1000
-  site.check_writable("shared")
-  expect site.check_writable("shared/new") fails io.Error { reason: :denied, .. }
-}
+with Fs, Disk, FileInfo, FileControl = FakeDisk.new()
 
 test "symbolic links aren't followed" {
   Fs.write_file("site/a.html", "<a href=link/a.pdf>")
