@@ -3,10 +3,8 @@
 import errno
 import os
 import struct
-import sys
-from pathlib import Path
 
-from program import run, write_files
+from program import run, skip, write_files
 
 # The kernel's form of user::rwx, user:77:r-x, group::r-x, mask::r-x and other::---.
 NOBODY = 2**32 - 1
@@ -21,8 +19,7 @@ try:
 except OSError as error:
     if error.errno != errno.ENOTSUP:
         raise
-    Path(os.environ["SKIP_FILE"]).write_text("this disk has no ACLs")
-    sys.exit()
+    skip("this disk has no ACLs")
 
 assert run("move", "site", "old", "new").exit_code == 0
 for name, kind in PLACES:

@@ -10,14 +10,17 @@ from concurrent.futures import ThreadPoolExecutor
 from pathlib import Path
 
 from model import Bundle, Move, Outcome, Site
-from program import outcome_of, run, start, write_bundle, write_site
+from program import command_for, outcome_of, run, start, write_bundle, write_site
 from samples import random_bundle, random_move, random_site
 
 KILLED = Outcome(-signal.SIGKILL, [])
 
 
-def lock_key(name):
-    return int.from_bytes(hashlib.sha256(name.encode()).digest()[:8], "big") >> 2
+def open_lock_file(folder, name):
+    """Returns the file that has the name's lock, and which byte of it that is."""
+    key = int.from_bytes(hashlib.sha256(name.encode()).digest()[:8], "big") >> 2
+    os.makedirs(f"{folder}/.publish/locks", exist_ok=True)
+    return open(f"{folder}/.publish/locks/{key % 256}", "a+"), key
 
 
 def test_spellings_share_a_lock():
@@ -31,8 +34,8 @@ def test_spellings_share_a_lock():
     def exit_codes(*bundles):
         return [run("submit", "site", bundle, "--wait", "0s").exit_code for bundle in bundles]
 
-    key = lock_key("ก.pdf")
-    with open(f"site/.publish/locks/{key % 256}", "r+") as locks:
+    locks, key = open_lock_file("site", "ก.pdf")
+    with locks:
         fcntl.lockf(locks, fcntl.LOCK_EX, 1, key)
         assert exit_codes(plain, escaped, withdraw, unrelated) == [3, 3, 3, 0]
         fcntl.lockf(locks, fcntl.LOCK_SH, 1, key)
@@ -46,9 +49,8 @@ def test_a_waiting_move_keeps_to_its_site():
     ours, theirs = (Site({"d/f.pdf": text}, frozenset(["d"])) for text in [b"one", b"two"])
     write_site("current", ours)
     write_site("next", theirs)
-    key = lock_key("d")
-    os.mkdir("current/.publish/locks")
-    with open(f"current/.publish/locks/{key % 256}", "w") as locks:
+    locks, key = open_lock_file("current", "d")
+    with locks:
         fcntl.lockf(locks, fcntl.LOCK_EX, 1, key)
         waiter = start("move", "current", "d", "e")
         assert waiter.stderr.readline() == "publish: waiting for /d\n"
@@ -61,8 +63,8 @@ def test_a_waiting_move_keeps_to_its_site():
 def has_serial_order(site, runs, final, tried=None):
     """Whether taking these runs one at a time, in some order, gives their outcomes and `final`.
 
-    Each is a bundle or a move, and its outcome. A kill can cut a report short, and a run that was killed
-    before its first line may never have begun.
+    Each is a bundle or a move, and its outcome. A kill can cut a report short, and a run that was
+    killed before its first line may never have begun.
     """
     if not runs:
         return site == final
@@ -74,8 +76,8 @@ def has_serial_order(site, runs, final, tried=None):
         return False
     tried.add(state)
 
-    for position, (bundle, outcome) in enumerate(runs):
-        expected, after = site.apply(bundle)
+    for position, (change, outcome) in enumerate(runs):
+        expected, after = site.apply(change)
         others = runs[:position] + runs[position + 1 :]
         was_killed = outcome.exit_code == KILLED.exit_code
         if outcome != expected and not (was_killed and {*outcome.lines} <= {*expected.lines}):
@@ -106,14 +108,8 @@ def test_serial_orders_are_told_apart():
     assert not is_allowed(published, withdrew, Site(cite.added, frozenset()))
 
 
-def command_for(change, folder, bundle_folder):
-    if isinstance(change, Move):
-        return ["move", folder, *change.arguments()]
-    return ["submit", folder, write_bundle(bundle_folder, change)]
-
-
 def race(commands, kill_delays):
-    def submit(command, kill_delay):
+    def run_or_kill(command, kill_delay):
         umask = random.Random(command[2]).choice([0, 0o022, 0o077, 0o777])
         process = start(*command, "--wait", "2m", umask=umask)
         if kill_delay is None:
@@ -125,7 +121,7 @@ def race(commands, kill_delays):
         return outcome_of(process)
 
     with ThreadPoolExecutor(len(commands)) as departments:
-        return list(departments.map(submit, commands, kill_delays))
+        return list(departments.map(run_or_kill, commands, kill_delays))
 
 
 def set_shared_modes(folder):
@@ -145,13 +141,13 @@ def test_races_and_kills(seeds, move_count, may_forward=False):
         folder = write_site(f"{seed}/site", site)
         set_shared_modes(folder)
         for turn in range(5):
-            bundles = [random_bundle(dice, site) for _ in range(8 - move_count)]
-            bundles += [random_move(dice, site, may_forward) for _ in range(move_count)]
+            changes = [random_bundle(dice, site) for _ in range(8 - move_count)]
+            changes += [random_move(dice, site, may_forward) for _ in range(move_count)]
             commands = [
-                command_for(each, folder, f"{seed}/{turn}-{n}") for n, each in enumerate(bundles)
+                command_for(each, folder, f"{seed}/{turn}-{n}") for n, each in enumerate(changes)
             ]
-            kill_delays = [dice.random() * 0.02 if dice.random() < 0.25 else None for _ in bundles]
-            runs = list(zip(bundles, race(commands, kill_delays)))
+            kill_delays = [dice.random() * 0.02 if dice.random() < 0.25 else None for _ in changes]
+            runs = list(zip(changes, race(commands, kill_delays)))
 
             checked = run("check", folder)
             final = Site.read(folder)
@@ -163,12 +159,12 @@ def test_races_and_kills(seeds, move_count, may_forward=False):
                 assert path.stat().st_mode & 0o7777 == shared_mode(path), path
 
             rivals_refused += sum(
-                outcome.exit_code == 1 and site.apply(bundle)[0].exit_code == 0
-                for bundle, outcome in runs
+                outcome.exit_code == 1 and site.apply(change)[0].exit_code == 0
+                for change, outcome in runs
             )
             site = final
 
-    # The races have to include bundles that were harmless until another got in first.
+    # The races have to include changes that were harmless until another got in first.
     assert rivals_refused >= 20, rivals_refused
 
 

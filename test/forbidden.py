@@ -3,15 +3,13 @@
 
 A department is played by root without its capabilities, which the kernel checks as it does anyone.
 """
-import os
 import subprocess
-import sys
 from collections import Counter
 from itertools import product
 from pathlib import Path
 
 from model import Bundle, Move, Site
-from program import run, write_bundle, write_site
+from program import command_for, finish, run, skip, start, write_site
 
 DEPARTMENT = ["setpriv", "--bounding-set=-all", "--inh-caps=-all"]
 SITE = Site(
@@ -51,17 +49,13 @@ def write_protected_site(folder, protection):
 
 
 def attempt(change, prefix, folder):
-    if isinstance(change, Move):
-        arguments = ["move", folder, *change.arguments()]
-    else:
-        arguments = ["submit", folder, write_bundle(f"{folder}-bundle", change)]
-    return subprocess.run([*prefix, os.environ["PROGRAM"], *arguments], capture_output=True)
+    return finish(start(*command_for(change, folder, f"{folder}-bundle"), prefix=prefix))
 
 
 def test_a_sticky_folder_blocks_nobody():
     write_protected_site("site", "chown -R 77 hr; chmod 3775 hr")
-    result = attempt(Bundle({}, ["hr/a.html"]), DEPARTMENT, "site")
-    assert (result.returncode, result.stderr) == (2, b"publish: site/hr/a.html: access is denied\n")
+    outcome, stderr = attempt(Bundle({}, ["hr/a.html"]), DEPARTMENT, "site")
+    assert (outcome.exit_code, stderr) == (2, "publish: site/hr/a.html: access is denied\n")
     assert run("check", "site").exit_code == 0 and Site.read("site") == SITE
 
 
@@ -74,13 +68,13 @@ def test_just_what_is_allowed_is_accepted(name, protections):
             write_protected_site(folder, protection)
             write_protected_site(twin, protection)
             is_allowed = shell(by_hand, prefix, twin).returncode == 0
-            result = attempt(change, prefix, folder)
+            outcome, stderr = attempt(change, prefix, folder)
         finally:
             if "chattr" in protection:
                 shell(f"chattr -R -ia {folder} {twin}")
 
-        assert result.returncode == (0 if is_allowed else 2), (case, result)
-        assert is_allowed or result.stderr.endswith(b": access is denied\n"), (case, result)
+        assert outcome.exit_code == (0 if is_allowed else 2), (case, outcome, stderr)
+        assert is_allowed or stderr.endswith(": access is denied\n"), (case, outcome, stderr)
         assert not list(Path(folder, ".publish").glob("plans/*")), case
         assert run("check", folder).exit_code == 0, case
         assert Site.read(folder) == (SITE.apply(change)[1] if is_allowed else SITE), case
@@ -90,13 +84,11 @@ def test_just_what_is_allowed_is_accepted(name, protections):
 
 
 if shell(f"touch probe; chown 77 probe; {' '.join(DEPARTMENT)} true").returncode:
-    Path(os.environ["SKIP_FILE"]).write_text("it needs root, and setpriv")
-    sys.exit()
+    skip("it needs root, and setpriv")
 
 test_a_sticky_folder_blocks_nobody()
 test_just_what_is_allowed_is_accepted("owners", OWNERS)
 if shell("chattr +i probe; chattr -i probe").returncode:
-    Path(os.environ["SKIP_FILE"]).write_text("owners were tested, but chattr doesn't work here")
-    sys.exit()
+    skip("owners were tested, but chattr doesn't work here")
 
 test_just_what_is_allowed_is_accepted("attributes", ATTRIBUTES)

@@ -7,8 +7,8 @@ import random
 import sys
 from collections import Counter
 
-from model import HOST, Site, decode
-from program import run, write_bundle, write_site
+from model import HOST, decode
+from program import run, run_beside_model, write_site
 from samples import random_bundle, random_site
 
 SITE_COUNT = int(sys.argv[1]) if len(sys.argv) > 1 else 120
@@ -47,10 +47,7 @@ for seed in range(SITE_COUNT):
     folder = write_site(f"{seed}/site", site)
     for number in range(BUNDLES_PER_SITE):
         bundle = random_bundle(dice, site)
-        expected, after = site.submit(bundle)
-        outcome = run("submit", folder, write_bundle(f"{seed}/{number}", bundle))
-        assert outcome == expected, (seed, number, site, bundle, outcome, expected)
-        assert Site.read(folder) == after, (seed, number, site, bundle)
+        outcome, after = run_beside_model(bundle, site, folder, number)
         assert run("check", folder) == after.check(), (seed, number, after)
         reached.update(cases_in(site, bundle, outcome))
         site = after

@@ -1,36 +1,33 @@
 #!/usr/bin/env python3
 """Takes a large site through each command of $PROGRAM. An argument sets the number of pages."""
 import os
-import subprocess
 import sys
 import time
 from pathlib import Path
+
+from model import Bundle
+from program import finish, start, write_bundle, write_files
 
 PAGE_COUNT = int(sys.argv[1]) if len(sys.argv) > 1 else 5000
 PAGES = [f"กอง{number % 50}/ข่าว{number}.html" for number in range(PAGE_COUNT)]
 
 
-def write(path, text):
-    Path(path).parent.mkdir(parents=True, exist_ok=True)
-    Path(path).write_text(text)
-
-
 def expect(arguments, exit_code, line_count):
     started = time.monotonic()
-    result = subprocess.run([os.environ["PROGRAM"], *arguments.split()], capture_output=True)
+    outcome, stderr = finish(start(*arguments.split()), timeout=None)
     print(f"{arguments}: {time.monotonic() - started:.2f} s")
-    assert (result.returncode, result.stdout.count(b"\n")) == (exit_code, line_count), result.stderr
+    assert (outcome.exit_code, len(outcome.lines)) == (exit_code, line_count), stderr
 
 
 # Each page has 12 KB of text, a menu, and a link to the next, which makes one long circle.
 menu = "".join(f'<li><a href="/{page}">เมนู</a>' for page in PAGES[:30] + ["แบบ.pdf"])
 body = ("<p>" + "ประกาศกระทรวง " * 10) * 30
 for page, following in zip(PAGES, PAGES[1:] + PAGES[:1]):
-    write(f"add-all/add/{page}", f'{menu}{body}<a href="../{following}">')
-write("add-all/add/แบบ.pdf", "%PDF" * 5_000_000)
-write("add-one/add/" + PAGES[0], menu)
-write("remove-form/remove.txt", "แบบ.pdf")
-write("remove-all/remove.txt", "\n".join(PAGES + ["แบบ.pdf"]))
+    write_files("add-all/add", {page: f'{menu}{body}<a href="../{following}">'.encode()})
+write_files("add-all/add", {"แบบ.pdf": b"%PDF" * 5_000_000})
+write_files("add-one/add", {PAGES[0]: menu.encode()})
+write_bundle("remove-form", Bundle({}, ["แบบ.pdf"]))
+write_bundle("remove-all", Bundle({}, PAGES + ["แบบ.pdf"]))
 os.mkdir("site")
 
 expect("submit site add-all", 0, PAGE_COUNT + 1)
@@ -51,7 +48,7 @@ expect("submit site remove-all", 0, PAGE_COUNT + 1)
 
 # Every page is moved, updated and forwarded, and then its forwarding page is updated too.
 for page, following in zip(PAGES, PAGES[1:] + PAGES[:1]):
-    write(f"site/เก่า/{page}", f'{body}<a href="/เก่า/{following}">')
+    write_files("site/เก่า", {page: f'{body}<a href="/เก่า/{following}">'.encode()})
 expect("move site เก่า ใหม่ --forward", 0, 3 * PAGE_COUNT)
 expect("move site ใหม่ 2571", 0, 3 * PAGE_COUNT)
 expect("check site", 0, 0)

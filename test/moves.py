@@ -9,8 +9,8 @@ import sys
 from collections import Counter
 from urllib.parse import unquote
 
-from model import HOST, Site, charset_of, decode, is_at, links_in
-from program import run, write_site
+from model import HOST, charset_of, decode, is_at, links_in
+from program import run_beside_model, write_site
 from samples import random_move, random_site
 
 SITE_COUNT = int(sys.argv[1]) if len(sys.argv) > 1 else 250
@@ -86,10 +86,7 @@ for seed in range(2 * SITE_COUNT):
     folder = write_site(f"{seed}/site", site)
     for number in range(MOVES_PER_SITE):
         move = random_move(dice, site, may_forward=seed >= SITE_COUNT)
-        expected, after = site.move(move)
-        outcome = run("move", folder, *move.arguments())
-        assert outcome == expected, (seed, number, site, move, outcome, expected)
-        assert Site.read(folder) == after, (seed, number, site, move, Site.read(folder), after)
+        outcome, after = run_beside_model(move, site, folder, number)
         if outcome.exit_code == 0:
             expect_links_followed(site, move, after)
             if move.forwards:
