@@ -28,63 +28,99 @@ A change is a bundle or a move.
 13. A change that I'm not allowed to make is never left for someone else's run to finish.
 
 ## Other rules
+### Pages and links
+- Pages are files that end in .html, .htm, .shtml, .inc, .ssi, .xhtml, .svg or .css, in any case.
+- Links are `href`, `xlink:href`, `src`, `srcset`, `imagesrcset`, `poster`, `background`, an
+  object's `data`, a meta refresh, and CSS's `url()`, `@import` and `image-set()`.
+- A link's query and fragment are ignored. An address that's only a fragment, such as `#top`, isn't a
+  link, even in a page with a `<base>`.
+- A link to a folder leads to the first that exists of index.html, index.htm and index.shtml.
+- The first `<base>` applies that's neither in a `<template>` nor ignored for having a directive. Links
+  in a template still count.
+- SVG and XHTML are read as XML, so `xlink` may have any prefix, and `<?xml-stylesheet?>` is a link.
+- A page that names no charset and isn't valid UTF-8 is still read as UTF-8 if more than half of its
+  bytes above 127 belong to well-formed UTF-8 Thai characters. Otherwise it's TIS-620, which is always
+  read as Windows-874.
+- A host matches in any case, with escapes, and in its Thai or `xn--` spelling. Ports 80 and 443 are
+  ignored. If the list of hosts has a whole address, only its host counts.
+- Escapes are decoded once in links and in remove.txt, and never in the names of files on the disk.
+  Names are then compared byte for byte, as a Linux web server does, with no Unicode normalization.
+- Symbolic links aren't part of the site: a link to or through one is broken, and a bundle can't
+  hold one. Nor are .publish/ and lost+found/ at its top.
+
+### Directives
+- Just .shtml, .inc and .ssi files have directives, whether or not anything includes them. One runs
+  from `<!--#` to the next `-->`, and no part of it ends a tag, a quoted value, a comment, a script
+  or a style.
+- The `virtual` or `file` of an `#include` is a link, read as an address with escapes and without
+  `<base>`. It counts even in a script, a comment or another address, with any case, spacing or lack
+  of quotes.
+- The links in every branch of an `#if` count, and so does an address with a directive in its query or
+  fragment.
+- A value without quotes ends at an `#elif`, `#else` or `#endif`, or at an `#if` that a space follows.
+  So `href=/a.pdf<!--#endif -->` is a link.
+
+### Bundles
 - An old broken link in a page that the bundle leaves alone doesn't refuse it. All links in the
   pages that it publishes must work, and so must every other link that worked before.
 - New pages that link to each other in a circle go in back to back, and before any other page of the
   bundle that links to them.
-- If several folders above SITE hold a `.publish` folder, the error names the outermost. A file or a
-  symbolic link of that name doesn't count. A folder above SITE that can't be searched is an error.
-- Pages are files that end in .html, .htm, .shtml, .inc, .ssi, .xhtml, .svg or .css, in any case.
-- Links are `href`, `xlink:href`, `src`, `srcset`, `imagesrcset`, `poster`, `background`, an
-  object's `data`, a meta refresh, and CSS's `url()`, `@import` and `image-set()`.
-- The first `<base>` that isn't in a `<template>` applies. Links in a template still count.
-- SVG and XHTML are read as XML, so `xlink` may have any prefix, and `<?xml-stylesheet?>` is a link.
-- An include counts wherever it is in a page that has them, even in a script or a comment, with any
-  case, spacing or lack of quotes. `file` and `virtual` are both read as addresses, with escapes.
-- A directive's `-->` doesn't end a comment that it's in, and nothing in it ends a script or a style.
-- A value without quotes ends at an `#elif`, `#else` or `#endif`, or at an `#if` that a space follows.
-  So `href=/a.pdf<!--#endif -->` is a link.
-- If a `<base>` is ignored for having a directive, the next one applies.
-- TIS-620 is read as Windows-874.
-- A host matches in any case, with escapes, and in its Thai or `xn--` spelling. Ports 80 and 443 are
-  ignored. If the list of hosts has a whole address, only its host counts.
-- A link's query and fragment are ignored.
-- An address that's only a fragment, such as `#top`, isn't a link, even in a page with a `<base>`.
-- Escapes are decoded once in links and in remove.txt, and never in the names of files on the disk.
-  Names are then compared byte for byte, as a Linux web server does, with no Unicode normalization.
 - Spaces around a line of remove.txt are dropped, so write `%20` for one that ends a name. A line
   with a `..` part is an error, however it's escaped.
-- Symbolic links aren't part of the site: a link to or through one is broken, and a bundle can't
-  hold one. Nor are .publish/ and lost+found/ at its top.
 - Withdrawing a file that isn't there is refused, so a typo can't leave a form published unnoticed.
   That includes submitting a bundle again once its removals have been made.
 - Folders are made as needed and never removed. A file can't replace a folder, or the reverse.
-- A default ACL can narrow the mode of a new file or folder.
-- A bundle or a move is an error if it needs a new folder whose mode, such as 570, would shut its
-  maker out, or if its user can't read each folder above its files.
-- In a sticky folder that everyone can write, nobody can replace a file that has a second hard link.
-  Even root may be unable to replace another user's there. Either can still be withdrawn.
-- A draft that's deleted by hand isn't detected. If it was to replace a file, the old one stays.
-- `check` holds up all bundles while it runs.
-- Waiting runs aren't served in order, so an unbroken stream of bundles that link to a file can keep
-  one that changes it waiting.
-- A move also rewrites a link to a folder if it puts a preferred index file there, so that the link
-  keeps its old one.
-- A link that was broken may come to work, or lead somewhere else, once its page has moved.
+
+### Moves
+- OLD and NEW are spelled like lines of remove.txt. If OLD is a folder, each file below it goes to the
+  same place below NEW, which may exist already. OLD's empty folders aren't made again there.
+- It's an error if either name is the site's top or one that a bundle couldn't use, or if they're the
+  same or one is inside the other.
+- It's also an error to change a plain file's extension, except between .html and .htm, among .shtml,
+  .inc and .ssi, between .xhtml and .svg, or between any two that aren't pages.
+- A refused move lists all of its reasons: each link that can't be rewritten, an OLD that's missing or
+  has no files, each new name of a file or folder that's taken, and each symbolic link or the like at
+  or below OLD. An OLD that is or holds only such a link doesn't count as missing too.
+- An address that will still be right is left alone, and so is `<base>`. So is one that was broken,
+  which may come to work, or lead somewhere else, once its page has moved.
+- A rewritten path from the top stays one, and a relative one becomes the shortest from its base, but
+  is never empty. All but ASCII letters, digits and `-._~/` are percent-encoded.
+- A rewritten link to a folder names the file's folder, with a slash, if that leads to the file, and
+  otherwise names the file. Such a link is also rewritten if a preferred index file or a forwarding
+  page would come to answer it.
 - If rewriting a page changes the guess at its charset, the working links that would then be misread
-  are rewritten too. The move is refused if that would garble a link's host.
-- A rewritten link to its own page names the file, and is never left empty.
-- A move doesn't make OLD's empty folders again below NEW. Folders above NEW are made as a bundle's.
+  are rewritten too. Damaged bytes don't keep a page from being rewritten.
 - A moved file is a copy, so it has a new modification time, and shares no hard link.
-- What's moved keeps its mode, ACLs and group, and its owner if root moves it. If the group can't be
-  kept, the mode is narrowed. A file keeps its set-ID bits only along with its owner and group.
-- OLD that is or holds only a symbolic link is refused for that alone, and not as missing too.
-- An extension matters only if OLD is a plain file. It may change between .html and .htm, among
-  .shtml, .inc and .ssi, between .xhtml and .svg, or between any two that aren't pages.
 - A move takes turns with every change below OLD, and below a folder that it makes for one of OLD's.
-  It starts again if a new page has come to link to its files, so a stream of those can delay it.
-- With `--forward`, a link to a folder is also rewritten if a forwarding page would answer it, as when
-  index.html becomes index.htm. If that link can't be rewritten, the move is refused.
+  It starts again if a new page has come to link to its files.
+- With `--forward`, just the files that end in .html, .htm or .shtml, in any case, leave forwarding
+  pages, even if they're included. Each is this line, where PATH is the new path from the top, escaped:
+  `<!DOCTYPE html><meta charset="utf-8"><meta http-equiv="refresh" content="0; url=PATH"><a href="PATH">This page has moved.</a>`
 - Forwarding pages go in after the moved and updated files, and before the other old names are
   withdrawn. Among themselves, they replace a page before the pages that it links to or includes.
-- A forwarding page keeps the page's permissions in the way that a moved file does.
+- A forwarding page is then a page like any other, and a later move rewrites its links. So it has to
+  be withdrawn along with its target, or before that page moves back.
+
+### The site and its permissions
+- If a folder above SITE's real location holds a `.publish` folder, each command exits with 2 and names
+  the outermost. A file or a symbolic link of that name doesn't count. A folder above SITE that can't
+  be searched is an error.
+- A command keeps to the folder that SITE named when it began, even if that folder is then renamed, or
+  SITE is a symbolic link that's pointed elsewhere.
+- A new folder gets the read, write and execute bits of the folder that holds it, and a new file gets
+  its read and write bits, unless a default ACL narrows them. That goes for .publish/, its locks and
+  the folders above NEW too. Existing folders and replaced files keep their permissions.
+- What's moved keeps its mode, ACLs and group, and its owner if root moves it. If the group can't be
+  kept, the mode is narrowed. A file keeps its set-ID bits only along with its owner and group. A
+  forwarding page keeps the old page's permissions in the same way.
+- A change exits with 2 and names the file if it would withdraw, replace, move or update one that its
+  user may not delete, such as another's in a sticky folder, or one under `chattr +i`. It's also an
+  error if it needs a new folder whose mode, such as 570, would shut its maker out, or if its user
+  can't read each folder above its files.
+
+### Reports
+- A bundle lists its files in the order that they went in and came out. A move sorts each of its
+  lists by the names' bytes.
+- Broken links are sorted by page, with a byte that isn't UTF-8 after every letter. In a refusal they
+  come first. A bundle then lists the removals, the files and the folders that don't fit, and a move
+  lists its names in the order of their bytes.
